@@ -1,0 +1,50 @@
+# Notes
+
+## Open questions
+The brief is silent on these. Each says what the app does today.
+
+- **May a replay show the demand of the weeks ahead?** It does. The trainee reached every week in the first run, so hiding them would only test their memory. The price of the rewind is what pays for the hindsight.
+- **Does a worse replay count?** It does. The rewind is a commitment, and the final score is the replay's, less the rewind's price.
+- **Should people be able to sign themselves up?** They can't, since a second account would let a trainee read the demand before their real run. Instructors invite them.
+- **Which instructor sees a run?** The one who wrote the scenario, and any admin, so that a class isn't stranded when its instructor leaves. Below, these people *teach* the scenario.
+
+## Rules that always hold
+
+### Who may see and do what
+- A visitor sees nothing but the sign-in form.
+- A trainee sees the open scenarios, and any closed one that they started. They have one run of each.
+- An instructor writes scenarios, and invites and disables trainees. In another instructor's scenario they are a trainee like any other.
+- An admin teaches every scenario, and gives out roles.
+- Only those who teach a scenario can see its draft or its hidden weeks, change it, or see its runs.
+- Nobody plays for points in a scenario that they wrote or teach.
+
+### Supplies
+- Stock never goes below zero.
+- Stock never goes above the storage limit. The part of a delivery that doesn't fit is lost.
+- An order arrives exactly the delivery delay after the week that it was placed in.
+- Nothing appears or vanishes: what's left is what was there, plus what arrived, less what was lost or used.
+- The hospital only runs short when the store is empty.
+
+### Runs and the rewind
+- Only a trainee can add to their own run, and only while the scenario is open.
+- An order that has been placed is never changed or taken back, and a run is never deleted.
+- A trainee rewinds at most once, and only after the last week of the first run.
+- The rewind keeps the orders from before the chosen week, and the whole first run.
+- The further back a trainee goes, the more points they lose.
+- A scenario that somebody has started is never edited or deleted, so no result changes afterward.
+
+### Secrets
+- A trainee never sees the demand of a week that they haven't played, or the field report of a week that they haven't reached.
+- A trainee never sees anyone else's run, score, explanation or feedback.
+- Only someone who teaches the scenario writes feedback, and only on a finished run, so it can't give away the weeks ahead.
+
+## Other rules
+- A week goes in this order: the trainee reads its field report and orders, the delivery that's due arrives, what doesn't fit is lost, and then the wards draw on the stock.
+- Nothing is on the road when a scenario begins. Demand that isn't met isn't carried over.
+- An order that would arrive after the last week is recorded, but has no effect on stock or points. The page says so beforehand.
+- A trainee starts with the scenario's points, and loses some for each unit short and each unit lost. A score can go below zero.
+- A rewind costs the scenario's price for each week that's replayed, counting the chosen week. The last week can be chosen too.
+- A trainee explains their choice as they make it, whether they rewind or keep the first run. Neither the choice nor the explanation can be changed.
+- The instructor's closing note is shown to a trainee once they've finished.
+- Closing a scenario pauses the runs that are under way, and reopening it lets them go on.
+- A scenario has 2 to 26 weeks, and its delivery delay is shorter than that. Quantities are whole numbers up to 99,999.
