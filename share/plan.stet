@@ -48,6 +48,8 @@ pub data Plan { brief: Brief, weeks: List<HiddenWeek>, closing_note: Passage }
     brief.depot.delay < weeks.size,
     "Shorten the delivery delay or add weeks, so that an order can arrive."
 
+pub fn Plan.demand(self) -> List<Quantity> { @weeks.map(week => week.demand) }
+
 // Trainees can only play an open scenario, and never see a draft.
 pub table Status | label: Str {
   draft          | "Draft"
