@@ -1,9 +1,12 @@
 // The scenarios that an instructor writes and runs.
-import server/backend { User }
-import ../share/plan { Brief, Status }
+import calls { Edit, Seen }
+import server/backend { Tx, User }
+import server/private_rows { Private }
+import ../share/plan { Brief, Plan, Status }
 import ./access
+import ./access { TaughtScenario }
 import ./account
-import ./state { State }
+import ./state { Scenario, State }
 
 pub data ListedScenario {
   key id: Text,
@@ -28,4 +31,46 @@ export query list(user: User, db: State) -> List<ListedScenario> {
   }
 
   listed
+}
+
+// A scenario as an instructor saw it. The page passes this back when they open, close or delete it,
+// so that they never act on one that has changed since.
+pub data ShownScenario { key id: Text, plan: Plan, status: Status }
+
+fn shown(id: Str, scenario: Scenario) -> ShownScenario {
+  ShownScenario { id, plan: scenario.plan, status: scenario.status }
+}
+
+export query one(user: User, db: State, id: Text) -> ShownScenario {
+  shown(id, access.scenario(db, user, id).scenario)
+}
+
+// Saves a new draft, and returns its id.
+export mutation add(user: User, edit db: State, edit tx: Tx, plan: Plan) -> Text {
+  access.check_is_instructor(user)
+  id = tx.new_id()
+  db.scenarios.insert(id, Private(user.id, Scenario { plan, status: :draft }))
+  id
+}
+
+export mutation update(user: User, edit db: State, id: Text, change: Edit<Plan>) -> Plan {
+  TaughtScenario { author_id, scenario } = access.scenario(db, user, id)
+  plan = change.over(scenario.plan)
+  db.scenarios.put(id, Private(author_id, Scenario { ..scenario, plan }))
+  plan
+}
+
+// Opens the scenario to trainees, or closes it.
+export mutation set_open(user: User, edit db: State, seen: Seen<ShownScenario>, is_open: Bool) {
+  id = seen.value.id
+  TaughtScenario { author_id, scenario } = access.scenario(db, user, id)
+  seen.check_unchanged(shown(id, scenario))
+  status: Status = if is_open { :open } else { :closed }
+  db.scenarios.put(id, Private(author_id, Scenario { ..scenario, status }))
+}
+
+export mutation delete(user: User, edit db: State, seen: Seen<ShownScenario>) {
+  id = seen.value.id
+  seen.check_unchanged(shown(id, access.scenario(db, user, id).scenario))
+  db.scenarios.remove(id)
 }

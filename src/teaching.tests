@@ -1,0 +1,83 @@
+import server/scenarios { TestClient, anonymous }
+import ../share/plan { gloves }
+import ./account { joined, signed_in }
+import ./main { play }
+import ./people { invited }
+
+with scenarios
+
+pub fn instructor(name: Str = "Ida") -> TestClient { invited(name, :instructor).0 }
+
+pub fn as_seen(teacher: TestClient, id: Str) -> Seen<ShownScenario> {
+  Seen.of(teacher.send(Server.teaching.one(id)))
+}
+
+pub fn set_is_open(teacher: TestClient, id: Str, is_open: Bool) {
+  teacher.send(Server.teaching.set_open(as_seen(teacher, id), is_open))
+}
+
+// Writes a scenario, opens it, and returns its id.
+pub fn opened(teacher: TestClient, plan: Plan = gloves) -> Text {
+  id = teacher.send(Server.teaching.add(plan))
+  set_is_open(teacher, id, true)
+  id
+}
+
+pub fn titled(title: plan.Name) -> Plan {
+  Plan { ..gloves, brief: Brief { ..gloves.brief, title } }
+}
+
+test "a scenario begins as a draft, and is edited, opened, closed and deleted" {
+  play(() => {
+    ida = instructor()
+    id = ida.send(Server.teaching.add(gloves))
+    expect ida.send(Server.teaching.one(id)) == ShownScenario { id, plan: gloves, status: :draft }
+
+    _ = ida.send(Server.teaching.update(id, Edit.of(gloves, titled("Storm"))))
+    set_is_open(ida, id, true)
+    expect ida.send(Server.teaching.one(id))
+      == ShownScenario { id, plan: titled("Storm"), status: :open }
+
+    set_is_open(ida, id, false)
+    expect ida.send(Server.teaching.one(id)).status is :closed
+    ida.send(Server.teaching.delete(as_seen(ida, id)))
+    expect ida.send(Server.teaching.list()).is_empty()
+  })
+}
+
+test "nobody else can read, write or remove an instructor's scenario" {
+  play(() => {
+    ida = instructor()
+    id = opened(ida)
+    seen = as_seen(ida, id)
+    strangers: List<(TestClient, calls.CallErrorKind)> = [
+      (instructor("Jo"), :not_found), (joined("Ann"), :forbidden), (anonymous(), :signed_out),
+    ]
+    for (stranger, kind) in strangers {
+      expect stranger.send(Server.teaching.one(id)) fails e and e.kind == kind
+      expect stranger.send(Server.teaching.update(id, Edit.of(gloves, titled("Mine")))) fails e
+        and e.kind == kind
+      expect stranger.send(Server.teaching.set_open(seen, false)) fails e and e.kind == kind
+      expect stranger.send(Server.teaching.delete(seen)) fails e and e.kind == kind
+    }
+
+    expect strangers[0].0.send(Server.teaching.list()).is_empty()
+    expect strangers[1].0.send(Server.teaching.add(gloves)) fails e and e.kind is :forbidden
+  })
+}
+
+test "an admin's edit keeps the author, whose old screen can't undo it or act on it unseen" {
+  play(() => {
+    (ida, admin) = (instructor(), signed_in("admin"))
+    id = ida.send(Server.teaching.add(gloves))
+    old_screen = as_seen(ida, id)
+    _ = admin.send(Server.teaching.update(id, Edit.of(gloves, titled("Storm"))))
+    expect admin.send(Server.teaching.list()).map(it => it.author) == ["Ida"]
+
+    expect ida.send(Server.teaching.update(id, Edit.of(gloves, titled("Quake")))) fails e
+      and e.code == "changed_elsewhere"
+    expect ida.send(Server.teaching.set_open(old_screen, true)) fails e
+      and e.code == "changed_elsewhere"
+    expect ida.send(Server.teaching.delete(old_screen)) fails e and e.code == "changed_elsewhere"
+  })
+}
