@@ -3,8 +3,13 @@
 import calls
 import server/backend { User }
 import server/private_rows { Private }
+import ../share/plan { Status }
+import ../share/revealed { Revealed }
+import ../share/run { Run }
 import ./roles { Role }
 import ./state { Scenario, State }
+
+// ## Teaching
 
 pub fn check_is_instructor(user: User) {
   if user.role < Role.instructor.rank() { fail calls.forbidden("That's only for instructors.") }
@@ -34,6 +39,39 @@ pub fn scenario(db: State, user: User, id: Str) -> TaughtScenario {
   TaughtScenario { author_id: stored.owner, scenario: found }
 }
 
+// ## Playing
+
+// A trainee's place in a scenario: their own run, and as much of the scenario as that has reached.
+pub data Seat { status: Status, revealed: Revealed, run: Run? }
+
+// Returns none if the scenario isn't one that the user can play or has played.
+pub fn find_seat(db: State, user: User, id: Str) -> Seat? {
+  claim if result?.run is not none { db.runs.row((id, user.id))?.owner == user.id }
+  claim if result is some(seat) {
+    seat.revealed.demand.size == (seat.run?.first_orders.size else 0)
+      and (seat.status is :open or seat.run is not none)
+  }
+
+  stored = try db.scenarios.get(id)
+
+  // An author knows the demand, even if they're no longer an instructor.
+  if teaches(user, stored.owner) or user.id == stored.owner { return none }
+
+  Scenario { plan, status } = try stored.read(private_rows.read_as(stored.owner))
+  run: Run? = if db.runs.get((id, user.id)) is some(own) {
+    own.read(private_rows.read_as(user.id))
+  } else {
+    none
+  }
+
+  if status is not :open and run is none { return none }
+  Seat { status, revealed: Revealed.of(plan, run), run }
+}
+
+pub fn seat(db: State, user: User, id: Str) -> Seat {
+  find_seat(db, user, id) else fail no_such_scenario()
+}
+
 fn no_such_scenario() -> calls.CallError {
-  calls.not_found("That scenario has been deleted, or isn't available to you.")
+  calls.not_found("That scenario isn't available to you. It may have been closed or deleted.")
 }

@@ -5,7 +5,9 @@ import server/private_rows { Private }
 import server/saved_state
 import server/store
 import ../share/plan { Plan, Status }
+import ../share/run { Run }
 import ./roles { Role }
+import ./rules
 
 pub type UserName = Text
   where not it.is_blank() and it.char_count() <= 100, "Enter a name of up to 100 characters."
@@ -18,6 +20,9 @@ pub type State {
 
   // By id. Each belongs to its author.
   pub scenarios: store.Table<Text, Private<Scenario>> = store.Table(),
+
+  // By scenario and trainee. Each belongs to its trainee.
+  pub runs: store.Table<(Text, Text), Private<Run>> = store.Table(),
 }
 
 pub State is store.Tables
@@ -38,9 +43,10 @@ pub State is saved_state.Stored {
   keeps_jobs = true
   staff_role = Role.instructor.rank()  // The lowest rank for an export that takes `Staff`.
 
-  // This runs after every change. If a rule is broken, nothing is saved.
+  // This runs after every change, and nothing is saved if a rule is broken. `proved require` has
+  // the prover show that no mutation can break one, including any that's added later.
   fn rules(before: State, after: State, edit tx: saved_state.Tx) {
-    State { names, scenarios } = after
+    State { names, scenarios: _, runs: _ } = after  // A new table has to be listed here.
 
     only_own_name = names.all_changes(before.names, (member_id, _, _) => member_id == tx.user_id)
     tx.guard_rule(
@@ -48,22 +54,34 @@ pub State is saved_state.Stored {
       only_own_name or tx.role >= Role.instructor.rank(),
     )
 
-    only_teachers = scenarios.all_changes(before.scenarios, (_, was, now) => match (was, now) {
-      (none, some(added)) => added.owner == tx.user_id and tx.role >= Role.instructor.rank()
-      (some(edited), _) =>
-        is_by_teacher(tx, edited.owner) and (now?.owner else edited.owner) == edited.owner
-      (none, none) => true
-    })
-
-    kept_only_teachers = tx.keeps_rule(
+    kept_teachers = tx.keeps_rule(
       "only those who teach a scenario can write it, and its author stays the same",
-      only_teachers,
+      rules.only_teachers_write(before, after, tx),
     )
-    proved require kept_only_teachers
-  }
-}
+    proved require kept_teachers
 
-// The rules don't ask access.stet this, since a slip there would then be in them too.
-fn is_by_teacher(tx: saved_state.Tx, author_id: Str) -> Bool {
-  tx.role >= Role.admin.rank() or (tx.role >= Role.instructor.rank() and tx.user_id == author_id)
+    kept_plans = tx.keeps_rule(
+      "a scenario that has been started is never edited or deleted",
+      rules.started_plans_stand(before, after),
+    )
+    proved require kept_plans
+
+    kept_trainees = tx.keeps_rule(
+      "only its trainee can add to a run, and only in an open scenario that they don't teach",
+      rules.only_trainees_play(before, after, tx),
+    )
+    proved require kept_trainees
+
+    kept_history = tx.keeps_rule(
+      "a run is only ever added to, and its one choice leaves the first run as it was",
+      rules.history_stands(before, after),
+    )
+    proved require kept_history
+
+    kept_order = tx.keeps_rule(
+      "a first run has one order a week, and the choice comes after the last",
+      rules.choice_comes_last(before, after),
+    )
+    proved require kept_order
+  }
 }

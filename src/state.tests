@@ -1,6 +1,7 @@
 // These tests break each rule in `State.rules` on purpose. The mutations never do, so nothing else
 // would notice if a rule were weakened or removed.
-import ../share/plan { gloves }
+import ../share/plan { gloves, Quantity }
+import ../share/run { Choice, Rewind }
 
 fn scenario_by(author_id: Str, status: Status = :open) -> Private<Scenario> {
   Private(author_id, Scenario { plan: gloves, status })
@@ -53,4 +54,92 @@ test "a scenario's author stays the same" {
     :admin,
     db => db.scenarios.put("flood", scenario_by("jo")),
   )
+}
+
+// ## Runs
+
+fn with_run(run: Run, status: Status = :open) -> State {
+  var sample = State {}
+  sample.scenarios.insert("flood", scenario_by("ida", status))
+  put_run(edit sample, "ann", run)
+  sample
+}
+
+fn put_run(edit db: State, trainee_id: Str, run: Run) {
+  db.runs.put(("flood", trainee_id), Private(trainee_id, run))
+}
+
+fn may_become(earlier: Run, later: Run) -> Bool {
+  is_allowed(with_run(earlier), "ann", :trainee, db => put_run(edit db, "ann", later))
+}
+
+fn ordered(first_orders: List<Quantity>) -> Run { Run { first_orders } }
+
+fn chosen(rewind: Rewind?, explanation: run.Explanation = "Why.") -> Run {
+  Run { first_orders: [1, 2, 3, 4], choice: Choice { explanation, rewind } }
+}
+
+test "a scenario that has been started can be closed, but not edited or deleted" {
+  started = with_run(Run {})
+  edited = Private("ida", Scenario { plan: Plan { ..gloves, closing_note: "" }, status: :open })
+  expect is_allowed(
+    started,
+    "ida",
+    :instructor,
+    db => db.scenarios.put("flood", scenario_by("ida", :closed)),
+  )
+  expect is_allowed(with_scenario(), "ida", :instructor, db => db.scenarios.put("flood", edited))
+  expect not is_allowed(started, "ida", :instructor, db => db.scenarios.put("flood", edited))
+  expect not is_allowed(started, "ida", :instructor, db => db.scenarios.remove("flood"))
+}
+
+test "only its trainee can add to a run, and nobody can delete one" {
+  (user_id, role) = each(("ann", Role.trainee), ("bo", Role.trainee), ("ida", Role.instructor))
+  started = with_run(Run {})
+  expect is_allowed(started, user_id, role, db => put_run(edit db, "ann", ordered([1])))
+    == (user_id == "ann")
+  expect not is_allowed(started, user_id, role, db => db.runs.remove(("flood", "ann")))
+}
+
+test "a scenario is only played while it's open, and not by its author or an admin" {
+  expect is_allowed(with_scenario(), "jo", :instructor, db => put_run(edit db, "jo", Run {}))
+  expect not is_allowed(with_scenario(), "jo", :admin, db => put_run(edit db, "jo", Run {}))
+  expect not is_allowed(with_scenario(), "ida", :trainee, db => put_run(edit db, "ida", Run {}))
+  expect not is_allowed(State {}, "ann", :trainee, db => put_run(edit db, "ann", Run {}))
+  expect not is_allowed(
+    with_run(Run {}, :closed),
+    "ann",
+    :trainee,
+    db => put_run(edit db, "ann", ordered([1])),
+  )
+}
+
+test "an order is never changed or taken back" {
+  expect may_become(ordered([1, 2]), ordered([1, 2, 3]))
+  expect not may_become(ordered([1, 2]), each(ordered([1, 9]), ordered([9, 2, 3]), ordered([1])))
+}
+
+test "a replay can only go on, and the choice and the first run stay as they were" {
+  rewound = chosen(Rewind { week: 2, orders: [7] })
+  expect may_become(rewound, chosen(Rewind { week: 2, orders: [7, 8] }))
+  expect not may_become(
+    rewound,
+    each(
+      chosen(Rewind { week: 2, orders: [8] }),
+      chosen(Rewind { week: 2, orders: [] }),
+      chosen(Rewind { week: 1, orders: [7] }),
+      chosen(Rewind { week: 2, orders: [7] }, "Another reason."),
+      chosen(none),
+      ordered([1, 2, 3, 4]),
+      Run { ..rewound, first_orders: [1, 2, 3, 9] },
+    ),
+  )
+
+  expect not may_become(chosen(none), chosen(Rewind { week: 2, orders: [] }))
+}
+
+test "a first run has one order a week, and the choice comes after the last" {
+  expect may_become(ordered([1, 2, 3, 4]), chosen(none))
+  expect not may_become(ordered([1, 2, 3, 4]), ordered([1, 2, 3, 4, 5]))
+  expect not may_become(ordered([1, 2, 3]), Run { ..chosen(none), first_orders: [1, 2, 3] })
 }

@@ -55,6 +55,7 @@ export mutation add(user: User, edit db: State, edit tx: Tx, plan: Plan) -> Text
 
 export mutation update(user: User, edit db: State, id: Text, change: Edit<Plan>) -> Plan {
   TaughtScenario { author_id, scenario } = access.scenario(db, user, id)
+  check_not_started(db, id)
   plan = change.over(scenario.plan)
   db.scenarios.put(id, Private(author_id, Scenario { ..scenario, plan }))
   plan
@@ -72,5 +73,14 @@ export mutation set_open(user: User, edit db: State, seen: Seen<ShownScenario>, 
 export mutation delete(user: User, edit db: State, seen: Seen<ShownScenario>) {
   id = seen.value.id
   seen.check_unchanged(shown(id, access.scenario(db, user, id).scenario))
+  check_not_started(db, id)
   db.scenarios.remove(id)
+}
+
+fn check_not_started(db: State, id: Str) {
+  if db.runs.count_under(id) > 0 {
+    fail calls.invalid(
+      "A trainee has started this scenario, so it can't be edited or deleted. You can make a copy of it."
+    )
+  }
 }

@@ -1,0 +1,31 @@
+// The part of a scenario that a trainee has reached. All that they're sent is made from this.
+import ./plan { Brief, Plan, Quantity }
+import ./run { Run }
+
+pub data Revealed {
+  brief: Brief,
+  week_count: Size,
+  demand: List<Quantity>,  // of the weeks that they've played
+  reports: List<Text>,     // of those weeks, and the one that they're ordering for
+  closing_note: Text?,
+}
+
+// `run` is none until the trainee starts.
+pub fn Revealed.of(plan: Plan, run: Run?) -> Revealed {
+  claim result.demand.size == (run?.first_orders.size else 0)
+  claim every i, demand in result.demand { demand == plan.weeks[i].demand }
+  claim result.reports.size <= (if run is none { 0 } else { result.demand.size + 1 })
+  claim if run?.choice is none { result.closing_note is none }
+
+  week_count = plan.weeks.size
+  played = run?.first_orders.size else 0
+  reached = if run is none { 0 } else { min(played + 1, week_count) }
+  is_finished = run is some(started) and started.stage(week_count) is :finished
+  Revealed {
+    brief: plan.brief,
+    week_count,
+    demand: plan.weeks[..played].map(week => week.demand),
+    reports: plan.weeks[..reached].map(week => week.report),
+    closing_note: if is_finished { plan.closing_note } else { none },
+  }
+}

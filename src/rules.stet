@@ -1,0 +1,76 @@
+// The tests behind `State.rules`. Each compares the State before a change with the State after it.
+// They share no code with access.stet or the mutations, so that one slip can't be in both.
+import server/private_rows { Private }
+import server/saved_state { Tx }
+import ../share/plan { Quantity }
+import ../share/run { Run }
+import ./roles { Role }
+import ./state { State }
+
+pub fn only_teachers_write(before: State, after: State, tx: Tx) -> Bool {
+  after.scenarios.all_changes(before.scenarios, (_, was, now) => {
+    earlier = was else return now?.owner == tx.user_id and tx.role >= Role.instructor.rank()
+    is_by_teacher(tx, earlier.owner) and (now is none or now?.owner == earlier.owner)
+  })
+}
+
+pub fn started_plans_stand(before: State, after: State) -> Bool {
+  after.scenarios.all_changes(before.scenarios, (id, was, now) => {
+    after.runs.count_under(id) == 0 or was is none or contents(now)?.plan == contents(was)?.plan
+  })
+}
+
+pub fn only_trainees_play(before: State, after: State, tx: Tx) -> Bool {
+  after.runs.all_changes(before.runs, ((scenario_id, trainee_id), _, now) => {
+    scenario = after.scenarios.get(scenario_id) else return false
+    trainee_id == tx.user_id
+      and now?.owner == tx.user_id
+      and contents(scenario)?.status == :open
+      and scenario.owner != tx.user_id
+      and not is_by_teacher(tx, scenario.owner)
+  })
+}
+
+pub fn history_stands(before: State, after: State) -> Bool {
+  after.runs.all_changes(before.runs, (_, was, now) => {
+    earlier = contents(was) else return true
+    contents(now) is some(later) and continues(earlier, later)
+  })
+}
+
+pub fn choice_comes_last(before: State, after: State) -> Bool {
+  after.runs.all_changes(before.runs, ((scenario_id, _), was, now) => {
+    // Once there's a choice, `history_stands` keeps the first run as it is.
+    if contents(was)?.choice is not none { return true }
+    run = contents(now) else return true
+    week_count = contents(after.scenarios.get(scenario_id))?.plan.weeks.size else return false
+    if run.choice is none {
+      run.first_orders.size <= week_count
+    } else {
+      run.first_orders.size == week_count
+    }
+  })
+}
+
+fn is_by_teacher(tx: Tx, author_id: Str) -> Bool {
+  tx.role >= Role.admin.rank() or (tx.role >= Role.instructor.rank() and tx.user_id == author_id)
+}
+
+// Whether `later` only adds to the end of `earlier`.
+fn continues(earlier: Run, later: Run) -> Bool {
+  choice = earlier.choice else return begins_with(later.first_orders, earlier.first_orders)
+  later.first_orders == earlier.first_orders
+    and later.choice?.explanation == choice.explanation
+    and later.choice?.rewind?.week == choice.rewind?.week
+    and begins_with(later.choice?.rewind?.orders else [], choice.rewind?.orders else [])
+}
+
+fn begins_with(orders: [Quantity], start: [Quantity]) -> Bool {
+  orders.size >= start.size and orders[..start.size] == start
+}
+
+// This opens anyone's row. The claim in main.stet stops all but `State.rules` from reaching it.
+fn contents<T: Copy + Owned>(row: Private<T>?) -> T? {
+  stored = try row
+  stored.read(private_rows.read_as(stored.owner))
+}

@@ -1,0 +1,113 @@
+import calls { Edit }
+import server/scenarios { TestClient, anonymous }
+import ../share/plan { gloves }
+import ./account { joined, signed_in }
+import ./main { play }
+import ./teaching { as_seen, instructor, opened, set_is_open, titled }
+
+with scenarios
+
+// In `gloves`, these go 25 short in week 3 and lose 30 in week 4, which leaves 815 points.
+pub const first_orders: List<Quantity> = [10, 60, 130, 7]
+
+pub fn progress_of(trainee: TestClient, id: Str) -> Progress {
+  trainee.send(Server.training.one(id)).progress else panic("they haven't started")
+}
+
+// Starts the scenario if need be, and places these orders from the week that's due.
+pub fn place_orders(trainee: TestClient, id: Str, orders: [Quantity]) {
+  trainee.send(Server.training.start(id))
+  for quantity in orders {
+    trainee.send(Server.training.order(id, progress_of(trainee, id).turn, quantity))
+  }
+}
+
+// Plays `gloves` to the end. The replay has no shortage or loss, and its rewind costs 45 points.
+pub fn finish_with_rewind(trainee: TestClient, id: Str) {
+  place_orders(trainee, id, first_orders)
+  trainee.send(Server.training.choose(id, 2, "I ignored the buses."))
+  place_orders(trainee, id, [90, 45, 0])
+}
+
+test "a scenario is revealed a week at a time, and its closing note only at the end" {
+  play(() => {
+    (ann, id) = (joined("Ann"), opened(instructor()))
+    expect ann.send(Server.training.one(id)).reports.is_empty()
+
+    place_orders(ann, id, [])
+    expect ann.send(Server.training.one(id)).reports == ["All is quiet."]
+    expect progress_of(ann, id).first.weeks.is_empty()
+
+    place_orders(ann, id, [10])
+    expect ann.send(Server.training.one(id)).reports == ["All is quiet.", "Buses are on their way."]
+    expect progress_of(ann, id).first.weeks.map(week => week.demand) == [20]
+
+    place_orders(ann, id, [60, 130, 7])
+    ann.send(Server.training.choose(id, 4, "The last order was pointless."))
+    expect ann.send(Server.training.one(id)).closing_note is none
+    place_orders(ann, id, [0])
+    expect ann.send(Server.training.one(id)).closing_note == "The buses were the warning."
+  })
+}
+
+test "a rewind keeps the earlier orders and the whole first run, and can't be had twice" {
+  play(() => {
+    (ann, id) = (joined("Ann"), opened(instructor()))
+    finish_with_rewind(ann, id)
+    expect ann.send(Server.training.choose(id, 1, "Again.")) fails e
+      and e.message == "You've already used your one rewind."
+    ann.send(Server.training.start(id))
+
+    progress = progress_of(ann, id)
+    expect progress.first.weeks.map(week => week.ordered) == [10, 60, 130, 7]
+    expect progress.current().weeks.map(week => week.ordered) == [10, 90, 45, 0]
+    expect progress.final_points() == some(955)
+  })
+}
+
+test "nobody can play a draft, their own scenario, or one that they haven't started" {
+  play(() => {
+    (ida, ann) = (instructor(), joined("Ann"))
+    (draft, id) = (ida.send(Server.teaching.add(gloves)), opened(ida))
+    expect ann.send(Server.training.list()).map(it => it.id) == [copy id]
+    expect ann.send(Server.training.one(draft)) fails e and e.kind is :not_found
+    expect ann.send(Server.training.start(draft)) fails e and e.kind is :not_found
+    for teacher in [copy ida, signed_in("admin")] {
+      expect teacher.send(Server.training.start(id)) fails e and e.kind is :not_found
+    }
+
+    expect anonymous().send(Server.training.one(id)) fails e and e.kind is :signed_out
+    expect ann.send(Server.training.order(id, Turn { stage: :first_run, week: 1 }, 5)) fails e
+      and e.message == "Start the scenario first."
+  })
+}
+
+test "closing a scenario pauses its runs and hides it from the rest, until it's reopened" {
+  play(() => {
+    (ida, ann, bo) = (instructor(), joined("Ann"), joined("Bo"))
+    id = opened(ida)
+    place_orders(ann, id, first_orders)
+    set_is_open(ida, id, false)
+    expect ann.send(Server.training.choose(id, 1, "Too late.")) fails e
+      and e.message.contains("has closed this scenario")
+    expect progress_of(ann, id).first.weeks.size == 4
+    expect bo.send(Server.training.list()).is_empty()
+    expect bo.send(Server.training.start(id)) fails e and e.kind is :not_found
+
+    set_is_open(ida, id, true)
+    ann.send(Server.training.choose(id, none, "In time."))
+    expect progress_of(ann, id).final_points() == some(815)
+  })
+}
+
+test "a scenario can't be edited or deleted once a trainee has started it" {
+  play(() => {
+    ida = instructor()
+    id = opened(ida)
+    place_orders(joined("Ann"), id, [])
+    expect ida.send(Server.teaching.update(id, Edit.of(gloves, titled("Storm")))) fails e
+      and e.message.contains("A trainee has started")
+    expect ida.send(Server.teaching.delete(as_seen(ida, id))) fails e
+      and e.message.contains("A trainee has started")
+  })
+}
