@@ -1,21 +1,25 @@
 // The part of a scenario that a trainee has reached. All that they're sent is made from this.
 import ./plan { Brief, Plan, Quantity }
 import ./run { Run }
+import ./score
 
 pub data Revealed {
   brief: Brief,
   week_count: Size,
   demand: List<Quantity>,  // of the weeks that they've played
   reports: List<Text>,     // of those weeks, and the one that they're ordering for
-  closing_note: Text?,
+  debrief: Debrief?,       // once they've finished
 }
+
+// The best score depends on every week's demand, so it's as secret as they are.
+pub data Debrief { closing_note: Text, best_points: Int }
 
 // `run` is none until the trainee starts.
 pub fn Revealed.of(plan: Plan, run: Run?) -> Revealed {
   claim result.demand.size == (run?.first_orders.size else 0)
   claim every i, demand in result.demand { demand == plan.weeks[i].demand }
   claim result.reports.size <= (if run is none { 0 } else { result.demand.size + 1 })
-  claim if run?.choice is none { result.closing_note is none }
+  claim if run?.choice is none { result.debrief is none }
 
   week_count = plan.weeks.size
   played = run?.first_orders.size else 0
@@ -26,6 +30,10 @@ pub fn Revealed.of(plan: Plan, run: Run?) -> Revealed {
     week_count,
     demand: plan.weeks[..played].map(week => week.demand),
     reports: plan.weeks[..reached].map(week => week.report),
-    closing_note: if is_finished { plan.closing_note } else { none },
+    debrief: if is_finished { debrief_of(plan) } else { none },
   }
+}
+
+fn debrief_of(plan: Plan) -> Debrief {
+  Debrief { closing_note: plan.closing_note, best_points: score.best_score(plan).points }
 }

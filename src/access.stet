@@ -3,7 +3,7 @@
 import calls
 import server/backend { User }
 import server/private_rows { Private }
-import ../share/plan { Status }
+import ../share/plan { Passage, Status }
 import ../share/revealed { Revealed }
 import ../share/run { Run }
 import ./roles { Role }
@@ -39,10 +39,49 @@ pub fn scenario(db: State, user: User, id: Str) -> TaughtScenario {
   TaughtScenario { author_id: stored.owner, scenario: found }
 }
 
+// ## Runs
+
+// A trainee's run and the feedback on it, which is empty if there's none yet.
+pub data Work { trainee_id: Text, run: Run, feedback: Passage }
+
+// Returns none unless it's the user's own work, or they teach the scenario.
+pub fn find_work(db: State, user: User, id: Str, trainee_id: Str) -> Work? {
+  claim if result is some(found) { found.trainee_id == trainee_id }
+  claim if result is not none and trainee_id != user.id {
+    user.role >= Role.admin.rank()
+      or (user.role >= Role.instructor.rank() and db.scenarios.row(id)?.owner == user.id)
+  }
+
+  author_id = try db.scenarios.get(id)?.owner
+  if trainee_id != user.id and not teaches(user, author_id) { return none }
+
+  reader = private_rows.read_as(trainee_id)
+  run = try (try db.runs.get((id, trainee_id))).read(reader)
+  feedback: Passage = if db.feedback.get((id, trainee_id)) is some(stored) {
+    stored.read(reader) else ""
+  } else {
+    ""
+  }
+
+  Work { trainee_id, run, feedback }
+}
+
+pub fn work(db: State, user: User, id: Str, trainee_id: Str) -> Work {
+  find_work(db, user, id, trainee_id)
+    else fail calls.not_found("They haven't started this scenario.")
+}
+
+pub fn class_work(db: State, user: User, id: Str) -> List<Work> {
+  db.runs.all()
+    .under(id)
+    .keys()
+    .filter_map(((_, trainee_id)) => find_work(db, user, id, trainee_id))
+}
+
 // ## Playing
 
 // A trainee's place in a scenario: their own run, and as much of the scenario as that has reached.
-pub data Seat { status: Status, revealed: Revealed, run: Run? }
+pub data Seat { status: Status, revealed: Revealed, run: Run?, feedback: Text }
 
 // Returns none if the scenario isn't one that the user can play or has played.
 pub fn find_seat(db: State, user: User, id: Str) -> Seat? {
@@ -58,14 +97,10 @@ pub fn find_seat(db: State, user: User, id: Str) -> Seat? {
   if teaches(user, stored.owner) or user.id == stored.owner { return none }
 
   Scenario { plan, status } = try stored.read(private_rows.read_as(stored.owner))
-  run: Run? = if db.runs.get((id, user.id)) is some(own) {
-    own.read(private_rows.read_as(user.id))
-  } else {
-    none
-  }
-
+  own = find_work(db, user, id, user.id)
+  run = own?.run
   if status is not :open and run is none { return none }
-  Seat { status, revealed: Revealed.of(plan, run), run }
+  Seat { status, revealed: Revealed.of(plan, run), run, feedback: own?.feedback else "" }
 }
 
 pub fn seat(db: State, user: User, id: Str) -> Seat {

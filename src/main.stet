@@ -18,7 +18,12 @@ import ./routes
 import ./state { database }
 
 // Only these can look inside a private row. Those in access.stet each claim whom they read it for.
-claim never uses private_rows.read_as except [access.taught, access.find_seat, state.State.rules]
+claim never uses private_rows.read_as except [
+  access.taught,
+  access.find_work,
+  access.find_seat,
+  state.State.rules,
+]
 
 fn main() {
   system.private_file_modes()  // so that this machine's other users can't read what it saves

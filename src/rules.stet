@@ -52,6 +52,14 @@ pub fn choice_comes_last(before: State, after: State) -> Bool {
   })
 }
 
+pub fn feedback_follows_finish(before: State, after: State, tx: Tx) -> Bool {
+  after.feedback.all_changes(before.feedback, ((scenario_id, trainee_id), _, now) => {
+    scenario = after.scenarios.get(scenario_id) else return false
+    run = contents(after.runs.get((scenario_id, trainee_id))) else return false
+    is_by_teacher(tx, scenario.owner) and now?.owner == trainee_id and is_finished(run)
+  })
+}
+
 fn is_by_teacher(tx: Tx, author_id: Str) -> Bool {
   tx.role >= Role.admin.rank() or (tx.role >= Role.instructor.rank() and tx.user_id == author_id)
 }
@@ -63,6 +71,12 @@ fn continues(earlier: Run, later: Run) -> Bool {
     and later.choice?.explanation == choice.explanation
     and later.choice?.rewind?.week == choice.rewind?.week
     and begins_with(later.choice?.rewind?.orders else [], choice.rewind?.orders else [])
+}
+
+fn is_finished(run: Run) -> Bool {
+  choice = run.choice else return false
+  rewind = choice.rewind else return true
+  rewind.week - 1 + rewind.orders.size == run.first_orders.size
 }
 
 fn begins_with(orders: [Quantity], start: [Quantity]) -> Bool {

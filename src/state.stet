@@ -4,7 +4,7 @@ import server/members
 import server/private_rows { Private }
 import server/saved_state
 import server/store
-import ../share/plan { Plan, Status }
+import ../share/plan { Passage, Plan, Status }
 import ../share/run { Run }
 import ./roles { Role }
 import ./rules
@@ -21,8 +21,9 @@ pub type State {
   // By id. Each belongs to its author.
   pub scenarios: store.Table<Text, Private<Scenario>> = store.Table(),
 
-  // By scenario and trainee. Each belongs to its trainee.
+  // By scenario and trainee. Each row belongs to its trainee.
   pub runs: store.Table<(Text, Text), Private<Run>> = store.Table(),
+  pub feedback: store.Table<(Text, Text), Private<Passage>> = store.Table(),
 }
 
 pub State is store.Tables
@@ -46,7 +47,8 @@ pub State is saved_state.Stored {
   // This runs after every change, and nothing is saved if a rule is broken. `proved require` has
   // the prover show that no mutation can break one, including any that's added later.
   fn rules(before: State, after: State, edit tx: saved_state.Tx) {
-    State { names, scenarios: _, runs: _ } = after  // A new table has to be listed here.
+    // A new table has to be listed here.
+    State { names, scenarios: _, runs: _, feedback: _ } = after
 
     only_own_name = names.all_changes(before.names, (member_id, _, _) => member_id == tx.user_id)
     tx.guard_rule(
@@ -83,5 +85,11 @@ pub State is saved_state.Stored {
       rules.choice_comes_last(before, after),
     )
     proved require kept_order
+
+    kept_feedback = tx.keeps_rule(
+      "only those who teach a scenario give feedback, and only on a finished run",
+      rules.feedback_follows_finish(before, after, tx),
+    )
+    proved require kept_feedback
   }
 }

@@ -143,3 +143,22 @@ test "a first run has one order a week, and the choice comes after the last" {
   expect not may_become(ordered([1, 2, 3, 4]), ordered([1, 2, 3, 4, 5]))
   expect not may_become(ordered([1, 2, 3]), Run { ..chosen(none), first_orders: [1, 2, 3] })
 }
+
+fn may_give_feedback(run: Run, user_id: Str, role: Role, owner: Str = "ann") -> Bool {
+  is_allowed(
+    with_run(run),
+    user_id,
+    role,
+    db => db.feedback.put(("flood", "ann"), Private<Passage>(owner, "Good.")),
+  )
+}
+
+test "only those who teach a scenario give feedback, and only on a finished run" {
+  finished = each(chosen(none), chosen(Rewind { week: 3, orders: [0, 0] }))
+  expect may_give_feedback(finished, "ida", :instructor)
+  expect not may_give_feedback(finished, "ida", :instructor, owner: "bo")
+  expect not may_give_feedback(finished, "jo", :instructor)
+  expect not may_give_feedback(finished, "ann", :trainee)
+  expect not may_give_feedback(ordered([1, 2, 3, 4]), "ida", :instructor)
+  expect not may_give_feedback(chosen(Rewind { week: 3, orders: [0] }), "ida", :instructor)
+}

@@ -4,6 +4,7 @@ import server/backend { User }
 import server/private_rows { Private }
 import ../share/plan { Brief, Quantity, Status }
 import ../share/progress { Progress }
+import ../share/revealed { Debrief }
 import ../share/run { Explanation, Run, Turn, WeekNumber }
 import ./access
 import ./access { Seat }
@@ -17,7 +18,8 @@ pub data Exercise {
   week_count: Int,
   reports: List<Text>,
   progress: Progress?,
-  closing_note: Text?,
+  debrief: Debrief?,
+  feedback: Text,
 }
 
 fn shown(id: Str, seat: Seat) -> Exercise {
@@ -29,7 +31,8 @@ fn shown(id: Str, seat: Seat) -> Exercise {
     week_count: known.week_count,
     reports: known.reports,
     progress: seat.run.map(run => Progress.of(known.brief, known.week_count, known.demand, run)),
-    closing_note: known.closing_note,
+    debrief: known.debrief,
+    feedback: seat.feedback,
   }
 }
 

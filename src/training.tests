@@ -44,9 +44,10 @@ test "a scenario is revealed a week at a time, and its closing note only at the 
 
     place_orders(ann, id, [60, 130, 7])
     ann.send(Server.training.choose(id, 4, "The last order was pointless."))
-    expect ann.send(Server.training.one(id)).closing_note is none
+    expect ann.send(Server.training.one(id)).debrief is none
     place_orders(ann, id, [0])
-    expect ann.send(Server.training.one(id)).closing_note == "The buses were the warning."
+    expect ann.send(Server.training.one(id)).debrief
+      == Debrief { closing_note: "The buses were the warning.", best_points: 1_000 }
   })
 }
 

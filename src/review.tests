@@ -1,0 +1,76 @@
+import server/scenarios { TestClient }
+import ./account { joined, signed_in }
+import ./main { play }
+import ./people { invited }
+import ./teaching { instructor, opened }
+import ./training { finish_with_rewind, first_orders, place_orders }
+
+with scenarios
+
+pub fn write_feedback(teacher: TestClient, id: Str, trainee_id: Str, text: Passage) {
+  _ = teacher.send(Server.review.give_feedback(id, trainee_id, Edit<Passage>.of("", text)))
+}
+
+test "the class list has each trainee's stage, and only the scores that are settled" {
+  play(() => {
+    ida = instructor()
+    (id, other_id) = (opened(ida), opened(ida))
+    finish_with_rewind(joined("Ann"), id)
+    place_orders(joined("Bo"), id, first_orders)
+    place_orders(joined("Cy"), id, [5])
+    place_orders(joined("Di"), other_id, [5])
+
+    standings = ida.send(Server.review.standings(id)).sorted_by(it => it.name)
+    expect standings.map(it => it.name) == ["Ann", "Bo", "Cy"]
+    expect standings.map(it => it.stage) == [:finished, :choosing, :first_run]
+    expect standings.map(it => it.first_points) == [some(815), some(815), none]
+    expect standings.map(it => it.final_points) == [some(955), none, none]
+    expect standings[0].rewound_to == some(2) and standings[0].explanation == "I ignored the buses."
+  })
+}
+
+test "feedback waits for the finish, and then reaches its trainee alone" {
+  play(() => {
+    (ida, (ann, ann_id), bo) = (instructor(), invited("Ann"), joined("Bo"))
+    id = opened(ida)
+    expect write_feedback(ida, id, ann_id, "Hello.") fails e and e.kind is :not_found
+    place_orders(ann, id, [])
+    expect write_feedback(ida, id, ann_id, "Week 3 is 90.") fails e
+      and e.message == "Feedback has to wait until they've finished."
+
+    finish_with_rewind(ann, id)
+    finish_with_rewind(bo, id)
+    write_feedback(ida, id, ann_id, "Well spotted.")
+    expect write_feedback(signed_in("admin"), id, ann_id, "Unseen.") fails e
+      and e.code == "changed_elsewhere"
+    expect ann.send(Server.training.one(id)).feedback == "Well spotted."
+    expect bo.send(Server.training.one(id)).feedback == ""
+  })
+}
+
+test "neither a trainee nor another instructor can review a run" {
+  play(() => {
+    (id, (ann, ann_id)) = (opened(instructor()), invited("Ann"))
+    finish_with_rewind(ann, id)
+    strangers: List<(TestClient, calls.CallErrorKind)> = [
+      (ann, :forbidden),
+      (joined("Bo"), :forbidden),
+      (instructor("Jo"), :not_found),
+    ]
+    for (stranger, kind) in strangers {
+      expect stranger.send(Server.review.standings(id)) fails e and e.kind == kind
+      expect stranger.send(Server.review.one(id, ann_id)) fails e and e.kind == kind
+      expect write_feedback(stranger, id, ann_id, "Top marks.") fails e and e.kind == kind
+    }
+  })
+}
+
+test "an instructor who is made a trainee loses their class, and still can't play their scenario" {
+  play(() => {
+    (ida, ida_id) = invited("Ida", :instructor)
+    id = opened(ida)
+    signed_in("admin").send(Server.people.set_role(ida_id, :trainee))
+    expect ida.send(Server.review.standings(id)) fails e and e.kind is :forbidden
+    expect ida.send(Server.training.start(id)) fails e and e.kind is :not_found
+  })
+}
