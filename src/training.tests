@@ -1,4 +1,6 @@
 import calls { Edit }
+import tasks
+import server/scenarios
 import server/scenarios { TestClient, anonymous }
 import ../share/plan { gloves }
 import ./account { joined, signed_in }
@@ -110,5 +112,84 @@ test "a scenario can't be edited or deleted once a trainee has started it" {
       and e.message.contains("A trainee has started")
     expect ida.send(Server.teaching.delete(as_seen(ida, id))) fails e
       and e.message.contains("A trainee has started")
+  })
+}
+
+// ## At the same time
+
+test "of five orders for the same week, just one is placed" {
+  play(() => {
+    (ann, id) = (joined("Ann"), opened(instructor()))
+    place_orders(ann, id, [])
+    simulate(only: [], () => {
+      turn = Turn { stage: :first_run, week: 1 }
+      quantities: List<Quantity> = [10, 20, 30, 40, 50]
+      replies =
+        tasks.map_index(5, i => ann.post_call(Server.training.order(id, turn, quantities[i])))
+      expect replies.count(reply => reply.status() == 200) == 1
+      winner = replies.find_where(reply => reply.status() == 200) else never
+      expect progress_of(ann, id).first.weeks.map(week => week.ordered) == [quantities[winner]]
+    })
+  })
+}
+
+test "of three rewinds at once, just one is made" {
+  play(() => {
+    (ann, id) = (joined("Ann"), opened(instructor()))
+    place_orders(ann, id, first_orders)
+    simulate(only: [], () => {
+      weeks: List<WeekNumber> = [1, 2, 3]
+      replies = tasks.map_index(3, i => ann.post_call(Server.training.choose(id, weeks[i], "Now.")))
+      expect replies.count(reply => reply.status() == 200) == 1
+      winner = replies.find_where(reply => reply.status() == 200) else never
+      expect progress_of(ann, id).rewound_to == some(winner + 1)
+    })
+  })
+}
+
+test "if a scenario is deleted as a trainee starts it, just one of them succeeds" {
+  play(() => {
+    (ida, ann) = (instructor(), joined("Ann"))
+    id = opened(ida)
+    seen = as_seen(ida, id)
+    simulate(only: [], () => {
+      replies = tasks.map_index(2, i => {
+        if i == 0 {
+          ann.post_call(Server.training.start(id))
+        } else {
+          ida.post_call(Server.teaching.delete(seen))
+        }
+      })
+
+      has_started = replies[0].status() == 200
+      expect has_started != (replies[1].status() == 200)
+      expect ann.send(Server.training.list()).size == if has_started { 1 } else { 0 }
+    })
+  })
+}
+
+// ## When the server fails
+
+test "an order is placed once, even if the server crashes or its disk fails" {
+  play(() => {
+    (ann, id) = (joined("Ann"), opened(instructor()))
+    place_orders(ann, id, [10])
+    same_call = ann.with_header("idempotency-key", "second-order")
+    ordering = Server.training.order(id, Turn { stage: :first_run, week: 2 }, 60)
+    _ = simulate(() => same_call.post_call(ordering))
+    same_call.send(ordering)
+    expect progress_of(ann, id).first.weeks.map(week => week.ordered) == [10, 60]
+  })
+}
+
+test "a restart keeps both runs, and doesn't give the rewind back" {
+  play(() => {
+    (ann, id) = (joined("Ann"), opened(instructor()))
+    finish_with_rewind(ann, id)
+    before = progress_of(ann, id)
+    scenarios.kill()
+    scenarios.start([])
+    expect progress_of(ann, id) == before
+    expect ann.send(Server.training.choose(id, 1, "Again.")) fails e and e.kind is :invalid
   })
 }
