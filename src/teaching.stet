@@ -6,6 +6,7 @@ import ../share/plan { Brief, Plan, Status }
 import ./access
 import ./access { TaughtScenario }
 import ./account
+import ./examples { Example }
 import ./state { Scenario, State }
 
 pub data ListedScenario {
@@ -51,6 +52,10 @@ export mutation add(user: User, edit db: State, edit tx: Tx, plan: Plan) -> Text
   id = tx.new_id()
   db.scenarios.insert(id, Private(user.id, Scenario { plan, status: :draft }))
   id
+}
+
+export mutation add_example(user: User, edit db: State, edit tx: Tx, example: Example) -> Text {
+  add(user, edit db, edit tx, example.plan())
 }
 
 export mutation update(user: User, edit db: State, id: Text, change: Edit<Plan>) -> Plan {

@@ -1,5 +1,6 @@
 import server/scenarios { TestClient, anonymous }
 import ../share/plan { gloves }
+import ../share/score
 import ./account { joined, signed_in }
 import ./main { play }
 import ./people { invited }
@@ -79,5 +80,16 @@ test "an admin's edit keeps the author, whose old screen can't undo it or act on
     expect ida.send(Server.teaching.set_open(old_screen, true)) fails e
       and e.code == "changed_elsewhere"
     expect ida.send(Server.teaching.delete(old_screen)) fails e and e.code == "changed_elsewhere"
+  })
+}
+
+test "each example can be played without a shortage, and only an instructor can load one" {
+  play(() => {
+    (ida, ann) = (instructor(), joined("Ann"))
+    for example in Example.all {
+      loaded = ida.send(Server.teaching.one(ida.send(Server.teaching.add_example(example))))
+      expect loaded.status is :draft and score.best_score(loaded.plan).points == 1_000
+      expect ann.send(Server.teaching.add_example(example)) fails e and e.kind is :forbidden
+    }
   })
 }
