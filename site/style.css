@@ -21,3 +21,21 @@ fieldset[name=code] { display: contents }
   letter-spacing: 0.07em;
   text-transform: uppercase;
 }
+
+/* Text that a person wrote, with their line breaks. */
+.passage { max-width: 70ch; line-height: 1.6; white-space: pre-line; overflow-wrap: anywhere }
+
+.back-link {
+  display: inline-flex;
+  align-items: center;
+  gap: 0.35rem;
+  width: fit-content;
+  color: var(--muted-foreground);
+  text-decoration: none;
+}
+
+.back-link:hover { color: var(--foreground) }
+.back-link + header { margin-top: 0.5rem }
+
+.scoring { display: flex; flex-wrap: wrap; gap: 0.5rem; padding: 0; list-style: none }
+.scoring li { margin: 0; padding: 0.35rem 0.8rem; border-radius: 1rem; background: var(--secondary) }

@@ -15,6 +15,7 @@ pub data ListedScenario {
   week_count: Int,
   status: Status,
   author: Text,
+  started: Int,
 }
 
 // Gives the scenarios that the user teaches, newest first. A trainee has none.
@@ -28,6 +29,7 @@ export query list(user: User, db: State) -> List<ListedScenario> {
       week_count: scenario.plan.weeks.size,
       status: scenario.status,
       author: account.name_of(db, row.value().owner),
+      started: db.runs.count_under(row.key()),
     })
   }
 

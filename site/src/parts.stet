@@ -1,0 +1,43 @@
+// Small pieces that several screens draw.
+import icons { Icon }
+import ../../share/plan { Brief, Status }
+
+pub fn weeks_text(count: Int) -> Text { count.with_noun("week", "weeks") }
+
+pub fn points_text(points: Int) -> Text {
+  "{points.with_commas()} {if points == 1 { "point" } else { "points" }}"
+}
+
+pub view BackLink(href: Href, label: Str) {
+  <a class="back-link" href={href}><Icon name={icons.arrow_left}/>{label}</a>
+}
+
+pub view StatusBadge(status: Status) {
+  <span class="badge" class.success={status is :open} class.warning={status is :draft}>{status.label}</span>
+}
+
+// One figure in a `<dl class="stats">`.
+pub view Stat(label: Str, value: Str, note: Str = "", ...div) {
+  <div ...>
+    <dt>{label}</dt>
+    <dd>{value}</dd>
+    if not note.is_empty() { <dd class="muted">{note}</dd> }
+  </div>
+}
+
+// The figures that a trainee plans around, and how they're scored.
+pub view Terms(brief: Brief, week_count: Int) {
+  Brief { supply, depot, scoring, .. } = brief
+  <dl class="stats terms">
+    <Stat label="Length" value={weeks_text(week_count)}/>
+    <Stat label="Opening stock" value={supply.amount(depot.opening_stock)}/>
+    <Stat label="Storage limit" value={supply.amount(depot.storage_limit)}/>
+    <Stat label="Delivery delay" value={if depot.delay == 0 { "None" } else { weeks_text(depot.delay) }}/>
+  </dl>
+  <ul class="scoring">
+    <li>"Start with " <b>{points_text(scoring.starting_points)}</b></li>
+    <li><b class="danger">"−{scoring.per_unit_short.with_commas()}"</b> " for each {supply.unit} short"</li>
+    <li><b class="warning">"−{scoring.per_unit_lost.with_commas()}"</b> " for each {supply.unit} lost"</li>
+    <li><b class="primary">"−{scoring.per_week_rewound.with_commas()}"</b> " for each week rewound"</li>
+  </ul>
+}

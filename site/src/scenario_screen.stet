@@ -1,0 +1,75 @@
+// An instructor's screen for one scenario.
+import calls
+import icons { Icon }
+import router
+import widgets/dialog
+import widgets/menus
+import widgets/toasts
+import ../../share/plan { Brief, Name, Plan, Status }
+import ../../src/review
+import ../../src/teaching { ShownScenario }
+import ./layout { Shell }
+import ./parts { BackLink, StatusBadge }
+import ./plan_overview { PlanOverview }
+
+view ScenarioScreen(id: Text) at "/scenarios/{id}" in Shell {
+  live scenario = await Server.teaching.one(id)
+  live standings = await Server.review.standings(id)
+  live brief = @scenario.plan.brief
+
+  <title>{@brief.title}</title>
+  <BackLink href="/" label="Scenarios"/>
+  <header>
+    <hgroup>
+      <h1>{@brief.title}</h1>
+      <p><StatusBadge status={@scenario.status}/> " {status_note(@scenario.status)}"</p>
+    </hgroup>
+    <Actions scenario={@scenario} is_started={not @standings.is_empty()}/>
+  </header>
+  <PlanOverview plan={@scenario.plan}/>
+}
+
+table status_note(status: Status) -> Str {
+  :draft  => "Trainees can't see it yet."
+  :open   => "Every trainee can play it."
+  :closed => "Runs are paused, and nobody new can start."
+}
+
+view Actions(scenario: ShownScenario, is_started: Bool) {
+  live decision = calls.deciding_on(scenario)
+
+  action make_copy() {
+    skip if running
+
+    title = Name.of("Copy of {scenario.plan.brief.title}") else scenario.plan.brief.title
+    id = await Server.teaching.add(Plan { ..scenario.plan, brief: Brief { ..scenario.plan.brief, title } })
+    router.push("/scenarios/{id}")
+    toasts.show("This is your copy.", kind: :success)
+  }
+
+  action delete() {
+    skip if running
+
+    if await dialog.confirm("Delete {scenario.plan.brief.title}?", accept: "Delete", is_destructive: true) {
+      await Server.teaching.delete(@decision.seen)
+      router.push("/")
+    }
+  }
+
+  <div class="row">
+    <menus.Menu aria-label="More" class="icon">
+      view label() { <Icon name={icons.ellipsis}/> }
+      <menus.MenuItem on.click={make_copy()}>"Make a copy"</menus.MenuItem>
+      if not is_started { <menus.MenuItem on.click={delete()}>"Delete…"</menus.MenuItem> }
+    </menus.Menu>
+    if scenario.status is :open {
+      <button on.click={await Server.teaching.set_open(@decision.seen, false)}>
+        <Icon name={icons.lock}/>"Close"
+      </button>
+    } else {
+      <button class="primary" on.click={await Server.teaching.set_open(@decision.seen, true)}>
+        "Open to trainees"
+      </button>
+    }
+  </div>
+}

@@ -1,0 +1,78 @@
+// An instructor's list of scenarios, and their screen for one of them.
+import test_tabs { css }
+import server/scenarios
+import ../share/plan { gloves }
+import ./account { joined }
+import ./main { play }
+import ./teaching { instructor, opened, titled }
+import ./training { place_orders }
+
+with scenarios, test_tabs
+
+test "an instructor loads an example, opens it to trainees and closes it" {
+  play(() => {
+    (tab, ann) = (instructor().open_tab("/"), joined("Ann"))
+    expect tab.has_text(css(".empty"), "There are no scenarios yet.")
+    tab.click("Start from an example")
+    tab.click("Gloves in a flood")
+    expect tab.texts(css("h1")) == ["Floods in the Maren Delta"] and tab.is_visible("Draft")
+
+    tab.click("Open to trainees")
+    expect ann.send(Server.training.list()).size == 1
+    tab.click("Close")
+    expect tab.is_visible("Closed") and ann.send(Server.training.list()).is_empty()
+  })
+}
+
+test "the list gives each scenario's status and how many have started, newest first" {
+  play(() => {
+    ida = instructor()
+    id = opened(ida)
+    _ = ida.send(Server.teaching.add(titled("Storm")))
+    for name in ["Ann", "Bo"] { place_orders(joined(name), id, []) }
+    tab = ida.open_tab("/")
+    expect tab.texts(css(".taught h2")) == ["Storm", "Flood"]
+    expect tab.texts(css(".taught .badge")) == ["Draft", "Open"]
+    expect tab.texts(css(".taught footer span")) == ["0 started", "By Ida", "2 started", "By Ida"]
+  })
+}
+
+test "a draft shows its terms and its hidden weeks" {
+  play(() => {
+    ida = instructor()
+    tab = ida.open_tab("/scenarios/{ida.send(Server.teaching.add(gloves))}")
+    expect tab.texts(css(".terms dd")) == ["4 weeks", "50 boxes", "100 boxes", "1 week"]
+    expect tab.texts(css(".scoring li")) == [
+      "Start with 1,000 points",
+      "−5 for each box short",
+      "−2 for each box lost",
+      "−15 for each week rewound",
+    ]
+    expect tab.texts(css(".hidden-weeks td:nth-child(2)")) == ["20", "35", "90", "45"]
+  })
+}
+
+test "a started scenario can be copied but not deleted, and its copy can be deleted" {
+  play(() => {
+    ida = instructor()
+    id = opened(ida)
+    place_orders(joined("Ann"), id, [])
+    tab = ida.open_tab("/scenarios/{id}")
+    tab.click("More")
+    expect not tab.is_visible("Delete…")
+    tab.click("Make a copy")
+    expect tab.texts(css("h1")) == ["Copy of Flood"] and tab.is_visible("Draft")
+
+    tab.click("More")
+    tab.click("Delete…")
+    tab.click("Delete")
+    expect tab.texts(css(".taught h2")) == ["Flood"]
+  })
+}
+
+test "a trainee who opens an instructor's address is told why they can't" {
+  play(() => {
+    tab = joined("Ann").open_tab("/scenarios/{opened(instructor())}")
+    expect tab.texts(css("h1")) == ["That's only for instructors."]
+  })
+}
