@@ -59,3 +59,10 @@ pub fn perfect_run(scenario: Plan) -> List<Week> {
 }
 
 pub fn best_score(scenario: Plan) -> Score { score(scenario.brief.scoring, perfect_run(scenario)) }
+
+// The score of someone who never reacts, and orders the first week's demand every week.
+pub fn steady_score(scenario: Plan) -> Score {
+  demand = scenario.demand()
+  orders = List.filled(demand.size, demand[0])
+  score(scenario.brief.scoring, ledger.play(scenario.brief.depot, demand, orders))
+}

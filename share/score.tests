@@ -16,6 +16,9 @@ test "a perfect run orders just what each week will be missing" {
   expect best_score(gloves).points == 1_000
 }
 
+// Steady orders of 20 go 55 short in week 3, and 25 in week 4.
+expect steady_score(gloves).points == 600
+
 type Small = Int where 0 <= it <= 6
 
 test "no orders beat the best score" (

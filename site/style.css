@@ -3,6 +3,13 @@
 /* The build works out the page's colors from this one. `stet doc PAGE-PARTS.look` has the other settings, and the classes. */
 @palette { color: #0f766e }
 
+:root {
+  --color-short: light-dark(#dc2626, #f87171);
+  --color-lost: light-dark(#e8a013, #fbbf24);
+  --color-first: light-dark(#7c3aed, #b79cff);
+  --color-replay: light-dark(#0d9488, #2dd4bf);
+}
+
 .sign-in { width: 100%; max-width: 24rem; margin-inline: auto }
 .signed-out { visibility: hidden }
 .sign-in-again { width: 26rem; border: 0; background: none; box-shadow: none }

@@ -17,7 +17,7 @@ const flood = Plan {
     story: "The Maren has burst its banks, and your 60-bed field hospital stands on the only dry ground for miles. Gloves come by road from the coast, and are kept in a single container. In an ordinary week the wards use about 40 boxes.",
     supply: Supply { name: "Examination gloves", unit: "box", units: "boxes" },
     depot: Depot { storage_limit: 160, opening_stock: 100, delay: 2 },
-    scoring: Scoring { starting_points: 1_000, per_unit_short: 5, per_unit_lost: 2, per_week_rewound: 20 },
+    scoring: Scoring { starting_points: 1_000, per_unit_short: 2, per_unit_lost: 1, per_week_rewound: 20 },
   },
   weeks: [
     week(38, "The tents are up. So far it's mostly cuts, sprains and people who've lost their medicines."),
@@ -40,7 +40,7 @@ const cholera = Plan {
     story: "You run the stores of a treatment center beside a border camp of 20,000 people. Fluids are heavy, so they come by barge, and only one shed is cool enough to keep them. A quiet week takes about 20 cartons.",
     supply: Supply { name: "Intravenous fluids", unit: "carton", units: "cartons" },
     depot: Depot { storage_limit: 200, opening_stock: 110, delay: 3 },
-    scoring: Scoring { starting_points: 1_000, per_unit_short: 4, per_unit_lost: 2, per_week_rewound: 15 },
+    scoring: Scoring { starting_points: 1_000, per_unit_short: 2, per_unit_lost: 1, per_week_rewound: 15 },
   },
   weeks: [
     week(18, "A rumor says that thousands more people are about to cross. Nobody can confirm it."),

@@ -3,6 +3,7 @@ import test_tabs { css }
 import server/scenarios
 import ../share/plan { gloves }
 import ./account { joined }
+import ./charts { drawn, drawn_limit }
 import ./main { play }
 import ./teaching { instructor, opened, titled }
 import ./training { place_orders }
@@ -49,6 +50,9 @@ test "a draft shows its terms and its hidden weeks" {
       "−15 for each week rewound",
     ]
     expect tab.texts(css(".hidden-weeks td:nth-child(2)")) == ["20", "35", "90", "45"]
+    expect drawn(tab, ".bar.tone-demand") == [20, 35, 90, 45]
+    expect drawn_limit(tab) == 100
+    expect tab.texts(css(".benchmarks b")) == ["1,000 points", "600 points"]
   })
 }
 

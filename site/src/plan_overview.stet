@@ -2,6 +2,7 @@
 import extra/data_table
 import fields
 import ../../share/plan { Plan }
+import ./demand_preview { DemandPreview }
 import ./parts { Terms }
 
 data WeekRow { week: Int, demand: Int, report: Text }
@@ -21,6 +22,7 @@ pub view PlanOverview(plan: Plan) {
   <Terms brief={plan.brief} week_count={plan.weeks.size}/>
   <section>
     <h2>"The hidden weeks"</h2>
+    <DemandPreview plan={plan}/>
     <data_table.Table table={@table} label="Hidden weeks" class="hidden-weeks"/>
   </section>
   if not plan.closing_note.is_blank() {
