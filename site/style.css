@@ -46,3 +46,5 @@ fieldset[name=code] { display: contents }
 
 .scoring { display: flex; flex-wrap: wrap; gap: 0.5rem; padding: 0; list-style: none }
 .scoring li { margin: 0; padding: 0.35rem 0.8rem; border-radius: 1rem; background: var(--secondary) }
+
+.editor { max-width: none }

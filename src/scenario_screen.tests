@@ -78,5 +78,7 @@ test "a trainee who opens an instructor's address is told why they can't" {
   play(() => {
     tab = joined("Ann").open_tab("/scenarios/{opened(instructor())}")
     expect tab.texts(css("h1")) == ["That's only for instructors."]
+    tab.visit("/new-scenario")
+    expect tab.texts(css("h1")) == ["That's only for instructors."]
   })
 }

@@ -22,7 +22,10 @@ view TaughtList(scenarios: [ListedScenario]) {
       <h1>"Scenarios you teach"</h1>
       <p>"Write an emergency, open it to trainees, and see what they'd do differently."</p>
     </hgroup>
-    <ExampleMenu/>
+    <div class="row">
+      <ExampleMenu/>
+      <a class="button primary" href="/new-scenario"><Icon name={icons.plus}/>"New scenario"</a>
+    </div>
   </header>
   if scenarios.is_empty() {
     <p class="empty">"There are no scenarios yet. Write your own, or start from an example."</p>

@@ -62,6 +62,9 @@ view Actions(scenario: ShownScenario, is_started: Bool) {
       <menus.MenuItem on.click={make_copy()}>"Make a copy"</menus.MenuItem>
       if not is_started { <menus.MenuItem on.click={delete()}>"Delete…"</menus.MenuItem> }
     </menus.Menu>
+    if not is_started {
+      <a class="button" href="/scenarios/{scenario.id}/edit"><Icon name={icons.pencil}/>"Edit"</a>
+    }
     if scenario.status is :open {
       <button on.click={await Server.teaching.set_open(@decision.seen, false)}>
         <Icon name={icons.lock}/>"Close"

@@ -1,0 +1,79 @@
+// The screens where an instructor writes a scenario or edits one.
+import drafts
+import editing { Draft }
+import router
+import ../../share/plan { Plan, Scoring }
+import ../../src/account
+import ../../src/review
+import ../../src/teaching
+import ./layout { Shell }
+import ./parts { BackLink }
+import ./plan_fields { PlanFields }
+
+const usual_week_count = 8
+
+const usual_scoring =
+  Scoring { starting_points: 1_000, per_unit_short: 2, per_unit_lost: 1, per_week_rewound: 20 }
+
+view NewScenarioScreen() at "/new-scenario" in Shell {
+  live is_staff = await Server.account.is_staff()
+
+  if @is_staff { <NewScenarioForm/> } else { <h1>"That's only for instructors."</h1> }
+}
+
+view NewScenarioForm() {
+  var draft = Draft<Plan>.blank().preset((edit plan) => {
+    plan.brief.scoring.set(usual_scoring)
+    for _ in 0..usual_week_count { _ = plan.weeks.add() }
+  })
+
+  <title>"New scenario"</title>
+  <BackLink href="/" label="Scenarios"/>
+  <header><h1>"New scenario"</h1></header>
+  <form
+    class="editor"
+    edits={edit @draft}
+    key={0}
+    on.submit={
+      id = await Server.teaching.add(form)
+      form.reset()
+      router.push("/scenarios/{id}")
+    }
+  >
+    <drafts.Autosave name="new scenario"/>
+    <PlanFields plan={edit @draft}/>
+    <footer>
+      <button class="primary">"Save as a draft"</button>
+      <button type="button" on.click={form.reset(); router.push("/")}>"Cancel"</button>
+    </footer>
+  </form>
+}
+
+view EditScenarioScreen(id: Text) at "/scenarios/{id}/edit" in Shell {
+  live scenario = await Server.teaching.one(id)
+  live standings = await Server.review.standings(id)
+  var draft = Draft.of(@scenario.plan)
+
+  <title>"Edit {@scenario.plan.brief.title}"</title>
+  <BackLink href="/scenarios/{id}" label={@scenario.plan.brief.title}/>
+  <header><h1>"Edit scenario"</h1></header>
+  if not @standings.is_empty() {
+    <p class="alert warning">"A trainee has started this scenario, so changes can no longer be saved."</p>
+  }
+  <form
+    class="editor"
+    edits={edit @draft}
+    key={id}
+    on.submit={
+      await Server.teaching.update(id, form)
+      router.push("/scenarios/{id}")
+    }
+  >
+    <drafts.Autosave name="scenario {id}"/>
+    <PlanFields plan={edit @draft}/>
+    <footer>
+      <button class="primary">"Save"</button>
+      <button type="button" on.click={form.reset(); router.push("/scenarios/{id}")}>"Cancel"</button>
+    </footer>
+  </form>
+}

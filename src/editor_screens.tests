@@ -1,0 +1,99 @@
+// Writing and editing a scenario through the page.
+import test_tabs { BrowserTab, css }
+import server/scenarios
+import ../share/plan { gloves }
+import ./account { joined }
+import ./main { play }
+import ./teaching { instructor, opened }
+import ./training { place_orders }
+
+with scenarios, test_tabs
+
+fn type_in_gloves(tab: BrowserTab) {
+  entries: List<(Str, Str)> = [
+    ("Title", "Flood"),
+    ("Briefing", "The river has burst its banks."),
+    ("Supply", "Gloves"),
+    ("One is a", "box"),
+    ("Several are", "boxes"),
+    ("Storage limit", "100"),
+    ("Opening stock", "50"),
+    ("Delivery delay in weeks", "1"),
+    ("Per unit short", "5"),
+    ("Per unit lost", "2"),
+    ("Per week rewound", "15"),
+    ("Closing note", "The buses were the warning."),
+  ]
+  for (label, text) in entries { tab.type(label, text) }
+
+  for _ in 0..5 { tab.click("Remove the last week") }
+  tab.click("Add a week")
+  for i, week in gloves.weeks {
+    tab.type("Demand in week {i + 1}", "{week.demand}")
+    tab.type("Report for week {i + 1}", week.report)
+  }
+}
+
+test "a new scenario is saved as it was typed, and only once if the reply is lost" {
+  play(() => {
+    ida = instructor()
+    tab = ida.open_tab("/")
+    tab.click("New scenario")
+    type_in_gloves(tab)
+    expect tab.texts(css(".benchmarks b")) == ["1,000 points", "600 points"]
+    tab.set_network(:lost_reply(1), only: "/_calls/teaching/add")
+    tab.click("Save as a draft")
+    scenarios.wait(30s)
+
+    [listed] = ida.send(Server.teaching.list()) else panic("there should be one scenario")
+    expect ida.send(Server.teaching.one(listed.id)).plan == gloves
+    expect tab.address() == "/scenarios/{listed.id}"
+  })
+}
+
+test "each mistake is explained, and nothing is saved" {
+  (label, text, message) = each(
+    ("Demand in week 2", "-3", "Enter a whole number from 0 to 99,999."),
+    ("Opening stock", "101", "The opening stock has to fit within the storage limit."),
+    ("Delivery delay in weeks", "4", "Shorten the delivery delay or add weeks"),
+    ("Per week rewound", "0", "Enter a whole number from 1 to 1,000,000."),
+  )
+
+  play(() => {
+    ida = instructor()
+    id = ida.send(Server.teaching.add(gloves))
+    tab = ida.open_tab("/scenarios/{id}/edit")
+    tab.type(label, text)
+    tab.click("Save")
+    expect tab.has_text(css("form"), message) and tab.value(label) == text
+    expect ida.send(Server.teaching.one(id)).plan == gloves
+  })
+}
+
+test "the preview warns of a shortage that no order could prevent, and the edit is saved" {
+  play(() => {
+    ida = instructor()
+    tab = ida.open_tab("/scenarios/{ida.send(Server.teaching.add(gloves))}")
+    tab.click("Edit")
+    tab.type("Demand in week 3", "112")
+    expect tab.has_text(css(".alert"), "Even perfect orders leave the wards 12 boxes short.")
+    tab.click("Save")
+    expect tab.texts(css(".hidden-weeks td:nth-child(2)")) == ["20", "35", "112", "45"]
+    expect tab.texts(css(".benchmarks b"))[0] == "940 points"
+  })
+}
+
+test "an edit is refused if a trainee starts while it's being typed" {
+  play(() => {
+    ida = instructor()
+    id = opened(ida)
+    tab = ida.open_tab("/scenarios/{id}/edit")
+    tab.type("Demand in week 1", "99")
+    place_orders(joined("Ann"), id, [])
+    tab.click("Save")
+    expect tab.has_text(css("form"), "so it can't be edited or deleted")
+    expect ida.send(Server.teaching.one(id)).plan == gloves
+    tab.click("Cancel")
+    expect not tab.is_visible("Edit")
+  })
+}
