@@ -48,3 +48,7 @@ fieldset[name=code] { display: contents }
 .scoring li { margin: 0; padding: 0.35rem 0.8rem; border-radius: 1rem; background: var(--secondary) }
 
 .editor { max-width: none }
+
+button.large { height: 2.75rem; padding-inline: 1.25rem; font-size: 1rem }
+.is-short dd { color: var(--destructive) }
+.is-lost dd { color: var(--warning) }

@@ -1,4 +1,4 @@
-// The first screen, which lists the scenarios that someone teaches.
+// The first screen, which lists the scenarios that someone teaches, and those that they can play.
 import icons { Icon }
 import router
 import widgets/menus
@@ -6,14 +6,62 @@ import ../../share/plan { Brief }
 import ../../src/account
 import ../../src/examples { Example }
 import ../../src/teaching { ListedScenario }
+import ../../src/training { Exercise }
 import ./layout { Shell }
-import ./parts { StatusBadge, weeks_text }
+import ./parts { points_text, StatusBadge, weeks_text }
 
 view HomeScreen() at "/" in Shell {
   live is_staff = await Server.account.is_staff()
   live taught = await Server.teaching.list()
+  live exercises = await Server.training.list()
 
-  if @is_staff { <TaughtList scenarios={@taught}/> }
+  if @is_staff {
+    <TaughtList scenarios={@taught}/>
+    if not @exercises.is_empty() {
+      <section>
+        <h2>"Other instructors' scenarios to play"</h2>
+        <ExerciseCards exercises={@exercises}/>
+      </section>
+    }
+  } else {
+    <header>
+      <hgroup>
+        <h1>"Your scenarios"</h1>
+        <p>"Keep a field hospital supplied, one week at a time. You get one rewind in each."</p>
+      </hgroup>
+    </header>
+    if @exercises.is_empty() {
+      <p class="empty">"Nothing is open yet. A scenario will appear here as soon as your instructor opens it."</p>
+    }
+    <ExerciseCards exercises={@exercises}/>
+  }
+}
+
+view ExerciseCards(exercises: [Exercise]) {
+  <ul class="cards exercises">
+    for exercise in exercises {
+      stage = exercise.progress?.turn.stage
+      <li class="card">
+        <span class="badge" class.success={stage == :finished} class.primary={stage != :finished}>
+          {stage?.label else "New"}
+        </span>
+        <h2><a href="/exercises/{exercise.id}">{exercise.brief.title}</a></h2>
+        <Summary brief={exercise.brief} week_count={exercise.week_count}/>
+        <footer>
+          <b>{next_step(exercise)}</b>
+          if not exercise.feedback.is_blank() { <span class="muted">"You have feedback"</span> }
+        </footer>
+      </li>
+    }
+  </ul>
+}
+
+fn next_step(exercise: Exercise) -> Text {
+  progress = exercise.progress else return "Read the briefing"
+  if progress.final_points() is some(points) { return "Final score: {points_text(points)}" }
+  if exercise.status is :closed { return "Paused by your instructor" }
+  if progress.turn.stage is :choosing { return "Decide whether to rewind" }
+  "Go on with week {progress.turn.week} of {progress.week_count}"
 }
 
 view TaughtList(scenarios: [ListedScenario]) {

@@ -1,0 +1,112 @@
+// Where a trainee plays a week: how the last one went, what they have, and the next order.
+import icons { Icon }
+import ../../share/ledger
+import ../../share/ledger { Week }
+import ../../share/plan { Brief, Quantity }
+import ../../share/progress { Progress }
+import ./parts { Stat }
+
+pub data Order { quantity: Quantity }
+
+pub view Desk(brief: Brief, progress: Progress, reports: [Text], is_paused: Bool, on.order: Order) {
+  live current = progress.current()
+  live week = progress.turn.week
+
+  <LastWeek brief={brief} week={@current.weeks.last()} points={@current.score.points}/>
+  <div class="desk">
+    <div class="card order">
+      <h2>"Week {@week} of {progress.week_count}"</h2>
+      <FieldReport text={reports.get(@week - 1) else ""}/>
+      <OrderForm key={progress.turn} brief={brief} progress={progress} is_paused={is_paused} on.order={await on.order(value)}/>
+    </div>
+    <Store brief={brief} stock={ledger.stock_after(brief.depot, @current.weeks)}/>
+    <Road brief={brief} weeks={@current.weeks} week_count={progress.week_count}/>
+  </div>
+}
+
+view LastWeek(brief: Brief, week: Week?, points: Int) {
+  <div class="outcome" role="status">
+    <p class="eyebrow">
+      if week is some(last) { "How week {last.number} went, in {brief.supply.units}" } else { "No weeks played yet" }
+    </p>
+    <dl class="stats">
+      <Stat label="Arrived" value={figure(week?.arrived)}/>
+      <Stat label="Lost, no room" value={figure(week?.lost)} class.is-lost={(week?.lost else 0) > 0}/>
+      <Stat label="Needed" value={figure(week?.demand)}/>
+      <Stat label="Used" value={figure(week?.used)}/>
+      <Stat label="Ran short" value={figure(week?.short)} class.is-short={(week?.short else 0) > 0}/>
+      <Stat label="Your points" value={points.with_commas()}/>
+    </dl>
+  </div>
+}
+
+fn figure(quantity: Quantity?) -> Text { quantity?.with_commas() else "–" }
+
+view FieldReport(text: Str) {
+  <div class="report">
+    <p class="eyebrow"><Icon name={icons.radio_tower}/>"Field report"</p>
+    <p class="passage">if text.is_blank() { "There's no news this week." } else { {text} }</p>
+  </div>
+}
+
+view OrderForm(brief: Brief, progress: Progress, is_paused: Bool, on.order: Order) {
+  week = progress.turn.week
+  arrival = week + brief.depot.delay
+  is_too_late = arrival > progress.week_count
+  <form on.submit={await on.order(form)}>
+    <div class="order-row">
+      <div>
+        <label>
+          "Order, in {brief.supply.units}"
+          <input
+            name="quantity"
+            inputmode="numeric"
+            autocomplete="off"
+            value={if is_too_late { "0" } else { "" }}
+            disabled={is_paused}
+            required
+            autofocus
+          />
+        </label>
+      </div>
+      <button class="primary large" disabled={is_paused}>"Order and play week {week}"</button>
+    </div>
+    <p class="muted hint">
+      if is_too_late {
+        "This order would arrive after the last week, so it makes no difference."
+      } else {
+        "This order arrives at the start of week {arrival}."
+      }
+    </p>
+  </form>
+}
+
+const shelf_places = 40
+
+view Store(brief: Brief, stock: Int) {
+  // This rounds up, so that the shelves only look empty when they are.
+  filled = (stock * shelf_places).ceil_div(brief.depot.storage_limit)
+  <div class="card store">
+    <h2><Icon name={icons.warehouse}/>"In the store"</h2>
+    <p><b class="stock" class.danger={stock == 0}>{stock.with_commas()}</b> " of {brief.supply.amount(brief.depot.storage_limit)}"</p>
+    <div class="shelves" aria-hidden="true">
+      for place in 0..shelf_places { <span class.filled={place < filled}></span> }
+    </div>
+  </div>
+}
+
+view Road(brief: Brief, weeks: [Week], week_count: Int) {
+  deliveries = ledger.on_the_road(brief.depot, weeks).filter(delivery => delivery.week <= week_count)
+  <div class="card road">
+    <h2><Icon name={icons.truck}/>"On the way"</h2>
+    if deliveries.is_empty() { <p class="muted">"No deliveries are due."</p> }
+    <ul class="list">
+      for delivery in deliveries {
+        <li>
+          <span>if delivery.week == weeks.size + 1 { "This week" } else { "Week {delivery.week}" }</span>
+          <b class="end">{brief.supply.amount(delivery.quantity)}</b>
+        </li>
+      }
+    </ul>
+  </div>
+}

@@ -1,0 +1,130 @@
+// A trainee's first run, through the page.
+import test_tabs { BrowserTab, css }
+import server/scenarios { becomes_true, wait }
+import ../share/plan { gloves }
+import ./account { joined }
+import ./main { play }
+import ./teaching { instructor, opened, set_is_open, titled }
+import ./training { finish_with_rewind, first_orders, place_orders, progress_of }
+
+with scenarios, test_tabs
+
+pub fn order_by_form(tab: BrowserTab, week: Int, quantity: Int) {
+  tab.type("Order, in boxes", "{quantity}")
+  tab.click("Order and play week {week}")
+}
+
+// Gives what arrived, was lost, was needed, was used and ran short, and then the points.
+pub fn outcome(tab: BrowserTab) -> List<Text> { tab.texts(css(".outcome dd")) }
+
+test "a trainee starts a scenario, and sees each week's outcome after ordering" {
+  play(() => {
+    _ = opened(instructor())
+    tab = joined("Ann").open_tab("/")
+    tab.click("Flood")
+    expect tab.texts(css(".terms dd")) == ["4 weeks", "50 boxes", "100 boxes", "1 week"]
+    tab.click("Start week 1")
+    expect tab.is_visible("All is quiet.") and tab.is_visible("No deliveries are due.")
+    expect tab.has_text(css(".store"), "50 of 100 boxes") and tab.count(css(".filled")) == 20
+    expect tab.is_visible("This order arrives at the start of week 2.")
+
+    order_by_form(tab, 1, 10)
+    expect outcome(tab) == ["0", "0", "20", "20", "0", "1,000"]
+    expect tab.texts(css(".road li *")) == ["This week", "10 boxes"]
+    expect tab.value("Order, in boxes") == "" and tab.is_focused("Order, in boxes")
+
+    order_by_form(tab, 2, 60)
+    expect tab.texts(css(".stock")) == ["5"] and tab.count(css(".filled")) == 2
+    expect not tab.received_text().contains(`"demand":90`)
+      and tab.received_text().contains(`"demand":35`)
+
+    order_by_form(tab, 3, 130)
+    expect outcome(tab) == ["60", "0", "90", "65", "25", "875"]
+    expect tab.texts(css(".stock")) == ["0"] and tab.is_visible("There's no news this week.")
+    expect tab.has_text(css(".hint"), "would arrive after the last week")
+  })
+}
+
+test "a delivery that doesn't fit is shown as lost" {
+  play(() => {
+    (ann, id) = (joined("Ann"), opened(instructor()))
+    place_orders(ann, id, [95, 0])
+    expect outcome(ann.open_tab("/exercises/{id}")) == ["95", "25", "35", "35", "0", "950"]
+  })
+}
+
+test "an order that isn't a quantity is explained, and no week is played" {
+  play(() => {
+    (ann, id) = (joined("Ann"), opened(instructor()))
+    place_orders(ann, id, [])
+    tab = ann.open_tab("/exercises/{id}")
+    order_by_form(tab, 1, each(-1, 100_000))
+    expect tab.is_visible("Enter a whole number from 0 to 99,999.")
+    expect progress_of(ann, id).first.weeks.is_empty()
+  })
+}
+
+test "one press plays one week, whatever the network does" {
+  play(() => {
+    (ann, id) = (joined("Ann"), opened(instructor()))
+    place_orders(ann, id, [])
+    tab = ann.open_tab("/exercises/{id}")
+    tab.set_network(each(:lost_request(1), :lost_reply(1), :repeat(5s)))
+    order_by_form(tab, 1, 10)
+    wait(45s)
+    expect progress_of(ann, id).first.weeks.map(week => week.ordered) == [10]
+    expect tab.is_visible("Week 2 of 4") and tab.value("Order, in boxes") == ""
+  })
+}
+
+test "an order that's overtaken by one from another device doesn't land in the next week" {
+  play(() => {
+    (ann, id) = (joined("Ann"), opened(instructor()))
+    place_orders(ann, id, [])
+    tab = ann.open_tab("/exercises/{id}")
+    tab.set_network(:late_request(2s))
+    order_by_form(tab, 1, 99)
+    place_orders(ann, id, [10])
+    expect becomes_true(10s, () => tab.screen().contains("That order wasn't placed"))
+    expect progress_of(ann, id).first.weeks.map(week => week.ordered) == [10]
+  })
+}
+
+test "the desk is paused while the scenario is closed" {
+  play(() => {
+    (ida, ann) = (instructor(), joined("Ann"))
+    id = opened(ida)
+    place_orders(ann, id, [10])
+    tab = ann.open_tab("/exercises/{id}")
+    set_is_open(ida, id, false)
+    expect becomes_true(15s, () => tab.is_disabled("Order and play week 2"))
+    expect tab.has_text(css(".alert"), "has closed this scenario")
+    set_is_open(ida, id, true)
+    expect becomes_true(15s, () => tab.is_enabled("Order and play week 2"))
+  })
+}
+
+test "the home screen says what's next in each scenario" {
+  play(() => {
+    (ida, ann) = (instructor(), joined("Ann"))
+    tab = ann.open_tab("/")
+    expect tab.has_text(css(".empty"), "Nothing is open yet.")
+
+    _ = ida.send(Server.teaching.add(titled("A draft")))
+    finish_with_rewind(ann, opened(ida))
+    place_orders(ann, opened(ida), first_orders)
+    place_orders(ann, opened(ida), [10, 60])
+    closed = opened(ida)
+    place_orders(ann, closed, [])
+    set_is_open(ida, closed, false)
+    _ = opened(ida)
+    tab.reload()
+    expect tab.texts(css(".exercises footer b")) == [
+      "Read the briefing",
+      "Paused by your instructor",
+      "Go on with week 3 of 4",
+      "Decide whether to rewind",
+      "Final score: 955 points",
+    ]
+  })
+}
