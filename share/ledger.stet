@@ -1,5 +1,6 @@
 // What happens to the stock, week by week. Stock is never saved. It's always worked out here, from
 // the orders and the demand.
+import fields
 import ./plan { Depot, Quantity }
 
 // One week's line in the ledger. `arrived` counts the whole delivery, including what was `lost`.
@@ -14,6 +15,8 @@ pub data Week {
   short: Quantity,
   closing: Quantity,
 }
+
+pub Week is fields.Fields
 
 // An order that's on the road.
 pub data Delivery { key week: Int, quantity: Quantity }

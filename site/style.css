@@ -52,3 +52,4 @@ fieldset[name=code] { display: contents }
 button.large { height: 2.75rem; padding-inline: 1.25rem; font-size: 1rem }
 .is-short dd { color: var(--destructive) }
 .is-lost dd { color: var(--warning) }
+.field-log b { flex: none; width: 4.5rem }

@@ -1,4 +1,4 @@
-// Reads a chart back as a person would, by measuring its marks against its axis.
+// Reads charts and ledgers back as a person would. A chart's marks are measured against its axis.
 import test_tabs { BrowserTab, css }
 
 // Returns the values of the marks that match `mark`, in the one chart that matches `chart`.
@@ -25,4 +25,9 @@ fn measured(tab: BrowserTab, target: Str, chart: Str) -> Int {
 
 fn number_in(text: Str) -> F64 {
   text.trim().replace(",", "").to_float() else panic("that isn't a number")
+}
+
+pub fn ledger_rows(tab: BrowserTab) -> List<Text> {
+  cells = tab.texts(css(".ledger tbody td"))
+  List.filled_by(cells.size / 9, row => cells[row * 9..row * 9 + 9].join(" "))
 }

@@ -1,8 +1,8 @@
 // A trainee's first run, through the page.
 import test_tabs { BrowserTab, css }
 import server/scenarios { becomes_true, wait }
-import ../share/plan { gloves }
 import ./account { joined }
+import ./charts { drawn, drawn_limit, ledger_rows }
 import ./main { play }
 import ./teaching { instructor, opened, set_is_open, titled }
 import ./training { finish_with_rewind, first_orders, place_orders, progress_of }
@@ -50,6 +50,31 @@ test "a delivery that doesn't fit is shown as lost" {
     (ann, id) = (joined("Ann"), opened(instructor()))
     place_orders(ann, id, [95, 0])
     expect outcome(ann.open_tab("/exercises/{id}")) == ["95", "25", "35", "35", "0", "950"]
+  })
+}
+
+test "the chart, the ledger and the reports have just the weeks that have been reached" {
+  play(() => {
+    (ann, id) = (joined("Ann"), opened(instructor()))
+    place_orders(ann, id, [95, 0, 8])
+    tab = ann.open_tab("/exercises/{id}")
+    expect drawn(tab, ".bar.tone-used") == [20, 35, 65]
+      and drawn(tab, ".bar.tone-short") == [0, 0, 25]
+    expect drawn(tab, ".bar.tone-lost") == [0, 25, 0] and drawn(tab, ".dot") == [30, 65, 0]
+    expect drawn_limit(tab) == 100 and tab.count(css(".week.unknown")) == 1
+    expect tab.attribute(css("polyline"), "points") == "0.5,70 1.5,35 2.5,100"
+
+    // Week, ordered, had, arrived, lost, needed, used, short and left.
+    expect ledger_rows(tab)
+      == ["1 95 50 0 0 20 20 0 30", "2 0 30 95 25 35 35 0 65", "3 8 65 0 0 90 65 25 0"]
+
+    tab.click("Field reports")
+    expect tab.texts(css(".field-log div")) == [
+      "All is quiet.",
+      "Buses are on their way.",
+      "The wards are full.",
+      "There's no news this week.",
+    ]
   })
 }
 

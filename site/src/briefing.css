@@ -9,5 +9,6 @@
 }
 
 .card { display: grid; align-content: start; gap: 0.5rem; margin: 0 }
+.card > * { margin-block: 0 }
 .card :global(svg) { width: 1.6rem; height: 1.6rem; color: var(--primary-text) }
 .card p { color: var(--muted-foreground) }

@@ -3,6 +3,7 @@
 
 .desk { display: grid; grid-template-columns: minmax(0, 2.1fr) repeat(2, minmax(0, 1fr)); gap: 1rem; margin-top: 1.25rem }
 .card { display: flex; flex-direction: column; gap: 0.75rem }
+.card > *, .report > *, .outcome > * { margin-block: 0 }
 h2, .report .eyebrow { display: flex; align-items: center; gap: 0.45rem }
 
 .order { border-color: var(--primary) }
@@ -13,9 +14,8 @@ h2, .report .eyebrow { display: flex; align-items: center; gap: 0.45rem }
 
 form { gap: 0.5rem }
 .order-row { display: flex; flex-wrap: wrap; align-items: start; gap: 0.75rem }
-.order-row > div { flex: 1 1 7rem }
-.order-row input { height: 2.75rem; font-size: 1.2rem }
-.order-row button { margin-top: 1.7rem }
+.order-row > div { flex: 1 1 5rem }
+.order-row input { width: 100%; height: 2.75rem; font-size: 1.2rem }
 
 .stock { font-size: 2rem; line-height: 1 }
 
@@ -26,6 +26,7 @@ form { gap: 0.5rem }
 
 @media (max-width: 52rem) {
   .outcome .stats { grid-template-columns: repeat(3, 1fr) }
+  .outcome :global(dd) { font-size: 1.25rem }
   .desk { grid-template-columns: repeat(2, minmax(0, 1fr)) }
   .order { grid-column: 1 / -1; order: 1 }
   .road li { flex-wrap: wrap; row-gap: 0 }

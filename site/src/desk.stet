@@ -4,7 +4,9 @@ import ../../share/ledger
 import ../../share/ledger { Week }
 import ../../share/plan { Brief, Quantity }
 import ../../share/progress { Progress }
-import ./parts { Stat }
+import ./ledger_table { Ledger }
+import ./parts { FieldLog, report_text, Stat, Terms }
+import ./run_charts { RunChart }
 
 pub data Order { quantity: Quantity }
 
@@ -17,24 +19,55 @@ pub view Desk(brief: Brief, progress: Progress, reports: [Text], is_paused: Bool
     <div class="card order">
       <h2>"Week {@week} of {progress.week_count}"</h2>
       <FieldReport text={reports.get(@week - 1) else ""}/>
-      <OrderForm key={progress.turn} brief={brief} progress={progress} is_paused={is_paused} on.order={await on.order(value)}/>
+      <OrderForm
+        key={progress.turn}
+        brief={brief}
+        progress={progress}
+        is_paused={is_paused}
+        on.order={await on.order(value)}
+      />
     </div>
     <Store brief={brief} stock={ledger.stock_after(brief.depot, @current.weeks)}/>
     <Road brief={brief} weeks={@current.weeks} week_count={progress.week_count}/>
   </div>
+  <section>
+    <h2>"The story so far"</h2>
+    <RunChart brief={brief} progress={progress}/>
+    <Ledger progress={progress}/>
+  </section>
+  <FieldLog reports={reports}/>
+  <details>
+    <summary>"Briefing"</summary>
+    <div class="stack">
+      <p class="passage">{brief.story}</p>
+      <Terms brief={brief} week_count={progress.week_count}/>
+    </div>
+  </details>
 }
 
 view LastWeek(brief: Brief, week: Week?, points: Int) {
   <div class="outcome" role="status">
     <p class="eyebrow">
-      if week is some(last) { "How week {last.number} went, in {brief.supply.units}" } else { "No weeks played yet" }
+      if week is some(last) {
+        "How week {last.number} went, in {brief.supply.units}"
+      } else {
+        "No weeks played yet"
+      }
     </p>
     <dl class="stats">
       <Stat label="Arrived" value={figure(week?.arrived)}/>
-      <Stat label="Lost, no room" value={figure(week?.lost)} class.is-lost={(week?.lost else 0) > 0}/>
+      <Stat
+        label="Lost, no room"
+        value={figure(week?.lost)}
+        class.is-lost={(week?.lost else 0) > 0}
+      />
       <Stat label="Needed" value={figure(week?.demand)}/>
       <Stat label="Used" value={figure(week?.used)}/>
-      <Stat label="Ran short" value={figure(week?.short)} class.is-short={(week?.short else 0) > 0}/>
+      <Stat
+        label="Ran short"
+        value={figure(week?.short)}
+        class.is-short={(week?.short else 0) > 0}
+      />
       <Stat label="Your points" value={points.with_commas()}/>
     </dl>
   </div>
@@ -45,7 +78,7 @@ fn figure(quantity: Quantity?) -> Text { quantity?.with_commas() else "–" }
 view FieldReport(text: Str) {
   <div class="report">
     <p class="eyebrow"><Icon name={icons.radio_tower}/>"Field report"</p>
-    <p class="passage">if text.is_blank() { "There's no news this week." } else { {text} }</p>
+    <p class="passage">{report_text(text)}</p>
   </div>
 }
 
@@ -53,21 +86,22 @@ view OrderForm(brief: Brief, progress: Progress, is_paused: Bool, on.order: Orde
   week = progress.turn.week
   arrival = week + brief.depot.delay
   is_too_late = arrival > progress.week_count
+
+  // allow(unchecked-edit): the 0 is only a suggestion, and an order never replaces another.
   <form on.submit={await on.order(form)}>
+    <label for="quantity">"Order, in {brief.supply.units}"</label>
     <div class="order-row">
       <div>
-        <label>
-          "Order, in {brief.supply.units}"
-          <input
-            name="quantity"
-            inputmode="numeric"
-            autocomplete="off"
-            value={if is_too_late { "0" } else { "" }}
-            disabled={is_paused}
-            required
-            autofocus
-          />
-        </label>
+        <input
+          id="quantity"
+          name="quantity"
+          inputmode="numeric"
+          autocomplete="off"
+          value={if is_too_late { "0" } else { "" }}
+          disabled={is_paused}
+          required
+          autofocus
+        />
       </div>
       <button class="primary large" disabled={is_paused}>"Order and play week {week}"</button>
     </div>
@@ -86,9 +120,13 @@ const shelf_places = 40
 view Store(brief: Brief, stock: Int) {
   // This rounds up, so that the shelves only look empty when they are.
   filled = (stock * shelf_places).ceil_div(brief.depot.storage_limit)
+
   <div class="card store">
     <h2><Icon name={icons.warehouse}/>"In the store"</h2>
-    <p><b class="stock" class.danger={stock == 0}>{stock.with_commas()}</b> " of {brief.supply.amount(brief.depot.storage_limit)}"</p>
+    <p>
+      <b class="stock" class.danger={stock == 0}>{stock.with_commas()}</b>
+      " of {brief.supply.amount(brief.depot.storage_limit)}"
+    </p>
     <div class="shelves" aria-hidden="true">
       for place in 0..shelf_places { <span class.filled={place < filled}></span> }
     </div>
@@ -96,14 +134,18 @@ view Store(brief: Brief, stock: Int) {
 }
 
 view Road(brief: Brief, weeks: [Week], week_count: Int) {
-  deliveries = ledger.on_the_road(brief.depot, weeks).filter(delivery => delivery.week <= week_count)
+  deliveries =
+    ledger.on_the_road(brief.depot, weeks).filter(delivery => delivery.week <= week_count)
+
   <div class="card road">
     <h2><Icon name={icons.truck}/>"On the way"</h2>
     if deliveries.is_empty() { <p class="muted">"No deliveries are due."</p> }
     <ul class="list">
       for delivery in deliveries {
         <li>
-          <span>if delivery.week == weeks.size + 1 { "This week" } else { "Week {delivery.week}" }</span>
+          <span>
+            if delivery.week == weeks.size + 1 { "This week" } else { "Week {delivery.week}" }
+          </span>
           <b class="end">{brief.supply.amount(delivery.quantity)}</b>
         </li>
       }

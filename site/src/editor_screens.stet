@@ -12,8 +12,12 @@ import ./plan_fields { PlanFields }
 
 const usual_week_count = 8
 
-const usual_scoring =
-  Scoring { starting_points: 1_000, per_unit_short: 2, per_unit_lost: 1, per_week_rewound: 20 }
+const usual_scoring = Scoring {
+  starting_points: 1_000,
+  per_unit_short: 2,
+  per_unit_lost: 1,
+  per_week_rewound: 20,
+}
 
 view NewScenarioScreen() at "/new-scenario" in Shell {
   live is_staff = await Server.account.is_staff()
@@ -44,7 +48,15 @@ view NewScenarioForm() {
     <PlanFields plan={edit @draft}/>
     <footer>
       <button class="primary">"Save as a draft"</button>
-      <button type="button" on.click={form.reset(); router.push("/")}>"Cancel"</button>
+      <button
+        type="button"
+        on.click={
+          form.reset()
+          router.push("/")
+        }
+      >
+        "Cancel"
+      </button>
     </footer>
   </form>
 }
@@ -58,7 +70,9 @@ view EditScenarioScreen(id: Text) at "/scenarios/{id}/edit" in Shell {
   <BackLink href="/scenarios/{id}" label={@scenario.plan.brief.title}/>
   <header><h1>"Edit scenario"</h1></header>
   if not @standings.is_empty() {
-    <p class="alert warning">"A trainee has started this scenario, so changes can no longer be saved."</p>
+    <p class="alert warning">
+      "A trainee has started this scenario, so changes can no longer be saved."
+    </p>
   }
   <form
     class="editor"
@@ -73,7 +87,15 @@ view EditScenarioScreen(id: Text) at "/scenarios/{id}/edit" in Shell {
     <PlanFields plan={edit @draft}/>
     <footer>
       <button class="primary">"Save"</button>
-      <button type="button" on.click={form.reset(); router.push("/scenarios/{id}")}>"Cancel"</button>
+      <button
+        type="button"
+        on.click={
+          form.reset()
+          router.push("/scenarios/{id}")
+        }
+      >
+        "Cancel"
+      </button>
     </footer>
   </form>
 }

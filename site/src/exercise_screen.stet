@@ -1,5 +1,4 @@
 // A trainee's screen for one scenario, which shows whichever stage they've reached.
-import ../../share/plan { Brief }
 import ../../src/training { Exercise }
 import ./briefing { Briefing }
 import ./desk { Desk }

@@ -7,6 +7,7 @@
 }
 
 .card { position: relative; display: flex; flex-direction: column; gap: 0.5rem; margin: 0 }
+.card > * { margin-block: 0 }
 .card:hover { border-color: var(--primary) }
 .card > :global(.badge) { align-self: start }
 .card h2 { font-size: 1.15rem; overflow-wrap: anywhere }

@@ -31,7 +31,9 @@ view HomeScreen() at "/" in Shell {
       </hgroup>
     </header>
     if @exercises.is_empty() {
-      <p class="empty">"Nothing is open yet. A scenario will appear here as soon as your instructor opens it."</p>
+      <p class="empty">
+        "Nothing is open yet. A scenario will appear here as soon as your instructor opens it."
+      </p>
     }
     <ExerciseCards exercises={@exercises}/>
   }

@@ -13,7 +13,9 @@ pub view BackLink(href: Href, label: Str) {
 }
 
 pub view StatusBadge(status: Status) {
-  <span class="badge" class.success={status is :open} class.warning={status is :draft}>{status.label}</span>
+  <span class="badge" class.success={status is :open} class.warning={status is :draft}>
+    {status.label}
+  </span>
 }
 
 // One figure in a `<dl class="stats">`.
@@ -28,16 +30,43 @@ pub view Stat(label: Str, value: Str, note: Str = "", ...div) {
 // The figures that a trainee plans around, and how they're scored.
 pub view Terms(brief: Brief, week_count: Int) {
   Brief { supply, depot, scoring, .. } = brief
+
   <dl class="stats terms">
     <Stat label="Length" value={weeks_text(week_count)}/>
     <Stat label="Opening stock" value={supply.amount(depot.opening_stock)}/>
     <Stat label="Storage limit" value={supply.amount(depot.storage_limit)}/>
-    <Stat label="Delivery delay" value={if depot.delay == 0 { "None" } else { weeks_text(depot.delay) }}/>
+    <Stat
+      label="Delivery delay"
+      value={if depot.delay == 0 { "None" } else { weeks_text(depot.delay) }}
+    />
   </dl>
   <ul class="scoring">
     <li>"Start with " <b>{points_text(scoring.starting_points)}</b></li>
-    <li><b class="danger">"−{scoring.per_unit_short.with_commas()}"</b> " for each {supply.unit} short"</li>
-    <li><b class="warning">"−{scoring.per_unit_lost.with_commas()}"</b> " for each {supply.unit} lost"</li>
-    <li><b class="primary">"−{scoring.per_week_rewound.with_commas()}"</b> " for each week rewound"</li>
+    <li>
+      <b class="danger">"−{scoring.per_unit_short.with_commas()}"</b>
+      " for each {supply.unit} short"
+    </li>
+    <li>
+      <b class="warning">"−{scoring.per_unit_lost.with_commas()}"</b> " for each {supply.unit} lost"
+    </li>
+    <li>
+      <b class="primary">"−{scoring.per_week_rewound.with_commas()}"</b> " for each week rewound"
+    </li>
   </ul>
+}
+
+// `reports` begin at week 1.
+pub view FieldLog(reports: [Text]) {
+  <details class="field-log">
+    <summary>"Field reports"</summary>
+    <ul class="list">
+      for i, report in reports key i {
+        <li><b>"Week {i + 1}"</b> <div class="passage">{report_text(report)}</div></li>
+      }
+    </ul>
+  </details>
+}
+
+pub fn report_text(report: Str) -> Text {
+  if report.is_blank() { "There's no news this week." } else { report }
 }

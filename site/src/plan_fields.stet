@@ -6,14 +6,23 @@ import ./demand_preview { DemandPreview }
 import ./layout { Field }
 
 pub view PlanFields(edit plan: Draft<Plan>) {
-  <Part title="The emergency" hint="Trainees read this before they start. Say what an ordinary week uses, so that they have something to go on.">
+  <Part
+    title="The emergency"
+    hint="Trainees read this before they start. Say what an ordinary week uses, so that they have something to go on."
+  >
     <Field label="Title" value={edit @plan.brief.title} required/>
     <div><label>"Briefing" <textarea value={edit @plan.brief.story}></textarea></label></div>
   </Part>
-  <Part title="The supply" hint="Deliveries beyond the storage limit are lost. Nothing is on the road at the start, so the opening stock has to cover the delay.">
+  <Part
+    title="The supply"
+    hint="Deliveries beyond the storage limit are lost. Nothing is on the road at the start, so the opening stock has to cover the delay."
+  >
     <SupplyFields brief={edit @plan.brief}/>
   </Part>
-  <Part title="The hidden weeks" hint="A trainee reads a week's report before they order, and learns its demand afterward. A good report hints at what's coming.">
+  <Part
+    title="The hidden weeks"
+    hint="A trainee reads a week's report before they order, and learns its demand afterward. A good report hints at what's coming."
+  >
     <WeekFields plan={edit @plan}/>
   </Part>
   <Part title="Points" hint="A rewind is paid for by the week, so going further back costs more.">
@@ -43,9 +52,24 @@ view SupplyFields(edit brief: Draft<Brief>) {
     <Field label="Supply" value={edit @brief.supply.name} placeholder="Gloves" required/>
     <Field label="One is a" value={edit @brief.supply.unit} placeholder="box" required/>
     <Field label="Several are" value={edit @brief.supply.units} placeholder="boxes" required/>
-    <Field label="Storage limit" inputmode="numeric" value={edit @brief.depot.storage_limit} required/>
-    <Field label="Opening stock" inputmode="numeric" value={edit @brief.depot.opening_stock} required/>
-    <Field label="Delivery delay in weeks" inputmode="numeric" value={edit @brief.depot.delay} required/>
+    <Field
+      label="Storage limit"
+      inputmode="numeric"
+      value={edit @brief.depot.storage_limit}
+      required
+    />
+    <Field
+      label="Opening stock"
+      inputmode="numeric"
+      value={edit @brief.depot.opening_stock}
+      required
+    />
+    <Field
+      label="Delivery delay in weeks"
+      inputmode="numeric"
+      value={edit @brief.depot.delay}
+      required
+    />
   </div>
 }
 
@@ -60,7 +84,12 @@ view WeekFields(edit plan: Draft<Plan>) {
     <button type="button" disabled={@plan.weeks.size >= max_weeks} on.click={_ = @plan.weeks.add()}>
       <Icon name={icons.plus}/>"Add a week"
     </button>
-    <button type="button" class="ghost" disabled={@plan.weeks.size <= min_weeks} on.click={_ = @plan.weeks.pop()}>
+    <button
+      type="button"
+      class="ghost"
+      disabled={@plan.weeks.size <= min_weeks}
+      on.click={_ = @plan.weeks.pop()}
+    >
       "Remove the last week"
     </button>
   </div>
@@ -69,16 +98,40 @@ view WeekFields(edit plan: Draft<Plan>) {
 view WeekRow(number: Int, edit week: Draft<HiddenWeek>) {
   <div class="week-row">
     <b>"{number}"</b>
-    <div><input aria-label="Demand in week {number}" inputmode="numeric" value={edit @week.demand} required/></div>
-    <div><textarea aria-label="Report for week {number}" rows="1" value={edit @week.report}></textarea></div>
+    <div>
+      <input
+        aria-label="Demand in week {number}"
+        inputmode="numeric"
+        value={edit @week.demand}
+        required
+      />
+    </div>
+    <div>
+      <textarea aria-label="Report for week {number}" rows="1" value={edit @week.report}></textarea>
+    </div>
   </div>
 }
 
 view ScoringFields(edit scoring: Draft<Scoring>) {
   <div class="fields">
-    <Field label="Starting points" inputmode="numeric" value={edit @scoring.starting_points} required/>
-    <Field label="Per unit short" inputmode="numeric" value={edit @scoring.per_unit_short} required/>
+    <Field
+      label="Starting points"
+      inputmode="numeric"
+      value={edit @scoring.starting_points}
+      required
+    />
+    <Field
+      label="Per unit short"
+      inputmode="numeric"
+      value={edit @scoring.per_unit_short}
+      required
+    />
     <Field label="Per unit lost" inputmode="numeric" value={edit @scoring.per_unit_lost} required/>
-    <Field label="Per week rewound" inputmode="numeric" value={edit @scoring.per_week_rewound} required/>
+    <Field
+      label="Per week rewound"
+      inputmode="numeric"
+      value={edit @scoring.per_week_rewound}
+      required
+    />
   </div>
 }

@@ -1,6 +1,6 @@
 // A whole scenario, with its hidden weeks, as its instructor reads it.
-import extra/data_table
 import fields
+import extra/data_table
 import ../../share/plan { Plan }
 import ./demand_preview { DemandPreview }
 import ./parts { Terms }
@@ -10,13 +10,19 @@ data WeekRow { week: Int, demand: Int, report: Text }
 WeekRow is fields.Fields
 
 pub view PlanOverview(plan: Plan) {
-  live rows = List.filled_by(plan.weeks.size, i => WeekRow { week: i + 1, demand: plan.weeks[i].demand, report: plan.weeks[i].report })
+  live rows = List.filled_by(plan.weeks.size, i => WeekRow {
+    week: i + 1,
+    demand: plan.weeks[i].demand,
+    report: plan.weeks[i].report,
+  })
+
   live columns = [
     data_table.column("week", "Week", sortable: false),
     data_table.column("demand", "Demand", sortable: false),
     data_table.column("report", "Field report", sortable: false, cell_class: "wrap"),
   ]
-  live table = data_table.table(@rows, row => "{row.week}", @columns, data_table.Query { page_size: 50 })
+  live table =
+    data_table.table(@rows, row => "{row.week}", @columns, data_table.Query { page_size: 50 })
 
   <p class="passage">{plan.brief.story}</p>
   <Terms brief={plan.brief} week_count={plan.weeks.size}/>

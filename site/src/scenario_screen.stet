@@ -42,7 +42,11 @@ view Actions(scenario: ShownScenario, is_started: Bool) {
     skip if running
 
     title = Name.of("Copy of {scenario.plan.brief.title}") else scenario.plan.brief.title
-    id = await Server.teaching.add(Plan { ..scenario.plan, brief: Brief { ..scenario.plan.brief, title } })
+    id = await Server.teaching.add(Plan {
+      ..scenario.plan,
+      brief: Brief { ..scenario.plan.brief, title },
+    })
+
     router.push("/scenarios/{id}")
     toasts.show("This is your copy.", kind: :success)
   }
@@ -50,7 +54,11 @@ view Actions(scenario: ShownScenario, is_started: Bool) {
   action delete() {
     skip if running
 
-    if await dialog.confirm("Delete {scenario.plan.brief.title}?", accept: "Delete", is_destructive: true) {
+    if await dialog.confirm(
+      "Delete {scenario.plan.brief.title}?",
+      accept: "Delete",
+      is_destructive: true,
+    ) {
       await Server.teaching.delete(@decision.seen)
       router.push("/")
     }
@@ -60,7 +68,9 @@ view Actions(scenario: ShownScenario, is_started: Bool) {
     <menus.Menu aria-label="More" class="icon">
       view label() { <Icon name={icons.ellipsis}/> }
       <menus.MenuItem on.click={make_copy()}>"Make a copy"</menus.MenuItem>
-      if not is_started { <menus.MenuItem on.click={delete()}>"Delete…"</menus.MenuItem> }
+      if not is_started {
+        <menus.MenuItem on.click={delete()}>"Delete…"</menus.MenuItem>
+      }
     </menus.Menu>
     if not is_started {
       <a class="button" href="/scenarios/{scenario.id}/edit"><Icon name={icons.pencil}/>"Edit"</a>

@@ -15,15 +15,16 @@
 .tick span { position: absolute; right: calc(100% + 0.5rem); translate: 0 -50% }
 .limit { border-top: 2px dotted var(--muted-foreground) }
 
-.week { position: relative; display: flex; flex: 1; justify-content: center; gap: 2%; min-width: 0 }
+.week { position: relative; display: flex; flex: 1; justify-content: center; min-width: 0 }
 .week:hover:not(.unknown) { background: color-mix(in oklab, var(--foreground) 6%, transparent) }
 .week-number { position: absolute; top: calc(100% + 0.3rem) }
 .replayed { background: color-mix(in oklab, var(--color-replay) 9%, transparent) }
 .rewind-point { box-shadow: inset 2px 0 var(--color-replay) }
 .unknown { background: repeating-linear-gradient(135deg, var(--secondary) 0 2px, transparent 2px 8px) }
 
-.pile { display: flex; flex-direction: column-reverse; width: 36%; max-width: 2rem }
+.pile { display: flex; flex-direction: column-reverse; width: 40%; max-width: 2.5rem }
 .pile:only-of-type { width: 60%; max-width: 3rem }
+.pile.flat { width: 0 }
 .bar { flex: none; background: var(--tone); transition: height 0.3s }
 
 svg { position: absolute; inset: 0; width: 100%; height: 100%; overflow: visible; pointer-events: none }

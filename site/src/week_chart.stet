@@ -22,7 +22,10 @@ fn Chart.series(self) -> List<Series> { @stacks.flat_map(stack => stack) + @line
 fn Chart.largest(self) -> Int {
   var largest = @storage_limit else 0
   for i in 0..@week_count {
-    for stack in @stacks { largest = max(largest, stack.sum(series => series.values.get(i) else 0)) }
+    for stack in @stacks {
+      largest = max(largest, stack.sum(series => series.values.get(i) else 0))
+    }
+
     for line in @lines { largest = max(largest, line.values.get(i) else 0) }
   }
 
@@ -30,7 +33,9 @@ fn Chart.largest(self) -> Int {
 }
 
 fn Chart.figures(self, index: Int) -> List<Text> {
-  @series().filter_map(series => series.values.get(index).map(value => "{series.label} {value.with_commas()}"))
+  @series().filter_map(
+    series => series.values.get(index).map(value => "{series.label} {value.with_commas()}")
+  )
 }
 
 pub view WeekChart(label: Str, chart: Chart, has_legend: Bool = true, ...figure) {
@@ -40,7 +45,9 @@ pub view WeekChart(label: Str, chart: Chart, has_legend: Bool = true, ...figure)
     if has_legend { <Legend chart={chart}/> }
     <div class="plot" role="img" aria-label={label}>
       for tick in @axis.ticks() {
-        <span class="tick" style.bottom="{@axis.percent(tick)}%"><span>{tick.with_commas()}</span></span>
+        <span class="tick" style.bottom="{@axis.percent(tick)}%">
+          <span>{tick.with_commas()}</span>
+        </span>
       }
       for i in 0..chart.week_count { <WeekColumn chart={chart} axis={@axis} index={i}/> }
       if chart.storage_limit is some(limit) {
@@ -57,12 +64,15 @@ pub view WeekChart(label: Str, chart: Chart, has_legend: Bool = true, ...figure)
 }
 
 fn points(line: Series, axis: Axis) -> Text {
-  List.filled_by(line.values.size, i => "{F64(i) + 0.5},{100.0 - axis.percent(line.values[i])}").join(" ")
+  List
+    .filled_by(line.values.size, i => "{F64(i) + 0.5},{100.0 - axis.percent(line.values[i])}")
+    .join(" ")
 }
 
 view WeekColumn(chart: Chart, axis: Axis, index: Int) {
   number = index + 1
   figures = chart.figures(index)
+
   <div
     class="week"
     class.unknown={figures.is_empty()}
@@ -71,7 +81,7 @@ view WeekColumn(chart: Chart, axis: Axis, index: Int) {
     data-tip={if not figures.is_empty() { "Week {number}: {figures.join(" · ")}" }}
   >
     for i, stack in chart.stacks key i {
-      <div class="pile">
+      <div class="pile" class.flat={stack.all(series => (series.values.get(index) else 0) == 0)}>
         for series in stack key series.tone {
           value = series.values.get(index) else continue
           <span class="bar tone-{series.tone.name}" style.height="{axis.percent(value)}%"></span>
