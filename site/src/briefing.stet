@@ -6,7 +6,7 @@ import ./parts { Terms, weeks_text }
 pub view Briefing(brief: Brief, week_count: Int, on.start) {
   delay = brief.depot.delay
 
-  <p class="eyebrow">"You're in charge of: {brief.supply.name}"</p>
+  <p class="eyebrow">"Your briefing"</p>
   <p class="passage lead">{brief.story}</p>
   <Terms brief={brief} week_count={week_count}/>
   <ol class="how-it-works">

@@ -17,7 +17,14 @@ pub view Desk(brief: Brief, progress: Progress, reports: [Text], is_paused: Bool
   <LastWeek brief={brief} week={@current.weeks.last()} points={@current.score.points}/>
   <div class="desk">
     <div class="card order">
-      <h2>"Week {@week} of {progress.week_count}"</h2>
+      <h2>
+        if progress.turn.stage is :replay {
+          <Icon name={icons.rewind}/> "Replaying week"
+        } else {
+          "Week"
+        }
+        " {@week} of {progress.week_count}"
+      </h2>
       <FieldReport text={reports.get(@week - 1) else ""}/>
       <OrderForm
         key={progress.turn}
@@ -110,6 +117,10 @@ view OrderForm(brief: Brief, progress: Progress, is_paused: Bool, on.order: Orde
         "This order would arrive after the last week, so it makes no difference."
       } else {
         "This order arrives at the start of week {arrival}."
+        if progress.first.weeks.get(week - 1) is some(first_time)
+            and progress.first.weeks.get(arrival - 1) is some(ahead) {
+          " That week needed {ahead.demand.with_commas()}, and last time you ordered {first_time.ordered.with_commas()}."
+        }
       }
     </p>
   </form>

@@ -1,0 +1,170 @@
+// The end of the first run, where a trainee picks the week that they regret, or keeps the run.
+import calls
+import icons { Icon }
+import widgets/dialog
+import ../../share/ledger { Week }
+import ../../share/plan { Brief }
+import ../../share/progress { Progress }
+import ../../share/run { Explanation, WeekNumber }
+import ../../share/score
+import ./ledger_table { Ledger }
+import ./parts { FieldLog, points_text, Stat, weeks_text }
+import ./run_charts { RunChart }
+
+// `week` is none if they keep their first run.
+pub data Decision { week: WeekNumber?, explanation: Explanation }
+
+pub view RewindChoice(
+  brief: Brief,
+  progress: Progress,
+  reports: [Text],
+  is_paused: Bool,
+  on.decide: Decision,
+) {
+  var week: WeekNumber? = none
+  var is_keeping = false
+
+  fn decide(explanation: Explanation) {
+    if @week is none and not @is_keeping {
+      fail calls.invalid("Pick a week to go back to, or choose to keep your first run.")
+    }
+
+    decision = Decision { week: @week, explanation }
+    if await is_sure(brief, progress, decision.week) { await on.decide(decision) }
+  }
+
+  <FirstRunTotals brief={brief} progress={progress}/>
+  <section>
+    <h2>"Which week do you most regret?"</h2>
+    <RunChart brief={brief} progress={progress} considered_week={@week.map(it => Int(it))}/>
+    // allow(unchecked-edit): a choice is only made once, so it never replaces another.
+    <form on.submit={await decide(form)}>
+      <div class="tiles" role="radiogroup" aria-label="Week to go back to">
+        for played in progress.first.weeks {
+          <WeekTile
+            week={played}
+            price={score.rewind_price(brief.scoring, progress.week_count, played.number)}
+            is_picked={@week.map(it => Int(it)) == some(played.number)}
+            on.pick={
+              @week = WeekNumber.of(played.number)
+              @is_keeping = false
+            }
+          />
+        }
+        <label class="tile keep">
+          <input
+            type="radio"
+            name="pick"
+            aria-label="No rewind"
+            checked={@is_keeping}
+            on.change={
+              @week = none
+              @is_keeping = true
+            }
+          />
+          <b>"No rewind"</b>
+          <span>"Keep this run"</span>
+          <span class="price">"Free"</span>
+        </label>
+      </div>
+      <p class="consequence" role="status">{consequence(brief, progress, @week, @is_keeping)}</p>
+      <div>
+        <label>
+          if @is_keeping {
+            "Why are you keeping this run?"
+          } else {
+            "What went wrong that week, and what will you do differently?"
+          }
+          <textarea name="explanation" required></textarea>
+        </label>
+      </div>
+      <div class="row">
+        <button class="primary large" disabled={is_paused}>
+          if @week is some(picked) {
+            <Icon name={icons.rewind}/>"Rewind to week {picked}"
+          } else if @is_keeping {
+            "Keep my first run"
+          } else {
+            "Confirm my choice"
+          }
+        </button>
+        <span class="muted">"Your instructor will read your explanation."</span>
+      </div>
+    </form>
+  </section>
+  <section>
+    <h2>"Your first run, week by week"</h2>
+    <Ledger progress={progress}/>
+  </section>
+  <FieldLog reports={reports}/>
+}
+
+view FirstRunTotals(brief: Brief, progress: Progress) {
+  total = progress.first.score
+
+  <p class="eyebrow">"Your first run is over"</p>
+  <dl class="stats totals">
+    <Stat
+      label="Score"
+      value={points_text(total.points)}
+      note="Out of {brief.scoring.starting_points.with_commas()}"
+    />
+    <Stat
+      label="Ran short"
+      value={brief.supply.amount(total.short)}
+      note="Cost {points_text(total.short * brief.scoring.per_unit_short)}"
+    />
+    <Stat
+      label="Lost for lack of room"
+      value={brief.supply.amount(total.lost)}
+      note="Cost {points_text(total.lost * brief.scoring.per_unit_lost)}"
+    />
+  </dl>
+}
+
+view WeekTile(week: Week, price: Int, is_picked: Bool, on.pick) {
+  <label class="tile">
+    <input
+      type="radio"
+      name="pick"
+      aria-label="Week {week.number}"
+      checked={is_picked}
+      on.change={on.pick()}
+    />
+    <b>"Week {week.number}"</b>
+    <span>"Ordered {week.ordered.with_commas()}"</span>
+    <span class="price">"−{price.with_commas()} pts"</span>
+  </label>
+}
+
+fn consequence(brief: Brief, progress: Progress, week: WeekNumber?, is_keeping: Bool) -> Text {
+  if is_keeping {
+    return "Your final score will be {points_text(progress.first.score.points)}."
+  }
+
+  picked =
+    week else return "Pick the first order that you'd change. The ones before it stay as they were."
+  price = score.rewind_price(brief.scoring, progress.week_count, picked)
+  arrival = picked + brief.depot.delay
+  effect: Text = if arrival > progress.week_count {
+    "No new order could arrive in time, so you could only lose by it."
+  } else {
+    "Your first new order would arrive in week {arrival}."
+  }
+
+  "You'd replay {weeks_text(progress.week_count - picked + 1)}, at a cost of {points_text(price)}. {effect}"
+}
+
+fn is_sure(brief: Brief, progress: Progress, week: WeekNumber?) -> Bool {
+  picked = week else return await dialog.confirm(
+    "Keep your first run?",
+    detail: "You won't be able to rewind afterward.",
+    accept: "Keep it",
+  )
+  price = score.rewind_price(brief.scoring, progress.week_count, picked)
+  await dialog.confirm(
+    "Use your only rewind on week {picked}?",
+    detail: "It costs {points_text(price)}, and the replay's score counts even if it's worse.",
+    accept: "Rewind",
+  )
+}
