@@ -18,6 +18,9 @@ pub data Week {
 
 pub Week is fields.Fields
 
+// What the wards could draw on, once the delivery was in.
+pub fn Week.on_hand(self) -> Int { @used + @closing }
+
 // An order that's on the road.
 pub data Delivery { key week: Int, quantity: Quantity }
 

@@ -53,3 +53,13 @@ button.large { height: 2.75rem; padding-inline: 1.25rem; font-size: 1rem }
 .is-short dd { color: var(--destructive) }
 .is-lost dd { color: var(--warning) }
 .field-log b { flex: none; width: 4.5rem }
+
+/* What the trainee and the instructor have said about a run. */
+.remarks { display: grid; grid-template-columns: repeat(auto-fit, minmax(min(100%, 19rem), 1fr)); gap: 1rem; margin-top: 1.5rem }
+.remarks > .card { display: grid; align-content: start; gap: 0.6rem }
+.remarks > .card > * { margin-block: 0 }
+.remarks .feedback { border-color: var(--primary); background: var(--selected) }
+.verdict { color: var(--primary-text); font-weight: 600 }
+.explanation blockquote { margin-inline: 0; padding-inline: 0.9rem 0; border-inline-start: 3px solid var(--border); color: var(--foreground); font-size: 1.05rem }
+.scores .final { border-top-color: var(--primary); box-shadow: 0 -2px var(--primary) }
+.scores .final dd:first-of-type { color: var(--primary-text) }

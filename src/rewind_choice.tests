@@ -55,8 +55,8 @@ test "a trainee rewinds, and replays from the stock and the deliveries that they
     order_by_form(tab, 2, 90)
     order_by_form(tab, 3, 45)
     expect outcome(tab) == ["90", "0", "90", "90", "0", "955"]
-    expect drawn(tab, ".dot.tone-first") == [30, 5, 0, 55]
-      and drawn(tab, ".dot.tone-replay") == [30, 5, 5]
+    expect drawn(tab, ".dot.tone-first") == [50, 40, 65, 100]
+      and drawn(tab, ".dot.tone-replay") == [50, 40, 95]
     expect ledger_rows(tab)[2] == "3 45 5 90 0 90 90 0 5"
     tab.click(css("[role=tab]", text: "First run"))
     expect ledger_rows(tab)[2] == "3 130 5 60 0 90 65 25 0"

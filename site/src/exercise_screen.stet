@@ -2,6 +2,7 @@
 import ../../share/run { Stage }
 import ../../src/training { Exercise }
 import ./briefing { Briefing }
+import ./debrief { FinishedRun }
 import ./desk { Desk }
 import ./layout { Shell }
 import ./parts { BackLink }
@@ -16,7 +17,7 @@ view ExerciseScreen(id: Text) at "/exercises/{id}" in Shell {
   task begin_at_top {
     restart on @stage
 
-    Window.scroll_to("top")
+    Window.scroll("html", 0, 0)
   }
 
   <title>{@exercise.brief.title}</title>
@@ -41,6 +42,11 @@ view CurrentStage(exercise: Exercise, is_paused: Bool) {
       brief={brief}
       week_count={week_count}
       on.start={await Server.training.start(id)}
+    />
+    some(progress) if exercise.debrief is some(debrief) => <FinishedRun
+      exercise={exercise}
+      progress={progress}
+      debrief={debrief}
     />
     some(progress) if progress.turn.stage is :choosing => <RewindChoice
       brief={brief}

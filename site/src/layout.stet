@@ -35,7 +35,7 @@ pub view Shell(children: view()) in Layout {
   // An instructor watches the class play, and a trainee sees a scenario open or close.
   task live { await Server.follow_changes() }
 
-  <div class="shell" id="top">
+  <div class="shell">
     <header>
       <a class="brand" href="/"><Icon name={icons.rewind}/>"Supply Week"</a>
       <nav>

@@ -8,3 +8,4 @@
 }
 
 h3 { display: flex; justify-content: space-between; gap: 1rem; margin-bottom: 0.4rem }
+.caption { max-width: none }

@@ -40,21 +40,26 @@ view FirstRunChart(brief: Brief, progress: Progress, considered_week: Int?) {
   />
 }
 
+// This charts the stock on hand, and not what's left. A perfect week and a disastrous one can both
+// end with empty shelves.
 view BothRunsChart(brief: Brief, progress: Progress, replay: Timeline) {
   chart = Chart {
     week_count: progress.week_count,
     stacks: [[series("Demand", :demand, progress.first, week => week.demand)]],
     lines: [
-      series("Stock, first run", :first, progress.first, week => week.closing),
-      series("Stock, replay", :replay, replay, week => week.closing),
+      series("First run", :first, progress.first, week => week.on_hand()),
+      series("Replay", :replay, replay, week => week.on_hand()),
     ],
     storage_limit: brief.depot.storage_limit,
     replayed_from: progress.rewound_to,
   }
 
+  <p class="muted caption">
+    "Each line is the stock on hand once the week's delivery is in. Where it's below the top of the bar, the wards ran short."
+  </p>
   <WeekChart
     class="stock-chart"
-    label="Each week's demand, and the stock left in both runs"
+    label="Each week's demand, and the stock on hand in both runs"
     chart={chart}
   />
 }

@@ -7,7 +7,7 @@
 .tone-replay { --tone: var(--color-replay) }
 
 .chart { display: grid; gap: 1rem; min-width: 0; margin-inline: 0; color: var(--muted-foreground); font-size: 0.8rem; container-type: inline-size }
-.plot { position: relative; display: flex; height: var(--plot-height, 15rem); margin: 0.5rem 0 0.5rem 2.9rem }
+.plot { position: relative; display: flex; height: var(--plot-height, 15rem); margin: 0.5rem 0 0.65rem 2.9rem }
 .axis-title { margin-left: 2.9rem; text-align: center }
 
 .tick, .limit { position: absolute; inset-inline: 0; pointer-events: none }
@@ -17,7 +17,7 @@
 
 .week { position: relative; display: flex; flex: 1; justify-content: center; min-width: 0 }
 .week:hover:not(.unknown) { background: color-mix(in oklab, var(--foreground) 6%, transparent) }
-.week-number { position: absolute; top: calc(100% + 0.3rem) }
+.week-number { position: absolute; top: calc(100% + 0.45rem) }
 .replayed { background: color-mix(in oklab, var(--color-replay) 9%, transparent) }
 .rewind-point { box-shadow: inset 2px 0 var(--color-replay) }
 .unknown { background: repeating-linear-gradient(135deg, var(--secondary) 0 2px, transparent 2px 8px) }
