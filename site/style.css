@@ -63,3 +63,7 @@ button.large { height: 2.75rem; padding-inline: 1.25rem; font-size: 1rem }
 .explanation blockquote { margin-inline: 0; padding-inline: 0.9rem 0; border-inline-start: 3px solid var(--border); color: var(--foreground); font-size: 1.05rem }
 .scores .final { border-top-color: var(--primary); box-shadow: 0 -2px var(--primary) }
 .scores .final dd:first-of-type { color: var(--primary-text) }
+.remarks textarea { width: 100% }
+
+.table-tools { margin-top: 1.5rem }
+.regrets { --plot-height: 8rem }

@@ -1,5 +1,6 @@
 // What an instructor sees of their class, and the feedback that they give.
 import calls { Edit }
+import fields
 import server/backend { User }
 import server/private_rows { Private }
 import ../share/plan { Passage, Plan }
@@ -21,6 +22,8 @@ pub data Standing {
   explanation: Text,
   has_feedback: Bool,
 }
+
+pub Standing is fields.Fields
 
 pub data ReviewedRun { name: Text, plan: Plan, progress: Progress, feedback: Passage }
 

@@ -9,6 +9,7 @@ import ./exercise_screen
 import ./home_screen
 import ./people_screen
 import ./reset_screens
+import ./review_screen
 import ./scenario_screen
 import ./welcome { Welcome }
 

@@ -4,15 +4,22 @@ import icons { Icon }
 import router
 import widgets/dialog
 import widgets/menus
+import widgets/tabs
 import widgets/toasts
 import ../../share/plan { Brief, Name, Plan, Status }
 import ../../src/review
 import ../../src/teaching { ShownScenario }
+import ./class_results { ClassResults }
 import ./layout { Shell }
 import ./parts { BackLink, StatusBadge }
 import ./plan_overview { PlanOverview }
 
-view ScenarioScreen(id: Text) at "/scenarios/{id}" in Shell {
+table Tab | label: Str {
+  results | "Class results"
+  plan    | "The scenario"
+}
+
+view ScenarioScreen(id: Text, edit tab: Tab = :results) at "/scenarios/{id}" in Shell {
   live scenario = await Server.teaching.one(id)
   live standings = await Server.review.standings(id)
   live brief = @scenario.plan.brief
@@ -26,7 +33,29 @@ view ScenarioScreen(id: Text) at "/scenarios/{id}" in Shell {
     </hgroup>
     <Actions scenario={@scenario} is_started={not @standings.is_empty()}/>
   </header>
-  <PlanOverview plan={@scenario.plan}/>
+  if @scenario.status is :draft {
+    <PlanOverview plan={@scenario.plan}/>
+  } else {
+    <tabs.Tabs
+      id="scenario"
+      aria-label="Show"
+      items={Tab.all}
+      selected={@tab}
+      on.select={@tab = value}
+    >
+      view label(choice) { {choice.label} }
+    </tabs.Tabs>
+    <tabs.Panel id="scenario" class="flow">
+      match @tab {
+        :results => <ClassResults
+          id={id}
+          week_count={@scenario.plan.weeks.size}
+          standings={@standings}
+        />
+        :plan => <PlanOverview plan={@scenario.plan}/>
+      }
+    </tabs.Panel>
+  }
 }
 
 table status_note(status: Status) -> Str {

@@ -1,0 +1,135 @@
+// How a class is getting on with a scenario.
+import browser
+import csv
+import icons { Icon }
+import extra/data_table
+import ../../src/review { Standing }
+import ./parts { Stat }
+import ./week_chart { Chart, Series, WeekChart }
+
+pub view ClassResults(id: Text, week_count: Int, standings: List<Standing>) {
+  if standings.is_empty() {
+    <p class="empty">"Nobody has started yet. Trainees appear here as soon as they do."</p>
+  } else {
+    <ClassTotals standings={standings}/>
+    <StandingTable id={id} standings={standings}/>
+    if standings.any(it => it.rewound_to is not none) {
+      <section>
+        <h2>"The weeks they most regret"</h2>
+        <RegretChart week_count={week_count} standings={standings}/>
+      </section>
+    }
+  }
+}
+
+// Both averages are over the same people, so that they can be compared.
+view ClassTotals(standings: [Standing]) {
+  finished = standings.filter(it => it.stage is :finished)
+
+  <dl class="stats class-totals">
+    <Stat label="Finished" value="{finished.size} of {standings.size}"/>
+    <Stat label="Used their rewind" value="{standings.count(it => it.rewound_to is not none)}"/>
+    <Stat
+      label="Average first run"
+      value={average(finished.filter_map(it => it.first_points))}
+      note="Of those who have finished"
+    />
+    <Stat label="Average final score" value={average(finished.filter_map(it => it.final_points))}/>
+  </dl>
+}
+
+// Rounds to the nearest point.
+fn average(points: [Int]) -> Text {
+  if points.is_empty() { return "–" }
+  (2 * points.sum() + points.size).floor_div(2 * points.size).with_commas()
+}
+
+view StandingTable(id: Text, standings: List<Standing>) {
+  live columns = [
+    data_table.column("name", "Trainee"),
+    data_table.column("stage", "Stage", searchable: false),
+    data_table.column("first_points", "First run"),
+    data_table.column("rewound_to", "Rewound to"),
+    data_table.column("final_points", "Final score"),
+    data_table.column("explanation", "Explanation", sortable: false, width: 320),
+    data_table.column("has_feedback", "Feedback", searchable: false),
+  ]
+  live table = data_table.table(standings, it => it.trainee_id, @columns, default_sort: "name")
+
+  <div class="row table-tools">
+    <data_table.Search table={@table} label="Search trainees"/>
+    <button class="end" on.click={Files.download(File([as_csv(standings)], "results.csv"))}>
+      <Icon name={icons.download}/>"Download results"
+    </button>
+  </div>
+  <data_table.Table table={@table} label="Trainees" class="standings">
+    view cell(standing, field) {
+      match field {
+        "name" => <a class="row-link" href="/scenarios/{id}/runs/{standing.trainee_id}">
+          {standing.name}
+        </a>
+        "stage" => <span class="badge" class.success={standing.stage is :finished}>
+          {stage_text(standing)}
+        </span>
+        "rewound_to" => "{rewind_text(standing)}"
+        "has_feedback" => "{feedback_text(standing)}"
+        else => "{@table.cell_text(standing, field)}"
+      }
+    }
+  </data_table.Table>
+  if @table.page_count > 1 { <data_table.Footer table={@table}/> }
+}
+
+fn stage_text(standing: Standing) -> Text {
+  if standing.stage is :first_run | :replay {
+    "{standing.stage.label}, week {standing.week}"
+  } else {
+    standing.stage.label
+  }
+}
+
+fn rewind_text(standing: Standing) -> Text {
+  if standing.rewound_to is some(week) { return "Week {week}" }
+  if standing.stage is :finished { "No rewind" } else { "" }
+}
+
+fn feedback_text(standing: Standing) -> Str {
+  if standing.has_feedback { return "Given" }
+  if standing.stage is :finished { "To write" } else { "" }
+}
+
+fn as_csv(standings: [Standing]) -> Text {
+  var sheet = csv.Writer.for_people(',', [:words, :words, :general, :general, :general, :words])
+  sheet.write_row([
+    "Trainee", "Stage", "First run", "Rewound to week", "Final score", "Explanation",
+  ])
+  for it in standings.sorted_by(it => it.name) {
+    sheet.write_row([
+      it.name,
+      stage_text(it),
+      cell(it.first_points),
+      cell(it.rewound_to),
+      cell(it.final_points),
+      it.explanation,
+    ])
+  }
+
+  "\u{feff}{sheet.take_text()}"  // Excel needs this mark to read the file as UTF-8.
+}
+
+fn cell(number: Int?) -> Text { number.map(it => "{it}") else "" }
+
+view RegretChart(week_count: Int, standings: [Standing]) {
+  counts = List.filled_by(week_count, i => Int(standings.count(it => it.rewound_to == some(i + 1))))
+
+  <WeekChart
+    class="regrets"
+    label="How many trainees rewound to each week"
+    chart={Chart {
+      week_count,
+      stacks: [
+        [Series { label: "Trainees who rewound to this week", tone: :replay, values: counts }],
+      ],
+    }}
+  />
+}

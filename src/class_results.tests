@@ -1,0 +1,95 @@
+// What an instructor sees of their class, and of each trainee's run.
+import csv
+import test_tabs { css }
+import server/scenarios { TestClient, becomes_true }
+import ./account { joined }
+import ./charts { drawn }
+import ./debrief { expect_both_runs }
+import ./main { play }
+import ./teaching { instructor, opened }
+import ./training { finish_with_rewind, first_orders, place_orders }
+
+with scenarios, test_tabs
+
+// Ann has rewound and finished, Bo is replaying, Cy kept a run that went 5 short and lost 1, and Di
+// is in her third week. They join out of order, to show that the list is sorted.
+fn with_class(teacher: TestClient) -> Text {
+  id = opened(teacher)
+  (di, cy, bo, ann) = (joined("Di"), joined("Cy"), joined("Bo"), joined("Ann"))
+  finish_with_rewind(ann, id)
+  place_orders(bo, id, [0, 0, 0, 0])
+  bo.send(Server.training.choose(id, 2, "=I ordered nothing."))
+  place_orders(cy, id, [0, 101, 35, 0])
+  cy.send(Server.training.choose(id, none, "Close enough."))
+  place_orders(di, id, [5, 5])
+  id
+}
+
+test "the class's totals, table and regrets are right" {
+  play(() => {
+    ida = instructor()
+    tab = ida.open_tab("/scenarios/{with_class(ida)}")
+
+    // The averages are of 815 and 973, and of 955 and 973.
+    expect tab.texts(css(".class-totals dd:not(.muted)")) == ["2 of 4", "2", "894", "964"]
+    expect tab.texts(css(".standings tbody td")) == [
+      "Ann", "Finished", "815", "Week 2", "955", "I ignored the buses.", "To write",
+      "Bo", "Replaying, week 2", "300", "Week 2", "", "=I ordered nothing.", "",
+      "Cy", "Finished", "973", "No rewind", "973", "Close enough.", "To write",
+      "Di", "First run, week 3", "", "", "", "", "",
+    ]
+    expect drawn(tab, ".bar") == [0, 2, 0, 0]
+  })
+}
+
+test "the results can be downloaded, and an explanation can't become a formula" {
+  play(() => {
+    ida = instructor()
+    tab = ida.open_tab("/scenarios/{with_class(ida)}")
+    tab.click("Download results")
+    rows = csv.rows(tab.downloads()[0].text(), ',')
+    expect rows.size == 5
+      and rows[1] == ["Ann", "Finished", "815", "2", "955", "I ignored the buses."]
+    expect rows[2][5].ends_with("I ordered nothing.") and not rows[2][5].starts_with("=")
+  })
+}
+
+test "the class list starts empty, and follows the trainees as they play" {
+  play(() => {
+    ida = instructor()
+    id = opened(ida)
+    tab = ida.open_tab("/scenarios/{id}")
+    expect tab.has_text(css(".empty"), "Nobody has started yet.")
+    place_orders(joined("Ann"), id, first_orders)
+    expect becomes_true(15s, () => tab.is_visible("Choosing"))
+    expect tab.texts(css(".class-totals dd:not(.muted)")) == ["0 of 1", "0", "–", "–"]
+    tab.click("The scenario")
+    expect tab.is_visible("The buses were the warning.")
+  })
+}
+
+test "the instructor sees both runs charted with the explanation, and gives feedback" {
+  play(() => {
+    ida = instructor()
+    tab = ida.open_tab("/scenarios/{with_class(ida)}")
+    tab.click("Ann")
+    expect_both_runs(tab)
+    tab.type("Feedback", "Well spotted.")
+    tab.click("Save feedback")
+    tab.reload()
+    expect tab.value("Feedback") == "Well spotted."
+    tab.click("Flood")
+    expect tab.texts(css(".standings td:last-child")) == ["Given", "", "To write", ""]
+  })
+}
+
+test "an unfinished run has no final score, and can't be given feedback" {
+  (name, figures) = each(("Bo", "First run, Replay so far, Rewind"), ("Di", "First run so far"))
+  play(() => {
+    ida = instructor()
+    tab = ida.open_tab("/scenarios/{with_class(ida)}")
+    tab.click(name)
+    expect tab.texts(css(".scores dt")).join(", ") == figures
+      and not tab.is_visible("Save feedback")
+  })
+}
