@@ -46,5 +46,6 @@ The brief is silent on these. Each says what the app does today.
 - A rewind costs the scenario's price for each week that's replayed, counting the chosen week. The last week can be chosen too.
 - A trainee explains their choice as they make it, whether they rewind or keep the first run. Neither the choice nor the explanation can be changed.
 - The instructor's closing note is shown to a trainee once they've finished.
+- Those who teach a scenario can rehearse it as a trainee would play it. A rehearsal is never saved.
 - Closing a scenario pauses the runs that are under way, and reopening it lets them go on.
 - A scenario has 2 to 26 weeks, and its delivery delay is shorter than that. Quantities are whole numbers up to 99,999.

@@ -4,9 +4,12 @@ import server/scenarios
 import ../share/plan { gloves }
 import ./account { joined }
 import ./charts { drawn, drawn_limit }
+import ./debrief { expect_both_runs }
+import ./desk { order_by_form }
 import ./main { play }
 import ./teaching { instructor, opened, titled }
 import ./training { place_orders }
+import ./review
 
 with scenarios, test_tabs
 
@@ -80,5 +83,26 @@ test "a trainee who opens an instructor's address is told why they can't" {
     expect tab.texts(css("h1")) == ["That's only for instructors."]
     tab.visit("/new-scenario")
     expect tab.texts(css("h1")) == ["That's only for instructors."]
+  })
+}
+
+test "an instructor rehearses a draft from start to finish, and nothing is saved" {
+  play(() => {
+    ida = instructor()
+    id = ida.send(Server.teaching.add(gloves))
+    tab = ida.open_tab("/scenarios/{id}")
+    tab.click("Rehearse")
+    tab.click("Start week 1")
+    for i, quantity in [10, 60, 130, 7] { order_by_form(tab, i + 1, quantity) }
+    tab.click("Week 2")
+    tab.type(css("textarea"), "I ignored the buses.")
+    tab.click("Rewind to week 2")
+    tab.click("Rewind")
+    for i, quantity in [90, 45, 0] { order_by_form(tab, i + 2, quantity) }
+    expect_both_runs(tab)
+    expect ida.send(Server.review.standings(id)).is_empty()
+
+    tab.click("Start over")
+    expect tab.is_visible("Start week 1")
   })
 }

@@ -2,38 +2,15 @@
 import calls
 import server/backend { User }
 import server/private_rows { Private }
-import ../share/plan { Brief, Quantity, Status }
-import ../share/progress { Progress }
-import ../share/revealed { Debrief }
+import ../share/exercise { Exercise }
+import ../share/plan { Quantity }
 import ../share/run { Explanation, Run, Turn, WeekNumber }
 import ./access
 import ./access { Seat }
 import ./state { State }
 
-// `progress` is none until the trainee starts.
-pub data Exercise {
-  key id: Text,
-  brief: Brief,
-  status: Status,
-  week_count: Int,
-  reports: List<Text>,
-  progress: Progress?,
-  debrief: Debrief?,
-  feedback: Text,
-}
-
 fn shown(id: Str, seat: Seat) -> Exercise {
-  known = seat.revealed
-  Exercise {
-    id,
-    brief: known.brief,
-    status: seat.status,
-    week_count: known.week_count,
-    reports: known.reports,
-    progress: seat.run.map(run => Progress.of(known.brief, known.week_count, known.demand, run)),
-    debrief: known.debrief,
-    feedback: seat.feedback,
-  }
+  Exercise.of(id, seat.status, seat.revealed, seat.run, seat.feedback)
 }
 
 // Gives the scenarios that the user can play or has played, newest first.

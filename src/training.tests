@@ -3,6 +3,8 @@ import tasks
 import server/scenarios
 import server/scenarios { TestClient, anonymous }
 import ../share/plan { gloves }
+import ../share/progress { Progress }
+import ../share/revealed { Debrief }
 import ./account { joined, signed_in }
 import ./main { play }
 import ./teaching { as_seen, instructor, opened, set_is_open, titled }

@@ -8,6 +8,7 @@ import ./editor_screens
 import ./exercise_screen
 import ./home_screen
 import ./people_screen
+import ./rehearsal_screen
 import ./reset_screens
 import ./review_screen
 import ./scenario_screen

@@ -1,7 +1,7 @@
 // What a trainee sees once they've finished.
+import ../../share/exercise { Exercise }
 import ../../share/progress { Progress }
 import ../../share/revealed { Debrief }
-import ../../src/training { Exercise }
 import ./parts { FieldLog }
 import ./run_report { RunReport }
 

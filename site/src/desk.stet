@@ -4,11 +4,13 @@ import ../../share/ledger
 import ../../share/ledger { Week }
 import ../../share/plan { Brief, Quantity }
 import ../../share/progress { Progress }
+import ../../share/run { Turn }
 import ./ledger_table { Ledger }
 import ./parts { FieldLog, report_text, Stat, Terms }
 import ./run_charts { RunChart }
 
-pub data Order { quantity: Quantity }
+// `turn` is the one that was on the screen when the order was typed.
+pub data Order { turn: Turn, quantity: Quantity }
 
 pub view Desk(brief: Brief, progress: Progress, reports: [Text], is_paused: Bool, on.order: Order) {
   live current = progress.current()
@@ -90,12 +92,14 @@ view FieldReport(text: Str) {
 }
 
 view OrderForm(brief: Brief, progress: Progress, is_paused: Bool, on.order: Order) {
+  fn place(quantity: Quantity) { await on.order(Order { turn: progress.turn, quantity }) }
+
   week = progress.turn.week
   arrival = week + brief.depot.delay
   is_too_late = arrival > progress.week_count
 
   // allow(unchecked-edit): the 0 is only a suggestion, and an order never replaces another.
-  <form on.submit={await on.order(form)}>
+  <form on.submit={await place(form)}>
     <label for="quantity">"Order, in {brief.supply.units}"</label>
     <div class="order-row">
       <div>

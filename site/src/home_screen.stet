@@ -2,11 +2,12 @@
 import icons { Icon }
 import router
 import widgets/menus
+import ../../share/exercise { Exercise }
 import ../../share/plan { Brief }
 import ../../src/account
 import ../../src/examples { Example }
 import ../../src/teaching { ListedScenario }
-import ../../src/training { Exercise }
+import ../../src/training
 import ./layout { Shell }
 import ./parts { points_text, StatusBadge, weeks_text }
 

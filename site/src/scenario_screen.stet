@@ -101,6 +101,9 @@ view Actions(scenario: ShownScenario, is_started: Bool) {
         <menus.MenuItem on.click={delete()}>"Delete…"</menus.MenuItem>
       }
     </menus.Menu>
+    <a class="button" href="/scenarios/{scenario.id}/rehearsal">
+      <Icon name={icons.play}/>"Rehearse"
+    </a>
     if not is_started {
       <a class="button" href="/scenarios/{scenario.id}/edit"><Icon name={icons.pencil}/>"Edit"</a>
     }
