@@ -65,5 +65,19 @@ button.large { height: 2.75rem; padding-inline: 1.25rem; font-size: 1rem }
 .scores .final dd:first-of-type { color: var(--primary-text) }
 .remarks textarea { width: 100% }
 
-.table-tools { margin-top: 1.5rem }
+.tab-body > * + * { margin-top: 1rem }
+.tab-body > section { margin-top: 2.5rem }
+.tab-body > .table-tools { flex-wrap: nowrap; margin-top: 1.5rem }
+.table-tools button { flex: none }
+.standings .row-link { color: var(--primary-text); font-weight: 600 }
 .regrets { --plot-height: 8rem }
+
+.people { display: grid; grid-template-columns: minmax(0, 1fr) 20rem; gap: 1.5rem 3rem; align-items: start }
+.people form { grid-area: 1 / 2 }
+.people li { align-items: center; column-gap: 0.75rem }
+.people .list { margin-top: 0; overflow-wrap: anywhere }
+
+@media (max-width: 52rem) {
+  .people { grid-template-columns: minmax(0, 1fr) }
+  .people form { grid-area: auto }
+}

@@ -1,6 +1,7 @@
 // A trainee's first run, through the page.
 import test_tabs { BrowserTab, css }
 import server/scenarios { becomes_true, wait }
+import ../share/plan { Depot, gloves, HiddenWeek, Quantity }
 import ./account { joined }
 import ./charts { drawn, drawn_limit, ledger_rows }
 import ./main { play }
@@ -75,6 +76,23 @@ test "the chart, the ledger and the reports have just the weeks that have been r
       "The wards are full.",
       "There's no news this week.",
     ]
+  })
+}
+
+test "the longest scenario, at the largest figures and with no delay, is shown in full" {
+  var largest = copy gloves
+  largest.brief.depot = Depot { storage_limit: 99_999, opening_stock: 0, delay: 0 }
+  largest.brief.scoring.per_unit_short = 1_000_000
+  largest.weeks = List.filled(26, HiddenWeek { demand: 99_999, report: "" })
+  play(() => {
+    (ann, id) = (joined("Ann"), opened(instructor(), largest))
+    place_orders(ann, id, List<Quantity>.filled(25, 0))
+    tab = ann.open_tab("/exercises/{id}")
+    expect tab.is_visible("This order arrives at the start of week 26.")
+    order_by_form(tab, 26, 99_999)
+    expect tab.texts(css(".totals dd"))[0] == "-2,499,974,999,000 points"
+    expect ledger_rows(tab)[25] == "26 99,999 0 99,999 0 99,999 99,999 0 0"
+    expect drawn(tab, ".bar.tone-used").size == 26
   })
 }
 

@@ -4,7 +4,7 @@ import csv
 import icons { Icon }
 import extra/data_table
 import ../../src/review { Standing }
-import ./parts { Stat }
+import ./parts { grouped, Stat }
 import ./week_chart { Chart, Series, WeekChart }
 
 pub view ClassResults(id: Text, week_count: Int, standings: List<Standing>) {
@@ -71,6 +71,7 @@ view StandingTable(id: Text, standings: List<Standing>) {
         "stage" => <span class="badge" class.success={standing.stage is :finished}>
           {stage_text(standing)}
         </span>
+        "first_points" | "final_points" => "{grouped(@table.cell_text(standing, field))}"
         "rewound_to" => "{rewind_text(standing)}"
         "has_feedback" => "{feedback_text(standing)}"
         else => "{@table.cell_text(standing, field)}"

@@ -3,6 +3,7 @@ import extra/data_table
 import widgets/tabs
 import ../../share/ledger { Week }
 import ../../share/progress { Progress }
+import ./parts { grouped }
 
 table Attempt | label: Str {
   first       | "First run"
@@ -51,7 +52,7 @@ view WeekTable(weeks: List<Week>) {
       match field {
         "short" if week.short > 0 => <b class="danger">{week.short.with_commas()}</b>
         "lost" if week.lost > 0 => <b class="warning">{week.lost.with_commas()}</b>
-        else => "{@table.cell_text(week, field)}"
+        else => "{grouped(@table.cell_text(week, field))}"
       }
     }
   </data_table.Table>

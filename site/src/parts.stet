@@ -8,6 +8,9 @@ pub fn points_text(points: Int) -> Text {
   "{points.with_commas()} {if points == 1 { "point" } else { "points" }}"
 }
 
+// A data table writes 12000 where the rest of the page has 12,000.
+pub fn grouped(cell_text: Str) -> Text { cell_text.to_int()?.with_commas() else cell_text }
+
 pub view BackLink(href: Href, label: Str) {
   <a class="back-link" href={href}><Icon name={icons.arrow_left}/>{label}</a>
 }

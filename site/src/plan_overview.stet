@@ -29,7 +29,15 @@ pub view PlanOverview(plan: Plan) {
   <section>
     <h2>"The hidden weeks"</h2>
     <DemandPreview plan={plan}/>
-    <data_table.Table table={@table} label="Hidden weeks" class="hidden-weeks"/>
+    <data_table.Table table={@table} label="Hidden weeks" class="hidden-weeks">
+      view cell(row, field) {
+        if field == "demand" {
+          "{row.demand.with_commas()}"
+        } else {
+          "{@table.cell_text(row, field)}"
+        }
+      }
+    </data_table.Table>
   </section>
   if not plan.closing_note.is_blank() {
     <section>

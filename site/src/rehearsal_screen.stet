@@ -22,7 +22,7 @@ view RehearsalScreen(id: Text) at "/scenarios/{id}/rehearsal" in Shell {
 view Rehearsal(id: Text, plan: Plan) {
   var run: Run? = none
 
-  <div class="alert row rehearsal">
+  <div class="alert row">
     <span>"This is a rehearsal. You see what a trainee would, and nothing is saved."</span>
     if @run is not none {
       <button class="small end" on.click={@run = none}>"Start over"</button>

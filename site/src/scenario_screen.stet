@@ -29,7 +29,11 @@ view ScenarioScreen(id: Text, edit tab: Tab = :results) at "/scenarios/{id}" in 
   <header>
     <hgroup>
       <h1>{@brief.title}</h1>
-      <p><StatusBadge status={@scenario.status}/> " {status_note(@scenario.status)}"</p>
+      <p>
+        <StatusBadge status={@scenario.status}/>
+        " {status_note(@scenario.status)}"
+        if not @standings.is_empty() { " It has been started, so to change it, make a copy." }
+      </p>
     </hgroup>
     <Actions scenario={@scenario} is_started={not @standings.is_empty()}/>
   </header>
@@ -45,7 +49,7 @@ view ScenarioScreen(id: Text, edit tab: Tab = :results) at "/scenarios/{id}" in 
     >
       view label(choice) { {choice.label} }
     </tabs.Tabs>
-    <tabs.Panel id="scenario" class="flow">
+    <tabs.Panel id="scenario" class="tab-body">
       match @tab {
         :results => <ClassResults
           id={id}

@@ -38,11 +38,11 @@ fn Chart.figures(self, index: Int) -> List<Text> {
   )
 }
 
-pub view WeekChart(label: Str, chart: Chart, has_legend: Bool = true, ...figure) {
+pub view WeekChart(label: Str, chart: Chart, ...figure) {
   live axis = Axis.reaching(chart.largest())
 
   <figure class="chart" class.crowded={chart.week_count > 13} ...>
-    if has_legend { <Legend chart={chart}/> }
+    <Legend chart={chart}/>
     <div class="plot" role="img" aria-label={label}>
       for tick in @axis.ticks() {
         <span class="tick" style.bottom="{@axis.percent(tick)}%">
