@@ -20,6 +20,23 @@ pub data Progress {
 
 // `demand` only has to cover the weeks that the first run has played.
 pub fn Progress.of(brief: Brief, week_count: Size, demand: [Quantity], run: Run) -> Progress {
+  claim every week in result.first.weeks { week.is_sound(brief.depot.storage_limit) }
+  claim every week in result.current().weeks { week.is_sound(brief.depot.storage_limit) }
+
+  // The first run is shown whole and pays no price, whatever was chosen afterward.
+  claim result.first.weeks.size == run.first_orders.size and result.first.score.rewind_price == 0
+  claim every i, week in result.first.weeks { week.ordered == run.first_orders[i] }
+
+  // A replay has the first run's earlier orders, and pays for every week from the chosen one on.
+  claim if run.choice?.rewind is some(rewind) {
+    result.replay is some(replay)
+      and (every i in 0..rewind.week - 1 { replay.weeks[i].ordered == run.first_orders[i] })
+      and replay.score.rewind_price
+        == brief.scoring.per_week_rewound * (week_count - rewind.week + 1)
+  } else {
+    result.replay is none
+  }
+
   rewound_to = run.choice?.rewind?.week
   price = rewound_to.map(week => score.rewind_price(brief.scoring, week_count, week)) else 0
   Progress {

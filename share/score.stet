@@ -14,6 +14,8 @@ pub fn score(scoring: Scoring, weeks: [Week], rewind_price: Int = 0) -> Score {
       - scoring.per_unit_lost * weeks.sum(week => week.lost)
       - rewind_price
 
+  claim result.rewind_price == rewind_price
+
   // However a trainee orders, a shortage or a loss never earns them anything.
   claim result.points <= scoring.starting_points - rewind_price
 
