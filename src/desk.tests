@@ -133,6 +133,20 @@ test "an order that's overtaken by one from another device doesn't land in the n
   })
 }
 
+test "a quantity that was typed for one week isn't left in the field for the next" {
+  is_reloaded = each(false, true)
+  play(() => {
+    (ann, id) = (joined("Ann"), opened(instructor()))
+    place_orders(ann, id, [])
+    tab = ann.open_tab("/exercises/{id}")
+    tab.type("Order, in boxes", "99")
+    place_orders(ann, id, [10])
+    if is_reloaded { tab.reload() }
+    expect becomes_true(15s, () => tab.is_visible("Week 2 of 4"))
+    expect tab.value("Order, in boxes") == ""
+  })
+}
+
 test "the desk is paused while the scenario is closed" {
   play(() => {
     (ida, ann) = (instructor(), joined("Ann"))

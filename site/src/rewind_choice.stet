@@ -2,7 +2,6 @@
 import calls
 import icons { Icon }
 import widgets/dialog
-import ../../share/ledger { Week }
 import ../../share/plan { Brief }
 import ../../share/progress { Progress }
 import ../../share/run { Explanation, WeekNumber }
@@ -14,6 +13,13 @@ import ./run_charts { RunChart }
 // `week` is none if they keep their first run.
 pub data Decision { week: WeekNumber?, explanation: Explanation }
 
+// What the trainee has picked so far.
+type Pick = nothing | keep | rewind(WeekNumber)
+
+fn Pick.week(self) -> WeekNumber? {
+  if self is :rewind(week) { week } else { none }
+}
+
 pub view RewindChoice(
   brief: Brief,
   progress: Progress,
@@ -21,71 +27,34 @@ pub view RewindChoice(
   is_paused: Bool,
   on.decide: Decision,
 ) {
-  var week: WeekNumber? = none
-  var is_keeping = false
+  var pick = Pick.nothing
 
   fn decide(explanation: Explanation) {
-    if @week is none and not @is_keeping {
+    if @pick is :nothing {
       fail calls.invalid("Pick a week to go back to, or choose to keep your first run.")
     }
 
-    decision = Decision { week: @week, explanation }
+    decision = Decision { week: @pick.week(), explanation }
     if await is_sure(brief, progress, decision.week) { await on.decide(decision) }
   }
 
   <FirstRunTotals brief={brief} progress={progress}/>
   <section>
     <h2>"Which week do you most regret?"</h2>
-    <RunChart brief={brief} progress={progress} considered_week={@week.map(it => Int(it))}/>
+    <RunChart brief={brief} progress={progress} considered_week={@pick.week().map(it => Int(it))}/>
     // allow(unchecked-edit): a choice is only made once, so it never replaces another.
     <form on.submit={await decide(form)}>
-      <div class="tiles" role="radiogroup" aria-label="Week to go back to">
-        for played in progress.first.weeks {
-          <WeekTile
-            week={played}
-            price={score.rewind_price(brief.scoring, progress.week_count, played.number)}
-            is_picked={@week.map(it => Int(it)) == some(played.number)}
-            on.pick={
-              @week = WeekNumber.of(played.number)
-              @is_keeping = false
-            }
-          />
-        }
-        <label class="tile keep">
-          <input
-            type="radio"
-            name="pick"
-            aria-label="No rewind"
-            checked={@is_keeping}
-            on.change={
-              @week = none
-              @is_keeping = true
-            }
-          />
-          <b>"No rewind"</b>
-          <span>"Keep this run"</span>
-          <span class="price">"Free"</span>
-        </label>
-      </div>
-      <p class="consequence" role="status">{consequence(brief, progress, @week, @is_keeping)}</p>
+      <Tiles brief={brief} progress={progress} pick={edit @pick}/>
+      <p class="consequence" role="status">{consequence(brief, progress, @pick)}</p>
       <div>
-        <label>
-          if @is_keeping {
-            "Why are you keeping this run?"
-          } else {
-            "What went wrong that week, and what will you do differently?"
-          }
-          <textarea name="explanation" required></textarea>
-        </label>
+        <label>{question(@pick)} <textarea name="explanation" required></textarea></label>
       </div>
       <div class="row">
         <button class="primary large" disabled={is_paused}>
-          if @week is some(picked) {
-            <Icon name={icons.rewind}/>"Rewind to week {picked}"
-          } else if @is_keeping {
-            "Keep my first run"
-          } else {
-            "Confirm my choice"
+          match @pick {
+            :nothing => "Confirm my choice"
+            :keep => "Keep my first run"
+            :rewind(week) => { <Icon name={icons.rewind}/> "Rewind to week {week}" }
           }
         </button>
         <span class="muted">"Your instructor will read your explanation."</span>
@@ -122,28 +91,50 @@ view FirstRunTotals(brief: Brief, progress: Progress) {
   </dl>
 }
 
-view WeekTile(week: Week, price: Int, is_picked: Bool, on.pick) {
-  <label class="tile">
+view Tiles(brief: Brief, progress: Progress, edit pick: Pick) {
+  <div class="tiles" role="radiogroup" aria-label="Week to go back to">
+    for week in progress.first.weeks {
+      number = WeekNumber.of(week.number) else panic("a scenario has no more weeks than that")
+      price = score.rewind_price(brief.scoring, progress.week_count, number)
+      <Tile
+        title="Week {number}"
+        note="Ordered {week.ordered.with_commas()}"
+        price="−{price.with_commas()} pts"
+        choice={:rewind(number)}
+        pick={edit @pick}
+      />
+    }
+    <Tile title="No rewind" note="Keep this run" price="Free" choice={:keep} pick={edit @pick}/>
+  </div>
+}
+
+view Tile(title: Str, note: Str, price: Str, choice: Pick, edit pick: Pick) {
+  <label class="tile" class.keep={choice is :keep}>
     <input
       type="radio"
       name="pick"
-      aria-label="Week {week.number}"
-      checked={is_picked}
-      on.change={on.pick()}
+      aria-label={title}
+      checked={@pick == choice}
+      on.change={@pick = choice}
     />
-    <b>"Week {week.number}"</b>
-    <span>"Ordered {week.ordered.with_commas()}"</span>
-    <span class="price">"−{price.with_commas()} pts"</span>
+    <b>{title}</b>
+    <span>{note}</span>
+    <span class="price">{price}</span>
   </label>
 }
 
-fn consequence(brief: Brief, progress: Progress, week: WeekNumber?, is_keeping: Bool) -> Text {
-  if is_keeping {
+table question(pick: Pick) -> Str {
+  :keep => "Why are you keeping this run?"
+  else  => "What went wrong that week, and what will you do differently?"
+}
+
+fn consequence(brief: Brief, progress: Progress, pick: Pick) -> Text {
+  if pick is :keep {
     return "Your final score will be {points_text(progress.first.score.points)}."
   }
 
-  picked =
-    week else return "Pick the first order that you'd change. The ones before it stay as they were."
+  picked = pick.week()
+    else return "Pick the first order that you'd change. The ones before it stay as they were."
   price = score.rewind_price(brief.scoring, progress.week_count, picked)
   arrival = picked + brief.depot.delay
   effect: Text = if arrival > progress.week_count {
