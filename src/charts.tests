@@ -20,6 +20,7 @@ fn measured(tab: BrowserTab, target: Str, chart: Str) -> Int {
   top = number_in(tab.texts(css("{chart} .tick")).last() else panic("there's no axis"))
   style = tab.attribute(target, "style") else panic("the mark has no position")
   percent = number_in((style.cut(':').1 else "").cut('%').0)
+  expect 0.0 <= percent <= 100.0
   (percent * top / 100.0).round().to_int() else panic("that's too large")
 }
 

@@ -65,6 +65,9 @@ test "the chart, the ledger and the reports have just the weeks that have been r
     expect drawn_limit(tab) == 100 and tab.count(css(".week.unknown")) == 1
     expect tab.attribute(css("polyline"), "points") == "0.5,70 1.5,35 2.5,100"
 
+    expect tab.attribute(css(".week:nth-of-type(3)"), "data-tip")
+      == "Week 3: Used 65 · Short 25 · Lost 0 · Left in store 0"
+
     // Week, ordered, had, arrived, lost, needed, used, short and left.
     expect ledger_rows(tab)
       == ["1 95 50 0 0 20 20 0 30", "2 0 30 95 25 35 35 0 65", "3 8 65 0 0 90 65 25 0"]
@@ -76,6 +79,19 @@ test "the chart, the ledger and the reports have just the weeks that have been r
       "The wards are full.",
       "There's no news this week.",
     ]
+  })
+}
+
+test "a delivery is listed as on the way only if it will arrive before the end" {
+  var slow = copy gloves
+  slow.brief.depot.delay = 2
+  play(() => {
+    (ann, id) = (joined("Ann"), opened(instructor(), slow))
+    place_orders(ann, id, [11, 22])
+    tab = ann.open_tab("/exercises/{id}")
+    expect tab.texts(css(".road li *")) == ["This week", "11 boxes", "Week 4", "22 boxes"]
+    order_by_form(tab, 3, 33)
+    expect tab.texts(css(".road li *")) == ["This week", "22 boxes"]
   })
 }
 

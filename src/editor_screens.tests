@@ -3,6 +3,7 @@ import test_tabs { BrowserTab, css }
 import server/scenarios
 import ../share/plan { gloves }
 import ./account { joined }
+import ./charts { drawn }
 import ./main { play }
 import ./teaching { instructor, opened }
 import ./training { place_orders }
@@ -77,6 +78,7 @@ test "the preview warns of a shortage that no order could prevent, and the edit 
     tab.click("Edit")
     tab.type("Demand in week 3", "112")
     expect tab.has_text(css(".alert"), "Even perfect orders leave the wards 12 boxes short.")
+    expect drawn(tab, ".bar") == [20, 35, 112, 45]
     tab.click("Save")
     expect tab.texts(css(".hidden-weeks td:nth-child(2)")) == ["20", "35", "112", "45"]
     expect tab.texts(css(".benchmarks b"))[0] == "940 points"

@@ -32,6 +32,8 @@ test "the first run's totals are shown, with what each rewind would cost" {
       "You'd replay 3 weeks, at a cost of 45 points. Your first new order would arrive in week 3.",
     ]
     expect tab.texts(css(".week.replayed")) == ["2", "3", "4"]
+    tab.click("Week 3")
+    expect tab.has_text(css(".consequence"), "Your first new order would arrive in week 4.")
     tab.click("Week 4")
     expect tab.has_text(css(".consequence"), "No new order could arrive in time")
   })

@@ -44,6 +44,10 @@ fn average(points: [Int]) -> Text {
   (2 * points.sum() + points.size).floor_div(2 * points.size).with_commas()
 }
 
+expect average([1, 2]) == "2"
+expect average([1, 1, 2]) == "1"
+expect average([-1, -1, -2]) == "-1"
+
 view StandingTable(id: Text, standings: List<Standing>) {
   live columns = [
     data_table.column("name", "Trainee"),
