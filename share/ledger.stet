@@ -39,18 +39,23 @@ pub spec fn Week.is_sound(self, storage_limit: Int) -> Bool {
     and (@short == 0 or @closing == 0)
 }
 
-// Plays one week for each order.
-pub fn play(depot: Depot, demand: [Quantity], orders: [Quantity]) -> List<Week> {
-  require orders.size <= demand.size
-  claim result.size == orders.size
-  claim every week in result { week.is_sound(depot.storage_limit) }
-  claim every i, week in result {
-    week.number == i + 1
+// Whether these are the weeks that come of these orders. That leaves no figure open, so only one
+// list of weeks passes.
+pub spec fn is_ledger(weeks: [Week], depot: Depot, demand: [Quantity], orders: [Quantity]) -> Bool {
+  weeks.size == orders.size and weeks.size <= demand.size and every i, week in weeks {
+    week.is_sound(depot.storage_limit)
+      and week.number == i + 1
       and week.ordered == orders[i]
       and week.demand == demand[i]
       and week.arrived == (if i < depot.delay { 0 } else { orders[i - depot.delay] })
-      and week.opening == (if i == 0 { depot.opening_stock } else { result[i - 1].closing })
+      and week.opening == (if i == 0 { depot.opening_stock } else { weeks[i - 1].closing })
   }
+}
+
+// Plays one week for each order.
+pub fn play(depot: Depot, demand: [Quantity], orders: [Quantity]) -> List<Week> {
+  require orders.size <= demand.size
+  claim is_ledger(result, depot, demand, orders)
 
   var weeks = List<Week>()
   for i, ordered in orders {

@@ -35,13 +35,29 @@ pub table Stage | label: Str {
 // screen that's out of date, can't land in another week.
 pub data Turn { stage: Stage, week: Int }
 
+// Whether the trainee has kept their first run, or has replayed every week from the chosen one on.
+pub spec fn Run.is_over(self) -> Bool {
+  choice = @choice else return false
+  rewind = choice.rewind else return true
+  rewind.week - 1 + rewind.orders.size == @first_orders.size
+}
+
 pub fn Run.stage(self, week_count: Int) -> Stage {
+  claim (result is :first_run) == (@choice is none and @first_orders.size < week_count)
+  claim (result is :choosing) == (@choice is none and @first_orders.size >= week_count)
+  claim (result is :finished) == @is_over()
+
   choice = @choice else return if @first_orders.size < week_count { :first_run } else { :choosing }
   rewind = choice.rewind else return :finished
   if rewind.week + rewind.orders.size <= @first_orders.size { :replay } else { :finished }
 }
 
 pub fn Run.turn(self, week_count: Int) -> Turn {
+  claim result.stage == @stage(week_count)
+
+  // The week that's due is the first without an order, in the run that's being played.
+  claim result.week == (@replay_orders() else @first_orders).size + 1
+
   week = if @choice?.rewind is some(rewind) {
     rewind.week + rewind.orders.size
   } else {
