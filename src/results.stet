@@ -1,0 +1,88 @@
+// Proofs that the server shows a run as it's saved, to the trainee and to their instructor. They
+// call the queries themselves, so they cover the code that feeds `Progress.of`. Nothing calls them.
+import server/backend { User }
+import server/private_rows { Private }
+import ../share/progress { Progress }
+import ../share/run { Run }
+import ./access
+import ./review
+import ./review { Standing }
+import ./roles { Role }
+import ./state { Scenario, State }
+import ./training
+
+// One trainee's run of one scenario. The rest of the State can be anything.
+pub data Attempt { id: Text, author_id: Text, scenario: Scenario, trainee_id: Text, run: Run }
+
+pub fn Attempt.is_saved_in(self, db: State) -> Bool {
+  db.scenarios.get(@id) == Private(@author_id, @scenario)
+    and db.runs.get((@id, @trainee_id)) == Private(@trainee_id, @run)
+}
+
+pub fn Attempt.is_played_by(self, user: User) -> Bool {
+  user.id == @trainee_id and user.id != @author_id and user.role < Role.admin.rank()
+}
+
+fn Attempt.is_taught_by(self, user: User) -> Bool {
+  user.role >= Role.admin.rank() or (user.role >= Role.instructor.rank() and user.id == @author_id)
+}
+
+spec fn Attempt.is_shown_by(self, progress: Progress) -> Bool {
+  plan = @scenario.plan
+  progress.is_true_to(plan.brief, plan.weeks.size, plan.weeks.map(week => week.demand), @run)
+}
+
+// That holds even if the scenario has been closed.
+pub fn trainee_sees_their_run(db: State, user: User, attempt: Attempt) -> ProofOnly<Bool>
+    fails nothing {
+  claim result
+
+  if not (attempt.is_saved_in(db) and attempt.is_played_by(user)) { return proof_only(true) }
+  exercise = training.one(user, db, attempt.id) catch _ { return proof_only(false) }
+  shown = exercise.progress else return proof_only(false)
+
+  // A trainee's reply is made from just the weeks that they've played.
+  spec plan = attempt.scenario.plan
+  spec revealed = plan.weeks[..attempt.run.first_orders.size].map(week => week.demand)
+  prove shown.is_true_to(plan.brief, plan.weeks.size, revealed, attempt.run)
+  proof_only(attempt.is_shown_by(shown))
+}
+
+pub fn teacher_sees_the_run(db: State, user: User, attempt: Attempt) -> ProofOnly<Bool>
+    fails nothing {
+  claim result
+
+  if not (attempt.is_saved_in(db) and attempt.is_taught_by(user)) { return proof_only(true) }
+  shown = review.one(user, db, attempt.id, attempt.trainee_id) catch _ { return proof_only(false) }
+  proof_only(attempt.is_shown_by(shown.progress))
+}
+
+// The class list has a row for the trainee, with the scores that their own screen has.
+pub fn class_list_agrees(db: State, user: User, attempt: Attempt) -> ProofOnly<Bool> fails nothing {
+  claim result
+
+  if not (attempt.is_saved_in(db) and attempt.is_taught_by(user)) { return proof_only(true) }
+  shown = review.one(user, db, attempt.id, attempt.trainee_id) catch _ { return proof_only(false) }
+  rows = review.standings(user, db, attempt.id) catch _ { return proof_only(false) }
+  spec keys = db.runs.all().under(attempt.id).keys()
+  prove any k in keys { k == (attempt.id, attempt.trainee_id) }
+  prove access.find_work(db, user, attempt.id, attempt.trainee_id) is not none
+  prove any work in access.class_work(db, user, attempt.id) {
+    work.trainee_id == attempt.trainee_id
+  }
+
+  prove any row in rows { row.trainee_id == attempt.trainee_id }
+  proof_only(
+    (any row in rows { row.trainee_id == attempt.trainee_id }) and every row in rows {
+      if row.trainee_id == attempt.trainee_id { agree(row, shown.progress) }
+    }
+  )
+}
+
+spec fn agree(row: Standing, progress: Progress) -> Bool {
+  row.stage == progress.turn.stage
+    and row.first_points
+      == (if row.stage is :first_run { none } else { some(progress.first.score.points) })
+    and row.rewound_to == progress.rewound_to
+    and row.final_points == progress.final_points()
+}
