@@ -16,6 +16,7 @@ import ./access
 import ./people
 import ./results  // so that its proofs are checked
 import ./routes
+import ./saving   // so that its proofs are checked
 import ./secrecy  // so that its proofs are checked
 import ./state { database }
 

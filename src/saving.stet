@@ -1,0 +1,78 @@
+// Proofs that a trainee's call is accepted just when it's fair, and is saved as it was sent. A
+// server that refused everything, or saved other figures, would still keep `State.rules`. Nothing
+// calls these.
+import server/backend { User }
+import ../share/plan { Quantity }
+import ../share/run { Choice, Explanation, Rewind, Run, Turn, WeekNumber }
+import ./results { Attempt }
+import ./state { State }
+import ./training
+
+// Starting gives an empty run, and starting again leaves the run as it was.
+pub fn start_is_saved(edit db: State, user: User, attempt: Attempt, is_new: Bool) -> ProofOnly<Bool>
+    fails nothing {
+  claim result
+
+  if not (attempt.is_saved_in(db) and attempt.is_played_by(user)) { return proof_only(true) }
+  if is_new { db.runs.remove((attempt.id, user.id)) }
+  is_fair = attempt.scenario.status is :open
+  training.start(user, edit db, attempt.id) catch _ { return proof_only(not is_fair) }
+  proof_only(is_fair and has_run(db, attempt, if is_new { Run {} } else { attempt.run }))
+}
+
+pub fn order_is_saved(
+  edit db: State,
+  user: User,
+  attempt: Attempt,
+  turn: Turn,
+  quantity: Quantity,
+) -> ProofOnly<Bool> fails nothing {
+  claim result
+
+  if not (attempt.is_saved_in(db) and attempt.is_played_by(user)) { return proof_only(true) }
+  is_fair = attempt.scenario.status is :open
+    and turn == attempt.run.turn(attempt.scenario.plan.weeks.size)
+    and turn.stage is :first_run | :replay
+  training.order(user, edit db, attempt.id, turn, quantity) catch _ {
+    return proof_only(not is_fair)
+  }
+
+  Run { first_orders, choice } = attempt.run
+  longer = if choice is some(made) and made.rewind is some(rewind) {
+    Run {
+      first_orders,
+      choice: Choice { ..made, rewind: Rewind { ..rewind, orders: rewind.orders + [quantity] } },
+    }
+  } else {
+    Run { first_orders: first_orders + [quantity] }
+  }
+
+  proof_only(is_fair and has_run(db, attempt, longer))
+}
+
+pub fn choice_is_saved(
+  edit db: State,
+  user: User,
+  attempt: Attempt,
+  week: WeekNumber?,
+  explanation: Explanation,
+) -> ProofOnly<Bool> fails nothing {
+  claim result
+
+  if not (attempt.is_saved_in(db) and attempt.is_played_by(user)) { return proof_only(true) }
+  week_count = attempt.scenario.plan.weeks.size
+  is_fair = attempt.scenario.status is :open
+    and attempt.run.choice is none
+    and attempt.run.first_orders.size >= week_count
+    and (week else 1) <= week_count
+  training.choose(user, edit db, attempt.id, week, explanation) catch _ {
+    return proof_only(not is_fair)
+  }
+
+  choice = Choice { explanation, rewind: week.map(chosen => Rewind { week: chosen, orders: [] }) }
+  proof_only(is_fair and has_run(db, attempt, Run { ..attempt.run, choice }))
+}
+
+fn has_run(db: State, attempt: Attempt, run: Run) -> Bool {
+  Attempt { ..attempt, run }.is_saved_in(db)
+}
