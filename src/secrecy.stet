@@ -1,72 +1,107 @@
-// Proofs that what a trainee is sent about a scenario doesn't depend on what's hidden from them.
-// Each asks for the scenario twice, changing only a secret in between. Nothing calls them.
+// Proofs that what a trainee is sent doesn't depend on what's hidden from them. Each makes the same
+// call on two States that differ only in secrets, and compares the replies. Nothing calls them.
+part secrecy_lemmas
+
 import server/backend { User }
 import server/private_rows { Private }
-import ../share/plan { Passage, Plan, Status }
-import ../share/revealed { Revealed }
-import ../share/run { Run }
-import ./state { Scenario, State }
+import ../share/plan { Plan, Quantity }
+import ../share/run { Explanation, Run, Turn, WeekNumber }
+import ./state { State }
 import ./training
 
-// During a first run, the later weeks and the closing note could be anything at all.
-pub fn weeks_ahead_are_hidden(
-  edit db: State,
-  user: User,
-  id: Text,
-  author_id: Text,
-  status: Status,
-  run: Run,
-  plan: Plan,
-  other: Plan,
-) -> ProofOnly<Bool> fails nothing {
+// ## What a trainee may know
+// This shares no code with access.stet or revealed.stet. All that it doesn't mention is secret,
+// such as everyone else's runs and feedback.
+
+// Whether two States agree on all that the user may know of one scenario, as a trainee.
+spec fn agree_on(db: State, other: State, user: User, id: Text) -> Bool {
+  own = (id, user.id)
+  if db.runs.row(own) != other.runs.row(own) { return false }
+  if db.feedback.row(own) != other.feedback.row(own) { return false }
+
+  // Unless a scenario is open or they've started it, they may not even know that it exists.
+  run = db.runs.row(own)?.read(private_rows.read_as(user.id))
+  (first, second) = (contents(db.scenarios.row(id)), contents(other.scenarios.row(id)))
+  if run is none and first?.status != :open and second?.status != :open { return true }
+
+  db.scenarios.row(id)?.owner == other.scenarios.row(id)?.owner
+    and first?.status == second?.status
+    and if first is some(a) and second is some(b) { agree_so_far(a.plan, b.plan, run) }
+}
+
+// Whether two plans agree on as much as this run has reached.
+spec fn agree_so_far(plan: Plan, other: Plan, run: Run?) -> Bool {
+  if plan.brief != other.brief or plan.weeks.size != other.weeks.size { return false }
+
+  // Before they start, that's no week at all. The closing note is secret until they've finished.
+  started = run else return true
+  if started.is_over() { return plan == other }
+
+  played = started.first_orders.size
+  every i in 0..plan.weeks.size {
+    (if i < played { plan.weeks[i].demand == other.weeks[i].demand })
+      and (if i <= played { plan.weeks[i].report == other.weeks[i].report })
+  }
+}
+
+spec fn contents<T: Copy + Owned>(row: Private<T>?) -> T? {
+  stored = try row
+  stored.read(private_rows.read_as(stored.owner))
+}
+
+// ## A trainee's queries
+
+pub fn screen_keeps_secrets(db: State, other: State, user: User, id: Text) -> ProofOnly<Bool>
+    fails nothing {
   claim result
 
-  if run.choice is not none or not agree_until(plan, other, run.first_orders.size) {
-    return proof_only(true)
+  first = reply(() => training.one(user, db, id))
+  second = reply(() => training.one(user, other, id))
+  proof same_seat(db, other, user, id)
+  proof_only(if agree_on(db, other, user, id) { identical(first, second) })
+}
+
+pub fn list_keeps_secrets(db: State, other: State, user: User) -> ProofOnly<Bool> fails nothing {
+  claim result
+
+  first = training.list(user, db) catch _ { return proof_only(false) }
+  second = training.list(user, other) catch _ { return proof_only(false) }
+
+  // The two walks may pass different drafts, but they keep the same scenarios, in the same order.
+  ids = db.scenarios.all().reversed().keys()
+  other_ids = other.scenarios.all().reversed().keys()
+  spec agree = every id: Text { agree_on(db, other, user, id) }
+  prove ids.strictly_sorted((a, b) => a > b)
+  prove other_ids.strictly_sorted((a, b) => a > b)
+  prove every id: Text { ids.has(id) == (db.scenarios.row(id) is not none) }
+  prove every id: Text { other_ids.has(id) == (other.scenarios.row(id) is not none) }
+  prove identical(first, ids.filter_map(id => training.find(db, user, id)))
+  prove identical(second, other_ids.filter_map(id => training.find(other, user, id)))
+  prove if agree { identical(first, second) } by {
+    prove every id in ids {
+      training.find(db, user, id) is none
+        or (other_ids.has(id)
+          and identical(training.find(db, user, id), training.find(other, user, id)))
+    } by {
+      same_seat(db, other, user, id)
+    }
+
+    prove every id in other_ids {
+      training.find(other, user, id) is none
+        or (ids.has(id) and identical(training.find(db, user, id), training.find(other, user, id)))
+    } by {
+      same_seat(db, other, user, id)
+    }
+
+    same_finds(
+      ids,
+      other_ids,
+      id => training.find(db, user, id),
+      id => training.find(other, user, id),
+    )
   }
 
-  // The reply is made from what's revealed, and that's the same for both plans.
-  proof reveals_the_same(plan, other, run)
-
-  db.runs.put((id, user.id), Private(user.id, run))
-  db.scenarios.put(id, Private(author_id, Scenario { plan, status }))
-  before = reply(() => training.one(user, db, id))
-  db.scenarios.put(id, Private(author_id, Scenario { plan: other, status }))
-  after = reply(() => training.one(user, db, id))
-  proof_only(identical(before, after))
-}
-
-proof fn reveals_the_same(plan: Plan, other: Plan, run: Run) {
-  require run.choice is none and agree_until(plan, other, run.first_orders.size)
-  claim identical(Revealed.of(plan, run), Revealed.of(other, run))
-}
-
-// Whether two plans have the same terms, the same played weeks, and the same report for the next.
-fn agree_until(plan: Plan, other: Plan, played: Size) -> Bool {
-  plan.brief == other.brief
-    and played < plan.weeks.size
-    and plan.weeks.size == other.weeks.size
-    and plan.weeks[..played] == other.weeks[..played]
-    and plan.weeks[played].report == other.weeks[played].report
-}
-
-// Another trainee's run and feedback could be anything at all, or not be there.
-pub fn other_runs_are_hidden(
-  edit db: State,
-  user: User,
-  id: Text,
-  key: (Text, Text),
-  run: Run,
-  feedback: Passage,
-) -> ProofOnly<Bool> fails nothing {
-  claim result
-
-  if key.1 == user.id { return proof_only(true) }
-  before = reply(() => training.one(user, db, id))
-  db.runs.put(key, Private(key.1, run))
-  db.feedback.put(key, Private(key.1, feedback))
-  after = reply(() => training.one(user, db, id))
-  proof_only(identical(before, after))
+  proof_only(if agree { identical(first, second) })
 }
 
 // A refusal could give a secret away too, so it's compared as well.

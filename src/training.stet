@@ -16,7 +16,11 @@ fn shown(id: Str, seat: Seat) -> Exercise {
 // Gives the scenarios that the user can play or has played, newest first.
 export query list(user: User, db: State) -> List<Exercise> {
   ids = db.scenarios.all().reversed().keys()
-  ids.filter_map(id => access.find_seat(db, user, id).map(seat => shown(id, seat)))
+  ids.filter_map(id => find(db, user, id))
+}
+
+pub fn find(db: State, user: User, id: Str) -> Exercise? {
+  access.find_seat(db, user, id).map(seat => shown(id, seat))
 }
 
 export query one(user: User, db: State, id: Text) -> Exercise {
