@@ -2,11 +2,16 @@
 // call on two States that differ only in secrets, and compares the replies. Nothing calls them.
 part secrecy_lemmas
 
+import calls { Edit, Seen }
 import server/backend { User }
 import server/private_rows { Private }
-import ../share/plan { Plan, Quantity }
+import ../share/plan { Passage, Plan, Quantity }
 import ../share/run { Explanation, Run, Turn, WeekNumber }
+import ./review
+import ./roles { Role }
 import ./state { State }
+import ./teaching
+import ./teaching { ShownScenario }
 import ./training
 
 // ## What a trainee may know
@@ -102,6 +107,99 @@ pub fn list_keeps_secrets(db: State, other: State, user: User) -> ProofOnly<Bool
   }
 
   proof_only(if agree { identical(first, second) })
+}
+
+// ## A trainee's writes
+// An order that's accepted is meant to reveal its week. But whether it's accepted, and why not,
+// give nothing away. saving.stet proves that all it saves is what the trainee sent.
+
+pub type Move = start | order(Turn, Quantity) | choose(WeekNumber?, Explanation)
+
+fn make_move(edit db: State, user: User, id: Text, move: Move) {
+  match move {
+    :start => training.start(user, edit db, id)
+    :order(turn, quantity) => training.order(user, edit db, id, turn, quantity)
+    :choose(week, explanation) => training.choose(user, edit db, id, week, explanation)
+  }
+}
+
+pub fn moves_keep_secrets(
+  edit db: State,
+  edit other: State,
+  user: User,
+  id: Text,
+  move: Move,
+) -> ProofOnly<Bool> fails nothing {
+  claim result
+
+  spec agree = agree_on(db, other, user, id)
+  proof same_seat(db, other, user, id)
+  first = reply(() => make_move(edit db, user, id, move))
+  second = reply(() => make_move(edit other, user, id, move))
+  proof_only(if agree { identical(first, second) })
+}
+
+// ## The instructors' calls
+
+// Every export of teaching.stet and review.stet that's about one scenario. Add a case for a new
+// one.
+pub type TeacherCall =
+  | scenario(id: Text)
+  | update(id: Text, change: Edit<Plan>)
+  | set_open(seen: Seen<ShownScenario>, is_open: Bool)
+  | delete(seen: Seen<ShownScenario>)
+  | standings(id: Text)
+  | review(id: Text, trainee_id: Text)
+  | give_feedback(id: Text, trainee_id: Text, change: Edit<Passage>)
+
+spec fn TeacherCall.id(self) -> Text {
+  match self {
+    :scenario(id) | :update(id, _) | :standings(id) | :review(id, _) | :give_feedback(id, _, _) =>
+      id
+    :set_open(seen, _) | :delete(seen) => seen.value.id
+  }
+}
+
+fn make_call(edit db: State, user: User, call: TeacherCall) {
+  match call {
+    :scenario(id) => _ = teaching.one(user, db, id)
+    :update(id, change) => _ = teaching.update(user, edit db, id, change)
+    :set_open(seen, is_open) => teaching.set_open(user, edit db, seen, is_open)
+    :delete(seen) => teaching.delete(user, edit db, seen)
+    :standings(id) => _ = review.standings(user, db, id)
+    :review(id, trainee_id) => _ = review.one(user, db, id, trainee_id)
+    :give_feedback(id, trainee_id, change) =>
+      _ = review.give_feedback(user, edit db, id, trainee_id, change)
+  }
+}
+
+spec fn teaches(db: State, user: User, id: Text) -> Bool {
+  db.scenarios.row(id) is some(stored)
+    and (user.role >= Role.admin.rank()
+      or (user.role >= Role.instructor.rank() and user.id == stored.owner))
+}
+
+// Whoever doesn't teach a scenario is refused, just as if there were no such scenario. So they
+// can't even confirm a guess at it.
+pub fn strangers_are_refused(
+  edit db: State,
+  edit other: State,
+  user: User,
+  call: TeacherCall,
+) -> ProofOnly<Bool> fails nothing {
+  claim result
+
+  spec is_stranger = not teaches(db, user, call.id()) and not teaches(other, user, call.id())
+  first = reply(() => make_call(edit db, user, call))
+  second = reply(() => make_call(edit other, user, call))
+  proof_only(if is_stranger { first is :refused(_) and identical(first, second) })
+}
+
+pub fn only_their_scenarios_are_listed(db: State, user: User) -> ProofOnly<Bool> fails nothing {
+  claim result
+
+  listed = teaching.list(user, db) catch _ { return proof_only(false) }
+  proof_only(every scenario in listed { teaches(db, user, scenario.id) })
 }
 
 // A refusal could give a secret away too, so it's compared as well.
