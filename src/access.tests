@@ -4,7 +4,7 @@ import server/request_search
 import server/scenarios { TestClient, anonymous }
 import server/two_worlds
 import ../share/plan { gloves, HiddenWeek, Plan }
-import ../share/run { Explanation, Turn }
+import ../share/run { Explanation, Stage, Turn }
 import ./account { joined, signed_in }
 import ./main { play }
 import ./people { invited }
@@ -35,45 +35,104 @@ test "no request breaks a rule" (seed: request_search.Seed) with scenarios {
 // Each of these plays a scene twice, changing only a secret, and fails if any route then sends an
 // outsider something different.
 
-test "a trainee can't tell what the weeks ahead hold" with scenarios {
-  set_time_limit(5m)
-  two_worlds.run(
-    play,
-    worlds => {
-      (ida, ann) = (instructor(), joined("Ann"))
-      id = ida.send(Server.teaching.add(gloves))
-      var other = copy gloves
-      other.weeks[2].demand = 3
-      other.weeks[3] = HiddenWeek { demand: 5_000, report: "A second flood." }
-      other.closing_note = "Nobody could have known."
-      _ = worlds.secretly_either(
-        owner: ida,
-        outsiders: [copy ann, anonymous()],
-        () => ida.post_call(Server.teaching.update(id, Edit.of(gloves, gloves))),
-        () => ida.post_call(Server.teaching.update(id, Edit.of(gloves, other))),
-      )
+// A plan, and the weeks from which its demand and its reports are secret. Its closing note always
+// is.
+data Secret { plan: Plan = gloves, demand_from: Int = 99, reports_from: Int = 99 }
 
-      ida.send(Server.teaching.set_open(as_seen(ida, id), true))
-      place_orders(ann, id, [10, 60])
-      try_to_skip_ahead(ann, id)
-      try_to_confirm_guess(ann, id)
-    },
-    except: ["POST /_calls/training/order"],  // The order that's due is meant to reveal its week.
-  )
+fn Secret.other_plan(self) -> Plan {
+  var other = copy @plan
+  for i in 0..other.weeks.size {
+    if i + 1 >= @demand_from {
+      other.weeks[i].demand = if i % 2 == 0 { 3 } else { 5_000 }
+    }
+
+    if i + 1 >= @reports_from { other.weeks[i].report = "A second flood." }
+  }
+
+  other.closing_note = "Nobody could have known."
+  other
 }
 
-fn try_to_skip_ahead(trainee: TestClient, id: Str) {
-  expect trainee.send(Server.training.order(id, Turn { stage: :first_run, week: 4 }, 1)) fails _
-  expect trainee.send(Server.training.order(id, Turn { stage: :replay, week: 3 }, 1)) fails _
-  expect trainee.send(Server.training.choose(id, 4, "Show me.")) fails _
-  expect trainee.send(Server.training.choose(id, none, "I'm done.")) fails _
+// The calls that are made up after a scene include fair moves, which are meant to reveal more. So
+// either the secret is too far off for those to reach, or the scenario is closed before them.
+type Ending = left_open | closed
+
+// Ann gets as far as `advance` takes her, and then tries every move that isn't allowed.
+fn expect_hidden(secret: Secret, ending: Ending, advance: concurrent fn(TestClient, Text)) {
+  two_worlds.run(play, worlds => {
+    (ida, ann) = (instructor(), joined("Ann"))
+    finish_with_rewind(ann, opened(ida))  // This gives a call of each kind to copy.
+    id = ida.send(Server.teaching.add(secret.plan))
+    _ = worlds.secretly_either(
+      owner: ida,
+      outsiders: [copy ann, anonymous()],
+      () => ida.post_call(Server.teaching.update(id, Edit.of(secret.plan, secret.plan))),
+      () => ida.post_call(Server.teaching.update(id, Edit.of(secret.plan, secret.other_plan()))),
+    )
+
+    set_is_open(ida, id, true)
+    advance(ann, id)
+    _ = ann.send(Server.training.list())
+    try_to_skip_ahead(ann, id, ann.send(Server.training.one(id)).progress?.turn)
+    try_to_confirm_guess(ann, id, secret.plan)
+    if ending is :closed { set_is_open(ida, id, false) }
+  })
+}
+
+test "a trainee who hasn't started can't tell what any week holds" with scenarios {
+  set_time_limit(5m)
+
+  // Starting is meant to reveal the first report.
+  (reports_from, ending) = each((1, Ending.closed), (2, Ending.left_open))
+  expect_hidden(Secret { demand_from: 1, reports_from }, ending, (_, _) => {})
+}
+
+test "a trainee can't tell what the weeks ahead hold" with scenarios {
+  set_time_limit(5m)
+  secret = Secret { demand_from: 3, reports_from: 4 }
+  expect_hidden(secret, :closed, (ann, id) => place_orders(ann, id, [10, 60]))
+}
+
+test "no order that's made up reveals the end of a long scenario" with scenarios {
+  set_time_limit(5m)
+  long = Plan { ..gloves, weeks: List.filled(12, HiddenWeek { demand: 40, report: "" }) }
+  secret = Secret { plan: long, demand_from: 11, reports_from: 11 }
+  expect_hidden(secret, :left_open, (ann, id) => place_orders(ann, id, [10]))
+}
+
+test "a trainee can't tell what the closing note says while they choose or replay" with scenarios {
+  set_time_limit(5m)
+  is_replaying = each(false, true)
+  expect_hidden(Secret {}, :closed, (ann, id) => {
+    place_orders(ann, id, first_orders)
+    if is_replaying {
+      ann.send(Server.training.choose(id, 3, "Too much."))
+      place_orders(ann, id, [45])
+    }
+  })
+}
+
+// Sends every order but the one that's due, and every choice that isn't allowed.
+fn try_to_skip_ahead(outsider: TestClient, id: Str, due: Turn?) {
+  for stage in Stage.all {
+    for week in 0..=13 {
+      turn = Turn { stage, week }
+      if turn == due and stage is :first_run | :replay { continue }
+      expect outsider.send(Server.training.order(id, turn, 1)) fails _
+    }
+  }
+
+  expect outsider.send(Server.training.choose(id, 26, "Show me.")) fails _
+  if due?.stage == :choosing { return }
+  expect outsider.send(Server.training.choose(id, 4, "Show me.")) fails _
+  expect outsider.send(Server.training.choose(id, none, "I'm done.")) fails _
 }
 
 // These calls compare what they're sent with the saved plan, so a careless one would say whether a
 // guess at it was right.
-fn try_to_confirm_guess(outsider: TestClient, id: Str) {
-  guess = Seen.of(ShownScenario { id, plan: gloves, status: :open })
-  expect outsider.send(Server.teaching.update(id, Edit.of(gloves, gloves))) fails _
+fn try_to_confirm_guess(outsider: TestClient, id: Str, plan: Plan = gloves) {
+  guess = Seen.of(ShownScenario { id, plan, status: :open })
+  expect outsider.send(Server.teaching.update(id, Edit.of(plan, plan))) fails _
   expect outsider.send(Server.teaching.set_open(guess, true)) fails _
   expect outsider.send(Server.teaching.delete(guess)) fails _
 }
@@ -98,12 +157,16 @@ test "only staff can tell what a member's email address is" with scenarios {
   set_time_limit(5m)
   two_worlds.run(play, worlds => {
     (admin, (bo, _)) = (signed_in("admin"), invited("bo"))
+    id = opened(admin)
     _ = worlds.secretly_either(
       owner: admin,
-      outsiders: [bo, anonymous()],
+      outsiders: [copy bo, anonymous()],
       () => admin.post_call(Server.people.invite("Ann", "ann@example.com", :trainee)),
       () => admin.post_call(Server.people.invite("Ann", "amy@example.com", :trainee)),
     )
+
+    finish_with_rewind(bo, id)
+    try_to_confirm_guess(bo, id)
   })
 }
 
