@@ -7,7 +7,7 @@ import ../share/plan { gloves, HiddenWeek, Plan }
 import ../share/run { Explanation, Stage, Turn }
 import ./account { joined, signed_in }
 import ./main { play }
-import ./people { invited }
+import ./people { invite_only, invited }
 import ./review { write_feedback }
 import ./teaching { as_seen, instructor, opened, set_is_open, ShownScenario, titled }
 import ./training { finish_with_rewind, first_orders, place_orders }
@@ -185,7 +185,11 @@ fn set_up_users(name: Str) -> Customer {
   expect signed_out.post("/_calls/sign_out", "").status() == 204
   ((clerk, _), (leaver, leaver_id)) =
     (invited("clerk-{name}", :instructor), invited("left-{name}", :instructor))
+
+  // One invitation is withdrawn, and one is left for the search to withdraw.
+  ((_, invitee_id), _) = (invite_only(clerk, "withdrawn-{name}"), invite_only(clerk, "awaited-{name}"))
   set_up_scenarios(clerk, user, user_id, name)
+  clerk.send(Server.people.withdraw(invitee_id))
   Customer {
     people: [user],
     staff: [copy admin, copy clerk],  // They may see every user's data.
