@@ -85,6 +85,20 @@ pub fn stock_after(depot: Depot, weeks: [Week]) -> Quantity {
 
 // The orders from these weeks that haven't arrived yet, soonest first.
 pub fn on_the_road(depot: Depot, weeks: [Week]) -> List<Delivery> {
+  claim every delivery in result {
+    delivery.week > weeks.size and delivery.quantity > 0 and any week in weeks {
+      delivery.week == week.number + depot.delay and delivery.quantity == week.ordered
+    }
+  }
+
+  claim every week in weeks {
+    if week.ordered > 0 and week.number + depot.delay > weeks.size {
+      any delivery in result {
+        delivery.week == week.number + depot.delay and delivery.quantity == week.ordered
+      }
+    }
+  }
+
   weeks
     .map(week => Delivery { week: week.number + depot.delay, quantity: week.ordered })
     .filter(delivery => delivery.week > weeks.size and delivery.quantity > 0)

@@ -187,7 +187,8 @@ fn set_up_users(name: Str) -> Customer {
     (invited("clerk-{name}", :instructor), invited("left-{name}", :instructor))
 
   // One invitation is withdrawn, and one is left for the search to withdraw.
-  ((_, invitee_id), _) = (invite_only(clerk, "withdrawn-{name}"), invite_only(clerk, "awaited-{name}"))
+  ((_, invitee_id), _) =
+    (invite_only(clerk, "withdrawn-{name}"), invite_only(clerk, "awaited-{name}"))
   set_up_scenarios(clerk, user, user_id, name)
   clerk.send(Server.people.withdraw(invitee_id))
   Customer {

@@ -86,3 +86,14 @@ spec fn agree(row: Standing, progress: Progress) -> Bool {
     and row.rewound_to == progress.rewound_to
     and row.final_points == progress.final_points()
 }
+
+// The proofs above are about calls that return. These always do, since `State.rules` keeps a first
+// run within its scenario's weeks.
+pub fn showing_never_panics(db: State, user: User, attempt: Attempt) {
+  claim never panics
+
+  if not attempt.is_saved_in(db) { return }
+  if attempt.run.first_orders.size > attempt.scenario.plan.weeks.size { return }
+  if attempt.is_played_by(user) { _ = training.one(user, db, attempt.id) }
+  if attempt.is_taught_by(user) { _ = review.one(user, db, attempt.id, attempt.trainee_id) }
+}

@@ -51,10 +51,11 @@ pub State is saved_state.Stored {
     State { names, scenarios: _, runs: _, feedback: _ } = after
 
     only_own_name = names.all_changes(before.names, (member_id, _, _) => member_id == tx.user_id)
-    tx.guard_rule(
+    kept_names = tx.keeps_rule(
       "only staff can set someone else's name",
       only_own_name or tx.role >= Role.instructor.rank(),
     )
+    proved require kept_names
 
     kept_teachers = tx.keeps_rule(
       "only those who teach a scenario can write it, and its author stays the same",
