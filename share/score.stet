@@ -2,7 +2,7 @@
 // each week that they rewind.
 import ./ledger
 import ./ledger { Week }
-import ./plan { max_weeks, Plan, Quantity, Scoring }
+import ./plan { Depot, max_weeks, Plan, Quantity, Scoring }
 
 // `short` and `lost` count units, and the other two count points.
 pub data Score { short: Int, lost: Int, rewind_price: Int, points: Int }
@@ -43,10 +43,27 @@ pub proof fn further_back_costs_more(
 // The weeks as they'd go for someone who knew the demand. Each order brings what its week will be
 // missing, or as much of that as fits, so nothing is lost and no shortage could have been avoided.
 pub fn perfect_run(scenario: Plan) -> List<Week> {
+  claim ledger.is_ledger(
+    result,
+    scenario.brief.depot,
+    scenario.demand(),
+    result.map(week => week.ordered),
+  )
+  claim result.size == scenario.weeks.size
+  claim every i, week in result {
+    week.lost == 0
+      and if i >= scenario.brief.depot.delay {
+        week.short == max(0, week.demand - scenario.brief.depot.storage_limit)
+      }
+  }
+
   depot = scenario.brief.depot
   demand = scenario.demand()
   var orders = List<Quantity>(), stock: Int = depot.opening_stock
   for i, needed in demand {
+    invariant stock == perfect_stock(depot, demand, i) and orders.size == max(0, i - depot.delay)
+    invariant every j, order in orders { order == perfect_delivery(depot, demand, j + depot.delay) }
+
     if i >= depot.delay {
       missing = max(0, min(needed, depot.storage_limit) - stock)
       orders.push(missing)
@@ -57,7 +74,48 @@ pub fn perfect_run(scenario: Plan) -> List<Week> {
   }
 
   orders.grow_by(demand.size - orders.size, 0)
-  ledger.play(depot, demand, orders)
+  weeks = ledger.play(depot, demand, orders)
+  prove every i, week in weeks { week.arrived == perfect_delivery(depot, demand, i) }
+  prove every i in 0..weeks.size { weeks[i].opening == perfect_stock(depot, demand, i) }
+  weeks
+}
+
+// What's in the store after this many weeks of a perfect run.
+spec fn perfect_stock(depot: Depot, demand: [Quantity], played: Int) -> Int {
+  claim 0 <= result <= depot.storage_limit
+
+  if played <= 0 or played > demand.size { return depot.opening_stock }
+  (before, needed) = (perfect_stock(depot, demand, played - 1), demand[played - 1])
+  on_hand = if played <= depot.delay {
+    before
+  } else {
+    max(before, min(needed, depot.storage_limit))
+  }
+
+  max(0, on_hand - needed)
+}
+
+spec fn perfect_delivery(depot: Depot, demand: [Quantity], i: Int) -> Int {
+  if i < depot.delay { return 0 }
+  max(0, min(demand[i], depot.storage_limit) - perfect_stock(depot, demand, i))
+}
+
+pub proof fn nothing_beats_foresight(scenario: Plan, orders: [Quantity], weeks: [Week]) {
+  require orders.size == scenario.weeks.size
+  require ledger.is_ledger(weeks, scenario.brief.depot, scenario.demand(), orders)
+  claim if best_score(scenario) returns best {
+    if score(scenario.brief.scoring, weeks) returns other { other.points <= best.points }
+  }
+
+  if perfect_run(scenario) returns perfect {
+    prove every i in 0..scenario.brief.depot.delay {
+      perfect[i].closing == weeks[i].closing and perfect[i].short == weeks[i].short
+    }
+
+    prove every i in 0..weeks.size { perfect[i].short <= weeks[i].short }
+    prove perfect.sum(week => week.short) <= weeks.sum(week => week.short)
+    prove perfect.sum(week => week.lost) == 0
+  }
 }
 
 pub fn best_score(scenario: Plan) -> Score { score(scenario.brief.scoring, perfect_run(scenario)) }
