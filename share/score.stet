@@ -75,7 +75,6 @@ pub fn perfect_run(scenario: Plan) -> List<Week> {
 
   orders.grow_by(demand.size - orders.size, 0)
   weeks = ledger.play(depot, demand, orders)
-  prove every i, week in weeks { week.arrived == perfect_delivery(depot, demand, i) }
   prove every i in 0..weeks.size { weeks[i].opening == perfect_stock(depot, demand, i) }
   weeks
 }

@@ -76,25 +76,12 @@ pub fn list_keeps_secrets(db: State, other: State, user: User) -> ProofOnly<Bool
   ids = db.scenarios.all().reversed().keys()
   other_ids = other.scenarios.all().reversed().keys()
   spec agree = every id: Text { agree_on(db, other, user, id) }
-  prove ids.strictly_sorted((a, b) => a > b)
-  prove other_ids.strictly_sorted((a, b) => a > b)
-  prove every id: Text { ids.has(id) == (db.scenarios.row(id) is not none) }
-  prove every id: Text { other_ids.has(id) == (other.scenarios.row(id) is not none) }
-  prove identical(first, ids.filter_map(id => training.find(db, user, id)))
-  prove identical(second, other_ids.filter_map(id => training.find(other, user, id)))
   prove if agree { identical(first, second) } by {
-    prove every id in ids {
-      training.find(db, user, id) is none
-        or (other_ids.has(id)
-          and identical(training.find(db, user, id), training.find(other, user, id)))
-    } by {
+    prove every id in ids { is_matched(db, other, user, id, other_ids) } by {
       same_seat(db, other, user, id)
     }
 
-    prove every id in other_ids {
-      training.find(other, user, id) is none
-        or (ids.has(id) and identical(training.find(db, user, id), training.find(other, user, id)))
-    } by {
+    prove every id in other_ids { is_matched(other, db, user, id, ids) } by {
       same_seat(db, other, user, id)
     }
 

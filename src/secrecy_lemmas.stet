@@ -1,7 +1,6 @@
 // The steps behind the proofs in secrecy.stet.
 part of secrecy
 
-import ../share/revealed { Revealed }
 import ./access
 
 proof fn same_seat(db: State, other: State, user: User, id: Text) {
@@ -10,20 +9,12 @@ proof fn same_seat(db: State, other: State, user: User, id: Text) {
       if access.find_seat(other, user, id) returns second { identical(first, second) }
     }
   }
-
-  run = db.runs.row((id, user.id))?.read(private_rows.read_as(user.id))
-  if contents(db.scenarios.row(id)) is some(a)
-      and contents(other.scenarios.row(id)) is some(b)
-      and agree_so_far(a.plan, b.plan, run) {
-    reveals_the_same(a.plan, b.plan, run)
-  }
 }
 
-proof fn reveals_the_same(plan: Plan, other: Plan, run: Run?) {
-  require agree_so_far(plan, other, run)
-  claim if Revealed.of(plan, run) returns first {
-    if Revealed.of(other, run) returns second { identical(first, second) }
-  }
+// Whether whatever `db` lists for this id is in the other State's walk too, and is the same there.
+spec fn is_matched(db: State, other: State, user: User, id: Text, other_ids: [Text]) -> Bool {
+  found = training.find(db, user, id)
+  found is none or (other_ids.has(id) and identical(found, training.find(other, user, id)))
 }
 
 // Two walks give the same list if they go in the same order, and agree wherever either finds
