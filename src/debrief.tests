@@ -1,6 +1,7 @@
 // What a trainee sees of their finished run.
 import test_tabs { BrowserTab, css }
 import server/scenarios { becomes_true }
+import ../share/plan { gloves }
 import ./account { joined }
 import ./charts { drawn, drawn_limit }
 import ./main { play }
@@ -60,6 +61,28 @@ test "a rewind that didn't pay is shown as a loss" {
     tab = ann.open_tab("/exercises/{id}")
     expect tab.is_visible("Rewound to week 4, and came out 15 points behind.")
     expect tab.texts(css(".final dd"))[0] == "800"
+  })
+}
+
+// Week 3 needs 90 and the store holds 80, so even perfect foresight goes 10 short.
+test "a rewind that breaks even, in a scenario that nobody could play without a shortage" {
+  var cramped = copy gloves
+  cramped.brief.depot.storage_limit = 80
+  play(() => {
+    (ida, (ann, ann_id)) = (instructor(), invited("Ann"))
+    id = opened(ida, cramped)
+    place_orders(ann, id, [5, 80, 30, 0])
+    ann.send(Server.training.choose(id, 3, "Too little for the last week."))
+    place_orders(ann, id, [36, 0])
+    for tab in [ann.open_tab("/exercises/{id}"), ida.open_tab("/scenarios/{id}/runs/{ann_id}")] {
+      expect tab.texts(css(".scores dd")) == [
+        "875", "25 boxes short, 0 lost",
+        "905", "19 boxes short, 0 lost",
+        "−30", "2 weeks back",
+        "875", "Perfect foresight scores 950",
+      ]
+      expect tab.is_visible("Rewound to week 3, and broke even.")
+    }
   })
 }
 
