@@ -18,8 +18,11 @@ pub data Debrief { closing_note: Text, best_points: Int }
 pub fn Revealed.of(plan: Plan, run: Run?) -> Revealed {
   claim result.demand.size == (run?.first_orders.size else 0)
   claim every i, demand in result.demand { demand == plan.weeks[i].demand }
-  claim result.reports.size <= (if run is none { 0 } else { result.demand.size + 1 })
-  claim if run?.choice is none { result.debrief is none }
+  claim result.reports.size
+    == (if run is none { 0 } else { min(result.demand.size + 1, plan.weeks.size) })
+  claim every i, report in result.reports { report == plan.weeks[i].report }
+  claim (result.debrief is not none) == (run is some(started) and started.is_over())
+  claim if result.debrief is some(debrief) { debrief.closing_note == plan.closing_note }
 
   week_count = plan.weeks.size
   played = run?.first_orders.size else 0
