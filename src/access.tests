@@ -112,8 +112,9 @@ test "a trainee can't tell what the closing note says while they choose or repla
   })
 }
 
-// Sends every order but the one that's due, and every choice that isn't allowed.
+// Starts again, and sends every order but the one that's due, and every choice that isn't allowed.
 fn try_to_skip_ahead(outsider: TestClient, id: Str, due: Turn?) {
+  if due is not none { outsider.send(Server.training.start(id)) }
   for stage in Stage.all {
     for week in 0..=13 {
       turn = Turn { stage, week }

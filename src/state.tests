@@ -101,6 +101,16 @@ test "only its trainee can add to a run, and nobody can delete one" {
   expect not is_allowed(started, user_id, role, db => db.runs.remove(("flood", "ann")))
 }
 
+test "a run is saved under its own trainee, and belongs to them" {
+  (trainee_id, owner) = each(("ann", "bo"), ("bo", "ann"))
+  expect not is_allowed(
+    with_scenario(),
+    "ann",
+    :trainee,
+    db => db.runs.put(("flood", trainee_id), Private(owner, Run {})),
+  )
+}
+
 test "a scenario is only played while it's open, and not by its author or an admin" {
   expect is_allowed(with_scenario(), "jo", :instructor, db => put_run(edit db, "jo", Run {}))
   expect not is_allowed(with_scenario(), "jo", :admin, db => put_run(edit db, "jo", Run {}))
@@ -161,4 +171,13 @@ test "only those who teach a scenario give feedback, and only on a finished run"
   expect not may_give_feedback(finished, "ann", :trainee)
   expect not may_give_feedback(ordered([1, 2, 3, 4]), "ida", :instructor)
   expect not may_give_feedback(chosen(Rewind { week: 3, orders: [0] }), "ida", :instructor)
+}
+
+test "there's no feedback without a run" {
+  expect not is_allowed(
+    each(State {}, with_scenario()),
+    "jo",
+    :admin,
+    db => db.feedback.put(("flood", "ann"), Private<Passage>("ann", "Week 3 is 90.")),
+  )
 }

@@ -7,7 +7,9 @@ import ../share/progress { Progress }
 import ../share/revealed { Debrief }
 import ./account { joined, signed_in }
 import ./main { play }
+import ./people { invited }
 import ./teaching { as_seen, instructor, opened, set_is_open, titled }
+import ./review
 
 with scenarios
 
@@ -117,6 +119,28 @@ test "a scenario can't be edited or deleted once a trainee has started it" {
   })
 }
 
+test "a run waits while its trainee is disabled or an admin, and then goes on" {
+  play(() => {
+    (admin, (ann, ann_id), id) = (signed_in("admin"), invited("Ann"), opened(instructor()))
+    place_orders(ann, id, [10])
+    ordering = Server.training.order(id, Turn { stage: :first_run, week: 2 }, 60)
+
+    // An admin can read the weeks ahead.
+    admin.send(Server.people.set_role(ann_id, :admin))
+    expect ann.send(ordering) fails e and e.kind is :not_found
+    admin.send(Server.people.set_role(ann_id, :trainee))
+
+    admin.send(Server.people.set_disabled(ann_id, true))
+    expect ann.send(ordering) fails e and e.kind is :signed_out
+    expect admin.send(Server.review.standings(id)).map(it => it.name) == ["Ann"]
+    admin.send(Server.people.set_disabled(ann_id, false))
+
+    returned = signed_in("Ann")
+    returned.send(ordering)
+    expect progress_of(returned, id).first.weeks.map(week => week.ordered) == [10, 60]
+  })
+}
+
 // ## At the same time
 
 test "of five orders for the same week, just one is placed" {
@@ -166,6 +190,45 @@ test "if a scenario is deleted as a trainee starts it, just one of them succeeds
       has_started = replies[0].status() == 200
       expect has_started != (replies[1].status() == 200)
       expect ann.send(Server.training.list()).size == if has_started { 1 } else { 0 }
+    })
+  })
+}
+
+test "if a scenario is edited as a trainee starts it, their run has the plan that stands" {
+  play(() => {
+    (ida, ann) = (instructor(), joined("Ann"))
+    id = opened(ida)
+    simulate(only: [], () => {
+      replies = tasks.map_index(2, i => {
+        if i == 0 {
+          ann.send(Server.training.start(id))
+          ann.post_call(Server.training.one(id))
+        } else {
+          ida.post_call(Server.teaching.update(id, Edit.of(gloves, titled("Storm"))))
+        }
+      })
+
+      title = if replies[1].status() == 200 { "Storm" } else { "Flood" }
+      expect replies[0].text_at("brief.title") == title
+      expect ann.send(Server.training.one(id)).brief.title == title
+    })
+  })
+}
+
+test "a class that plays at once each get their own run and score" {
+  play(() => {
+    ida = instructor()
+    (id, trainees) = (opened(ida), [joined("Ann"), joined("Bo"), joined("Cy")])
+    orders: List<List<Quantity>> = [first_orders, [0, 0, 0, 0], [0, 101, 35, 0]]
+    simulate(only: [], () => {
+      _ = tasks.map_index(3, i => {
+        place_orders(trainees[i], id, orders[i])
+        trainees[i].send(Server.training.choose(id, none, "That will do."))
+      })
+
+      expect trainees.map(it => progress_of(it, id).first.weeks.map(week => week.ordered)) == orders
+      standings = ida.send(Server.review.standings(id)).sorted_by(it => it.name)
+      expect standings.map(it => it.final_points) == [some(815), some(300), some(973)]
     })
   })
 }
