@@ -154,6 +154,28 @@ test "nobody but her instructor can tell that Ann has played, or how" with scena
   })
 }
 
+test "an instructor with a class of their own can't tell what another's scenario holds"
+    with scenarios {
+  set_time_limit(5m)
+  two_worlds.run(play, worlds => {
+    (ida, jo) = (instructor(), instructor("Jo"))
+    finish_with_rewind(joined("Bo"), opened(jo))
+    finish_with_rewind(jo, opened(ida))
+    id = ida.send(Server.teaching.add(gloves))
+    other = Secret { demand_from: 1, reports_from: 2 }.other_plan()
+    _ = worlds.secretly_either(
+      owner: ida,
+      outsiders: [copy jo],
+      () => ida.post_call(Server.teaching.update(id, Edit.of(gloves, gloves))),
+      () => ida.post_call(Server.teaching.update(id, Edit.of(gloves, other))),
+    )
+
+    set_is_open(ida, id, true)
+    try_to_confirm_guess(jo, id)
+    jo.send(Server.people.withdraw(invite_only(jo, "Cy").1))
+  })
+}
+
 test "only staff can tell what a member's email address is" with scenarios {
   set_time_limit(5m)
   two_worlds.run(play, worlds => {
