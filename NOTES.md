@@ -7,6 +7,7 @@ The brief is silent on these. Each says what the app does today.
 - **Does a worse replay count?** It does. The rewind is a commitment, and the final score is the replay's, less the rewind's price.
 - **Should people be able to sign themselves up?** They can't, since a second account would let a trainee read the demand before their real run. Instructors invite them.
 - **Which instructor sees a run?** The one who wrote the scenario, and any admin, so that a class isn't stranded when its instructor leaves. Below, these people *teach* the scenario.
+- **May someone play a scenario that they could once read?** Its author never can. But an admin who is made a trainee can play any that they didn't write, and an instructor could invite a second address of their own to look ahead in a colleague's. Staff are trusted not to.
 
 ## Rules that always hold
 
@@ -48,4 +49,6 @@ The brief is silent on these. Each says what the app does today.
 - The instructor's closing note is shown to a trainee once they've finished.
 - Those who teach a scenario can rehearse it as a trainee would play it. A rehearsal is never saved.
 - Closing a scenario pauses the runs that are under way, and reopening it lets them go on.
+- An invitation can be withdrawn until it's accepted, which ends its link. An instructor can only withdraw a trainee's.
+- A trainee who is disabled or made an admin keeps their runs, and can go on with them once that's undone.
 - A scenario has 2 to 26 weeks, and its delivery delay is shorter than that. Quantities are whole numbers up to 99,999.

@@ -16,25 +16,44 @@ You need Stet, and Node 22.15 or later.
 The server also starts with no settings, but nobody can sign in until there's an admin. Any admin can demote or disable the others. The two examples' demand is in this repository, so change it if your trainees might look.
 
 ## What's proved
-`stet prove` shows these for every input. It takes Stet's store and sign-in on trust.
+`stet prove` shows these for every input. It takes Stet's store and sign-in on trust. The proofs end at what the server's queries return, so sending that and drawing it are only tested.
 
-- **Stock** stays between zero and the storage limit in both runs. Only the part of a delivery that doesn't fit is lost, the wards only go short when the store is empty, and each order arrives exactly the delay later (share/ledger.stet, share/progress.stet).
-- **No call can rewrite a run.** Orders are only added, and only by their trainee, in an open scenario that they don't teach. There's one choice, after the last week, and it leaves the first run as it was (src/rules.stet). A replay has the first run's earlier orders.
-- **A rewind's price** is higher for each week further back (share/score.stet). That the final score is the replay's, less that price, is only tested.
-- **Only those who teach a scenario** can change it, or give feedback, which has to be on a finished run. Once it has been started, nobody can edit or delete it.
-- **What a trainee is sent for a scenario's screen** doesn't depend on anyone else's run or feedback, nor, during their first run, on the demand or the reports that they haven't reached (src/secrecy.stet). That the other routes keep those secrets is only tested.
+**Runs and scores** (share/ledger.stet, progress.stet and score.stet)
+- Stock stays between zero and the storage limit in both runs. Only the part of a delivery that doesn't fit is lost, and the wards only go short when the store is empty.
+- Each week of both runs has the scenario's demand and the trainee's order, and each order arrives exactly the delay later. A replay has the first run's earlier orders, and then the new ones.
+- Each run's points are the starting points, less the prices of its shortages and losses. A replay also pays for its rewind, which costs more for each week further back.
+- There's a final score just when the trainee has finished. It's the replay's if they rewound, and otherwise the first run's.
+- A rewind changes no figure of an earlier week, and repeating the same orders always loses points.
+- No orders beat the score for perfect foresight. That the debrief shows that score is only tested.
+- The replies for a trainee's screen and for their instructor's have the saved run, with all of those figures, and never panic on a run that fits its scenario. The class list has every trainee who has started, with the same scores (src/results.stet). That the list on a trainee's home screen has them too is only tested.
+
+**What's saved** (src/rules.stet, src/saving.stet)
+- No call can rewrite a run. Orders are only added, and only by their trainee, in an open scenario that they don't teach. There's one choice, after the last week, and it leaves the first run as it was.
+- A trainee's start, order or choice is accepted just when the scenario is open and it's their turn to make it, and is saved as they sent it. That an instructor's fair call is accepted and saved is only tested.
+- Only those who teach a scenario can change it, or give feedback, which has to be on a finished run. Once it has been started, nobody can edit or delete it. Only staff can set someone else's name.
+- The rules about what may change are also checked at every save. Nothing checks rows that another release saved.
+
+**Secrets** (src/secrecy.stet)
+- A trainee's screen for a scenario, their list of scenarios, and the answer to each start, order or choice don't depend on:
+  - the demand or the reports that they haven't reached, which before they start is all of them;
+  - the closing note, until they've finished;
+  - anyone else's run or feedback;
+  - a scenario that isn't open and that they haven't started, or whether there is one.
+- Someone who doesn't teach a scenario can't read it, change it or review its runs, and is refused just as if it didn't exist. It's never in their list of the scenarios that they teach.
+- These cover the calls that src/secrecy.stet names. They leave out accounts, adding a scenario, and what an instructor is sent about their own. They say nothing of timing or of a call that panics.
 
 ## What's only tested
 `stet test` runs the real server and page on a simulated network, and `--scripts` also opens the built app in Chromium.
 
-- Secrets on every route, by playing a scene with and without each secret and comparing the replies. Timing isn't compared.
+- Secrets on every route, by playing a scene with and without each secret and comparing the replies and refusals. That's done before a trainee starts, in their first run, while they choose and in a replay. Timing isn't compared.
 - Everything that the page shows. Its figures, tables and charts are read back, and compared with answers worked out by hand.
-- That a fair call is accepted and saved as it was sent, through races, stale screens, lost replies and crashes.
-- The score for perfect foresight, the class's averages, and accounts.
+- That a call is saved once, through races, stale screens, lost replies and crashes.
+- The class's averages, and the score for steady orders.
+- Accounts: signing in, roles, disabling, and sending or withdrawing an invitation.
 
 ## The code
 - share/ has the game's rules, which the server and a rehearsal both use. Start with plan, ledger and run.stet.
-- src/ is the server. state.stet has what's saved, and access.stet says who may see it. The tests of the screens are here too, since they start the server.
+- src/ is the server. state.stet has what's saved, and access.stet says who may see it. results, saving and secrecy.stet are proofs, which never run. The tests of the screens are here too, since they start the server.
 - site/src/ is the page, which starts in app.stet.
 
 The page uses Stet's look, data tables, tabs, menus, dialogs, toasts, tooltips and icons. Stet has no chart, so week_chart.stet draws them. The editor's weeks are plain fields and not data_table's grid, since the grid saves cell by cell and a scenario is checked and saved whole. They aren't sortable either, as each report is written for its place in the story.
