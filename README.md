@@ -29,7 +29,7 @@ The server also starts with no settings, but nobody can sign in until there's an
 
 **What's saved** (src/rules.stet, src/saving.stet)
 - No call can rewrite a run. Orders are only added, and only by their trainee, in an open scenario that they don't teach. There's one choice, after the last week, and it leaves the first run as it was.
-- A trainee's start, order or choice is accepted just when the scenario is open and it's their turn to make it, and is saved as they sent it. That an instructor's fair call is accepted and saved is only tested.
+- A trainee's start, order or choice is accepted just when the scenario is open and the game's rules allow that move, and is saved as they sent it. That an instructor's fair call is accepted and saved is only tested.
 - Only those who teach a scenario can change it, or give feedback, which has to be on a finished run. Once it has been started, nobody can edit or delete it. Only staff can set someone else's name.
 - The rules about what may change are also checked at every save. Nothing checks rows that another release saved.
 
