@@ -1,6 +1,6 @@
 // Choosing a week to go back to, and replaying from it, through the page.
 import test_tabs { BrowserTab, css }
-import server/scenarios { TestClient, becomes_true }
+import server/scenarios { TestClient, becomes_true, wait }
 import ./account { joined }
 import ./charts { drawn, ledger_rows }
 import ./desk { order_by_form, outcome }
@@ -95,6 +95,23 @@ test "a trainee changes their mind, and keeps their first run" {
     tab.click("Keep my first run")
     tab.click("Keep it")
     expect progress_of(ann, id).final_points() == some(815) and progress_of(ann, id).replay is none
+  })
+}
+
+test "a trainee who comes back after the weekend finds their week and their explanation" {
+  play(() => {
+    (ann, id, friday) = ready_to_choose()
+    friday.click("Week 2")
+    explain(friday, "I ignored the buses.")
+    friday.close()
+    wait(72h)
+
+    monday = ann.open_tab("/exercises/{id}")
+    expect monday.value(css("textarea")) == "I ignored the buses." and monday.is_checked("Week 2")
+    monday.click("Rewind to week 2")
+    monday.click("Rewind")
+    expect progress_of(ann, id).explanation == "I ignored the buses."
+    expect progress_of(ann, id).rewound_to == some(2)
   })
 }
 
