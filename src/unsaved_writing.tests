@@ -1,0 +1,62 @@
+// Whatever someone has written, on any screen, waits for them until it's saved. Add a case to
+// `Form` for each new screen that has a textarea.
+import test_tabs { css }
+import server/scenarios { TestClient, wait }
+import ./main { play }
+import ./people { invited }
+import ./teaching { instructor, opened }
+import ./training { finish_with_rewind, first_orders, place_orders }
+
+with scenarios, test_tabs
+
+type Form = new_scenario | edited_scenario | explanation | feedback
+type Interruption = reload | another_screen | week_away
+
+// Returns the person who fills in the form, and its address.
+fn set_up(form: Form) -> (TestClient, Text) {
+  (ida, (ann, ann_id)) = (instructor(), invited("Ann"))
+  id = opened(ida)
+  match form {
+    :new_scenario => (ida, "/new-scenario")
+    :edited_scenario => (ida, "/scenarios/{id}/edit")
+    :explanation => {
+      place_orders(ann, id, first_orders)
+      (ann, "/exercises/{id}")
+    }
+    :feedback => {
+      finish_with_rewind(ann, id)
+      (ida, "/scenarios/{id}/runs/{ann_id}")
+    }
+  }
+}
+
+// Returns one field for each kind of writing that the form takes.
+fn textareas(form: Form) -> List<Text> {
+  match form {
+    :new_scenario | :edited_scenario => ["Briefing", "Report for week 2", "Closing note"]
+    :explanation | :feedback => [css("textarea")]
+  }
+}
+
+test "what has been written is back in its field after any interruption" {
+  (form, interruption) = (each(Form.all), each(Interruption.all))
+  play(() => {
+    (writer, address) = set_up(form)
+    var tab = writer.open_tab(address)
+    for i, field in textareas(form) { tab.type(field, "Thought {i}.") }
+    match interruption {
+      :reload => tab.reload()
+      :another_screen => {
+        tab.click("Account")
+        tab.visit(address)
+      }
+      :week_away => {
+        tab.close()
+        wait(168h)
+        tab = writer.open_tab(address)
+      }
+    }
+
+    for i, field in textareas(form) { expect tab.value(field) == "Thought {i}." }
+  })
+}
