@@ -46,6 +46,7 @@ The brief is silent on these. Each says what the app does today.
 - A trainee starts with the scenario's points, and loses some for each unit short and each unit lost. A score can go below zero.
 - A rewind costs the scenario's price for each week that's replayed, counting the chosen week. The last week can be chosen too.
 - A trainee explains their choice as they make it, whether they rewind or keep the first run. Neither the choice nor the explanation can be changed.
+- A scenario, an explanation or feedback that has been typed but not saved waits in that browser for its writer, for up to six months.
 - The instructor's closing note is shown to a trainee once they've finished.
 - Those who teach a scenario can rehearse it as a trainee would play it. A rehearsal is never saved.
 - Closing a scenario pauses the runs that are under way, and reopening it lets them go on.

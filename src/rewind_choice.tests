@@ -98,6 +98,15 @@ test "a trainee changes their mind, and keeps their first run" {
   })
 }
 
+test "the arrow keys move from one week to the next" {
+  play(() => {
+    (_, _, tab) = ready_to_choose()
+    tab.click("Week 2")
+    tab.press_in("Week 2", "right")
+    expect tab.is_checked("Week 3") and tab.is_visible("Rewind to week 3")
+  })
+}
+
 test "a trainee who comes back after the weekend finds their week and their explanation" {
   play(() => {
     (ann, id, friday) = ready_to_choose()
@@ -112,6 +121,10 @@ test "a trainee who comes back after the weekend finds their week and their expl
     monday.click("Rewind")
     expect progress_of(ann, id).explanation == "I ignored the buses."
     expect progress_of(ann, id).rewound_to == some(2)
+
+    // Once it's saved, it isn't offered again as a draft.
+    monday.reload()
+    expect not monday.screen().contains("I ignored the buses.")
   })
 }
 

@@ -1,4 +1,5 @@
 // An instructor's screen for one trainee's run.
+import drafts
 import editing { Draft }
 import widgets/toasts
 import ../../share/plan { Passage }
@@ -45,6 +46,7 @@ view FeedbackForm(id: Text, trainee_id: Text, saved: Passage) {
     }
   >
     <h2>"Your feedback"</h2>
+    <drafts.Autosave name="feedback"/>
     <div>
       <textarea
         aria-label="Feedback"

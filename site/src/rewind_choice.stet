@@ -1,5 +1,7 @@
 // The end of the first run, where a trainee picks the week that they regret, or keeps the run.
 import calls
+import drafts
+import editing { Draft }
 import icons { Icon }
 import widgets/dialog
 import ../../share/plan { Brief }
@@ -13,8 +15,20 @@ import ./run_charts { RunChart }
 // `week` is none if they keep their first run.
 pub data Decision { week: WeekNumber?, explanation: Explanation }
 
+// What the form holds. A group of radio buttons can only be tied to a plain value, so the pick is
+// the number of weeks to go back, which is 0 for keeping the run.
+data Answer { weeks_back: Int?, explanation: Explanation }
+
 // What the trainee has picked so far.
 type Pick = nothing | keep | rewind(WeekNumber)
+
+fn Pick.of(weeks_back: Int?, week_count: Int) -> Pick {
+  count = weeks_back else return :nothing
+  if count == 0 { return :keep }
+
+  // A rehearsal's draft may be from before the scenario was shortened.
+  :rewind(WeekNumber.of(week_count - count + 1) else return :nothing)
+}
 
 fn Pick.week(self) -> WeekNumber? {
   if self is :rewind(week) { week } else { none }
@@ -27,27 +41,31 @@ pub view RewindChoice(
   is_paused: Bool,
   on.decide: Decision,
 ) {
-  var pick = Pick.nothing
+  var draft = Draft<Answer>.blank()
+  live pick = Pick.of(@draft.weeks_back.value(), progress.week_count)
 
-  fn decide(explanation: Explanation) {
+  // Returns false if they think better of it.
+  fn decide(answer: Answer) -> Bool {
     if @pick is :nothing {
       fail calls.invalid("Pick a week to go back to, or choose to keep your first run.")
     }
 
-    decision = Decision { week: @pick.week(), explanation }
-    if await is_sure(brief, progress, decision.week) { await on.decide(decision) }
+    decision = Decision { week: @pick.week(), explanation: answer.explanation }
+    if not await is_sure(brief, progress, decision.week) { return false }
+    await on.decide(decision)
+    true
   }
 
   <FirstRunTotals brief={brief} progress={progress}/>
   <section>
     <h2>"Which week do you most regret?"</h2>
     <RunChart brief={brief} progress={progress} considered_week={@pick.week().map(it => Int(it))}/>
-    // allow(unchecked-edit): a choice is only made once, so it never replaces another.
-    <form on.submit={await decide(form)}>
-      <Tiles brief={brief} progress={progress} pick={edit @pick}/>
+    <form edits={edit @draft} key={0} on.submit={if await decide(form) { form.reset() }}>
+      <drafts.Autosave name="explanation"/>
+      <Tiles brief={brief} progress={progress} weeks_back={edit @draft.weeks_back}/>
       <p class="consequence" role="status">{consequence(brief, progress, @pick)}</p>
       <div>
-        <label>{question(@pick)} <textarea name="explanation" required></textarea></label>
+        <label>{question(@pick)} <textarea value={edit @draft.explanation} required></textarea></label>
       </div>
       <div class="row">
         <button class="primary large" disabled={is_paused}>
@@ -91,32 +109,25 @@ view FirstRunTotals(brief: Brief, progress: Progress) {
   </dl>
 }
 
-view Tiles(brief: Brief, progress: Progress, edit pick: Pick) {
+view Tiles(brief: Brief, progress: Progress, edit weeks_back: Draft<Int?>) {
   <div class="tiles" role="radiogroup" aria-label="Week to go back to">
     for week in progress.first.weeks {
-      number = WeekNumber.of(week.number) else panic("a scenario has no more weeks than that")
-      price = score.rewind_price(brief.scoring, progress.week_count, number)
+      price = score.rewind_price(brief.scoring, progress.week_count, week.number)
       <Tile
-        title="Week {number}"
+        title="Week {week.number}"
         note="Ordered {week.ordered.with_commas()}"
         price="−{price.with_commas()} pts"
-        choice={:rewind(number)}
-        pick={edit @pick}
+        choice={progress.week_count - week.number + 1}
+        weeks_back={edit @weeks_back}
       />
     }
-    <Tile title="No rewind" note="Keep this run" price="Free" choice={:keep} pick={edit @pick}/>
+    <Tile title="No rewind" note="Keep this run" price="Free" choice={0} weeks_back={edit @weeks_back}/>
   </div>
 }
 
-view Tile(title: Str, note: Str, price: Str, choice: Pick, edit pick: Pick) {
-  <label class="tile" class.keep={choice is :keep}>
-    <input
-      type="radio"
-      name="pick"
-      aria-label={title}
-      checked={@pick == choice}
-      on.change={@pick = choice}
-    />
+view Tile(title: Str, note: Str, price: Str, choice: Int, edit weeks_back: Draft<Int?>) {
+  <label class="tile" class.keep={choice == 0}>
+    <input type="radio" name="weeks_back" aria-label={title} value={choice} checked={edit @weeks_back}/>
     <b>{title}</b>
     <span>{note}</span>
     <span class="price">{price}</span>
