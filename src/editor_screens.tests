@@ -99,3 +99,17 @@ test "an edit is refused if a trainee starts while it's being typed" {
     expect not tab.is_visible("Edit")
   })
 }
+
+test "an edit that a trainee's start has overtaken can be saved as a copy" {
+  play(() => {
+    ida = instructor()
+    id = opened(ida)
+    tab = ida.open_tab("/scenarios/{id}/edit")
+    tab.type("Demand in week 1", "99")
+    place_orders(joined("Ann"), id, [])
+    tab.click("Save")
+    tab.click("Save as a copy")
+    expect tab.texts(css("h1")) == ["Copy of Flood"] and tab.is_visible("Draft")
+    expect tab.texts(css(".hidden-weeks td:nth-child(2)")) == ["99", "35", "90", "45"]
+  })
+}
