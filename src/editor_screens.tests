@@ -1,9 +1,10 @@
 // Writing and editing a scenario through the page.
 import test_tabs { BrowserTab, css }
 import server/scenarios
-import ../share/plan { gloves }
+import ../share/plan { gloves, HiddenWeek, Plan }
 import ./account { joined }
 import ./charts { drawn }
+import ./examples { Example }
 import ./main { play }
 import ./teaching { instructor, opened }
 import ./training { place_orders }
@@ -111,5 +112,38 @@ test "an edit that a trainee's start has overtaken can be saved as a copy" {
     tab.click("Save as a copy")
     expect tab.texts(css("h1")) == ["Copy of Flood"] and tab.is_visible("Draft")
     expect tab.texts(css(".hidden-weeks td:nth-child(2)")) == ["99", "35", "90", "45"]
+  })
+}
+
+type Whereabouts = in_the_editor | on_its_screen | gone_home
+
+// The scenario and the edit differ in every field, and in their number of weeks.
+test "every change survives a trainee's start, wherever the instructor is at the time" {
+  whereabouts = each(Whereabouts.all)
+  original = Plan {
+    ..Example.cholera.plan(),
+    weeks: List.filled(8, HiddenWeek { demand: 7, report: "No change." }),
+  }
+
+  play(() => {
+    ida = instructor()
+    id = opened(ida, original)
+    var tab = ida.open_tab("/scenarios/{id}/edit")
+    type_in_gloves(tab)
+    if whereabouts is :on_its_screen { tab.click(css(".back-link")) }
+    if whereabouts is :gone_home { tab.close() }
+    place_orders(joined("Ann"), id, [])
+    scenarios.wait(15s)
+
+    if whereabouts is :gone_home { tab = ida.open_tab("/scenarios/{id}") }
+    if whereabouts is not :in_the_editor { tab.click("Open your unsaved edit") }
+    tab.set_network(each(:ok, :lost_reply(1)), only: "/_calls/teaching/add", optional: true)
+    tab.click("Save as a copy")
+    scenarios.wait(30s)
+
+    plans = ida.send(Server.teaching.list()).map(it => ida.send(Server.teaching.one(it.id)).plan)
+    expect plans == [gloves, copy original]
+    tab.visit("/scenarios/{id}")
+    expect not tab.is_visible("Open your unsaved edit")
   })
 }
