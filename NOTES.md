@@ -48,6 +48,7 @@ The brief is silent on these. Each says what the app does today.
 - A trainee explains their choice as they make it, whether they rewind or keep the first run. Neither the choice nor the explanation can be changed.
 - A scenario, an explanation or feedback that has been typed but not saved waits in that browser for its writer, for up to six months.
 - The instructor's closing note is shown to a trainee once they've finished.
+- If a trainee starts a scenario while it's being edited, the edit can be saved as a copy. A copy is a draft, and belongs to whoever made it.
 - Those who teach a scenario can rehearse it as a trainee would play it. A rehearsal is never saved.
 - Closing a scenario pauses the runs that are under way, and reopening it lets them go on.
 - An invitation can be withdrawn until it's accepted, which ends its link. An instructor can only withdraw a trainee's.

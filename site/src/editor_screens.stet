@@ -2,7 +2,8 @@
 import drafts
 import editing { Draft }
 import router
-import ../../share/plan { Plan, Scoring }
+import widgets/toasts
+import ../../share/plan { Name, Plan, Scoring }
 import ../../src/account
 import ../../src/review
 import ../../src/teaching
@@ -61,6 +62,20 @@ view NewScenarioForm() {
   </form>
 }
 
+// Saves `plan` as a new draft, and returns its id. It's retitled if it would be taken for `original`.
+pub fn save_copy(original: Plan, take plan: Plan) -> Text {
+  if plan.brief.title == original.brief.title {
+    plan.brief.title = Name.of("Copy of {original.brief.title}") else original.brief.title
+  }
+
+  await Server.teaching.add(plan)
+}
+
+pub fn show_copy(id: Str) {
+  router.push("/scenarios/{id}")
+  toasts.show("This is your copy.", kind: :success)
+}
+
 view EditScenarioScreen(id: Text) at "/scenarios/{id}/edit" in Shell {
   live scenario = await Server.teaching.one(id)
   live standings = await Server.review.standings(id)
@@ -71,7 +86,7 @@ view EditScenarioScreen(id: Text) at "/scenarios/{id}/edit" in Shell {
   <header><h1>"Edit scenario"</h1></header>
   if not @standings.is_empty() {
     <p class="alert warning">
-      "A trainee has started this scenario, so changes can no longer be saved."
+      "A trainee has started this scenario, so changes can only be saved as a copy."
     </p>
   }
   <form
@@ -87,6 +102,18 @@ view EditScenarioScreen(id: Text) at "/scenarios/{id}/edit" in Shell {
     <PlanFields plan={edit @draft}/>
     <footer>
       <button class="primary">"Save"</button>
+      if not @standings.is_empty() {
+        <button
+          type="button"
+          on.click={
+            copy_id = await save_copy(@scenario.plan, form)
+            form.reset()
+            show_copy(copy_id)
+          }
+        >
+          "Save as a copy"
+        </button>
+      }
       <button
         type="button"
         on.click={

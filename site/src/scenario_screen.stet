@@ -1,15 +1,16 @@
 // An instructor's screen for one scenario.
 import calls
+import drafts
 import icons { Icon }
 import router
 import widgets/dialog
 import widgets/menus
 import widgets/tabs
-import widgets/toasts
-import ../../share/plan { Brief, Name, Plan, Status }
+import ../../share/plan { Status }
 import ../../src/review
 import ../../src/teaching { ShownScenario }
 import ./class_results { ClassResults }
+import ./editor_screens { save_copy, show_copy }
 import ./layout { Shell }
 import ./parts { BackLink, StatusBadge }
 import ./plan_overview { PlanOverview }
@@ -37,6 +38,11 @@ view ScenarioScreen(id: Text, edit tab: Tab = :results) at "/scenarios/{id}" in 
     </hgroup>
     <Actions scenario={@scenario} is_started={not @standings.is_empty()}/>
   </header>
+
+  // Once a trainee has started there's no Edit link, so this is the only way back to it.
+  if drafts.on_other_screens().any(draft => draft.path == "/scenarios/{id}/edit") {
+    <p class="alert"><a href="/scenarios/{id}/edit">"Open your unsaved edit"</a></p>
+  }
   if @scenario.status is :draft {
     <PlanOverview plan={@scenario.plan}/>
   } else {
@@ -74,14 +80,7 @@ view Actions(scenario: ShownScenario, is_started: Bool) {
   action make_copy() {
     skip if running
 
-    title = Name.of("Copy of {scenario.plan.brief.title}") else scenario.plan.brief.title
-    id = await Server.teaching.add(Plan {
-      ..scenario.plan,
-      brief: Brief { ..scenario.plan.brief, title },
-    })
-
-    router.push("/scenarios/{id}")
-    toasts.show("This is your copy.", kind: :success)
+    show_copy(await save_copy(scenario.plan, scenario.plan))
   }
 
   action delete() {
