@@ -93,3 +93,13 @@ test "an unfinished run has no final score, and can't be given feedback" {
       and not tab.is_visible("Save feedback")
   })
 }
+
+// Bo's first run went 140 short, all of it after week 1, which is as far as his replay has got.
+test "a replay that has only just begun isn't shown as having ended the shortages" {
+  play(() => {
+    ida = instructor()
+    tab = ida.open_tab("/scenarios/{with_class(ida)}")
+    tab.click("Bo")
+    expect tab.texts(css(".short h3 span")) == ["0 → 0 so far"]
+  })
+}
