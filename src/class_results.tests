@@ -2,10 +2,12 @@
 import csv
 import test_tabs { css }
 import server/scenarios { TestClient, becomes_true }
+import ../share/run { WeekNumber }
 import ./account { joined }
 import ./charts { drawn }
 import ./debrief { expect_both_runs }
 import ./main { play }
+import ./people { invited }
 import ./teaching { instructor, opened }
 import ./training { finish_with_rewind, first_orders, place_orders }
 
@@ -101,5 +103,24 @@ test "a replay that has only just begun isn't shown as having ended the shortage
     tab = ida.open_tab("/scenarios/{with_class(ida)}")
     tab.click("Bo")
     expect tab.texts(css(".short h3 span")) == ["0 → 0 so far"]
+  })
+}
+
+test "a replay that repeats the first run's orders never looks better or worse than it" {
+  // What `first_orders` have ordered, gone short and lost after 0 to 4 weeks.
+  totals: List<List<Int>> = [[0, 0, 0], [10, 0, 0], [70, 0, 0], [200, 25, 0], [207, 25, 30]]
+  week = WeekNumber.of(each(1..=4)) else never
+  play(() => {
+    (ida, (ann, ann_id)) = (instructor(), invited("Ann"))
+    id = opened(ida)
+    place_orders(ann, id, first_orders)
+    ann.send(Server.training.choose(id, week, "The same again."))
+    for played in week - 1..=4 {
+      tab = ida.open_tab("/scenarios/{id}/runs/{ann_id}")
+      ending = if played < 4 { " so far" } else { "" }
+      expect tab.texts(css(".comparison h3 span"))
+        == totals[played].map(total => "{total} → {total}{ending}")
+      if played < 4 { place_orders(ann, id, [first_orders[played]]) }
+    }
   })
 }
