@@ -100,11 +100,15 @@ view PairedChart(
 ) {
   before = series("First run", :first, progress.first, figure)
   after = series("Replay", :replay, replay, figure)
+
+  // A replay that's under way is compared with the same weeks of the first run.
+  total_before = before.values[..after.values.size].sum()
   <div ...>
     <h3>
       {title}
       <span class="muted">
-        "{before.values.sum().with_commas()} → {after.values.sum().with_commas()}"
+        "{total_before.with_commas()} → {after.values.sum().with_commas()}"
+        if progress.turn.stage is :replay { " so far" }
       </span>
     </h3>
     <WeekChart
