@@ -124,3 +124,16 @@ test "a replay that repeats the first run's orders never looks better or worse t
     }
   })
 }
+
+test "the download has its trainees in alphabetical order, as the screen does" {
+  play(() => {
+    ida = instructor()
+    id = opened(ida)
+    for name in ["Zoe", "de Vries", "Ann"] { place_orders(joined(name), id, []) }
+    tab = ida.open_tab("/scenarios/{id}")
+    expect tab.texts(css(".standings .row-link")) == ["Ann", "de Vries", "Zoe"]
+    tab.click("Download results")
+    expect csv.rows(tab.downloads()[0].text(), ',')[1..].map(row => copy row[0])
+      == ["Ann", "de Vries", "Zoe"]
+  })
+}
