@@ -2,6 +2,7 @@
 import browser
 import csv
 import icons { Icon }
+import locale
 import extra/data_table
 import ../../src/review { Standing }
 import ./parts { grouped, Stat }
@@ -103,12 +104,13 @@ fn feedback_text(standing: Standing) -> Str {
   if standing.stage is :finished { "To write" } else { "" }
 }
 
-fn as_csv(standings: [Standing]) -> Text {
+fn as_csv(take standings: List<Standing>) -> Text {
+  locale.sort_by(edit standings, it => it.name)
   var sheet = csv.Writer.for_people(',', [:words, :words, :general, :general, :general, :words])
   sheet.write_row([
     "Trainee", "Stage", "First run", "Rewound to week", "Final score", "Explanation",
   ])
-  for it in standings.sorted_by(it => it.name) {
+  for it in standings {
     sheet.write_row([
       it.name,
       stage_text(it),
