@@ -62,7 +62,7 @@ view NewScenarioForm() {
   </form>
 }
 
-// Saves `plan` as a new draft, and returns its id. It's retitled if it would be taken for `original`.
+// Saves `plan` as a new draft, and returns its id. It's retitled if it has the original's title.
 pub fn save_copy(original: Plan, take plan: Plan) -> Text {
   if plan.brief.title == original.brief.title {
     plan.brief.title = Name.of("Copy of {original.brief.title}") else original.brief.title
@@ -106,6 +106,7 @@ view EditScenarioScreen(id: Text) at "/scenarios/{id}/edit" in Shell {
         <button
           type="button"
           on.click={
+            // allow(unchecked-edit): a copy is a new scenario, so it replaces nothing.
             copy_id = await save_copy(@scenario.plan, form)
             form.reset()
             show_copy(copy_id)

@@ -65,7 +65,9 @@ pub view RewindChoice(
       <Tiles brief={brief} progress={progress} weeks_back={edit @draft.weeks_back}/>
       <p class="consequence" role="status">{consequence(brief, progress, @pick)}</p>
       <div>
-        <label>{question(@pick)} <textarea value={edit @draft.explanation} required></textarea></label>
+        <label>
+          {question(@pick)} <textarea value={edit @draft.explanation} required></textarea>
+        </label>
       </div>
       <div class="row">
         <button class="primary large" disabled={is_paused}>
@@ -121,13 +123,25 @@ view Tiles(brief: Brief, progress: Progress, edit weeks_back: Draft<Int?>) {
         weeks_back={edit @weeks_back}
       />
     }
-    <Tile title="No rewind" note="Keep this run" price="Free" choice={0} weeks_back={edit @weeks_back}/>
+    <Tile
+      title="No rewind"
+      note="Keep this run"
+      price="Free"
+      choice={0}
+      weeks_back={edit @weeks_back}
+    />
   </div>
 }
 
 view Tile(title: Str, note: Str, price: Str, choice: Int, edit weeks_back: Draft<Int?>) {
   <label class="tile" class.keep={choice == 0}>
-    <input type="radio" name="weeks_back" aria-label={title} value={choice} checked={edit @weeks_back}/>
+    <input
+      type="radio"
+      name="weeks_back"
+      aria-label={title}
+      value={choice}
+      checked={edit @weeks_back}
+    />
     <b>{title}</b>
     <span>{note}</span>
     <span class="price">{price}</span>
