@@ -1,6 +1,6 @@
-// Proofs that a trainee's call is accepted just when it's fair, and is saved as it was sent. A
-// server that refused everything, or saved other figures, would still keep `State.rules`. Nothing
-// calls these.
+// Proofs that a trainee's call is accepted just when it's fair, is saved as it was sent, and
+// changes nothing else. A server that refused everything, saved other figures or also played
+// another of their runs would still keep `State.rules`. Nothing calls these.
 import server/backend { User }
 import ../share/plan { Quantity }
 import ../share/run { Choice, Explanation, Rewind, Run, Turn, WeekNumber }
@@ -16,8 +16,9 @@ pub fn start_is_saved(edit db: State, user: User, attempt: Attempt, is_new: Bool
   if not (attempt.is_saved_in(db) and attempt.is_played_by(user)) { return proof_only(true) }
   if is_new { db.runs.remove((attempt.id, user.id)) }
   is_fair = attempt.scenario.status is :open
+  spec before = db
   training.start(user, edit db, attempt.id) catch _ { return proof_only(not is_fair) }
-  proof_only(is_fair and has_run(db, attempt, if is_new { Run {} } else { attempt.run }))
+  proof_only(is_fair and has_run(before, db, attempt, if is_new { Run {} } else { attempt.run }))
 }
 
 pub fn order_is_saved(
@@ -33,6 +34,7 @@ pub fn order_is_saved(
   is_fair = attempt.scenario.status is :open
     and turn == attempt.run.turn(attempt.scenario.plan.weeks.size)
     and turn.stage is :first_run | :replay
+  spec before = db
   training.order(user, edit db, attempt.id, turn, quantity) catch _ {
     return proof_only(not is_fair)
   }
@@ -47,7 +49,7 @@ pub fn order_is_saved(
     Run { first_orders: first_orders + [quantity] }
   }
 
-  proof_only(is_fair and has_run(db, attempt, longer))
+  proof_only(is_fair and has_run(before, db, attempt, longer))
 }
 
 pub fn choice_is_saved(
@@ -65,14 +67,20 @@ pub fn choice_is_saved(
     and attempt.run.choice is none
     and attempt.run.first_orders.size >= week_count
     and (week else 1) <= week_count
+  spec before = db
   training.choose(user, edit db, attempt.id, week, explanation) catch _ {
     return proof_only(not is_fair)
   }
 
   choice = Choice { explanation, rewind: week.map(chosen => Rewind { week: chosen, orders: [] }) }
-  proof_only(is_fair and has_run(db, attempt, Run { ..attempt.run, choice }))
+  proof_only(is_fair and has_run(before, db, attempt, Run { ..attempt.run, choice }))
 }
 
-fn has_run(db: State, attempt: Attempt, run: Run) -> Bool {
-  Attempt { ..attempt, run }.is_saved_in(db)
+// Whether the attempt's run is now this one, and every other row is as it was.
+spec fn has_run(before: State, after: State, attempt: Attempt, run: Run) -> Bool {
+  Attempt { ..attempt, run }.is_saved_in(after)
+    and identical(after, State { ..before, runs: after.runs })
+    and every key: (Text, Text) {
+      key == (attempt.id, attempt.trainee_id) or after.runs.row(key) == before.runs.row(key)
+    }
 }
