@@ -27,9 +27,10 @@ The server also starts with no settings, but nobody can sign in until there's an
 - No orders beat the score for perfect foresight. That the debrief shows that score is only tested.
 - The replies for a trainee's screen and for their instructor's have the saved run, with all of those figures, and never panic on a run that fits its scenario. The class list has every trainee who has started, with the same scores (src/results.stet). That the list on a trainee's home screen has them too is only tested.
 
-**What's saved** (src/rules.stet, src/saving.stet)
+**What's saved** (src/rules.stet, saving.stet and staff_saving.stet)
 - No call can rewrite a run. Orders are only added, and only by their trainee, in an open scenario that they don't teach. There's one choice, after the last week, and it leaves the first run as it was.
-- A trainee's start, order or choice is accepted just when the scenario is open and the game's rules allow that move, and is saved as they sent it. That an instructor's fair call is accepted and saved is only tested.
+- A trainee's start, order or choice is accepted just when the scenario is open and the game's rules allow that move, is saved as they sent it, and changes nothing else.
+- When those who teach a scenario edit, open, close or delete it, or give feedback, that's accepted just when the rules allow it and what they saw hasn't changed. It's saved as they sent it, and changes nothing else, so an edit never opens a scenario and feedback goes only to the trainee it's for. A new scenario is saved as a draft. Loading an example is only tested.
 - Only those who teach a scenario can change it, or give feedback, which has to be on a finished run. Once it has been started, nobody can edit or delete it. Only staff can set someone else's name.
 - The rules about what may change are also checked at every save. Nothing checks rows that another release saved.
 
@@ -53,7 +54,7 @@ The server also starts with no settings, but nobody can sign in until there's an
 
 ## The code
 - share/ has the game's rules, which the server and a rehearsal both use. Start with plan, ledger and run.stet.
-- src/ is the server. state.stet has what's saved, and access.stet says who may see it. results, saving and secrecy.stet are proofs, which never run. The tests of the screens are here too, since they start the server.
+- src/ is the server. state.stet has what's saved, and access.stet says who may see it. results, saving, staff_saving and secrecy.stet are proofs, which never run. The tests of the screens are here too, since they start the server.
 - site/src/ is the page, which starts in app.stet.
 
 The page uses Stet's look, data tables, tabs, menus, dialogs, toasts, tooltips and icons. Stet has no chart, so week_chart.stet draws them. The editor's weeks are plain fields and not data_table's grid, since the grid saves cell by cell and a scenario is checked and saved whole. They aren't sortable either, as each report is written for its place in the story.

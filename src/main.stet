@@ -16,8 +16,9 @@ import ./access
 import ./people
 import ./results  // so that its proofs are checked
 import ./routes
-import ./saving   // so that its proofs are checked
-import ./secrecy  // so that its proofs are checked
+import ./saving        // so that its proofs are checked
+import ./secrecy       // so that its proofs are checked
+import ./staff_saving  // so that its proofs are checked
 import ./state { database }
 
 // Only these can look inside a private row. Those in access.stet each claim whom they read it for.

@@ -23,7 +23,7 @@ pub fn Attempt.is_played_by(self, user: User) -> Bool {
   user.id == @trainee_id and user.id != @author_id and user.role < Role.admin.rank()
 }
 
-fn Attempt.is_taught_by(self, user: User) -> Bool {
+pub fn Attempt.is_taught_by(self, user: User) -> Bool {
   user.role >= Role.admin.rank() or (user.role >= Role.instructor.rank() and user.id == @author_id)
 }
 
