@@ -25,7 +25,7 @@ The server also starts with no settings, but nobody can sign in until there's an
 - There's a final score just when the trainee has finished. It's the replay's if they rewound, and otherwise the first run's.
 - A rewind changes no figure of an earlier week, and repeating the same orders always loses points.
 - No orders beat the score for perfect foresight. That the debrief shows that score is only tested.
-- The replies for a trainee's screen and for their instructor's have the saved run, with all of those figures, and never panic on a run that fits its scenario. The class list has every trainee who has started, with the same scores (src/results.stet). That the list on a trainee's home screen has them too is only tested.
+- The replies for a trainee's screen and for their instructor's have the saved run, with all of those figures, and never panic on a run that fits its scenario. The class list has each trainee who has started just once, with the same scores, and nobody else (src/results.stet). That the list on a trainee's home screen has them too is only tested.
 
 **What's saved** (src/rules.stet, saving.stet and staff_saving.stet)
 - No call can rewrite a run. Orders are only added, and only by their trainee, in an open scenario that they don't teach. There's one choice, after the last week, and it leaves the first run as it was.

@@ -79,6 +79,42 @@ pub fn class_list_agrees(db: State, user: User, attempt: Attempt) -> ProofOnly<B
   )
 }
 
+// Nobody is counted twice in a class, or in a scenario that they haven't started.
+pub fn class_list_has_no_extras(db: State, user: User, id: Text) -> ProofOnly<Bool> fails nothing {
+  claim result
+
+  rows = review.standings(user, db, id) catch _ { return proof_only(true) }
+  spec keys = db.runs.all().under(id).keys()
+  prove every i, key in keys {
+    key.0 == id and every j in 0..i { keys[j].1 != key.1 }
+  }
+
+  proof each_found_once(db, user, id, keys)
+  spec have_started = every row in rows { db.runs.row((id, row.trainee_id)) is not none }
+  spec are_different = every i, row in rows {
+    every j in 0..i { rows[j].trainee_id != row.trainee_id }
+  }
+
+  proof_only(have_started and are_different)
+}
+
+proof fn each_found_once(db: State, user: User, id: Text, keys: [(Text, Text)]) {
+  require every i, key in keys {
+    every j in 0..i { keys[j].1 != key.1 }
+  }
+
+  spec found = keys.filter_map(((_, trainee_id)) => access.find_work(db, user, id, trainee_id))
+  claim every work in found {
+    any key in keys { key.1 == work.trainee_id }
+  }
+
+  claim every i, work in found {
+    every j in 0..i { found[j].trainee_id != work.trainee_id }
+  }
+
+  if keys.size > 0 { each_found_once(db, user, id, keys[..keys.size - 1]) }
+}
+
 spec fn agree(row: Standing, progress: Progress) -> Bool {
   row.stage == progress.turn.stage
     and row.first_points
