@@ -32,6 +32,9 @@ fieldset[name=code] { display: contents }
 /* Text that a person wrote, with their line breaks. */
 .passage { max-width: 70ch; line-height: 1.6; white-space: pre-line; overflow-wrap: anywhere }
 
+/* A title or a name may be one long word. */
+hgroup, h1, .back-link, .summary { overflow-wrap: anywhere }
+
 .back-link {
   display: inline-flex;
   align-items: center;
