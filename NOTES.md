@@ -1,23 +1,27 @@
 # Notes
 
 ## Open questions
-The brief is silent on these. Each says what the app does today.
+The brief is silent on these. Each says what the app does today. The first four are ways to learn a scenario's demand early, so settle them before scores count for anything.
 
+- **May two open scenarios have the same demand?** They may, and every trainee can play every open scenario. So if two instructors open the same example, or a copy is opened beside its original, a trainee can play one to read the other's weeks. The alternatives are to give each scenario a class, or to warn whoever opens such a twin.
+- **May someone play a scenario that they could once read?** Only its author is barred. An admin who is demoted can play one that they read or even rewrote, and so can a trainee who was an admin for a minute. An author can play an admin's copy of their scenario, and any instructor can read both examples. The alternative is to record who could read each scenario and bar them for good, which would also bar a trainee who was promoted by mistake.
+- **May staff hold a second account?** Nothing stops them inviting another address of their own. An instructor can look ahead in a colleague's scenario that way, and an admin's invitation to a new admin still works after its sender is disabled, so check People when someone leaves. The alternatives are that only admins invite, and that an invitation ends with its sender's role.
+- **Are computers shared between staff and trainees?** The app assumes not. An unsaved scenario, explanation or feedback stays in the browser after a sign-out. The page only shows it to its writer, but the next person could find it with the browser's tools. The alternative is `erase_unsent_at_sign_out` in site/src/app.stet, with which signing out loses that work.
+- **Should one account's calls be limited?** They aren't. Each write adds to the log and refreshes everyone's screens, so a trainee with a script could fill the log. Staff can disable them. The alternative is a limit in src/routes.stet.
 - **May a replay show the demand of the weeks ahead?** It does. The trainee reached every week in the first run, so hiding them would only test their memory. The price of the rewind is what pays for the hindsight.
 - **Does a worse replay count?** It does. The rewind is a commitment, and the final score is the replay's, less the rewind's price.
 - **Should people be able to sign themselves up?** They can't, since a second account would let a trainee read the demand before their real run. Instructors invite them.
 - **Which instructor sees a run?** The one who wrote the scenario, and any admin, so that a class isn't stranded when its instructor leaves. Below, these people *teach* the scenario.
-- **May someone play a scenario that they could once read?** Its author never can. But an admin who is made a trainee can play any that they didn't write, and an instructor could invite a second address of their own to look ahead in a colleague's. Staff are trusted not to.
 
 ## Rules that always hold
 
 ### Who may see and do what
 - A visitor sees nothing but the sign-in form.
 - A trainee sees the open scenarios, and any closed one that they started. They have one run of each.
-- An instructor writes scenarios, and invites and disables trainees. In another instructor's scenario they are a trainee like any other.
+- An instructor writes scenarios, and invites, disables and enables trainees. In another instructor's scenario they are a trainee like any other.
 - An admin teaches every scenario, and gives out roles.
 - Only those who teach a scenario can see its draft or its hidden weeks, change it, or see its runs.
-- Nobody plays for points in a scenario that they wrote or teach.
+- Nobody plays for points in a scenario that they teach, or whose author they are. The author is whoever added it, and not someone who edited it.
 
 ### Supplies
 - Stock never goes below zero.
@@ -53,4 +57,5 @@ The brief is silent on these. Each says what the app does today.
 - Closing a scenario pauses the runs that are under way, and reopening it lets them go on.
 - An invitation can be withdrawn until it's accepted, which ends its link. An instructor can only withdraw a trainee's.
 - A trainee who is disabled or made an admin keeps their runs, and can go on with them once that's undone.
+- While a replay is under way, its totals are compared with the same weeks of the first run.
 - A scenario has 2 to 26 weeks, and its delivery delay is shorter than that. Quantities are whole numbers up to 99,999.

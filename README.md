@@ -13,7 +13,7 @@ You need Stet, and Node 22.15 or later.
 2. Choose **Start from an example**, or write a scenario. **Rehearse** lets you play it at once.
 3. Press **Open to trainees**, and invite them under **People**. With no mail settings, each invitation's link is printed in the terminal.
 
-The server also starts with no settings, but nobody can sign in until there's an admin. Any admin can demote or disable the others. The two examples' demand is in this repository, so change it if your trainees might look.
+The server also starts with no settings, but nobody can sign in until there's an admin. Any admin can demote or disable the others. The two examples' demand is in this repository and is the same for every instructor, so change it if your trainees might have seen it.
 
 ## What's proved
 `stet prove` shows these for every input. It takes Stet's store and sign-in on trust. The proofs end at what the server's queries return, so sending that and drawing it are only tested.
@@ -41,7 +41,7 @@ The server also starts with no settings, but nobody can sign in until there's an
   - anyone else's run or feedback;
   - a scenario that isn't open and that they haven't started, or whether there is one.
 - Someone who doesn't teach a scenario can't read it, change it or review its runs, and is refused just as if it didn't exist. It's never in their list of the scenarios that they teach.
-- These cover the calls that src/secrecy.stet names. They leave out accounts, adding a scenario, and what an instructor is sent about their own. They say nothing of timing or of a call that panics.
+- These cover the calls that src/secrecy.stet names. They leave out accounts, adding a scenario, and what an instructor is sent about their own. They say nothing of timing or of a call that panics. Nor do they cover what someone learned in an earlier role, from a second account, or from another scenario with the same demand (see NOTES.md).
 
 ## What's only tested
 `stet test` runs the real server and page on a simulated network, and `--scripts` also opens the built app in Chromium.
@@ -49,6 +49,8 @@ The server also starts with no settings, but nobody can sign in until there's an
 - Secrets on every route, by playing a scene with and without each secret and comparing the replies and refusals. That's done before a trainee starts, in their first run, while they choose and in a replay. Timing isn't compared.
 - Everything that the page shows. Its figures, tables and charts are read back, and compared with answers worked out by hand.
 - That a call is saved once, through races, stale screens, lost replies and crashes.
+- That unsaved writing survives a reload, another screen or a week away, and that an edit can be saved as a copy once a trainee has started.
+- That the screens fit a phone, which only `stet test --browser src/layout.tests` checks.
 - The class's averages, and the score for steady orders.
 - Accounts: signing in, roles, disabling, and sending or withdrawing an invitation.
 
