@@ -5,7 +5,7 @@ The brief is silent on these. Each says what the app does today. The first four 
 
 - **May two open scenarios have the same demand?** They may, and every trainee can play every open scenario. So if two instructors open the same example, or a copy is opened beside its original, a trainee can play one to read the other's weeks. The alternatives are to give each scenario a class, or to warn whoever opens such a twin.
 - **May someone play a scenario that they could once read?** Only its author is barred. An admin who is demoted can play one that they read or even rewrote, and so can a trainee who was an admin for a minute. An author can play an admin's copy of their scenario, and any instructor can read both examples. The alternative is to record who could read each scenario and bar them for good, which would also bar a trainee who was promoted by mistake.
-- **May staff hold a second account?** Nothing stops them inviting another address of their own. An instructor can look ahead in a colleague's scenario that way, and an admin's invitation to a new admin still works after its sender is disabled, so check People when someone leaves. The alternatives are that only admins invite, and that an invitation ends with its sender's role.
+- **May staff hold a second account?** Nothing stops them inviting another address of their own. An instructor can look ahead in a colleague's scenario that way. The alternative is that only admins invite.
 - **Are computers shared between staff and trainees?** The app assumes not. An unsaved scenario, explanation or feedback stays in the browser after a sign-out. The page only shows it to its writer, but the next person could find it with the browser's tools. The alternative is `erase_unsent_at_sign_out` in site/src/app.stet, with which signing out loses that work.
 - **Should one account's calls be limited?** They aren't. Each write adds to the log and refreshes everyone's screens, so a trainee with a script could fill the log. Staff can disable them. The alternative is a limit in src/routes.stet.
 - **May a replay show the demand of the weeks ahead?** It does. The trainee reached every week in the first run, so hiding them would only test their memory. The price of the rewind is what pays for the hindsight.
@@ -20,6 +20,7 @@ The brief is silent on these. Each says what the app does today. The first four 
 - A trainee sees the open scenarios, and any closed one that they started. They have one run of each.
 - An instructor writes scenarios, and invites, disables and enables trainees. In another instructor's scenario they are a trainee like any other.
 - An admin teaches every scenario, and gives out roles.
+- No waiting invitation makes anyone staff once the admin it rests on has been disabled or demoted.
 - Only those who teach a scenario can see its draft or its hidden weeks, change it, or see its runs.
 - Nobody plays for points in a scenario that they teach, or whose author they are. The author is whoever added it, and not someone who edited it.
 
@@ -56,6 +57,8 @@ The brief is silent on these. Each says what the app does today. The first four 
 - Those who teach a scenario can rehearse it as a trainee would play it. A rehearsal is never saved.
 - Closing a scenario pauses the runs that are under way, and reopening it lets them go on.
 - An invitation can be withdrawn until it's accepted, which ends its link. An instructor can only withdraw a trainee's.
+- An unaccepted invitation to be an instructor or an admin rests on the admin who last sent it or set its role. Disabling or demoting that admin withdraws it in the same step, and People tells whoever did so which invitations went. Restoring the admin doesn't restore them. Trainees' invitations and accepted accounts stay.
+- An older invitation to be staff, whose sender isn't known, goes when any admin is disabled or demoted. Someone who has only been invited to be an admin doesn't count as one.
 - A trainee who is disabled or made an admin keeps their runs, and can go on with them once that's undone.
 - While a replay is under way, its totals are compared with the same weeks of the first run.
 - A scenario has 2 to 26 weeks, and its delivery delay is shorter than that. Quantities are whole numbers up to 99,999.

@@ -53,6 +53,7 @@ The server also starts with no settings, but nobody can sign in until there's an
 - That the screens fit a phone, which only `stet test --browser src/layout.tests` checks.
 - The class's averages, and the score for steady orders.
 - Accounts: signing in, roles, disabling, and sending or withdrawing an invitation.
+- That an admin's waiting invitations to staff go when they're disabled or demoted. It's compared with a model, and tried in races and crashes. Every save is also checked for an invitation that has outlasted the admin it's known to rest on.
 
 ## The code
 - share/ has the game's rules, which the server and a rehearsal both use. Start with plan, ledger and run.stet.

@@ -212,7 +212,7 @@ fn set_up_users(name: Str) -> Customer {
   // One invitation is withdrawn, and one is left for the search to withdraw.
   ((_, invitee_id), _) =
     (invite_only(clerk, "withdrawn-{name}"), invite_only(clerk, "awaited-{name}"))
-  admin.send(Server.people.set_role(invite_only(admin, "promoted-{name}").1, :instructor))
+  _ = admin.send(Server.people.set_role(invite_only(admin, "promoted-{name}").1, :instructor))
   set_up_scenarios(clerk, user, user_id, name)
   clerk.send(Server.people.withdraw(invitee_id))
   Customer {

@@ -63,7 +63,7 @@ Invitation is backend.Change {
   fn save(self, staff: Staff, edit db: State, edit tx: Tx) {
     if @role is not :trainee { roles.check_at_least(staff.role, :admin) }
     member = password_reset.invite(edit tx, @email, members.as_staff(staff), database)
-    members.set_role(edit tx, member.id, @role.rank(), members.as_staff(staff), database)
+    give_role(staff, edit db, edit tx, member.id, @role)
     db.names.put(member.id, @name)
   }
 }
@@ -72,24 +72,76 @@ Invitation is backend.Change {
 export mutation withdraw(staff: Staff, edit db: State, edit tx: Tx, id: Text) {
   members.withdraw_invitation(edit tx, id, members.as_staff(staff), database)
   db.names.remove(id)
+  db.sponsors.remove(id)
 }
 
-export mutation set_role(staff: Staff, edit _db: State, edit tx: Tx, id: Text, role: Role) {
+// An invitation that went because an admin was disabled or demoted.
+pub data Withdrawn { name: Text, email: Text }
+
+export mutation set_role(
+  staff: Staff,
+  edit db: State,
+  edit tx: Tx,
+  id: Text,
+  role: Role,
+) -> List<Withdrawn> {
   roles.check_at_least(staff.role, :admin)
-  members.set_role(edit tx, id, role.rank(), members.as_staff(staff), database)
+  is_demotion = is_admin(tx, id) and role is not :admin
+  give_role(staff, edit db, edit tx, id, role)
+  if is_demotion { withdraw_resting_on(staff, edit db, edit tx, id) } else { [] }
 }
 
 // For someone who has left. They're signed out and can't sign in, and their rows stay.
 export mutation set_disabled(
   staff: Staff,
-  edit _db: State,
+  edit db: State,
   edit tx: Tx,
   id: Text,
   is_disabled: Bool,
-) {
+) -> List<Withdrawn> {
   if is_disabled {
     members.disable(edit tx, id, members.as_staff(staff), database)
   } else {
     members.enable(edit tx, id, members.as_staff(staff), database)
   }
+
+  if is_disabled and is_admin(tx, id) {
+    withdraw_resting_on(staff, edit db, edit tx, id)
+  } else {
+    []
+  }
+}
+
+// ## Whom an invitation to be staff rests on
+
+fn give_role(staff: Staff, edit db: State, edit tx: Tx, id: Str, role: Role) {
+  members.set_role(edit tx, id, role.rank(), members.as_staff(staff), database)
+  if role is not :trainee and tx.members.get(id)?.invited == true {
+    db.sponsors.put(id, tx.user_id)
+  } else {
+    db.sponsors.remove(id)
+  }
+}
+
+// Someone who has only been invited isn't an admin yet, and can't have invited anyone.
+fn is_admin(tx: Tx, id: Str) -> Bool {
+  tx.members.get(id) is some(member) and member.role >= Role.admin.rank() and not member.invited
+}
+
+// An invitation with no sponsor may have been this admin's, so it goes too.
+fn withdraw_resting_on(
+  staff: Staff,
+  edit db: State,
+  edit tx: Tx,
+  admin_id: Str,
+) -> List<Withdrawn> {
+  var withdrawn = List<Withdrawn>()
+  for member in tx.members.list().items {
+    if not member.invited or member.role < Role.instructor.rank() { continue }
+    if db.sponsors.get(member.id) is some(sponsor_id) and sponsor_id != admin_id { continue }
+    withdrawn.push(Withdrawn { name: account.name_of(db, member.id), email: member.name })
+    withdraw(staff, edit db, edit tx, member.id)
+  }
+
+  withdrawn
 }

@@ -69,7 +69,7 @@ test "an instructor who is made a trainee loses their class, and still can't pla
   play(() => {
     (ida, ida_id) = invited("Ida", :instructor)
     id = opened(ida)
-    signed_in("admin").send(Server.people.set_role(ida_id, :trainee))
+    _ = signed_in("admin").send(Server.people.set_role(ida_id, :trainee))
     expect ida.send(Server.review.standings(id)) fails e and e.kind is :forbidden
     expect ida.send(Server.training.start(id)) fails e and e.kind is :not_found
   })

@@ -7,6 +7,22 @@ import ../share/run { Run }
 import ./roles { Role }
 import ./state { State }
 
+pub fn sponsors_are_recorded(after: State, tx: Tx) -> Bool {
+  tx.members.new_roles().all(given => {
+    not is_invited_as_staff(tx, given.id) or after.sponsors.get(given.id) == tx.user_id
+  })
+}
+
+// Disabling an admin changes none of these rows, so this reads them all.
+pub fn sponsors_are_admins(after: State, tx: Tx) -> Bool {
+  after.sponsors.all().to_list().all(((invitee_id, sponsor_id)) => {
+    not is_invited_as_staff(tx, invitee_id)
+      or (tx.members.get(sponsor_id) is some(sponsor)
+        and sponsor.role >= Role.admin.rank()
+        and not sponsor.disabled)
+  })
+}
+
 pub fn only_teachers_write(before: State, after: State, tx: Tx) -> Bool {
   after.scenarios.all_changes(before.scenarios, (_, was, now) => {
     earlier = was else return now?.owner == tx.user_id and tx.role >= Role.instructor.rank()
@@ -58,6 +74,10 @@ pub fn feedback_follows_finish(before: State, after: State, tx: Tx) -> Bool {
     run = contents(after.runs.get((scenario_id, trainee_id))) else return false
     is_by_teacher(tx, scenario.owner) and now?.owner == trainee_id and is_finished(run)
   })
+}
+
+fn is_invited_as_staff(tx: Tx, id: Str) -> Bool {
+  tx.members.get(id) is some(member) and member.invited and member.role >= Role.instructor.rank()
 }
 
 fn is_by_teacher(tx: Tx, author_id: Str) -> Bool {

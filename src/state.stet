@@ -18,6 +18,10 @@ pub type State {
   // By user id. Show these to others, and not email addresses.
   pub names: store.Table<Text, UserName> = store.Table(),
 
+  // The id of the admin that each waiting invitation to be staff rests on, by the invitee's id. An
+  // invitation from before this table was added has no row.
+  pub sponsors: store.Table<Text, Text> = store.Table(),
+
   // By id. Each belongs to its author.
   pub scenarios: store.Table<Text, Private<Scenario>> = store.Table(),
 
@@ -48,7 +52,7 @@ pub State is saved_state.Stored {
   // the prover show that no mutation can break one, including any that's added later.
   fn rules(before: State, after: State, edit tx: saved_state.Tx) {
     // A new table has to be listed here.
-    State { names, scenarios: _, runs: _, feedback: _ } = after
+    State { names, sponsors: _, scenarios: _, runs: _, feedback: _ } = after
 
     only_own_name = names.all_changes(before.names, (member_id, _, _) => member_id == tx.user_id)
     kept_names = tx.keeps_rule(
@@ -56,6 +60,16 @@ pub State is saved_state.Stored {
       only_own_name or tx.role >= Role.instructor.rank(),
     )
     proved require kept_names
+
+    // These two rest on the library's accounts, and are checked at each save but not proved.
+    tx.guard_rule(
+      "an invitation to be staff rests on whoever sets its role",
+      rules.sponsors_are_recorded(after, tx),
+    )
+    tx.guard_rule(
+      "no invitation to be staff outlasts the admin it rests on",
+      rules.sponsors_are_admins(after, tx),
+    )
 
     kept_teachers = tx.keeps_rule(
       "only those who teach a scenario can write it, and its author stays the same",

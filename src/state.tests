@@ -1,5 +1,6 @@
 // These tests break each rule in `State.rules` on purpose. The mutations never do, so nothing else
 // would notice if a rule were weakened or removed.
+import server/scenarios
 import ../share/plan { gloves, Quantity }
 import ../share/run { Choice, Rewind }
 
@@ -26,6 +27,59 @@ test "only staff can set someone else's name" {
   expect not is_allowed(State {}, "bo", :trainee, db => db.names.put("ann", "Ann"))
   expect is_allowed(State {}, "ida", :instructor, db => db.names.put("ann", "Ann"))
 }
+
+// ## Invitations
+
+// Returns the id of a new account, which is only invited if it has no password.
+fn add_member(edit tx: saved_state.Tx, name: Str, password: members.PasswordHash) -> Text {
+  copy members.add_account(edit tx, "{name}@example.com", password, database).id
+}
+
+// Max gives Kit's invitation a role, and it's recorded as resting on Max, on Meg or on nobody.
+fn may_invite(
+  role: Role,
+  sponsor: Text?,
+  max_role: Role = :admin,
+  is_disabled: Bool = false,
+) -> Bool {
+  var setup = saved_state.fake_tx("", Moment.epoch()), after = State {}
+  password = with saved_state.Store = database.open(store_options) {
+    members.hash_password("a-password", database)
+  }
+
+  (max, meg) = (add_member(edit setup, "max", password), add_member(edit setup, "meg", password))
+  kit = add_member(edit setup, "kit", members.no_password())
+  for (id, given) in [(copy max, max_role), (copy meg, Role.admin), (copy kit, role)] {
+    members.set_role(edit setup, id, given.rank(), members.allowed_by_app(), database)
+  }
+
+  if is_disabled {
+    members.disable(edit setup, max, members.allowed_by_app(), database)
+  }
+
+  if sponsor is some(name) {
+    after.sponsors.put(kit, if name == "max" { max } else { meg })
+  }
+
+  var tx = saved_state.fake_tx(max, Moment.epoch(), Role.admin.rank())
+  tx.members = setup.members
+  saved_state.run_rules(State {}, after, edit tx)
+  tx.broken_rule is none
+}
+
+test "an invitation to be staff rests on whoever sets its role" with scenarios {
+  role = each(Role.instructor, Role.admin)
+  expect may_invite(role, "max") and may_invite(:trainee, none)
+  expect not may_invite(role, none) and not may_invite(role, "meg")
+}
+
+test "no invitation to be staff outlasts the admin it rests on" with scenarios {
+  role = each(Role.instructor, Role.admin)
+  expect not may_invite(role, "max", max_role: :instructor)
+  expect not may_invite(role, "max", is_disabled: true)
+}
+
+// ## Scenarios
 
 test "only an instructor can add a scenario, and only in their own name" {
   expect is_allowed(State {}, "ida", :instructor, db => db.scenarios.put("1", scenario_by("ida")))

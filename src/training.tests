@@ -126,14 +126,14 @@ test "a run waits while its trainee is disabled or an admin, and then goes on" {
     ordering = Server.training.order(id, Turn { stage: :first_run, week: 2 }, 60)
 
     // An admin can read the weeks ahead.
-    admin.send(Server.people.set_role(ann_id, :admin))
+    _ = admin.send(Server.people.set_role(ann_id, :admin))
     expect ann.send(ordering) fails e and e.kind is :not_found
-    admin.send(Server.people.set_role(ann_id, :trainee))
+    _ = admin.send(Server.people.set_role(ann_id, :trainee))
 
-    admin.send(Server.people.set_disabled(ann_id, true))
+    _ = admin.send(Server.people.set_disabled(ann_id, true))
     expect ann.send(ordering) fails e and e.kind is :signed_out
     expect admin.send(Server.review.standings(id)).map(it => it.name) == ["Ann"]
-    admin.send(Server.people.set_disabled(ann_id, false))
+    _ = admin.send(Server.people.set_disabled(ann_id, false))
 
     returned = signed_in("Ann")
     returned.send(ordering)

@@ -2,7 +2,7 @@
 import avatar { Avatar }
 import widgets/toasts
 import ../../src/account
-import ../../src/people { Person }
+import ../../src/people { Person, Withdrawn }
 import ../../src/roles { Role }
 import ./layout { Field, Shell }
 
@@ -54,6 +54,15 @@ view InviteForm(is_admin: Bool) {
   </form>
 }
 
+// This stays until it's dismissed, since those people have left the list, and may need inviting
+// again.
+fn report(withdrawn: [Withdrawn]) {
+  if withdrawn.is_empty() { return }
+  count = withdrawn.size.with_noun("invitation was", "invitations were")
+  invitees = withdrawn.map(it => "{it.name} ({it.email})").join(", ")
+  toasts.show("{count} withdrawn: {invitees}.", kind: :warning, duration: 0s)
+}
+
 view PersonRow(person: Person, is_admin: Bool) {
   <li tabindex="-1">
     <Avatar name={person.name}/>
@@ -70,7 +79,7 @@ view PersonRow(person: Person, is_admin: Bool) {
         <button
           class="small"
           aria-label="Make {person.email} {role.name}"
-          on.click={await Server.people.set_role(person.id, role)}
+          on.click={report(await Server.people.set_role(person.id, role))}
         >
           "Make {role.name}"
         </button>
@@ -79,7 +88,7 @@ view PersonRow(person: Person, is_admin: Bool) {
       <button
         class="small"
         aria-label="{verb} {person.email}"
-        on.click={await Server.people.set_disabled(person.id, not person.is_disabled)}
+        on.click={report(await Server.people.set_disabled(person.id, not person.is_disabled))}
       >
         {verb}
       </button>
