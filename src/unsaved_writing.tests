@@ -1,7 +1,8 @@
 // Whatever someone has written, on any screen, waits for them until it's saved. Add a case to
 // `Form` for each new screen that has a textarea.
-import test_tabs { css }
+import test_tabs { BrowserTab, css, role }
 import server/scenarios { TestClient, wait }
+import ./account { sign_in_by_form }
 import ./main { play }
 import ./people { invited }
 import ./teaching { instructor, opened }
@@ -58,5 +59,26 @@ test "what has been written is back in its field after any interruption" {
     }
 
     for i, field in textareas(form) { expect tab.value(field) == "Thought {i}." }
+  })
+}
+
+// ## Signing out
+
+// Presses Sign out, and agrees to whatever that asks.
+fn sign_out(tab: BrowserTab) {
+  tab.click("Sign out")
+  if tab.count(role(:dialog)) > 0 { tab.click("Sign out anyway") }
+}
+
+test "a report that wasn't saved is gone after a sign-out" {
+  play(() => {
+    (tab, _) = (instructor().open_tab("/new-scenario"), invited("Ann"))
+    tab.type("Report for week 2", "The bridge is down.")
+    sign_out(tab)
+    sign_in_by_form(tab, "Ann", "a-password")
+    sign_out(tab)
+    sign_in_by_form(tab, "Ida", "a-password")
+    tab.visit("/new-scenario")
+    expect tab.value("Report for week 2") == ""
   })
 }
