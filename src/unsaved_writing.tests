@@ -1,7 +1,7 @@
 // Whatever someone has written, on any screen, waits for them until it's saved. Add a case to
 // `Form` for each new screen that has a textarea.
-import test_tabs { BrowserTab, css, role }
-import server/scenarios { TestClient, wait }
+import test_tabs { BrowserTab, TabStorageArea, css, role }
+import server/scenarios { TestClient, day, move_clock, wait }
 import ./account { sign_in_by_form }
 import ./main { play }
 import ./people { invited }
@@ -80,5 +80,48 @@ test "a report that wasn't saved is gone after a sign-out" {
     sign_in_by_form(tab, "Ida", "a-password")
     tab.visit("/new-scenario")
     expect tab.value("Report for week 2") == ""
+  })
+}
+
+// What the browser holds for whoever is signed in. A tab can't see other accounts' keys, so
+// test/shared_browser.mjs searches all of a real browser's storage too.
+fn stored_text(tab: BrowserTab) -> Text {
+  TabStorageArea.all
+    .flat_map(area => tab.stored_keys(area).filter_map(key => tab.stored(area, key)))
+    .join("\n")
+}
+
+type Leaving = same_screen | another_screen | another_tab | closed_tab | session_ends
+
+test "nothing that was written is stored once its writer has left the browser to someone else" {
+  (form, leaving) = (each(Form.all), each(Leaving.all))
+  set_time_limit(2m)
+  play(() => {
+    ((writer, address), _) = (set_up(form), invited("Bo"))
+    name = writer.send(Server.account.my_name())
+    var tab = writer.open_tab(address)
+    for field in textareas(form) { tab.type(field, "A thought.") }
+    expect stored_text(tab).contains("A thought.")
+    match leaving {
+      :same_screen => {}
+      :another_screen => tab.click("Account")
+      :another_tab => tab = writer.open_tab("/account")
+      :closed_tab => {
+        tab.close()
+        tab = writer.open_tab("/")
+      }
+      :session_ends => {
+        move_clock(day * 31)
+        tab.click("Account")
+        sign_in_by_form(tab, "Bo", "a-password")
+      }
+    }
+
+    sign_out(tab)
+    sign_in_by_form(tab, name, "a-password")
+    expect not stored_text(tab).contains("A thought.")
+    tab.visit(address)
+    for field in textareas(form) { expect tab.value(field) != "A thought." }
+    expect not tab.screen().contains("A thought.")
   })
 }
