@@ -1,12 +1,11 @@
 # Notes
 
 ## Open questions
-The brief is silent on these. Each says what the app does today. The first four are ways to learn a scenario's demand early, so settle them before scores count for anything.
+The brief is silent on these. Each says what the app does today. The first three are ways to learn a scenario's demand early, so settle them before scores count for anything.
 
 - **May two open scenarios have the same demand?** They may, and every trainee can play every open scenario. So if two instructors open the same example, or a copy is opened beside its original, a trainee can play one to read the other's weeks. The alternatives are to give each scenario a class, or to warn whoever opens such a twin.
 - **May someone play a scenario that they could once read?** Only its author is barred. An admin who is demoted can play one that they read or even rewrote, and so can a trainee who was an admin for a minute. An author can play an admin's copy of their scenario, and any instructor can read both examples. The alternative is to record who could read each scenario and bar them for good, which would also bar a trainee who was promoted by mistake.
 - **May staff hold a second account?** Nothing stops them inviting another address of their own. An instructor can look ahead in a colleague's scenario that way. The alternative is that only admins invite.
-- **Are computers shared between staff and trainees?** The app assumes not. An unsaved scenario, explanation or feedback stays in the browser after a sign-out. The page only shows it to its writer, but the next person could find it with the browser's tools. The alternative is `erase_unsent_at_sign_out` in site/src/app.stet, with which signing out loses that work.
 - **Should one account's calls be limited?** They aren't. Each write adds to the log and refreshes everyone's screens, so a trainee with a script could fill the log. Staff can disable them. The alternative is a limit in src/routes.stet.
 - **May a replay show the demand of the weeks ahead?** It does. The trainee reached every week in the first run, so hiding them would only test their memory. The price of the rewind is what pays for the hindsight.
 - **Does a worse replay count?** It does. The rewind is a commitment, and the final score is the replay's, less the rewind's price.
@@ -43,6 +42,7 @@ The brief is silent on these. Each says what the app does today. The first four 
 - A trainee never sees the demand of a week that they haven't played, or the field report of a week that they haven't reached.
 - A trainee never sees anyone else's run, score, explanation or feedback.
 - Only someone who teaches the scenario writes feedback, and only on a finished run, so it can't give away the weeks ahead.
+- After a sign-out, none of that person's unsaved writing is left in what the site stores in the browser.
 
 ## Other rules
 - A week goes in this order: the trainee reads its field report and orders, the delivery that's due arrives, what doesn't fit is lost, and then the wards draw on the stock.
@@ -51,7 +51,8 @@ The brief is silent on these. Each says what the app does today. The first four 
 - A trainee starts with the scenario's points, and loses some for each unit short and each unit lost. A score can go below zero.
 - A rewind costs the scenario's price for each week that's replayed, counting the chosen week. The last week can be chosen too.
 - A trainee explains their choice as they make it, whether they rewind or keep the first run. Neither the choice nor the explanation can be changed.
-- A scenario, an explanation or feedback that has been typed but not saved waits in that browser for its writer, for up to six months.
+- A scenario, an edit, an explanation or feedback that has been typed but not saved waits in that browser while its writer's session lasts. Signing out erases it, and so does another account signing in there.
+- If there's any such writing, on any screen, Sign out first says that it will be lost, and can be cancelled. Otherwise it asks nothing. The same goes for "Sign in with it" after choosing a password, which signs out whoever is there.
 - The instructor's closing note is shown to a trainee once they've finished.
 - If a trainee starts a scenario while it's being edited, the edit can be saved as a copy. A copy is a draft, and belongs to whoever made it.
 - Those who teach a scenario can rehearse it as a trainee would play it. A rehearsal is never saved.

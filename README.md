@@ -15,6 +15,9 @@ You need Stet, and Node 22.15 or later.
 
 The server also starts with no settings, but nobody can sign in until there's an admin. Any admin can demote or disable the others. The two examples' demand is in this repository and is the same for every instructor, so change it if your trainees might have seen it.
 
+## Limits
+- **Unsaved writing** is kept in the browser while the session lasts, which is up to 30 days. Signing out erases it, and so does another account signing in there. Once the session has expired, it may be lost. Closing the browser isn't signing out, so sign out of a shared computer.
+
 ## What's proved
 `stet prove` shows these for every input. It takes Stet's store and sign-in on trust. The proofs end at what the server's queries return, so sending that and drawing it are only tested.
 
@@ -50,6 +53,7 @@ The server also starts with no settings, but nobody can sign in until there's an
 - Everything that the page shows. Its figures, tables and charts are read back, and compared with answers worked out by hand.
 - That a call is saved once, through races, stale screens, lost replies and crashes.
 - That unsaved writing survives a reload, another screen or a week away, and that an edit can be saved as a copy once a trainee has started.
+- That a sign-out warns of unsaved writing, and that it or another account's sign-in erases that. test/shared_browser.mjs searches a real browser's storage for it.
 - That the screens fit a phone, which only `stet test --browser src/layout.tests` checks.
 - The class's averages, and the score for steady orders.
 - Accounts: signing in, roles, disabling, and sending or withdrawing an invitation.

@@ -11,7 +11,7 @@ import ./training { place_orders }
 
 with scenarios, test_tabs
 
-fn type_in_gloves(tab: BrowserTab) {
+pub fn type_in_gloves(tab: BrowserTab) {
   entries: List<(Str, Str)> = [
     ("Title", "Flood"),
     ("Briefing", "The river has burst its banks."),

@@ -1,10 +1,11 @@
-// Whatever someone has written, on any screen, waits for them until it's saved. Add a case to
-// `Form` for each new screen that has a textarea.
-import test_tabs { BrowserTab, TabStorageArea, css, role }
+// Whatever someone has written, on any screen, waits for them until it's saved or they sign out.
+// Add a case to `Form` for each new screen that has a textarea.
+import test_tabs { BrowserTab, TabStorageArea, css }
 import server/scenarios { TestClient, day, move_clock, wait }
 import ./account { sign_in_by_form }
+import ./editor_screens { type_in_gloves }
 import ./main { play }
-import ./people { invited }
+import ./people { invite_only, invited }
 import ./teaching { instructor, opened }
 import ./training { finish_with_rewind, first_orders, place_orders }
 
@@ -64,19 +65,21 @@ test "what has been written is back in its field after any interruption" {
 
 // ## Signing out
 
-// Presses Sign out, and agrees to whatever that asks.
-fn sign_out(tab: BrowserTab) {
+const warning = "Sign out and lose your unsaved writing?"
+
+fn sign_out_anyway(tab: BrowserTab) {
   tab.click("Sign out")
-  if tab.count(role(:dialog)) > 0 { tab.click("Sign out anyway") }
+  expect tab.is_visible(warning)
+  tab.click("Sign out anyway")
 }
 
 test "a report that wasn't saved is gone after a sign-out" {
   play(() => {
     (tab, _) = (instructor().open_tab("/new-scenario"), invited("Ann"))
     tab.type("Report for week 2", "The bridge is down.")
-    sign_out(tab)
+    sign_out_anyway(tab)
     sign_in_by_form(tab, "Ann", "a-password")
-    sign_out(tab)
+    tab.click("Sign out")
     sign_in_by_form(tab, "Ida", "a-password")
     tab.visit("/new-scenario")
     expect tab.value("Report for week 2") == ""
@@ -117,11 +120,79 @@ test "nothing that was written is stored once its writer has left the browser to
       }
     }
 
-    sign_out(tab)
+    // Bo has written nothing, so he isn't asked.
+    if leaving is :session_ends { tab.click("Sign out") } else { sign_out_anyway(tab) }
     sign_in_by_form(tab, name, "a-password")
     expect not stored_text(tab).contains("A thought.")
     tab.visit(address)
     for field in textareas(form) { expect tab.value(field) != "A thought." }
     expect not tab.screen().contains("A thought.")
+  })
+}
+
+test "cancelling a sign-out keeps the session and the writing" {
+  form = each(Form.all)
+  play(() => {
+    (writer, address) = set_up(form)
+
+    // This tab is opened first, so it has to hear of the writing from the other.
+    (earlier_tab, tab) = (writer.open_tab("/"), writer.open_tab(address))
+    for field in textareas(form) { tab.type(field, "A thought.") }
+    tab.click("Account")
+    for asked in [earlier_tab, tab] {
+      asked.click("Sign out")
+      expect asked.is_visible(warning)
+      asked.click("Cancel")
+    }
+
+    tab.visit(address)
+    for field in textareas(form) { expect tab.value(field) == "A thought." }
+  })
+}
+
+fn save(tab: BrowserTab, form: Form) {
+  match form {
+    :new_scenario => {
+      type_in_gloves(tab)
+      tab.click("Save as a draft")
+    }
+    :edited_scenario => tab.click("Save")
+    :explanation => {
+      tab.click("No rewind")
+      tab.click("Keep my first run")
+      tab.click("Keep it")
+    }
+    :feedback => tab.click("Save feedback")
+  }
+}
+
+test "signing out asks nothing if a form is untouched, or has been saved" {
+  (form, has_written) = (each(Form.all), each(false, true))
+  play(() => {
+    (writer, address) = set_up(form)
+    tab = writer.open_tab(address)
+    if has_written {
+      for field in textareas(form) { tab.type(field, "A thought.") }
+      save(tab, form)
+    }
+
+    tab.click("Sign out")
+    expect tab.is_visible("Welcome")
+  })
+}
+
+test "accepting an invitation in someone's browser warns before it signs them out" {
+  play(() => {
+    ida = instructor()
+    tab = ida.open_tab("/new-scenario")
+    tab.type("Briefing", "A thought.")
+    tab.visit("/reset#{invite_only(ida, "Ann").0}")
+    tab.type("Password", "a-password")
+    tab.click("Set password")
+    tab.click("Sign in with it")
+    expect tab.is_visible(warning)
+    tab.click("Sign out anyway")
+    sign_in_by_form(tab, "Ida", "a-password")
+    expect not stored_text(tab).contains("A thought.")
   })
 }

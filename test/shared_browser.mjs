@@ -122,7 +122,7 @@ async function openTab(browserContextId, path) {
     },
     async signOut() {
       await tab.click("Sign out");
-      await Promise.any([tab.click("Sign out anyway"), tab.shows("Welcome")]);
+      await tab.click("Sign out anyway");
       await tab.shows("Welcome");
     },
   };

@@ -14,8 +14,8 @@ import ./review_screen
 import ./scenario_screen
 import ./welcome { Welcome }
 
-// The page's settings, which an ordinary app leaves as they are.
-const config = site.Config {}
+// Staff and trainees share computers, and a draft may have a scenario's hidden weeks.
+const config = site.Config { erase_unsent_at_sign_out: true }
 
 // This takes a screen's place if there's no such address, or if a query that the screen awaits is
 // refused.

@@ -7,7 +7,7 @@ import widgets/dialog
 import widgets/toasts
 import widgets/tooltips
 import ../../src/account
-import ./sign_in { SignInAgain }
+import ./sign_in { sign_out, SignInAgain }
 
 // Goes around every screen, including the sign-in form.
 pub view Layout(children: view()) {
@@ -24,6 +24,7 @@ pub view Layout(children: view()) {
 // Goes around the screens that a visitor can use.
 pub view Lobby(children: view()) in Layout {
   <main class="flow narrow">children()</main>
+  <dialog.ConfirmDialog/>
 }
 
 // Goes around the screens that need an account.
@@ -57,7 +58,7 @@ pub view Shell(children: view()) in Layout {
       <div class="row">
         <Avatar name={@name}/>
         <span class="wide-only">{@name}</span>
-        <button class="ghost" on.click={Server.sign_out("/")}>"Sign out"</button>
+        <button class="ghost" on.click={await sign_out()}>"Sign out"</button>
       </div>
     </header>
     <main class="flow">children() <drafts.UnsavedDrafts/></main>
