@@ -1,21 +1,13 @@
 # Notes
 
 ## Open questions
-The brief is silent on these. Each says what the app does today. The first three are ways to learn a scenario's demand early, so settle them before scores count for anything.
-
-- **May two open scenarios have the same demand?** They may, and every trainee can play every open scenario. So if two instructors open the same example, or a copy is opened beside its original, a trainee can play one to read the other's weeks. The alternatives are to give each scenario a class, or to warn whoever opens such a twin.
-- **May someone play a scenario that they could once read?** Only its author is barred. An admin who is demoted can play one that they read or even rewrote, and so can a trainee who was an admin for a minute. An author can play an admin's copy of their scenario, and any instructor can read both examples. The alternative is to record who could read each scenario and bar them for good, which would also bar a trainee who was promoted by mistake.
-- **May staff hold a second account?** Nothing stops them inviting another address of their own. An instructor can look ahead in a colleague's scenario that way. The alternative is that only admins invite.
-- **Should one account's calls be limited?** They aren't. Each write adds to the log and refreshes everyone's screens, so a trainee with a script could fill the log. Staff can disable them. The alternative is a limit in src/routes.stet.
-- **May a replay show the demand of the weeks ahead?** It does. The trainee reached every week in the first run, so hiding them would only test their memory. The price of the rewind is what pays for the hindsight.
-- **Does a worse replay count?** It does. The rewind is a commitment, and the final score is the replay's, less the rewind's price.
-- **Should people be able to sign themselves up?** They can't, since a second account would let a trainee read the demand before their real run. Instructors invite them.
-- **Which instructor sees a run?** The one who wrote the scenario, and any admin, so that a class isn't stranded when its instructor leaves. Below, these people *teach* the scenario.
+There are none.
 
 ## Rules that always hold
 
 ### Who may see and do what
-- A visitor sees nothing but the sign-in form.
+- A visitor sees nothing but the sign-in form. Joining is by invitation.
+- A scenario's author and the admins see its runs. They are said to *teach* it, the author for as long as they're staff.
 - A trainee sees the open scenarios, and any closed one that they started. They have one run of each.
 - An instructor writes scenarios, and invites, disables and enables trainees. In another instructor's scenario they are a trainee like any other.
 - An admin teaches every scenario, and gives out roles.
@@ -42,6 +34,7 @@ The brief is silent on these. Each says what the app does today. The first three
 - A trainee never sees the demand of a week that they haven't played, or the field report of a week that they haven't reached.
 - A trainee never sees anyone else's run, score, explanation or feedback.
 - Only someone who teaches the scenario writes feedback, and only on a finished run, so it can't give away the weeks ahead.
+- A twin warning tells nobody anything about a scenario that they don't teach.
 - After a sign-out, none of that person's unsaved writing is left in what the site stores in the browser.
 
 ## Other rules
@@ -50,6 +43,8 @@ The brief is silent on these. Each says what the app does today. The first three
 - An order that would arrive after the last week is recorded, but has no effect on stock or points. The page says so beforehand.
 - A trainee starts with the scenario's points, and loses some for each unit short and each unit lost. A score can go below zero.
 - A rewind costs the scenario's price for each week that's replayed, counting the chosen week. The last week can be chosen too.
+- A replay shows the demand of the weeks ahead, since the first run reached them all.
+- A replay counts even if it's worse. The final score is the replay's, less the rewind's price.
 - A trainee explains their choice as they make it, whether they rewind or keep the first run. Neither the choice nor the explanation can be changed.
 - A scenario, an edit, an explanation or feedback that has been typed but not saved waits in that browser while its writer's session lasts. Signing out erases it, and so does another account signing in there.
 - If there's any such writing, on any screen, Sign out first says that it will be lost, and can be cancelled. Otherwise it asks nothing. The same goes for "Sign in with it" after choosing a password, which signs out whoever is there.
@@ -57,6 +52,11 @@ The brief is silent on these. Each says what the app does today. The first three
 - If a trainee starts a scenario while it's being edited, the edit can be saved as a copy. A copy is a draft, and belongs to whoever made it.
 - Those who teach a scenario can rehearse it as a trainee would play it. A rehearsal is never saved.
 - Closing a scenario pauses the runs that are under way, and reopening it lets them go on.
+- Two scenarios are *twins* if they have the same number of weeks and the same demand in each, whatever else differs. Twins are allowed.
+- Someone who teaches a scenario is warned when it's the twin of a built-in example, or of another scenario that they teach which is open or which anyone has started. The warning names each such twin, and says that trainees may learn the demand from it. Trainees never see it.
+- That warning stands on the scenario's screen for as long as it's true. Opening or reopening the scenario shows it first, with the choice to open anyway or cancel. With no such twin, opening is one click.
+- Staff are trusted not to play a scenario that they could once read, and not to keep a second account.
+- Calls aren't limited, since every account is invited and can be disabled.
 - An invitation can be withdrawn until it's accepted, which ends its link. An instructor can only withdraw a trainee's.
 - An unaccepted invitation to be an instructor or an admin rests on the admin who last sent it or set its role. Disabling or demoting that admin withdraws it in the same step, and People tells whoever did so which invitations went. Restoring the admin doesn't restore them. Trainees' invitations and accepted accounts stay.
 - An older invitation to be staff, whose sender isn't known, goes when any admin is disabled or demoted. Someone who has only been invited to be an admin doesn't count as one.
