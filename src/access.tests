@@ -176,6 +176,29 @@ test "an instructor with a class of their own can't tell what another's scenario
   })
 }
 
+test "an instructor can't tell whether a colleague's scenario is the twin of her own"
+    with scenarios {
+  set_time_limit(5m)
+  two_worlds.run(play, worlds => {
+    (ida, jo) = (instructor(), instructor("Jo"))
+    (own, id) = (opened(ida), jo.send(Server.teaching.add(gloves)))
+    finish_with_rewind(joined("Bo"), own)
+    other = Secret { demand_from: 1 }.other_plan()
+    _ = worlds.secretly_either(
+      owner: jo,
+      outsiders: [copy ida],
+      () => jo.post_call(Server.teaching.update(id, Edit.of(gloves, gloves))),
+      () => jo.post_call(Server.teaching.update(id, Edit.of(gloves, other))),
+    )
+
+    set_is_open(jo, id, true)
+    place_orders(joined("Ann"), id, [])
+    _ = ida.send(Server.teaching.twins(own))
+    ida.send(Server.people.withdraw(invite_only(ida, "Cy").1))
+    set_is_open(jo, id, false)
+  })
+}
+
 test "only staff can tell what a member's email address is" with scenarios {
   set_time_limit(5m)
   two_worlds.run(play, worlds => {

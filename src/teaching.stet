@@ -2,7 +2,7 @@
 import calls { Edit, Seen }
 import server/backend { Tx, User }
 import server/private_rows { Private }
-import ../share/plan { Brief, Plan, Status }
+import ../share/plan { Brief, Plan, Quantity, Status }
 import ./access
 import ./access { TaughtScenario }
 import ./account
@@ -46,6 +46,26 @@ fn shown(id: Str, scenario: Scenario) -> ShownScenario {
 
 export query one(user: User, db: State, id: Text) -> ShownScenario {
   shown(id, access.scenario(db, user, id).scenario)
+}
+
+// Something with the same demand as a scenario, from which a trainee might learn it.
+pub type Twin = example(Example) | scenario(id: Text, title: Text)
+
+// Gives the twins to warn of: any example, and then the user's other scenarios that a trainee could
+// have played, newest first. It mustn't look at those that the user doesn't teach.
+export query twins(user: User, db: State, id: Text) -> List<Twin> {
+  demand = access.scenario(db, user, id).scenario.plan.demand()
+  same_examples = Example.all.filter(example => example.plan().demand() == demand)
+  ids = db.scenarios.all().reversed().keys()
+  same_examples.map(example => Twin.example(example))
+    + ids.filter_map(other_id => find_twin(db, user, id, demand, other_id))
+}
+
+pub fn find_twin(db: State, user: User, id: Str, demand: [Quantity], other_id: Str) -> Twin? {
+  if other_id == id { return none }
+  Scenario { plan, status } = try access.taught(user, try db.scenarios.get(other_id))
+  is_exposed = status is :open or db.runs.count_under(other_id) > 0
+  if is_exposed and plan.demand() == demand { :scenario(other_id, plan.brief.title) } else { none }
 }
 
 // Saves a new draft, and returns its id.

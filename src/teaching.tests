@@ -56,6 +56,7 @@ test "nobody else can read, write or remove an instructor's scenario" {
     ]
     for (stranger, kind) in strangers {
       expect stranger.send(Server.teaching.one(id)) fails e and e.kind == kind
+      expect stranger.send(Server.teaching.twins(id)) fails e and e.kind == kind
       expect stranger.send(Server.teaching.update(id, Edit.of(gloves, titled("Mine")))) fails e
         and e.kind == kind
       expect stranger.send(Server.teaching.set_open(seen, false)) fails e and e.kind == kind
