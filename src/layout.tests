@@ -18,6 +18,7 @@ test "no screen is wider than a phone, even if a title is one long word" {
     (ida, (ann, ann_id)) = (instructor(), invited("Ann"))
     id = opened(ida, plan)
     finish_with_rewind(ann, id)
+    _ = opened(ida, plan)  // so that the scenario's screen names a twin
     screens = [
       (copy ann, "/"),
       (copy ann, "/exercises/{id}"),

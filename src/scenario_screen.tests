@@ -22,6 +22,7 @@ test "an instructor loads an example, opens it to trainees and closes it" {
     expect tab.texts(css("h1")) == ["Floods in the Maren Delta"] and tab.is_visible("Draft")
 
     tab.click("Open to trainees")
+    tab.click("Open anyway")
     expect ann.send(Server.training.list()).size == 1
     tab.click("Close")
     expect tab.is_visible("Closed") and ann.send(Server.training.list()).is_empty()

@@ -1,6 +1,7 @@
 // The warning that a scenario has the same demand as another.
+import test_tabs { BrowserTab, css, role }
 import server/scenarios
-import server/scenarios { TestClient }
+import server/scenarios { TestClient, becomes_true, wait }
 import ../share/plan { HiddenWeek, Name, Plan, Quantity }
 import ./account { joined, signed_in }
 import ./examples { Example }
@@ -8,7 +9,7 @@ import ./main { play }
 import ./teaching { instructor, opened, set_is_open, titled, Twin }
 import ./training { place_orders }
 
-pub fn with_demand(title: Name, demand: [Quantity]) -> Plan {
+fn with_demand(title: Name, demand: [Quantity]) -> Plan {
   Plan { ..titled(title), weeks: demand.map(it => HiddenWeek { demand: it, report: title }) }
 }
 
@@ -61,5 +62,118 @@ test "an example is always a twin, and someone else's scenario is one only for a
     expect twins_of(ida, id) == [:example(example)]
     expect twins_of(signed_in("admin"), id)
       == [:example(example), :scenario(second, title), :scenario(first, title)]
+  })
+}
+
+// ## On the screen
+
+fn warning_of(twin: Str) -> Text {
+  "This scenario has the same demand in every week as {twin}. Trainees may learn the demand from it."
+}
+
+fn warnings(tab: BrowserTab) -> List<Text> { tab.texts(css(".twins")) }
+
+test "opening a copy warns of its original, and then each names the other"
+    with scenarios, test_tabs {
+  play(() => {
+    (ida, ann) = (instructor(), joined("Ann"))
+    original = opened(ida, with_demand("Gloves", [10, 20, 30]))
+    tab = ida.open_tab("/scenarios/{original}")
+    tab.click("More")
+    tab.click("Make a copy")
+    tab.click("Edit")
+    tab.type("Title", "Aprons")
+    tab.type("Delivery delay in weeks", "2")
+    tab.click("Save")
+    original_tab = ida.open_tab("/scenarios/{original}")
+    expect warnings(tab) == [warning_of("“Gloves”")] and warnings(original_tab).is_empty()
+
+    tab.click("Open to trainees")
+    expect tab.has_text(role(:dialog), warning_of("“Gloves”"))
+    tab.click("Cancel")
+    expect tab.is_visible("Draft") and ann.send(Server.training.list()).size == 1
+
+    tab.click("Open to trainees")
+    tab.click("Open anyway")
+    expect ann.send(Server.training.list()).size == 2
+    expect warnings(tab) == [warning_of("“Gloves”")]
+    expect becomes_true(5s, () => warnings(original_tab) == [warning_of("“Aprons”")])
+    expect not ann.open_tab("/exercises/{original}").received_text().contains("Aprons")
+
+    // Nobody started the copy, so closing it ends the original's warning. Reopening asks again.
+    tab.click("Close")
+    expect becomes_true(5s, () => warnings(original_tab).is_empty())
+    wait(1s)
+    tab.click("Open to trainees")
+    expect tab.has_text(role(:dialog), warning_of("“Gloves”"))
+  })
+}
+
+test "a near copy opens in one click, and is warned of once it's edited into a twin"
+    with scenarios, test_tabs {
+  has_extra_week = each(false, true)
+  play(() => {
+    ida = instructor()
+    _ = opened(ida, with_demand("Gloves", [10, 20, 30]))
+    near = with_demand("Aprons", if has_extra_week { [10, 20, 30, 0] } else { [10, 20, 31] })
+    tab = ida.open_tab("/scenarios/{ida.send(Server.teaching.add(near))}")
+    tab.click("Open to trainees")
+    expect tab.is_visible("Close") and warnings(tab).is_empty()
+
+    tab.click("Edit")
+    if has_extra_week { tab.click("Remove the last week") }
+    tab.type("Demand in week 3", "30")
+    tab.click("Save")
+    expect warnings(tab) == [warning_of("“Gloves”")]
+  })
+}
+
+test "an example's warning is the same whether or not a colleague has opened it"
+    with scenarios, test_tabs {
+  has_jo_opened = each(false, true)
+  play(() => {
+    (ida, jo) = (instructor(), instructor("Jo"))
+    if has_jo_opened {
+      set_is_open(jo, jo.send(Server.teaching.add_example(:flood)), true)
+    }
+
+    tab = ida.open_tab("/scenarios/{ida.send(Server.teaching.add_example(:flood))}")
+    warning = warning_of("the built-in example “Gloves in a flood”")
+    expect warnings(tab) == [warning]
+    tab.click("Open to trainees")
+    expect tab.has_text(role(:dialog), warning)
+  })
+}
+
+test "only an admin is warned of twins by different authors, and sees each named"
+    with scenarios, test_tabs {
+  play(() => {
+    (ida, jo) = (instructor(), instructor("Jo"))
+    _ = opened(jo, with_demand("Masks", [5, 6, 7]))
+    address = "/scenarios/{ida.send(Server.teaching.add(with_demand("Gowns", [5, 6, 7])))}"
+    (tab, admin_tab) = (ida.open_tab(address), signed_in("admin").open_tab(address))
+    expect warnings(tab).is_empty() and warnings(admin_tab) == [warning_of("“Masks”")]
+
+    _ = opened(jo, with_demand("Visors", [5, 6, 7]))
+    admin_tab.reload()
+    expect warnings(admin_tab) == [
+      "This scenario has the same demand in every week as “Visors” and “Masks”. Trainees may learn the demand from them.",
+    ]
+
+    tab.click("Open to trainees")
+    expect tab.is_visible("Close") and not tab.received_text().contains("Masks")
+  })
+}
+
+test "opening warns of a twin that the screen hasn't heard of yet" with scenarios, test_tabs {
+  play(() => {
+    ida = instructor()
+    tab = ida.open_tab("/scenarios/{ida.send(Server.teaching.add(with_demand("Aprons", [1, 2])))}")
+    tab.set_network(:offline)
+    _ = opened(ida, with_demand("Gloves", [1, 2]))
+    expect warnings(tab).is_empty()
+    tab.click("Open to trainees")
+    tab.set_network(:ok)
+    expect becomes_true(10s, () => tab.has_text(role(:dialog), warning_of("“Gloves”")))
   })
 }

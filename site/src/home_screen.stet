@@ -9,7 +9,7 @@ import ../../src/examples { Example }
 import ../../src/teaching { ListedScenario }
 import ../../src/training
 import ./layout { Shell }
-import ./parts { points_text, StatusBadge, weeks_text }
+import ./parts { example_label, points_text, StatusBadge, weeks_text }
 
 view HomeScreen() at "/" in Shell {
   live is_staff = await Server.account.is_staff()
@@ -94,11 +94,6 @@ view TaughtList(scenarios: [ListedScenario]) {
       </li>
     }
   </ul>
-}
-
-table example_label(example: Example) -> Str {
-  :flood   => "Gloves in a flood"
-  :cholera => "Fluids in a cholera outbreak"
 }
 
 view ExampleMenu() {

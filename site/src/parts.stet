@@ -1,6 +1,7 @@
 // Small pieces that several screens draw.
 import icons { Icon }
 import ../../share/plan { Brief, Status }
+import ../../src/examples { Example }
 
 pub fn weeks_text(count: Int) -> Text { count.with_noun("week", "weeks") }
 
@@ -10,6 +11,11 @@ pub fn points_text(points: Int) -> Text {
 
 // A data table writes 12000 where the rest of the page has 12,000.
 pub fn grouped(cell_text: Str) -> Text { cell_text.to_int()?.with_commas() else cell_text }
+
+pub table example_label(example: Example) -> Str {
+  :flood   => "Gloves in a flood"
+  :cholera => "Fluids in a cholera outbreak"
+}
 
 pub view BackLink(href: Href, label: Str) {
   <a class="back-link" href={href}><Icon name={icons.arrow_left}/>{label}</a>

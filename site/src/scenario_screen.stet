@@ -8,11 +8,11 @@ import widgets/menus
 import widgets/tabs
 import ../../share/plan { Status }
 import ../../src/review
-import ../../src/teaching { ShownScenario }
+import ../../src/teaching { ShownScenario, Twin }
 import ./class_results { ClassResults }
 import ./editor_screens { save_copy, show_copy }
 import ./layout { Shell }
-import ./parts { BackLink, StatusBadge }
+import ./parts { BackLink, example_label, StatusBadge }
 import ./plan_overview { PlanOverview }
 
 table Tab | label: Str {
@@ -23,6 +23,7 @@ table Tab | label: Str {
 view ScenarioScreen(id: Text, edit tab: Tab = :results) at "/scenarios/{id}" in Shell {
   live scenario = await Server.teaching.one(id)
   live standings = await Server.review.standings(id)
+  live twins = await Server.teaching.twins(id)
   live brief = @scenario.plan.brief
 
   <title>{@brief.title}</title>
@@ -38,6 +39,7 @@ view ScenarioScreen(id: Text, edit tab: Tab = :results) at "/scenarios/{id}" in 
     </hgroup>
     <Actions scenario={@scenario} is_started={not @standings.is_empty()}/>
   </header>
+  if not @twins.is_empty() { <p class="alert warning twins">{twin_warning(@twins)}</p> }
 
   // Once a trainee has started there's no Edit link, so this is the only way back to it.
   if drafts.on_other_screens().any(draft => draft.path == "/scenarios/{id}/edit") {
@@ -74,6 +76,16 @@ table status_note(status: Status) -> Str {
   :closed => "Runs are paused, and nobody new can start."
 }
 
+fn twin_warning(twins: [Twin]) -> Text {
+  names = twins.map(twin => match twin {
+    :example(example) => "the built-in example “{example_label(example)}”"
+    :scenario(_, title) => "“{title}”"
+  })
+
+  source = if twins.size == 1 { "it" } else { "them" }
+  "This scenario has the same demand in every week as {names.join(" and ")}. Trainees may learn the demand from {source}."
+}
+
 view Actions(scenario: ShownScenario, is_started: Bool) {
   live decision = calls.deciding_on(scenario)
 
@@ -81,6 +93,18 @@ view Actions(scenario: ShownScenario, is_started: Bool) {
     skip if running
 
     show_copy(await save_copy(scenario.plan, scenario.plan))
+  }
+
+  fn open() {
+    // The screen may not have heard of a twin that has only just been opened.
+    twins = await Server.teaching.twins(scenario.id)
+    is_sure = twins.is_empty() or await dialog.confirm(
+      "Open {scenario.plan.brief.title} to trainees?",
+      detail: twin_warning(twins),
+      accept: "Open anyway",
+    )
+
+    if is_sure { await Server.teaching.set_open(@decision.seen, true) }
   }
 
   action delete() {
@@ -115,9 +139,7 @@ view Actions(scenario: ShownScenario, is_started: Bool) {
         <Icon name={icons.lock}/>"Close"
       </button>
     } else {
-      <button class="primary" on.click={await Server.teaching.set_open(@decision.seen, true)}>
-        "Open to trainees"
-      </button>
+      <button class="primary" on.click={await open()}>"Open to trainees"</button>
     }
   </div>
 }
