@@ -2,7 +2,7 @@
 
 A training exercise for field hospital logisticians. An instructor writes an emergency for one supply, with a storage limit, a delivery delay and hidden weekly demand. Trainees order week by week, and at the end may rewind once to the week they most regret, paying more the further back they go. The instructor sees both runs charted together with the trainee's explanation, and can reply.
 
-It's a web page and its server, written in Stet. SPEC.md is the brief, and NOTES.md has the rules and the open questions.
+It's a web page and its server, written in Stet. SPEC.md is the brief, and NOTES.md has the rules.
 
 ## Starting it
 You need Stet, and Node 22.15 or later.
@@ -11,12 +11,15 @@ You need Stet, and Node 22.15 or later.
 
 1. Open http://127.0.0.1:8081, and sign in with those details.
 2. Choose **Start from an example**, or write a scenario. **Rehearse** lets you play it at once.
-3. Press **Open to trainees**, and invite them under **People**. With no mail settings, each invitation's link is printed in the terminal.
+3. Press **Open to trainees**, which first warns you if the demand is still an example's. Invite them under **People**. With no mail settings, each invitation's link is printed in the terminal.
 
 The server also starts with no settings, but nobody can sign in until there's an admin. Any admin can demote or disable the others. The two examples' demand is in this repository and is the same for every instructor, so change it if your trainees might have seen it.
 
 ## Limits
 - **Unsaved writing** is kept in the browser while the session lasts, which is up to 30 days. Signing out erases it, and so does another account signing in there. Once the session has expired, it may be lost. Closing the browser isn't signing out, so sign out of a shared computer.
+- **Twins** are scenarios with the same demand in every week, so that a trainee can play one to read the other. Those who teach a scenario are warned of its twins, but may open it anyway. Near copies aren't noticed, nor are twins that only someone else teaches.
+- **Staff are trusted** not to play a scenario that they could once read, and not to keep a second account. An invitation that was accepted before its sender was removed is an ordinary account, so look through People when an admin leaves.
+- **Calls aren't limited,** since every account is invited and can be disabled.
 
 ## What's proved
 `stet prove` shows these for every input. It takes Stet's store and sign-in on trust. The proofs end at what the server's queries return, so sending that and drawing it are only tested.
@@ -37,6 +40,9 @@ The server also starts with no settings, but nobody can sign in until there's an
 - Only those who teach a scenario can change it, or give feedback, which has to be on a finished run. Once it has been started, nobody can edit or delete it. Only staff can set someone else's name.
 - The rules about what may change are also checked at every save. Nothing checks rows that another release saved.
 
+**Twins** (src/twins.stet)
+- The reply for a twin warning has an example just when that has the same demand in every week. It has another scenario that the user teaches just when that has the same demand, and is open or has been started. Showing the warning, and asking before a scenario is opened, are only tested.
+
 **Secrets** (src/secrecy.stet)
 - A trainee's screen for a scenario, their list of scenarios, and the answer to each start, order or choice don't depend on:
   - the demand or the reports that they haven't reached, which before they start is all of them;
@@ -44,7 +50,8 @@ The server also starts with no settings, but nobody can sign in until there's an
   - anyone else's run or feedback;
   - a scenario that isn't open and that they haven't started, or whether there is one.
 - Someone who doesn't teach a scenario can't read it, change it or review its runs, and is refused just as if it didn't exist. It's never in their list of the scenarios that they teach.
-- These cover the calls that src/secrecy.stet names. They leave out accounts, adding a scenario, and what an instructor is sent about their own. They say nothing of timing or of a call that panics. Nor do they cover what someone learned in an earlier role, from a second account, or from another scenario with the same demand (see NOTES.md).
+- A twin warning doesn't depend on any scenario that the user doesn't teach, on its runs, or on whether it exists.
+- These cover the calls that src/secrecy.stet names. They leave out accounts, adding a scenario, and whatever else an instructor is sent about their own. They say nothing of timing or of a call that panics. Nor do they cover what someone learned in an earlier role, from a second account, or from another scenario with the same demand (see Limits).
 
 ## What's only tested
 `stet test` runs the real server and page on a simulated network, and `--scripts` also opens the built app in Chromium.
@@ -61,7 +68,7 @@ The server also starts with no settings, but nobody can sign in until there's an
 
 ## The code
 - share/ has the game's rules, which the server and a rehearsal both use. Start with plan, ledger and run.stet.
-- src/ is the server. state.stet has what's saved, and access.stet says who may see it. results, saving, staff_saving and secrecy.stet are proofs, which never run. The tests of the screens are here too, since they start the server.
+- src/ is the server. state.stet has what's saved, and access.stet says who may see it. results, saving, staff_saving, twins and secrecy.stet are proofs, which never run. The tests of the screens are here too, since they start the server.
 - site/src/ is the page, which starts in app.stet.
 
 The page uses Stet's look, data tables, tabs, menus, dialogs, toasts, tooltips and icons. Stet has no chart, so week_chart.stet draws them. The editor's weeks are plain fields and not data_table's grid, since the grid saves cell by cell and a scenario is checked and saved whole. They aren't sortable either, as each report is written for its place in the story.

@@ -20,6 +20,7 @@ import ./saving        // so that its proofs are checked
 import ./secrecy       // so that its proofs are checked
 import ./staff_saving  // so that its proofs are checked
 import ./state { database }
+import ./twins  // so that its proofs are checked
 
 // Only these can look inside a private row. Those in access.stet each claim whom they read it for.
 claim never uses private_rows.read_as except [

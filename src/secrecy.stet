@@ -132,6 +132,7 @@ pub fn moves_keep_secrets(
 // one.
 pub type TeacherCall =
   | scenario(id: Text)
+  | twins(id: Text)
   | update(id: Text, change: Edit<Plan>)
   | set_open(seen: Seen<ShownScenario>, is_open: Bool)
   | delete(seen: Seen<ShownScenario>)
@@ -141,8 +142,12 @@ pub type TeacherCall =
 
 spec fn TeacherCall.id(self) -> Text {
   match self {
-    :scenario(id) | :update(id, _) | :standings(id) | :review(id, _) | :give_feedback(id, _, _) =>
-      id
+    :scenario(id)
+      | :twins(id)
+      | :update(id, _)
+      | :standings(id)
+      | :review(id, _)
+      | :give_feedback(id, _, _) => id
     :set_open(seen, _) | :delete(seen) => seen.value.id
   }
 }
@@ -150,6 +155,7 @@ spec fn TeacherCall.id(self) -> Text {
 fn make_call(edit db: State, user: User, call: TeacherCall) {
   match call {
     :scenario(id) => _ = teaching.one(user, db, id)
+    :twins(id) => _ = teaching.twins(user, db, id)
     :update(id, change) => _ = teaching.update(user, edit db, id, change)
     :set_open(seen, is_open) => teaching.set_open(user, edit db, seen, is_open)
     :delete(seen) => teaching.delete(user, edit db, seen)
@@ -187,6 +193,41 @@ pub fn only_their_scenarios_are_listed(db: State, user: User) -> ProofOnly<Bool>
 
   listed = teaching.list(user, db) catch _ { return proof_only(false) }
   proof_only(every scenario in listed { teaches(db, user, scenario.id) })
+}
+
+// Whether two States agree on this scenario and its number of runs, if the user teaches it in
+// either.
+spec fn agree_on_taught(db: State, other: State, user: User, id: Text) -> Bool {
+  if not teaches(db, user, id) and not teaches(other, user, id) { return true }
+  identical(db.scenarios.row(id), other.scenarios.row(id))
+    and db.runs.count_in(:under(id)) == other.runs.count_in(:under(id))
+}
+
+// A twin warning doesn't depend on any scenario that the user doesn't teach.
+pub fn twins_keep_secrets(db: State, other: State, user: User, id: Text) -> ProofOnly<Bool>
+    fails nothing {
+  claim result
+
+  first = reply(() => teaching.twins(user, db, id))
+  second = reply(() => teaching.twins(user, other, id))
+  ids = db.scenarios.all().reversed().keys()
+  other_ids = other.scenarios.all().reversed().keys()
+  spec agree = every key: Text { agree_on_taught(db, other, user, key) }
+  found = access.scenario(db, user, id) catch _ {
+    return proof_only(if agree { identical(first, second) })
+  }
+
+  demand = found.scenario.plan.demand()
+  prove if agree { identical(first, second) } by {
+    same_finds(
+      ids,
+      other_ids,
+      key => teaching.find_twin(db, user, id, demand, key),
+      key => teaching.find_twin(other, user, id, demand, key),
+    )
+  }
+
+  proof_only(if agree { identical(first, second) })
 }
 
 // A refusal could give a secret away too, so it's compared as well.

@@ -15,7 +15,7 @@ import ./teaching { ShownScenario }
 // One scenario. The rest of the State can be anything.
 pub data Subject { id: Text, author_id: Text, scenario: Scenario }
 
-fn Subject.is_taught_in(self, db: State, user: User) -> Bool {
+pub fn Subject.is_taught_in(self, db: State, user: User) -> Bool {
   db.scenarios.get(@id) == Private(@author_id, @scenario)
     and (user.role >= Role.admin.rank()
       or (user.role >= Role.instructor.rank() and user.id == @author_id))

@@ -98,11 +98,12 @@ view Actions(scenario: ShownScenario, is_started: Bool) {
   fn open() {
     // The screen may not have heard of a twin that has only just been opened.
     twins = await Server.teaching.twins(scenario.id)
-    is_sure = twins.is_empty() or await dialog.confirm(
-      "Open {scenario.plan.brief.title} to trainees?",
-      detail: twin_warning(twins),
-      accept: "Open anyway",
-    )
+    is_sure = twins.is_empty()
+      or await dialog.confirm(
+        "Open {scenario.plan.brief.title} to trainees?",
+        detail: twin_warning(twins),
+        accept: "Open anyway",
+      )
 
     if is_sure { await Server.teaching.set_open(@decision.seen, true) }
   }

@@ -92,12 +92,13 @@ pub view SignInAgain() {
 
 // Signing out erases the account's drafts, so this asks first if any screen or tab has one.
 pub fn sign_out() {
-  is_sure = drafts.all.is_empty() or await dialog.confirm(
-    "Sign out and lose your unsaved writing?",
-    detail: "You have writing that hasn't been saved, on this screen or another. Signing out erases it from this browser, so it will be lost.",
-    accept: "Sign out anyway",
-    is_destructive: true,
-  )
+  is_sure = drafts.all.is_empty()
+    or await dialog.confirm(
+      "Sign out and lose your unsaved writing?",
+      detail: "You have writing that hasn't been saved, on this screen or another. Signing out erases it from this browser, so it will be lost.",
+      accept: "Sign out anyway",
+      is_destructive: true,
+    )
 
   if is_sure { Server.sign_out("/") }
 }
