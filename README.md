@@ -11,7 +11,7 @@ You need Stet, and Node 22.15 or later.
 
 1. Open http://127.0.0.1:8081, and sign in with those details.
 2. Choose **Start from an example**, or write a scenario. **Rehearse** lets you play it at once.
-3. Press **Open to trainees**, which first warns you if the demand is still an example's. Invite them under **People**. With no mail settings, each invitation's link is printed in the terminal.
+3. Press **Open to trainees**, which first warns you if the demand is still an example's. Invite your trainees under **People**. With no mail settings, each invitation's link is printed in the terminal.
 
 The server also starts with no settings, but nobody can sign in until there's an admin. Any admin can demote or disable the others. The two examples' demand is in this repository and is the same for every instructor, so change it if your trainees might have seen it.
 
@@ -71,7 +71,7 @@ The server also starts with no settings, but nobody can sign in until there's an
 - src/ is the server. state.stet has what's saved, and access.stet says who may see it. results, saving, staff_saving, twins and secrecy.stet are proofs, which never run. The tests of the screens are here too, since they start the server.
 - site/src/ is the page, which starts in app.stet.
 
-The page uses Stet's look, data tables, tabs, menus, dialogs, toasts, tooltips and icons. Stet has no chart, so week_chart.stet draws them. The editor's weeks are plain fields and not data_table's grid, since the grid saves cell by cell and a scenario is checked and saved whole. They aren't sortable either, as each report is written for its place in the story.
+The page uses Stet's look, data tables, tabs, menus, dialogs, toasts, tooltips and icons. Stet has no chart, so week_chart.stet draws them. The editor's weeks are plain fields and not data_table's grid, since the grid saves cell by cell and a scenario is checked and saved whole. They aren't sortable either, as each report is written for its place in the story. People lists withdrawn invitations in the admin's row, since a toast cuts a long list off.
 
 After changing a saved type, run `stet accept`.
 

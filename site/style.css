@@ -78,6 +78,7 @@ button.large { height: 2.75rem; padding-inline: 1.25rem; font-size: 1rem }
 .people { display: grid; grid-template-columns: minmax(0, 1fr) 20rem; gap: 1.5rem 3rem; align-items: start }
 .people form { grid-area: 1 / 2 }
 .people li { align-items: center; column-gap: 0.75rem }
+.people li .alert { flex-basis: 100%; max-width: none; margin: 0 }
 .people .list { margin-top: 0; overflow-wrap: anywhere }
 
 @media (max-width: 52rem) {

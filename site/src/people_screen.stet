@@ -54,16 +54,10 @@ view InviteForm(is_admin: Bool) {
   </form>
 }
 
-// This stays until it's dismissed, since those people have left the list, and may need inviting
-// again.
-fn report(withdrawn: [Withdrawn]) {
-  if withdrawn.is_empty() { return }
-  count = withdrawn.size.with_noun("invitation was", "invitations were")
-  invitees = withdrawn.map(it => "{it.name} ({it.email})").join(", ")
-  toasts.show("{count} withdrawn: {invitees}.", kind: :warning, duration: 0s)
-}
-
 view PersonRow(person: Person, is_admin: Bool) {
+  // The invitations that went with the last change to this person.
+  var withdrawn: List<Withdrawn> = []
+
   <li tabindex="-1">
     <Avatar name={person.name}/>
     <div>
@@ -79,7 +73,7 @@ view PersonRow(person: Person, is_admin: Bool) {
         <button
           class="small"
           aria-label="Make {person.email} {role.name}"
-          on.click={report(await Server.people.set_role(person.id, role))}
+          on.click={@withdrawn = await Server.people.set_role(person.id, role)}
         >
           "Make {role.name}"
         </button>
@@ -88,7 +82,7 @@ view PersonRow(person: Person, is_admin: Bool) {
       <button
         class="small"
         aria-label="{verb} {person.email}"
-        on.click={report(await Server.people.set_disabled(person.id, not person.is_disabled))}
+        on.click={@withdrawn = await Server.people.set_disabled(person.id, not person.is_disabled)}
       >
         {verb}
       </button>
@@ -101,6 +95,11 @@ view PersonRow(person: Person, is_admin: Bool) {
           "Delete"
         </button>
       }
+    }
+    if not @withdrawn.is_empty() {
+      count = @withdrawn.size.with_noun("invitation was", "invitations were")
+      invitees = @withdrawn.map(it => "{it.name} ({it.email})").join(", ")
+      <p class="alert warning" role="alert">"{count} withdrawn: {invitees}."</p>
     }
   </li>
 }
