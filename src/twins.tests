@@ -145,6 +145,17 @@ test "an example's warning is the same whether or not a colleague has opened it"
   })
 }
 
+test "a scenario that's named beside an example doesn't sound like one" with scenarios, test_tabs {
+  play(() => {
+    ida = instructor()
+    _ = opened(ida, with_demand("Aprons", Example.flood.plan().demand()))
+    tab = ida.open_tab("/scenarios/{ida.send(Server.teaching.add_example(:flood))}")
+    expect warnings(tab) == [
+      "This scenario has the same demand in every week as “Aprons” and the built-in example “Gloves in a flood”. Trainees may learn the demand from them.",
+    ]
+  })
+}
+
 test "only an admin is warned of twins by different authors, and sees each named"
     with scenarios, test_tabs {
   play(() => {

@@ -77,7 +77,8 @@ table status_note(status: Status) -> Str {
 }
 
 fn twin_warning(twins: [Twin]) -> Text {
-  names = twins.map(twin => match twin {
+  // An example goes last, so that the titles after it aren't taken for examples too.
+  names = twins.sorted_by(twin => twin is :example(_)).map(twin => match twin {
     :example(example) => "the built-in example “{example_label(example)}”"
     :scenario(_, title) => "“{title}”"
   })
