@@ -75,6 +75,18 @@ button.large { height: 2.75rem; padding-inline: 1.25rem; font-size: 1rem }
 .standings .row-link { color: var(--primary-text); font-weight: 600 }
 .regrets { --plot-height: 8rem }
 
+/* On a phone, Short and Left stay in view, and the columns before them scroll if they have to. */
+@media (max-width: 40rem) {
+  .ledger { --left-width: 3.75rem }
+  .ledger th, .ledger th * { font-size: 0.7rem }
+  .ledger tr > :not(:first-child, :last-child) { padding-inline: 0.2rem }
+  .ledger tr > :first-child { padding-inline-end: 0.3rem }
+  .ledger tr > :nth-last-child(-n + 2) { position: sticky; z-index: 1; background: var(--background) }
+  .ledger thead tr > :nth-last-child(-n + 2) { z-index: 4 }
+  .ledger tr > :nth-last-child(2) { inset-inline-end: var(--left-width); border-inline-start: 1px solid var(--border) }
+  .ledger tr > :last-child { inset-inline-end: 0; box-sizing: border-box; min-width: var(--left-width); padding-inline-start: 0 }
+}
+
 .people { display: grid; grid-template-columns: minmax(0, 1fr) 20rem; gap: 1.5rem 3rem; align-items: start }
 .people form { grid-area: 1 / 2 }
 .people li { align-items: center; column-gap: 0.75rem }

@@ -1,11 +1,11 @@
 // The simulated browser has no layout, so these only run with `stet test --browser`.
 import test_tabs { browser_only, css }
 import server/scenarios
-import ../share/plan { Name }
+import ../share/plan { gloves, HiddenWeek, Name, Plan }
 import ./main { play }
 import ./people { invited }
 import ./teaching { instructor, opened, titled }
-import ./training { finish_with_rewind }
+import ./training { finish_with_rewind, place_orders }
 
 with scenarios, test_tabs
 
@@ -35,5 +35,36 @@ test "no screen is wider than a phone, even if a title is one long word" {
     })
 
     expect too_wide.map(it => copy it.1) == []
+  })
+}
+
+test "a phone shows Week, Short and Left without scrolling, even with the largest figures" {
+  browser_only()
+  var largest = Plan {
+    ..gloves,
+    weeks: [0, 0, 99_999, 99_999].map(demand => HiddenWeek { demand, report: "" }),
+  }
+
+  largest.brief.depot.storage_limit = 99_999
+  is_largest = each(false, true)
+  play(() => {
+    (ann, _) = invited("Ann")
+    id = opened(instructor(), if is_largest { largest } else { gloves })
+    place_orders(ann, id, if is_largest { [99_999, 0, 0, 0] } else { [10, 60, 130] })
+    tab = ann.open_tab("/exercises/{id}")
+    tab.resize(390, 800)
+    frame = tab.bounding_box(css(".ledger"))
+    expect frame.x + frame.width <= 390.0
+    for row in ["thead tr", "tbody tr:last-child"] {
+      var edge = frame.x
+      for column in [1, 8, 9] {
+        cell = css(".ledger {row} > :nth-child({column})")
+        box = tab.bounding_box(cell)
+        expect box.x >= edge - 0.5 and not tab.overflows_horizontally(cell)
+        edge = box.x + box.width
+      }
+
+      expect edge <= frame.x + frame.width + 0.5
+    }
   })
 }
