@@ -7,7 +7,7 @@ import ../share/plan { Passage, Status }
 import ../share/revealed { Revealed }
 import ../share/run { Run }
 import ./roles { Role }
-import ./state { Scenario, State }
+import ./state { Class, Scenario, State }
 
 // ## Teaching
 
@@ -37,6 +37,33 @@ pub fn scenario(db: State, user: User, id: Str) -> TaughtScenario {
   stored = db.scenarios.get(id) else fail no_such_scenario()
   found = taught(user, stored) else fail no_such_scenario()
   TaughtScenario { author_id: stored.owner, scenario: found }
+}
+
+// ## Classes
+
+pub data ManagedClass { id: Text, creator_id: Text, class: Class }
+
+// Returns none unless the user runs the class. An admin runs them all, and an instructor their own.
+pub fn find_class(db: State, user: User, id: Str) -> ManagedClass? {
+  claim if result is some(found) {
+    found.id == id
+      and db.classes.row(id)?.owner == found.creator_id
+      and (user.role >= Role.admin.rank()
+        or (user.role >= Role.instructor.rank() and user.id == found.creator_id))
+  }
+
+  stored = try db.classes.get(id)
+  is_creator = user.role >= Role.instructor.rank() and user.id == stored.owner
+  if not is_creator and user.role < Role.admin.rank() { return none }
+  class = try stored.read(private_rows.read_as(stored.owner))
+  ManagedClass { id, creator_id: stored.owner, class }
+}
+
+// Someone else's class gets the same answer as one that doesn't exist.
+pub fn class(db: State, user: User, id: Str) -> ManagedClass {
+  check_is_instructor(user)
+  find_class(db, user, id)
+    else fail calls.not_found("That class isn't available to you. It may have been deleted.")
 }
 
 // ## Runs

@@ -25,6 +25,7 @@ import ./twins  // so that its proofs are checked
 // Only these can look inside a private row. Those in access.stet each claim whom they read it for.
 claim never uses private_rows.read_as except [
   access.taught,
+  access.find_class,
   access.find_work,
   access.find_seat,
   state.State.rules,

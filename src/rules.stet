@@ -76,12 +76,24 @@ pub fn feedback_follows_finish(before: State, after: State, tx: Tx) -> Bool {
   })
 }
 
+pub fn only_runners_write(before: State, after: State, tx: Tx) -> Bool {
+  after.classes.all_changes(before.classes, (id, was, now) => {
+    earlier = was else return now?.owner == tx.user_id and tx.role >= Role.instructor.rank()
+    is_by_runner(before, tx, id) and (now is none or now?.owner == earlier.owner)
+  })
+}
+
 fn is_invited_as_staff(tx: Tx, id: Str) -> Bool {
   tx.members.get(id) is some(member) and member.invited and member.role >= Role.instructor.rank()
 }
 
 fn is_by_teacher(tx: Tx, author_id: Str) -> Bool {
   tx.role >= Role.admin.rank() or (tx.role >= Role.instructor.rank() and tx.user_id == author_id)
+}
+
+fn is_by_runner(db: State, tx: Tx, class_id: Str) -> Bool {
+  creator_id = db.classes.get(class_id)?.owner else return false
+  tx.role >= Role.admin.rank() or (tx.role >= Role.instructor.rank() and tx.user_id == creator_id)
 }
 
 // Whether `later` only adds to the end of `earlier`.

@@ -12,6 +12,11 @@ import ./rules
 pub type UserName = Text
   where not it.is_blank() and it.char_count() <= 100, "Enter a name of up to 100 characters."
 
+pub type ClassName = Text
+  where not it.is_blank() and it.char_count() <= 80, "Enter a name of up to 80 characters."
+
+pub data Class { name: ClassName }
+
 pub data Scenario { plan: Plan, status: Status }
 
 pub type State {
@@ -28,6 +33,9 @@ pub type State {
   // By scenario and trainee. Each row belongs to its trainee.
   pub runs: store.Table<(Text, Text), Private<Run>> = store.Table(),
   pub feedback: store.Table<(Text, Text), Private<Passage>> = store.Table(),
+
+  // By id. Each belongs to its creator.
+  pub classes: store.Table<Text, Private<Class>> = store.Table(),
 }
 
 pub State is store.Tables
@@ -52,7 +60,7 @@ pub State is saved_state.Stored {
   // the prover show that no mutation can break one, including any that's added later.
   fn rules(before: State, after: State, edit tx: saved_state.Tx) {
     // A new table has to be listed here.
-    State { names, sponsors: _, scenarios: _, runs: _, feedback: _ } = after
+    State { names, sponsors: _, scenarios: _, runs: _, feedback: _, classes: _ } = after
 
     only_own_name = names.all_changes(before.names, (member_id, _, _) => member_id == tx.user_id)
     kept_names = tx.keeps_rule(
@@ -106,5 +114,11 @@ pub State is saved_state.Stored {
       rules.feedback_follows_finish(before, after, tx),
     )
     proved require kept_feedback
+
+    kept_classes = tx.keeps_rule(
+      "only those who run a class can write it, and its creator stays the same",
+      rules.only_runners_write(before, after, tx),
+    )
+    proved require kept_classes
   }
 }

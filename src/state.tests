@@ -235,3 +235,44 @@ test "there's no feedback without a run" {
     db => db.feedback.put(("flood", "ann"), Private<Passage>("ann", "Week 3 is 90.")),
   )
 }
+
+// ## Classes
+
+fn class_by(creator_id: Str, name: ClassName = "Spring") -> Private<Class> {
+  Private(creator_id, Class { name })
+}
+
+// Jo runs one class. Ida's scenario isn't open to everyone.
+fn with_class() -> State {
+  var sample = State {}
+  sample.scenarios.insert("flood", scenario_by("ida", :closed))
+  sample.classes.insert("spring", class_by("jo"))
+  sample
+}
+
+// Some people, and whether each runs Jo's class.
+const runners: List<(Text, Role, Bool)> = [
+  ("jo", :instructor, true),
+  ("max", :admin, true),
+  ("ida", :instructor, false),
+  ("jo", :trainee, false),
+]
+
+test "only staff can add a class, in their own name, and its creator stays the same" {
+  expect is_allowed(State {}, "jo", :instructor, db => db.classes.put("1", class_by("jo")))
+  expect not is_allowed(State {}, "ann", :trainee, db => db.classes.put("1", class_by("ann")))
+  expect not is_allowed(State {}, "max", :admin, db => db.classes.put("1", class_by("jo")))
+  expect not is_allowed(
+    with_class(),
+    "max",
+    :admin,
+    db => db.classes.put("spring", class_by("max")),
+  )
+}
+
+test "only those who run a class can change or remove it" {
+  (user_id, role, runs) = each(runners)
+  renamed = class_by("jo", "Summer")
+  expect is_allowed(with_class(), user_id, role, db => db.classes.put("spring", renamed)) == runs
+  expect is_allowed(with_class(), user_id, role, db => db.classes.remove("spring")) == runs
+}

@@ -4,6 +4,8 @@ import calls { CallError }
 import site
 import ./layout { Layout }
 import ./account_screen
+import ./class_screen
+import ./classes_screen
 import ./editor_screens
 import ./exercise_screen
 import ./home_screen

@@ -40,11 +40,15 @@ pub view Shell(children: view()) in Layout {
     <header>
       <a class="brand" href="/"><Icon name={icons.rewind}/>"Supply Week"</a>
       <nav>
-        <a href="/" aria-current={if @section != "people" and @section != "account" { "page" }}>
+        <a href="/" aria-current={if @section is not "classes" | "people" | "account" { "page" }}>
           <Icon name={icons.tent}/>
           "Scenarios"
         </a>
         if @is_staff {
+          <a href="/classes" aria-current={if @section == "classes" { "page" }}>
+            <Icon name={icons.graduation_cap}/>
+            "Classes"
+          </a>
           <a href="/people" aria-current={if @section == "people" { "page" }}>
             <Icon name={icons.users}/>
             "People"

@@ -1,0 +1,87 @@
+import test_tabs { css }
+import server/scenarios { TestClient }
+import ./account { joined, signed_in }
+import ./main { play }
+import ./people { invited }
+import ./teaching { instructor }
+
+with scenarios
+
+pub fn delete_class(runner: TestClient, id: Str) {
+  runner.send(Server.classes.delete(Seen.of(runner.send(Server.classes.one(id)))))
+}
+
+test "an instructor creates a class, renames it, and is asked before it's deleted" with test_tabs {
+  play(() => {
+    tab = instructor().open_tab("/")
+    tab.click("Classes")
+    expect tab.is_visible("There are no classes yet.")
+    for name in ["  ", "é".repeat(81)] {
+      tab.type("Class name", name)
+      tab.click("Create class")
+      expect tab.address() == "/classes"
+    }
+
+    expect tab.is_visible("Enter a name of up to 80 characters.")
+    tab.type("Class name", "é".repeat(80))
+    tab.click("Create class")
+    tab.click("Rename")
+    tab.type("Class name", "Spring")
+    tab.click("Save")
+    expect tab.texts(css("h1")) == ["Spring"]
+
+    tab.click("Delete…")
+    tab.click("Cancel")
+    tab.visit("/classes")
+    expect tab.texts(css(".classes a")) == ["Spring"]
+    tab.click("Spring")
+    tab.click("Delete…")
+    tab.click("Delete")
+    expect tab.is_visible("There are no classes yet.")
+  })
+}
+
+test "an admin's rename keeps the creator, whose old screen can't undo it or delete unseen" {
+  play(() => {
+    (ida, admin) = (instructor(), signed_in("admin"))
+    id = ida.send(Server.classes.add("Spring"))
+    old_screen = Seen.of(ida.send(Server.classes.one(id)))
+    _ = admin.send(Server.classes.rename(id, Edit<ClassName>.of("Spring", "Summer")))
+    expect ida.send(Server.classes.list()).map(it => "{it.name} by {it.creator}")
+      == ["Summer by Ida"]
+    expect ida.send(Server.classes.rename(id, Edit<ClassName>.of("Spring", "May"))) fails e
+      and e.code == "changed_elsewhere"
+    expect ida.send(Server.classes.delete(old_screen)) fails e and e.code == "changed_elsewhere"
+  })
+}
+
+// Makes each call about a class, and returns the refusals.
+fn refusals(stranger: TestClient, id: Str) -> List<Text> {
+  guess = ShownClass { id, name: "Spring", creator: "Ida" }
+  replies = [
+    stranger.post_call(Server.classes.one(id)),
+    stranger.post_call(Server.classes.rename(id, Edit<ClassName>.of("Spring", "Mine"))),
+    stranger.post_call(Server.classes.delete(Seen.of(guess))),
+  ]
+
+  expect replies.all(reply => reply.status() is 403 | 404)
+  replies.map(reply => "{reply.status()} {reply.body}")
+}
+
+test "whoever doesn't run a class is answered as if it didn't exist" {
+  play(() => {
+    (admin, (ida, ida_id), jo, ann) =
+      (signed_in("admin"), invited("Ida", :instructor), instructor("Jo"), joined("Ann"))
+    (spring, gone) = (ida.send(Server.classes.add("Spring")), ida.send(Server.classes.add("Gone")))
+    delete_class(ida, gone)
+    expect jo.send(Server.classes.list()).is_empty()
+    expect ann.send(Server.classes.add("Mine")) fails e and e.kind is :forbidden
+
+    _ = admin.send(Server.people.set_role(ida_id, :trainee))
+    for stranger in [jo, ann, ida] {
+      expect refusals(stranger, spring) == refusals(stranger, gone)
+    }
+
+    expect admin.send(Server.classes.list()).map(it => it.name) == ["Spring"]
+  })
+}
