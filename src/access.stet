@@ -66,6 +66,11 @@ pub fn class(db: State, user: User, id: Str) -> ManagedClass {
     else fail calls.not_found("That class isn't available to you. It may have been deleted.")
 }
 
+pub fn member_ids(db: State, user: User, class_id: Str) -> List<Text> {
+  _ = class(db, user, class_id)
+  db.enrolments.all().under(class_id).keys().map(((_, member_id)) => member_id)
+}
+
 // ## Runs
 
 // A trainee's run and the feedback on it, which is empty if there's none yet.

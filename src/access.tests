@@ -7,6 +7,7 @@ import ../share/plan { gloves, HiddenWeek, Plan }
 import ../share/run { Explanation, Stage, Turn }
 import ./account { joined, signed_in }
 import ./classes { ClassName, delete_class }
+import ./enrolment { class_of, enrol }
 import ./main { play }
 import ./people { invite_only, invited }
 import ./review { write_feedback }
@@ -238,13 +239,14 @@ fn set_up_users(name: Str) -> Customer {
     (invite_only(clerk, "withdrawn-{name}"), invite_only(clerk, "awaited-{name}"))
   _ = admin.send(Server.people.set_role(invite_only(admin, "promoted-{name}").1, :instructor))
   set_up_scenarios(clerk, user, user_id, name)
-  set_up_classes(clerk)
+  set_up_classes(clerk, user_id, name)
   clerk.send(Server.people.withdraw(invitee_id))
   Customer {
     people: [user],
     staff: [copy admin, copy clerk],  // They may see every user's data.
     staff_only: [
       "/_calls/classes/*",
+      "/_calls/enrolment/*",
       "/_calls/people/*",
       "/_calls/review/*",
       "/_calls/teaching/* except /_calls/teaching/list",
@@ -279,8 +281,11 @@ fn set_up_scenarios(teacher: TestClient, trainee: TestClient, trainee_id: Str, n
   place_orders(trainee, opened(teacher), [])
 }
 
-fn set_up_classes(runner: TestClient) {
+fn set_up_classes(runner: TestClient, member_id: Str, name: Str) {
   id = runner.send(Server.classes.add("Spring"))
   _ = runner.send(Server.classes.rename(id, Edit<ClassName>.of("Spring", "Summer")))
-  delete_class(runner, runner.send(Server.classes.add("Autumn")))
+  _ = enrol(runner, id, [name])
+  runner.send(Server.enrolment.remove(id, member_id))
+  _ = enrol(runner, id, [name])
+  delete_class(runner, class_of(runner, "Autumn", [name]))
 }

@@ -53,4 +53,5 @@ export mutation delete(user: User, edit db: State, seen: Seen<ShownClass>) {
   id = seen.value.id
   seen.check_unchanged(shown(db, access.class(db, user, id)))
   db.classes.remove(id)
+  for key in db.enrolments.keys_in(:under(id)) { db.enrolments.remove(key) }
 }

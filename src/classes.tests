@@ -4,6 +4,7 @@ import ./account { joined, signed_in }
 import ./main { play }
 import ./people { invited }
 import ./teaching { instructor }
+import ./enrolment
 
 with scenarios
 
@@ -62,6 +63,10 @@ fn refusals(stranger: TestClient, id: Str) -> List<Text> {
     stranger.post_call(Server.classes.one(id)),
     stranger.post_call(Server.classes.rename(id, Edit<ClassName>.of("Spring", "Mine"))),
     stranger.post_call(Server.classes.delete(Seen.of(guess))),
+    stranger.post_call(Server.enrolment.list(id)),
+    stranger.post_call(Server.enrolment.add(id, "Uma, uma@example.com")),
+    stranger.post_call(Server.enrolment.add(id, "Uma")),
+    stranger.post_call(Server.enrolment.remove(id, "someone")),
   ]
 
   expect replies.all(reply => reply.status() is 403 | 404)

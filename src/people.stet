@@ -61,18 +61,33 @@ data Invitation { name: UserName, email: Text, role: Role }
 
 Invitation is backend.Change {
   fn save(self, staff: Staff, edit db: State, edit tx: Tx) {
-    if @role is not :trainee { roles.check_at_least(staff.role, :admin) }
-    member = password_reset.invite(edit tx, @email, members.as_staff(staff), database)
-    give_role(staff, edit db, edit tx, member.id, @role)
-    db.names.put(member.id, @name)
+    _ = add_invitation(staff, edit db, edit tx, @name, @email, @role)
   }
 }
 
-// Removes someone who hasn't accepted, which ends their link and frees their address.
+// Returns the invitee's id.
+pub fn add_invitation(
+  staff: Staff,
+  edit db: State,
+  edit tx: Tx,
+  name: UserName,
+  email: Str,
+  role: Role,
+) -> Text {
+  if role is not :trainee { roles.check_at_least(staff.role, :admin) }
+  member = password_reset.invite(edit tx, email, members.as_staff(staff), database)
+  give_role(staff, edit db, edit tx, member.id, role)
+  db.names.put(member.id, name)
+  member.id
+}
+
+// Removes someone who hasn't accepted, from their classes too. That ends their link and frees their
+// address.
 export mutation withdraw(staff: Staff, edit db: State, edit tx: Tx, id: Text) {
   members.withdraw_invitation(edit tx, id, members.as_staff(staff), database)
   db.names.remove(id)
   db.sponsors.remove(id)
+  for key in db.enrolments.all_with_key(it => it.member, id).keys() { db.enrolments.remove(key) }
 }
 
 // An invitation that went because an admin was disabled or demoted.

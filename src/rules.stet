@@ -83,6 +83,27 @@ pub fn only_runners_write(before: State, after: State, tx: Tx) -> Bool {
   })
 }
 
+pub fn only_runners_enrol(before: State, after: State, tx: Tx) -> Bool {
+  after.enrolments.all_changes(before.enrolments, ((class_id, _), _, now) => {
+    now is none or is_by_runner(after, tx, class_id)
+  })
+}
+
+pub fn only_runners_remove(before: State, after: State, tx: Tx) -> Bool {
+  after.enrolments.all_changes(before.enrolments, ((class_id, member_id), _, now) => {
+    now is not none or is_by_runner(before, tx, class_id) or tx.members.get(member_id) is none
+  })
+}
+
+// A name is only removed when its invitation is withdrawn.
+pub fn nothing_is_left_behind(before: State, after: State) -> Bool {
+  after.classes.all_changes(before.classes, (id, _, now) => {
+    now is not none or after.enrolments.count_under(id) == 0
+  }) and after.names.all_changes(before.names, (id, _, now) => {
+    now is not none or after.enrolments.count_by(it => it.member, id) == 0
+  })
+}
+
 fn is_invited_as_staff(tx: Tx, id: Str) -> Bool {
   tx.members.get(id) is some(member) and member.invited and member.role >= Role.instructor.rank()
 }

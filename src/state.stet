@@ -17,6 +17,12 @@ pub type ClassName = Text
 
 pub data Class { name: ClassName }
 
+pub data EnrolmentIndexes { member: store.Index<Text> }
+
+pub EnrolmentIndexes is store.Indexes<(Text, Text), ()> {
+  fn add_keys(edit self, key: (Text, Text), _row: ()) { @member.add(key.1) }
+}
+
 pub data Scenario { plan: Plan, status: Status }
 
 pub type State {
@@ -36,6 +42,9 @@ pub type State {
 
   // By id. Each belongs to its creator.
   pub classes: store.Table<Text, Private<Class>> = store.Table(),
+
+  // By class and member.
+  pub enrolments: store.Table<(Text, Text), (), store.InMemory, EnrolmentIndexes> = store.Table(),
 }
 
 pub State is store.Tables
@@ -60,7 +69,8 @@ pub State is saved_state.Stored {
   // the prover show that no mutation can break one, including any that's added later.
   fn rules(before: State, after: State, edit tx: saved_state.Tx) {
     // A new table has to be listed here.
-    State { names, sponsors: _, scenarios: _, runs: _, feedback: _, classes: _ } = after
+    State { names, sponsors: _, scenarios: _, runs: _, feedback: _, classes: _, enrolments: _ } =
+      after
 
     only_own_name = names.all_changes(before.names, (member_id, _, _) => member_id == tx.user_id)
     kept_names = tx.keeps_rule(
@@ -120,5 +130,21 @@ pub State is saved_state.Stored {
       rules.only_runners_write(before, after, tx),
     )
     proved require kept_classes
+
+    kept_members = tx.keeps_rule(
+      "only those who run a class enrol people in it",
+      rules.only_runners_enrol(before, after, tx),
+    )
+    proved require kept_members
+
+    // These two are checked at each save but not proved. The first rests on the library's accounts.
+    tx.guard_rule(
+      "a member only leaves a class if those who run it say so, or their account goes",
+      rules.only_runners_remove(before, after, tx),
+    )
+    tx.guard_rule(
+      "nothing is left of a deleted class, or of a withdrawn invitation's place in one",
+      rules.nothing_is_left_behind(before, after),
+    )
   }
 }

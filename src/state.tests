@@ -276,3 +276,33 @@ test "only those who run a class can change or remove it" {
   expect is_allowed(with_class(), user_id, role, db => db.classes.put("spring", renamed)) == runs
   expect is_allowed(with_class(), user_id, role, db => db.classes.remove("spring")) == runs
 }
+
+fn with_member() -> State {
+  var sample = with_class()
+  sample.names.put("ann", "Ann")
+  sample.enrolments.put(("spring", "ann"), ())
+  sample
+}
+
+test "only those who run a class enrol people in it" {
+  (user_id, role, runs) = each(runners)
+  expect is_allowed(with_class(), user_id, role, db => db.enrolments.put(("spring", "ann"), ()))
+    == runs
+  expect not is_allowed(with_class(), user_id, role, db => db.enrolments.put(("gone", "ann"), ()))
+}
+
+test "only those who run a class remove someone who still has an account" with scenarios {
+  (user_id, role, runs) = each(runners)
+  var tx = saved_state.fake_tx(user_id, Moment.epoch(), role.rank()), before = with_class()
+  before.enrolments.put(("spring", add_member(edit tx, "ann", members.no_password())), ())
+  saved_state.run_rules(before, with_class(), edit tx)
+  expect (tx.broken_rule is none) == runs
+}
+
+test "nothing is left of a deleted class, or of a withdrawn invitation's place in one" {
+  (is_class, is_tidy) = (each(false, true), each(false, true))
+  expect is_tidy == is_allowed(with_member(), "jo", :instructor, db => {
+    if is_class { db.classes.remove("spring") } else { db.names.remove("ann") }
+    if is_tidy { db.enrolments.remove(("spring", "ann")) }
+  })
+}
