@@ -92,6 +92,10 @@ button.large { height: 2.75rem; padding-inline: 1.25rem; font-size: 1rem }
 .people li { align-items: center; column-gap: 0.75rem }
 .people li .alert { flex-basis: 100%; max-width: none; margin: 0 }
 .people .list { margin-top: 0; overflow-wrap: anywhere }
+.classes a { color: var(--primary-text); font-weight: 600 }
+.members td { overflow-wrap: anywhere }
+.paste textarea { min-height: 8rem; max-height: 20rem }
+.paste .tally:empty { position: absolute }
 
 @media (max-width: 52rem) {
   .people { grid-template-columns: minmax(0, 1fr) }

@@ -11,7 +11,9 @@ import server/password_reset
 import ./mail_settings { Mailer }
 
 // Keeps someone from waiting for a mail that can't come.
-pub fn check_can_send() { if not can_send() { fail cannot_send() } }
+pub fn check_can_send() {
+  if not can_send() { fail cannot_send() }
+}
 
 pub fn can_send() -> Bool {
   _ = read_settings() catch _ { return false }

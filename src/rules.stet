@@ -99,9 +99,10 @@ pub fn only_runners_remove(before: State, after: State, tx: Tx) -> Bool {
 pub fn nothing_is_left_behind(before: State, after: State) -> Bool {
   after.classes.all_changes(before.classes, (id, _, now) => {
     now is not none or after.enrolments.count_under(id) == 0
-  }) and after.names.all_changes(before.names, (id, _, now) => {
-    now is not none or after.enrolments.count_by(it => it.member, id) == 0
   })
+    and after.names.all_changes(before.names, (id, _, now) => {
+      now is not none or after.enrolments.count_by(it => it.member, id) == 0
+    })
 }
 
 fn is_invited_as_staff(tx: Tx, id: Str) -> Bool {

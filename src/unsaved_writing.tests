@@ -4,6 +4,7 @@ import test_tabs { BrowserTab, TabStorageArea, css }
 import server/scenarios { TestClient, day, move_clock, wait }
 import ./account { sign_in_by_form }
 import ./editor_screens { type_in_gloves }
+import ./enrolment { class_of }
 import ./main { play }
 import ./people { invite_only, invited }
 import ./teaching { instructor, opened }
@@ -11,7 +12,7 @@ import ./training { finish_with_rewind, first_orders, place_orders }
 
 with scenarios, test_tabs
 
-type Form = new_scenario | edited_scenario | explanation | feedback
+type Form = new_scenario | edited_scenario | explanation | feedback | members
 type Interruption = reload | another_screen | week_away
 
 // Returns the person who fills in the form, and its address.
@@ -29,6 +30,7 @@ fn set_up(form: Form) -> (TestClient, Text) {
       finish_with_rewind(ann, id)
       (ida, "/scenarios/{id}/runs/{ann_id}")
     }
+    :members => (copy ida, "/classes/{class_of(ida, "Spring", [])}")
   }
 }
 
@@ -36,7 +38,7 @@ fn set_up(form: Form) -> (TestClient, Text) {
 fn textareas(form: Form) -> List<Text> {
   match form {
     :new_scenario | :edited_scenario => ["Briefing", "Report for week 2", "Closing note"]
-    :explanation | :feedback => [css("textarea")]
+    :explanation | :feedback | :members => [css("textarea")]
   }
 }
 
@@ -163,6 +165,10 @@ fn save(tab: BrowserTab, form: Form) {
       tab.click("Keep it")
     }
     :feedback => tab.click("Save feedback")
+    :members => {
+      tab.type(css("textarea"), "Uma, uma@example.com")
+      tab.click(css("button", text: "Add members"))
+    }
   }
 }
 

@@ -5,13 +5,17 @@ import icons { Icon }
 import router
 import widgets/dialog
 import ../../src/classes { ShownClass }
+import ../../src/enrolment
+import ./class_members { ClassMembers }
 import ./layout { Shell }
 import ./parts { BackLink }
 
 view ClassScreen(id: Text) at "/classes/{id}" in Shell {
   live class = await Server.classes.one(id)
+  live members = await Server.enrolment.list(id)
 
   <ClassHeader shown={@class}/>
+  <ClassMembers shown={@class} members={@members}/>
 }
 
 view ClassHeader(shown: ShownClass) {
