@@ -112,7 +112,8 @@ pub fn class_work(db: State, user: User, id: Str) -> List<Work> {
 
 // ## Playing
 
-// A trainee's place in a scenario: their own run, and as much of the scenario as that has reached.
+// A trainee's place in a scenario: whether it's open to them, their own run, and as much of the
+// scenario as that has reached.
 pub data Seat { status: Status, revealed: Revealed, run: Run?, feedback: Text }
 
 // Returns none if the scenario isn't one that the user can play or has played.
@@ -131,8 +132,18 @@ pub fn find_seat(db: State, user: User, id: Str) -> Seat? {
   Scenario { plan, status } = try stored.read(private_rows.read_as(stored.owner))
   own = find_work(db, user, id, user.id)
   run = own?.run
-  if status is not :open and run is none { return none }
-  Seat { status, revealed: Revealed.of(plan, run), run, feedback: own?.feedback else "" }
+  is_open = status is :open or is_open_to_their_class(db, user, id)
+  if not is_open and run is none { return none }
+  Seat {
+    status: if is_open { :open } else { :closed },
+    revealed: Revealed.of(plan, run),
+    run,
+    feedback: own?.feedback else "",
+  }
+}
+
+fn is_open_to_their_class(db: State, user: User, id: Str) -> Bool {
+  db.openings.all().under(id).keys().any(((_, class_id)) => db.enrolments.has((class_id, user.id)))
 }
 
 pub fn seat(db: State, user: User, id: Str) -> Seat {

@@ -9,9 +9,10 @@ import ./account { joined, signed_in }
 import ./classes { ClassName, delete_class }
 import ./enrolment { class_of, enrol }
 import ./main { play }
+import ./openings { opened_to, set_open_to }
 import ./people { invite_only, invited }
 import ./review { write_feedback }
-import ./teaching { as_seen, instructor, opened, set_is_open, ShownScenario, titled }
+import ./teaching { as_seen, Audience, instructor, opened, set_is_open, ShownScenario, titled }
 import ./training { finish_with_rewind, first_orders, place_orders }
 
 // This fails if a user can see or change what's another's, or use what's only for staff. It finds
@@ -134,9 +135,12 @@ fn try_to_skip_ahead(outsider: TestClient, id: Str, due: Turn?) {
 // These calls compare what they're sent with the saved plan, so a careless one would say whether a
 // guess at it was right.
 fn try_to_confirm_guess(outsider: TestClient, id: Str, plan: Plan = gloves) {
-  guess = Seen.of(ShownScenario { id, plan, status: :open })
+  guess =
+    Seen.of(ShownScenario { id, plan, status: :open, audience: Audience { has_everyone: true } })
   expect outsider.send(Server.teaching.update(id, Edit.of(plan, plan))) fails _
   expect outsider.send(Server.teaching.set_open(guess, true)) fails _
+  expect outsider.send(Server.teaching.set_open_to_class(guess, "spring", true)) fails _
+  expect outsider.send(Server.teaching.close(guess)) fails _
   expect outsider.send(Server.teaching.delete(guess)) fails _
 }
 
@@ -287,5 +291,9 @@ fn set_up_classes(runner: TestClient, member_id: Str, name: Str) {
   _ = enrol(runner, id, [name])
   runner.send(Server.enrolment.remove(id, member_id))
   _ = enrol(runner, id, [name])
-  delete_class(runner, class_of(runner, "Autumn", [name]))
+  autumn = class_of(runner, "Autumn", [name])
+  scenario_id = opened_to(runner, [copy id, copy autumn])
+  delete_class(runner, autumn)
+  runner.send(Server.teaching.close(as_seen(runner, scenario_id)))
+  set_open_to(runner, scenario_id, id, true)
 }

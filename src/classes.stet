@@ -49,9 +49,13 @@ export mutation rename(user: User, edit db: State, id: Text, change: Edit<ClassN
   name
 }
 
+// Closes its scenarios to it. Every account, run and feedback stays.
 export mutation delete(user: User, edit db: State, seen: Seen<ShownClass>) {
   id = seen.value.id
   seen.check_unchanged(shown(db, access.class(db, user, id)))
   db.classes.remove(id)
   for key in db.enrolments.keys_in(:under(id)) { db.enrolments.remove(key) }
+  for key in db.openings.all().keys() {
+    if key.1 == id { db.openings.remove(key) }
+  }
 }

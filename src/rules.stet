@@ -41,7 +41,7 @@ pub fn only_trainees_play(before: State, after: State, tx: Tx) -> Bool {
     scenario = after.scenarios.get(scenario_id) else return false
     trainee_id == tx.user_id
       and now?.owner == tx.user_id
-      and contents(scenario)?.status == :open
+      and (contents(scenario)?.status == :open or is_in_open_class(after, scenario_id, trainee_id))
       and scenario.owner != tx.user_id
       and not is_by_teacher(tx, scenario.owner)
   })
@@ -95,14 +95,34 @@ pub fn only_runners_remove(before: State, after: State, tx: Tx) -> Bool {
   })
 }
 
+// An opening also ends when its class is deleted, or when a teacher closes the scenario altogether.
+pub fn only_teaching_runners_open(before: State, after: State, tx: Tx) -> Bool {
+  after.openings.all_changes(before.openings, ((scenario_id, class_id), _, now) => {
+    if now is none and not after.classes.has(class_id) { return true }
+    author_id = before.scenarios.get(scenario_id)?.owner else return false
+    is_closed_altogether = after.openings.count_under(scenario_id) == 0
+      and contents(after.scenarios.get(scenario_id))?.status != :open
+    is_by_teacher(tx, author_id) and (is_by_runner(after, tx, class_id) or is_closed_altogether)
+  })
+}
+
 // A name is only removed when its invitation is withdrawn.
 pub fn nothing_is_left_behind(before: State, after: State) -> Bool {
-  after.classes.all_changes(before.classes, (id, _, now) => {
-    now is not none or after.enrolments.count_under(id) == 0
+  of_classes = after.classes.all_changes(before.classes, (id, _, now) => {
+    now is not none
+      or (after.enrolments.count_under(id) == 0
+        and after.openings.all().keys().all(key => key.1 != id))
   })
-    and after.names.all_changes(before.names, (id, _, now) => {
-      now is not none or after.enrolments.count_by(it => it.member, id) == 0
-    })
+
+  of_members = after.names.all_changes(before.names, (id, _, now) => {
+    now is not none or after.enrolments.count_by(it => it.member, id) == 0
+  })
+
+  of_scenarios = after.scenarios.all_changes(before.scenarios, (id, _, now) => {
+    now is not none or after.openings.count_under(id) == 0
+  })
+
+  of_classes and of_members and of_scenarios
 }
 
 fn is_invited_as_staff(tx: Tx, id: Str) -> Bool {
@@ -116,6 +136,10 @@ fn is_by_teacher(tx: Tx, author_id: Str) -> Bool {
 fn is_by_runner(db: State, tx: Tx, class_id: Str) -> Bool {
   creator_id = db.classes.get(class_id)?.owner else return false
   tx.role >= Role.admin.rank() or (tx.role >= Role.instructor.rank() and tx.user_id == creator_id)
+}
+
+fn is_in_open_class(db: State, scenario_id: Str, member_id: Str) -> Bool {
+  db.openings.keys_in(:under(scenario_id)).any(key => db.enrolments.has((key.1, member_id)))
 }
 
 // Whether `later` only adds to the end of `earlier`.

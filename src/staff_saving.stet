@@ -21,8 +21,8 @@ pub fn Subject.is_taught_in(self, db: State, user: User) -> Bool {
       or (user.role >= Role.instructor.rank() and user.id == @author_id))
 }
 
-fn Subject.is_seen_as(self, seen: Seen<ShownScenario>) -> Bool {
-  shown = ShownScenario { id: @id, plan: @scenario.plan, status: @scenario.status }
+fn Subject.is_seen_as(self, db: State, user: User, seen: Seen<ShownScenario>) -> Bool {
+  shown = teaching.one(user, db, @id) catch _ { return false }
   seen.check_unchanged(shown) catch _ { return false }
   true
 }
@@ -79,7 +79,7 @@ pub fn status_is_saved(
     return proof_only(true)
   }
 
-  is_fair = subject.is_seen_as(seen)
+  is_fair = subject.is_seen_as(db, user, seen)
   spec before = db
   teaching.set_open(user, edit db, seen, is_open) catch _ { return proof_only(not is_fair) }
   changed = Scenario { ..subject.scenario, status: if is_open { :open } else { :closed } }
@@ -98,7 +98,7 @@ pub fn deletion_is_saved(
     return proof_only(true)
   }
 
-  is_fair = subject.is_seen_as(seen) and db.runs.count_under(subject.id) == 0
+  is_fair = subject.is_seen_as(db, user, seen) and db.runs.count_under(subject.id) == 0
   spec before = db
   teaching.delete(user, edit db, seen) catch _ { return proof_only(not is_fair) }
   proof_only(is_fair and has_scenario(before, db, subject.id, none))

@@ -15,7 +15,9 @@ pub type UserName = Text
 pub type ClassName = Text
   where not it.is_blank() and it.char_count() <= 80, "Enter a name of up to 80 characters."
 
-pub data Class { name: ClassName }
+// `scenario_ids` has each scenario that was ever opened to the class, in the order first opened.
+// Some may have been deleted, and some may be secret from those who run the class.
+pub data Class { name: ClassName, scenario_ids: List<Text> = [] }
 
 pub data EnrolmentIndexes { member: store.Index<Text> }
 
@@ -23,6 +25,7 @@ pub EnrolmentIndexes is store.Indexes<(Text, Text), ()> {
   fn add_keys(edit self, key: (Text, Text), _row: ()) { @member.add(key.1) }
 }
 
+// `status` says whether it's open to everyone. One that's closed may still be open to classes.
 pub data Scenario { plan: Plan, status: Status }
 
 pub type State {
@@ -45,6 +48,9 @@ pub type State {
 
   // By class and member.
   pub enrolments: store.Table<(Text, Text), (), store.InMemory, EnrolmentIndexes> = store.Table(),
+
+  // By scenario and class. There's a row for as long as the one is open to the other.
+  pub openings: store.Table<(Text, Text), ()> = store.Table(),
 }
 
 pub State is store.Tables
@@ -69,8 +75,16 @@ pub State is saved_state.Stored {
   // the prover show that no mutation can break one, including any that's added later.
   fn rules(before: State, after: State, edit tx: saved_state.Tx) {
     // A new table has to be listed here.
-    State { names, sponsors: _, scenarios: _, runs: _, feedback: _, classes: _, enrolments: _ } =
-      after
+    State {
+      names,
+      sponsors: _,
+      scenarios: _,
+      runs: _,
+      feedback: _,
+      classes: _,
+      enrolments: _,
+      openings: _,
+    } = after
 
     only_own_name = names.all_changes(before.names, (member_id, _, _) => member_id == tx.user_id)
     kept_names = tx.keeps_rule(
@@ -102,7 +116,7 @@ pub State is saved_state.Stored {
     proved require kept_plans
 
     kept_trainees = tx.keeps_rule(
-      "only its trainee can add to a run, and only in an open scenario that they don't teach",
+      "only its trainee can add to a run, in a scenario that's open to them and that they don't teach",
       rules.only_trainees_play(before, after, tx),
     )
     proved require kept_trainees
@@ -137,13 +151,19 @@ pub State is saved_state.Stored {
     )
     proved require kept_members
 
+    kept_openings = tx.keeps_rule(
+      "opening or closing a scenario for one class takes someone who teaches it and runs the class",
+      rules.only_teaching_runners_open(before, after, tx),
+    )
+    proved require kept_openings
+
     // These two are checked at each save but not proved. The first rests on the library's accounts.
     tx.guard_rule(
       "a member only leaves a class if those who run it say so, or their account goes",
       rules.only_runners_remove(before, after, tx),
     )
     tx.guard_rule(
-      "nothing is left of a deleted class, or of a withdrawn invitation's place in one",
+      "no enrolment or opening outlasts its class, its member or its scenario",
       rules.nothing_is_left_behind(before, after),
     )
   }

@@ -4,10 +4,10 @@ import server/backend { Tx, User }
 import server/private_rows { Private }
 import ../share/plan { Brief, Plan, Quantity, Status }
 import ./access
-import ./access { TaughtScenario }
+import ./access { ManagedClass, TaughtScenario }
 import ./account
 import ./examples { Example }
-import ./state { Scenario, State }
+import ./state { Class, Scenario, State }
 
 pub data ListedScenario {
   key id: Text,
@@ -27,7 +27,7 @@ export query list(user: User, db: State) -> List<ListedScenario> {
       id: row.key(),
       brief: scenario.plan.brief,
       week_count: scenario.plan.weeks.size,
-      status: scenario.status,
+      status: overall_status(db, row.key(), scenario.status),
       author: account.name_of(db, row.value().owner),
       started: db.runs.count_under(row.key()),
     })
@@ -36,16 +36,35 @@ export query list(user: User, db: State) -> List<ListedScenario> {
   listed
 }
 
+// To those who teach it, a scenario is open while it's open to everyone or to any class.
+fn overall_status(db: State, id: Str, for_everyone: Status) -> Status {
+  if db.openings.count_under(id) > 0 { :open } else { for_everyone }
+}
+
+// Whom a scenario is open to. The classes that the user doesn't run are only counted.
+pub data Audience { has_everyone: Bool = false, class_ids: List<Text> = [], other_classes: Int = 0 }
+
 // A scenario as an instructor saw it. The page passes this back when they open, close or delete it,
 // so that they never act on one that has changed since.
-pub data ShownScenario { key id: Text, plan: Plan, status: Status }
+pub data ShownScenario { key id: Text, plan: Plan, status: Status, audience: Audience }
 
-fn shown(id: Str, scenario: Scenario) -> ShownScenario {
-  ShownScenario { id, plan: scenario.plan, status: scenario.status }
+fn shown(db: State, user: User, id: Str, scenario: Scenario) -> ShownScenario {
+  openings = db.openings.all().under(id).keys()
+  class_ids = openings.filter_map(((_, class_id)) => access.find_class(db, user, class_id)?.id)
+  ShownScenario {
+    id,
+    plan: scenario.plan,
+    status: overall_status(db, id, scenario.status),
+    audience: Audience {
+      has_everyone: scenario.status is :open,
+      other_classes: openings.size - class_ids.size,
+      class_ids,
+    },
+  }
 }
 
 export query one(user: User, db: State, id: Text) -> ShownScenario {
-  shown(id, access.scenario(db, user, id).scenario)
+  shown(db, user, id, access.scenario(db, user, id).scenario)
 }
 
 // Something with the same demand as a scenario, from which a trainee might learn it.
@@ -64,7 +83,7 @@ export query twins(user: User, db: State, id: Text) -> List<Twin> {
 pub fn find_twin(db: State, user: User, id: Str, demand: [Quantity], other_id: Str) -> Twin? {
   if other_id == id { return none }
   Scenario { plan, status } = try access.taught(user, try db.scenarios.get(other_id))
-  is_exposed = status is :open or db.runs.count_under(other_id) > 0
+  is_exposed = overall_status(db, other_id, status) is :open or db.runs.count_under(other_id) > 0
   if is_exposed and plan.demand() == demand { :scenario(other_id, plan.brief.title) } else { none }
 }
 
@@ -88,20 +107,55 @@ export mutation update(user: User, edit db: State, id: Text, change: Edit<Plan>)
   plan
 }
 
-// Opens the scenario to trainees, or closes it.
+// Opens the scenario to everyone, or ends that. Its classes aren't affected.
 export mutation set_open(user: User, edit db: State, seen: Seen<ShownScenario>, is_open: Bool) {
   id = seen.value.id
   TaughtScenario { author_id, scenario } = access.scenario(db, user, id)
-  seen.check_unchanged(shown(id, scenario))
+  seen.check_unchanged(shown(db, user, id, scenario))
   status: Status = if is_open { :open } else { :closed }
   db.scenarios.put(id, Private(author_id, Scenario { ..scenario, status }))
 }
 
+export mutation set_open_to_class(
+  user: User,
+  edit db: State,
+  seen: Seen<ShownScenario>,
+  class_id: Text,
+  is_open: Bool,
+) {
+  id = seen.value.id
+  TaughtScenario { author_id, scenario } = access.scenario(db, user, id)
+  ManagedClass { creator_id, class, .. } = access.class(db, user, class_id)
+  seen.check_unchanged(shown(db, user, id, scenario))
+  if not is_open { return db.openings.remove((id, class_id)) }
+
+  db.openings.put((id, class_id), ())
+  if scenario.status is :draft {
+    db.scenarios.put(id, Private(author_id, Scenario { ..scenario, status: :closed }))
+  }
+
+  if not class.scenario_ids.has(id) {
+    scenario_ids = class.scenario_ids + [copy id]
+    db.classes.put(class_id, Private(creator_id, Class { ..class, scenario_ids }))
+  }
+}
+
+// Closes the scenario to everyone and to every class, including those that the user doesn't run.
+export mutation close(user: User, edit db: State, seen: Seen<ShownScenario>) {
+  set_open(user, edit db, seen, false)
+  close_to_classes(edit db, seen.value.id)
+}
+
 export mutation delete(user: User, edit db: State, seen: Seen<ShownScenario>) {
   id = seen.value.id
-  seen.check_unchanged(shown(id, access.scenario(db, user, id).scenario))
+  seen.check_unchanged(shown(db, user, id, access.scenario(db, user, id).scenario))
   check_not_started(db, id)
   db.scenarios.remove(id)
+  close_to_classes(edit db, id)
+}
+
+fn close_to_classes(edit db: State, id: Str) {
+  for key in db.openings.keys_in(:under(id)) { db.openings.remove(key) }
 }
 
 fn check_not_started(db: State, id: Str) {

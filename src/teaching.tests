@@ -32,12 +32,17 @@ test "a scenario begins as a draft, and is edited, opened, closed and deleted" {
   play(() => {
     ida = instructor()
     id = ida.send(Server.teaching.add(gloves))
-    expect ida.send(Server.teaching.one(id)) == ShownScenario { id, plan: gloves, status: :draft }
+    expect ida.send(Server.teaching.one(id))
+      == ShownScenario { id, plan: gloves, status: :draft, audience: Audience {} }
 
     _ = ida.send(Server.teaching.update(id, Edit.of(gloves, titled("Storm"))))
     set_is_open(ida, id, true)
-    expect ida.send(Server.teaching.one(id))
-      == ShownScenario { id, plan: titled("Storm"), status: :open }
+    expect ida.send(Server.teaching.one(id)) == ShownScenario {
+      id,
+      plan: titled("Storm"),
+      status: :open,
+      audience: Audience { has_everyone: true },
+    }
 
     set_is_open(ida, id, false)
     expect ida.send(Server.teaching.one(id)).status is :closed
@@ -60,6 +65,7 @@ test "nobody else can read, write or remove an instructor's scenario" {
       expect stranger.send(Server.teaching.update(id, Edit.of(gloves, titled("Mine")))) fails e
         and e.kind == kind
       expect stranger.send(Server.teaching.set_open(seen, false)) fails e and e.kind == kind
+      expect stranger.send(Server.teaching.close(seen)) fails e and e.kind == kind
       expect stranger.send(Server.teaching.delete(seen)) fails e and e.kind == kind
     }
 

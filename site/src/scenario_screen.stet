@@ -137,7 +137,7 @@ view Actions(scenario: ShownScenario, is_started: Bool) {
       <a class="button" href="/scenarios/{scenario.id}/edit"><Icon name={icons.pencil}/>"Edit"</a>
     }
     if scenario.status is :open {
-      <button on.click={await Server.teaching.set_open(@decision.seen, false)}>
+      <button on.click={await Server.teaching.close(@decision.seen)}>
         <Icon name={icons.lock}/>"Close"
       </button>
     } else {
