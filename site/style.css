@@ -33,7 +33,7 @@ fieldset[name=code] { display: contents }
 .passage { max-width: 70ch; line-height: 1.6; white-space: pre-line; overflow-wrap: anywhere }
 
 /* A title or a name may be one long word. */
-hgroup, h1, .back-link, .summary, .twins, dialog { overflow-wrap: anywhere }
+hgroup, h1, .back-link, .summary, .twins, .class-menu, dialog { overflow-wrap: anywhere }
 
 .back-link {
   display: inline-flex;

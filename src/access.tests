@@ -293,6 +293,7 @@ fn set_up_classes(runner: TestClient, member_id: Str, name: Str) {
   _ = enrol(runner, id, [name])
   autumn = class_of(runner, "Autumn", [name])
   scenario_id = opened_to(runner, [copy id, copy autumn])
+  set_open_to(runner, scenario_id, id, false)
   delete_class(runner, autumn)
   runner.send(Server.teaching.close(as_seen(runner, scenario_id)))
   set_open_to(runner, scenario_id, id, true)

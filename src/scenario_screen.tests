@@ -21,10 +21,10 @@ test "an instructor loads an example, opens it to trainees and closes it" {
     tab.click("Gloves in a flood")
     expect tab.texts(css("h1")) == ["Floods in the Maren Delta"] and tab.is_visible("Draft")
 
-    tab.click("Open to trainees")
+    tab.click("Open to everyone")
     tab.click("Open anyway")
     expect ann.send(Server.training.list()).size == 1
-    tab.click("Close")
+    tab.click("Close altogether")
     expect tab.is_visible("Closed") and ann.send(Server.training.list()).is_empty()
   })
 }

@@ -88,12 +88,12 @@ test "opening a copy warns of its original, and then each names the other"
     original_tab = ida.open_tab("/scenarios/{original}")
     expect warnings(tab) == [warning_of("“Gloves”")] and warnings(original_tab).is_empty()
 
-    tab.click("Open to trainees")
+    tab.click("Open to everyone")
     expect tab.has_text(role(:dialog), warning_of("“Gloves”"))
     tab.click("Cancel")
     expect tab.is_visible("Draft") and ann.send(Server.training.list()).size == 1
 
-    tab.click("Open to trainees")
+    tab.click("Open to everyone")
     tab.click("Open anyway")
     expect ann.send(Server.training.list()).size == 2
     expect warnings(tab) == [warning_of("“Gloves”")]
@@ -101,10 +101,10 @@ test "opening a copy warns of its original, and then each names the other"
     expect not ann.open_tab("/exercises/{original}").received_text().contains("Aprons")
 
     // Nobody started the copy, so closing it ends the original's warning. Reopening asks again.
-    tab.click("Close")
+    tab.click("Close altogether")
     expect becomes_true(5s, () => warnings(original_tab).is_empty())
     wait(1s)
-    tab.click("Open to trainees")
+    tab.click("Open to everyone")
     expect tab.has_text(role(:dialog), warning_of("“Gloves”"))
   })
 }
@@ -117,8 +117,8 @@ test "a near copy opens in one click, and is warned of once it's edited into a t
     _ = opened(ida, with_demand("Gloves", [10, 20, 30]))
     near = with_demand("Aprons", if has_extra_week { [10, 20, 30, 0] } else { [10, 20, 31] })
     tab = ida.open_tab("/scenarios/{ida.send(Server.teaching.add(near))}")
-    tab.click("Open to trainees")
-    expect tab.is_visible("Close") and warnings(tab).is_empty()
+    tab.click("Open to everyone")
+    expect tab.is_visible("Close altogether") and warnings(tab).is_empty()
 
     tab.click("Edit")
     if has_extra_week { tab.click("Remove the last week") }
@@ -140,7 +140,7 @@ test "an example's warning is the same whether or not a colleague has opened it"
     tab = ida.open_tab("/scenarios/{ida.send(Server.teaching.add_example(:flood))}")
     warning = warning_of("the built-in example “Gloves in a flood”")
     expect warnings(tab) == [warning]
-    tab.click("Open to trainees")
+    tab.click("Open to everyone")
     expect tab.has_text(role(:dialog), warning)
   })
 }
@@ -171,8 +171,8 @@ test "only an admin is warned of twins by different authors, and sees each named
       "This scenario has the same demand in every week as “Visors” and “Masks”. Trainees may learn the demand from them.",
     ]
 
-    tab.click("Open to trainees")
-    expect tab.is_visible("Close") and not tab.received_text().contains("Masks")
+    tab.click("Open to everyone")
+    expect tab.is_visible("Close altogether") and not tab.received_text().contains("Masks")
   })
 }
 
@@ -183,7 +183,7 @@ test "opening warns of a twin that the screen hasn't heard of yet" with scenario
     tab.set_network(:offline)
     _ = opened(ida, with_demand("Gloves", [1, 2]))
     expect warnings(tab).is_empty()
-    tab.click("Open to trainees")
+    tab.click("Open to everyone")
     tab.set_network(:ok)
     expect becomes_true(10s, () => tab.has_text(role(:dialog), warning_of("“Gloves”")))
   })

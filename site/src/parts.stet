@@ -1,7 +1,9 @@
 // Small pieces that several screens draw.
 import icons { Icon }
 import ../../share/plan { Brief, Status }
+import ../../src/classes { ShownClass }
 import ../../src/examples { Example }
+import ../../src/teaching { Twin }
 
 pub fn weeks_text(count: Int) -> Text { count.with_noun("week", "weeks") }
 
@@ -15,6 +17,23 @@ pub fn grouped(cell_text: Str) -> Text { cell_text.to_int()?.with_commas() else 
 pub table example_label(example: Example) -> Str {
   :flood   => "Gloves in a flood"
   :cholera => "Fluids in a cholera outbreak"
+}
+
+pub fn twin_warning(twins: [Twin]) -> Text {
+  // An example goes last, so that the titles after it aren't taken for examples too.
+  names = twins.sorted_by(twin => twin is :example(_)).map(twin => match twin {
+    :example(example) => "the built-in example “{example_label(example)}”"
+    :scenario(_, title) => "“{title}”"
+  })
+
+  source = if twins.size == 1 { "it" } else { "them" }
+  "This scenario has the same demand in every week as {names.join(" and ")}. Trainees may learn the demand from {source}."
+}
+
+// An admin runs everyone's classes, so may have to choose between two that have the same name.
+pub fn class_label(class: ShownClass, among: [ShownClass]) -> Text {
+  is_ambiguous = among.any(other => other.name == class.name and other.creator != class.creator)
+  if is_ambiguous { "{class.name} ({class.creator})" } else { class.name }
 }
 
 pub view BackLink(href: Href, label: Str) {

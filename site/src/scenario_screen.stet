@@ -7,12 +7,14 @@ import widgets/dialog
 import widgets/menus
 import widgets/tabs
 import ../../share/plan { Status }
+import ../../src/classes
 import ../../src/review
-import ../../src/teaching { ShownScenario, Twin }
+import ../../src/teaching { ShownScenario }
+import ./audience { AudiencePanel }
 import ./class_results { ClassResults }
 import ./editor_screens { save_copy, show_copy }
 import ./layout { Shell }
-import ./parts { BackLink, example_label, StatusBadge }
+import ./parts { BackLink, StatusBadge, twin_warning }
 import ./plan_overview { PlanOverview }
 
 table Tab | label: Str {
@@ -24,6 +26,7 @@ view ScenarioScreen(id: Text, edit tab: Tab = :results) at "/scenarios/{id}" in 
   live scenario = await Server.teaching.one(id)
   live standings = await Server.review.standings(id)
   live twins = await Server.teaching.twins(id)
+  live classes = await Server.classes.list()
   live brief = @scenario.plan.brief
 
   <title>{@brief.title}</title>
@@ -33,12 +36,13 @@ view ScenarioScreen(id: Text, edit tab: Tab = :results) at "/scenarios/{id}" in 
       <h1>{@brief.title}</h1>
       <p>
         <StatusBadge status={@scenario.status}/>
-        " {status_note(@scenario.status)}"
+        " {status_note(@scenario.status, @scenario.audience.has_everyone)}"
         if not @standings.is_empty() { " It has been started, so to change it, make a copy." }
       </p>
     </hgroup>
     <Actions scenario={@scenario} is_started={not @standings.is_empty()}/>
   </header>
+  <AudiencePanel scenario={@scenario} classes={@classes}/>
   if not @twins.is_empty() { <p class="alert warning twins">{twin_warning(@twins)}</p> }
 
   // Once a trainee has started there's no Edit link, so this is the only way back to it.
@@ -70,21 +74,11 @@ view ScenarioScreen(id: Text, edit tab: Tab = :results) at "/scenarios/{id}" in 
   }
 }
 
-table status_note(status: Status) -> Str {
-  :draft  => "Trainees can't see it yet."
-  :open   => "Every trainee can play it."
-  :closed => "Runs are paused, and nobody new can start."
-}
-
-fn twin_warning(twins: [Twin]) -> Text {
-  // An example goes last, so that the titles after it aren't taken for examples too.
-  names = twins.sorted_by(twin => twin is :example(_)).map(twin => match twin {
-    :example(example) => "the built-in example “{example_label(example)}”"
-    :scenario(_, title) => "“{title}”"
-  })
-
-  source = if twins.size == 1 { "it" } else { "them" }
-  "This scenario has the same demand in every week as {names.join(" and ")}. Trainees may learn the demand from {source}."
+table status_note(status: Status, has_everyone: Bool) -> Str {
+  :draft  | _     => "Trainees can't see it yet."
+  :open   | true  => "Every trainee can play it."
+  :open   | false => "Only the classes that it's open to can play it."
+  :closed | _     => "Runs are paused, and nobody new can start."
 }
 
 view Actions(scenario: ShownScenario, is_started: Bool) {
@@ -94,19 +88,6 @@ view Actions(scenario: ShownScenario, is_started: Bool) {
     skip if running
 
     show_copy(await save_copy(scenario.plan, scenario.plan))
-  }
-
-  fn open() {
-    // The screen may not have heard of a twin that has only just been opened.
-    twins = await Server.teaching.twins(scenario.id)
-    is_sure = twins.is_empty()
-      or await dialog.confirm(
-        "Open {scenario.plan.brief.title} to trainees?",
-        detail: twin_warning(twins),
-        accept: "Open anyway",
-      )
-
-    if is_sure { await Server.teaching.set_open(@decision.seen, true) }
   }
 
   action delete() {
@@ -135,13 +116,6 @@ view Actions(scenario: ShownScenario, is_started: Bool) {
     </a>
     if not is_started {
       <a class="button" href="/scenarios/{scenario.id}/edit"><Icon name={icons.pencil}/>"Edit"</a>
-    }
-    if scenario.status is :open {
-      <button on.click={await Server.teaching.close(@decision.seen)}>
-        <Icon name={icons.lock}/>"Close"
-      </button>
-    } else {
-      <button class="primary" on.click={await open()}>"Open to trainees"</button>
     }
   </div>
 }
