@@ -2,6 +2,7 @@
 // test the user themselves.
 import calls
 import server/backend { User }
+import server/members { Member, Members }
 import server/private_rows { Private }
 import ../share/plan { Passage, Status }
 import ../share/revealed { Revealed }
@@ -66,9 +67,11 @@ pub fn class(db: State, user: User, id: Str) -> ManagedClass {
     else fail calls.not_found("That class isn't available to you. It may have been deleted.")
 }
 
-pub fn member_ids(db: State, user: User, class_id: Str) -> List<Text> {
-  _ = class(db, user, class_id)
-  db.enrolments.all().under(class_id).keys().map(((_, member_id)) => member_id)
+// `accounts` may be a moment older than `db`, so someone who has only just been invited is left for
+// the next read.
+pub fn class_members(db: State, accounts: Members, user: User, id: Str) -> List<Member> {
+  _ = class(db, user, id)
+  db.enrolments.all().under(id).keys().filter_map(((_, member_id)) => accounts.get(member_id))
 }
 
 // ## Runs
@@ -140,6 +143,11 @@ pub fn find_seat(db: State, user: User, id: Str) -> Seat? {
     run,
     feedback: own?.feedback else "",
   }
+}
+
+// Whether this member is kept from playing a scenario because they teach it or wrote it.
+pub fn knows_demand(member: Member, author_id: Str) -> Bool {
+  member.role >= Role.admin.rank() or member.id == author_id
 }
 
 fn is_open_to_their_class(db: State, user: User, id: Str) -> Bool {

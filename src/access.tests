@@ -297,4 +297,5 @@ fn set_up_classes(runner: TestClient, member_id: Str, name: Str) {
   delete_class(runner, autumn)
   runner.send(Server.teaching.close(as_seen(runner, scenario_id)))
   set_open_to(runner, scenario_id, id, true)
+  _ = runner.send(Server.review.class_standings(scenario_id, id))
 }

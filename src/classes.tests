@@ -3,8 +3,9 @@ import server/scenarios { TestClient }
 import ./account { joined, signed_in }
 import ./main { play }
 import ./people { invited }
-import ./teaching { instructor }
+import ./teaching { instructor, opened }
 import ./enrolment
+import ./review
 
 with scenarios
 
@@ -57,7 +58,7 @@ test "an admin's rename keeps the creator, whose old screen can't undo it or del
 }
 
 // Makes each call about a class, and returns the refusals.
-fn refusals(stranger: TestClient, id: Str) -> List<Text> {
+fn refusals(stranger: TestClient, id: Str, scenario_id: Str) -> List<Text> {
   guess = ShownClass { id, name: "Spring", creator: "Ida" }
   replies = [
     stranger.post_call(Server.classes.one(id)),
@@ -67,6 +68,7 @@ fn refusals(stranger: TestClient, id: Str) -> List<Text> {
     stranger.post_call(Server.enrolment.add(id, "Uma, uma@example.com")),
     stranger.post_call(Server.enrolment.add(id, "Uma")),
     stranger.post_call(Server.enrolment.remove(id, "someone")),
+    stranger.post_call(Server.review.class_standings(scenario_id, id)),
   ]
 
   expect replies.all(reply => reply.status() is 403 | 404)
@@ -83,8 +85,9 @@ test "whoever doesn't run a class is answered as if it didn't exist" {
     expect ann.send(Server.classes.add("Mine")) fails e and e.kind is :forbidden
 
     _ = admin.send(Server.people.set_role(ida_id, :trainee))
+    masks = opened(jo)
     for stranger in [jo, ann, ida] {
-      expect refusals(stranger, spring) == refusals(stranger, gone)
+      expect refusals(stranger, spring, masks) == refusals(stranger, gone, masks)
     }
 
     expect admin.send(Server.classes.list()).map(it => it.name) == ["Spring"]

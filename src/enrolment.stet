@@ -19,10 +19,8 @@ export query list(user: User, request: Request, id: Text) -> List<ClassMember> {
   database.read(request, db => members_of(db, accounts, user, id))
 }
 
-// `accounts` may be a moment older than `db`, so someone who has only just been invited is left for
-// the next read.
 pub fn members_of(db: State, accounts: Members, user: User, id: Str) -> List<ClassMember> {
-  access.member_ids(db, user, id).filter_map(member_id => accounts.get(member_id)).map(member => {
+  access.class_members(db, accounts, user, id).map(member => {
     ClassMember {
       id: member.id,
       name: account.name_of(db, member.id),

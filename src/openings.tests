@@ -76,6 +76,8 @@ test "a run is paused when its trainee is removed, and outlasts the class" with 
       () => tab.screen().contains("Your instructor has closed this scenario."),
     )
     expect tab.count(css(".ledger tbody tr")) == 2
+    expect ida.send(Server.review.standings(id)).map(it => it.name) == ["Cy"]
+    expect ida.send(Server.review.class_standings(id, spring)).is_empty()
 
     _ = enrol(ida, spring, ["Cy"])
     order_in(cy, id, 3)

@@ -118,7 +118,7 @@ proof fn each_found_once(db: State, user: User, id: Text, keys: [(Text, Text)]) 
 spec fn agree(row: Standing, progress: Progress) -> Bool {
   row.stage == progress.turn.stage
     and row.first_points
-      == (if row.stage is :first_run { none } else { some(progress.first.score.points) })
+      == (if row.stage == :first_run { none } else { some(progress.first.score.points) })
     and row.rewound_to == progress.rewound_to
     and row.final_points == progress.final_points()
 }

@@ -1,26 +1,29 @@
 // What an instructor sees of their class, and the feedback that they give.
 import calls { Edit }
 import fields
-import server/backend { User }
+import server/backend { Request, User }
+import server/members { Member, Members }
 import server/private_rows { Private }
 import ../share/plan { Passage, Plan }
 import ../share/progress { Progress }
 import ../share/run { Run, Stage }
 import ./access
+import ./access { TaughtScenario, Work }
 import ./account
-import ./state { State }
+import ./state { database, State }
 
-// A trainee's row in the class list. Each score is none until its run is over.
+// A trainee's row in the class list. The stage is none until they start, and each score until its
+// run is over.
 pub data Standing {
   key trainee_id: Text,
   name: Text,
-  stage: Stage,
-  week: Int,
-  first_points: Int?,
-  rewound_to: Int?,
-  final_points: Int?,
-  explanation: Text,
-  has_feedback: Bool,
+  stage: Stage? = none,
+  week: Int = 1,
+  first_points: Int? = none,
+  rewound_to: Int? = none,
+  final_points: Int? = none,
+  explanation: Text = "",
+  has_feedback: Bool = false,
 }
 
 pub Standing is fields.Fields
@@ -31,27 +34,68 @@ fn progress_in(plan: Plan, run: Run) -> Progress {
   Progress.of(plan.brief, plan.weeks.size, plan.demand(), run)
 }
 
+fn standing_of(db: State, plan: Plan, work: Work) -> Standing {
+  progress = progress_in(plan, work.run)
+  Standing {
+    trainee_id: work.trainee_id,
+    name: account.name_of(db, work.trainee_id),
+    stage: progress.turn.stage,
+    week: progress.turn.week,
+    first_points: if progress.turn.stage is :first_run {
+      none
+    } else {
+      progress.first.score.points
+    },
+    rewound_to: progress.rewound_to,
+    final_points: progress.final_points(),
+    explanation: progress.explanation else "",
+    has_feedback: not work.feedback.is_blank(),
+  }
+}
+
 // Gives everyone who has started the scenario.
 export query standings(user: User, db: State, id: Text) -> List<Standing> {
   plan = access.scenario(db, user, id).scenario.plan
-  access.class_work(db, user, id).map(work => {
-    progress = progress_in(plan, work.run)
-    Standing {
-      trainee_id: work.trainee_id,
-      name: account.name_of(db, work.trainee_id),
-      stage: progress.turn.stage,
-      week: progress.turn.week,
-      first_points: if progress.turn.stage is :first_run {
-        none
-      } else {
-        progress.first.score.points
-      },
-      rewound_to: progress.rewound_to,
-      final_points: progress.final_points(),
-      explanation: progress.explanation else "",
-      has_feedback: not work.feedback.is_blank(),
-    }
-  })
+  access.class_work(db, user, id).map(work => standing_of(db, plan, work))
+}
+
+// Gives one class's present members, whether or not they've started.
+export query class_standings(
+  user: User,
+  request: Request,
+  id: Text,
+  class_id: Text,
+) -> List<Standing> {
+  accounts = database.members()
+  database.read(request, db => narrowed(db, accounts, user, id, class_id))
+}
+
+pub fn narrowed(
+  db: State,
+  accounts: Members,
+  user: User,
+  id: Str,
+  class_id: Str,
+) -> List<Standing> {
+  taught = access.scenario(db, user, id)
+  members = access.class_members(db, accounts, user, class_id)
+  members.filter_map(member => find_standing(db, user, id, taught, member))
+}
+
+// Returns none for someone who has no run and could never start one.
+pub fn find_standing(
+  db: State,
+  user: User,
+  id: Str,
+  taught: TaughtScenario,
+  member: Member,
+) -> Standing? {
+  if access.find_work(db, user, id, member.id) is some(work) {
+    return standing_of(db, taught.scenario.plan, work)
+  }
+
+  if access.knows_demand(member, taught.author_id) { return none }
+  Standing { trainee_id: member.id, name: account.name_of(db, member.id) }
 }
 
 export query one(user: User, db: State, id: Text, trainee_id: Text) -> ReviewedRun {

@@ -4,13 +4,62 @@ import csv
 import icons { Icon }
 import locale
 import extra/data_table
+import ../../src/classes { ShownClass }
 import ../../src/review { Standing }
-import ./parts { grouped, Stat }
+import ./parts { class_label, grouped, Stat }
 import ./week_chart { Chart, Series, WeekChart }
 
-pub view ClassResults(id: Text, week_count: Int, standings: List<Standing>) {
+// `standings` has everyone who has started. It's shown unless `class_id` is one of `classes`.
+pub view ClassResults(
+  id: Text,
+  week_count: Int,
+  standings: List<Standing>,
+  classes: List<ShownClass>,
+  edit class_id: Text,
+) {
+  live chosen_id = classes.first_where(class => class.id == @class_id)?.id
+
+  if not classes.is_empty() {
+    <label class="form-column">
+      "Results for"
+      <select value={@chosen_id else ""} on.change={@class_id = value}>
+        <option value="">"Everyone who has started"</option>
+        for class in classes {
+          <option value={class.id}>{class_label(class, classes)}</option>
+        }
+      </select>
+    </label>
+  }
+  if @chosen_id is some(chosen_id) {
+    <NarrowedResults key={chosen_id} id={id} week_count={week_count} class_id={chosen_id}/>
+  } else {
+    <Results
+      id={id}
+      week_count={week_count}
+      standings={standings}
+      empty="Nobody has started yet. Trainees appear here as soon as they do."
+    />
+  }
+}
+
+view NarrowedResults(id: Text, week_count: Int, class_id: Text) {
+  live standings = Server.review.class_standings(id, class_id)
+
+  if @standings.failure is some(error) {
+    <p class="alert danger" role="alert">{error.message}</p>
+  } else if @standings is some(standings) {
+    <Results
+      id={id}
+      week_count={week_count}
+      standings={standings}
+      empty="This class has nobody who could play it."
+    />
+  }
+}
+
+view Results(id: Text, week_count: Int, standings: List<Standing>, empty: Str) {
   if standings.is_empty() {
-    <p class="empty">"Nobody has started yet. Trainees appear here as soon as they do."</p>
+    <p class="empty">{empty}</p>
   } else {
     <ClassTotals standings={standings}/>
     <StandingTable id={id} standings={standings}/>
@@ -25,7 +74,7 @@ pub view ClassResults(id: Text, week_count: Int, standings: List<Standing>) {
 
 // Both averages are over the same people, so that they can be compared.
 view ClassTotals(standings: [Standing]) {
-  finished = standings.filter(it => it.stage is :finished)
+  finished = standings.filter(it => it.stage == :finished)
 
   <dl class="stats class-totals">
     <Stat label="Finished" value="{finished.size} of {standings.size}"/>
@@ -70,10 +119,11 @@ view StandingTable(id: Text, standings: List<Standing>) {
   <data_table.Table table={@table} label="Trainees" class="standings">
     view cell(standing, field) {
       match field {
+        "name" if standing.stage is none => "{standing.name}"
         "name" => <a class="row-link" href="/scenarios/{id}/runs/{standing.trainee_id}">
           {standing.name}
         </a>
-        "stage" => <span class="badge" class.success={standing.stage is :finished}>
+        "stage" => <span class="badge" class.success={standing.stage == :finished}>
           {stage_text(standing)}
         </span>
         "first_points" | "final_points" => "{grouped(@table.cell_text(standing, field))}"
@@ -87,21 +137,18 @@ view StandingTable(id: Text, standings: List<Standing>) {
 }
 
 fn stage_text(standing: Standing) -> Text {
-  if standing.stage is :first_run | :replay {
-    "{standing.stage.label}, week {standing.week}"
-  } else {
-    standing.stage.label
-  }
+  stage = standing.stage else return "Not started"
+  if stage is :first_run | :replay { "{stage.label}, week {standing.week}" } else { stage.label }
 }
 
 fn rewind_text(standing: Standing) -> Text {
   if standing.rewound_to is some(week) { return "Week {week}" }
-  if standing.stage is :finished { "No rewind" } else { "" }
+  if standing.stage == :finished { "No rewind" } else { "" }
 }
 
 fn feedback_text(standing: Standing) -> Str {
   if standing.has_feedback { return "Given" }
-  if standing.stage is :finished { "To write" } else { "" }
+  if standing.stage == :finished { "To write" } else { "" }
 }
 
 fn as_csv(take standings: List<Standing>) -> Text {

@@ -22,7 +22,11 @@ table Tab | label: Str {
   plan    | "The scenario"
 }
 
-view ScenarioScreen(id: Text, edit tab: Tab = :results) at "/scenarios/{id}" in Shell {
+view ScenarioScreen(
+  id: Text,
+  edit tab: Tab = :results,
+  edit class: Text = "",
+) at "/scenarios/{id}" in Shell {
   live scenario = await Server.teaching.one(id)
   live standings = await Server.review.standings(id)
   live twins = await Server.teaching.twins(id)
@@ -67,6 +71,8 @@ view ScenarioScreen(id: Text, edit tab: Tab = :results) at "/scenarios/{id}" in 
           id={id}
           week_count={@scenario.plan.weeks.size}
           standings={@standings}
+          classes={@classes}
+          class_id={edit @class}
         />
         :plan => <PlanOverview plan={@scenario.plan}/>
       }

@@ -1,0 +1,94 @@
+// A scenario's results for one class.
+import csv
+import test_tabs { BrowserTab, css }
+import server/scenarios { TestClient, becomes_true }
+import ./account { joined, signed_in }
+import ./charts { drawn }
+import ./classes { delete_class }
+import ./enrolment { class_of }
+import ./main { play }
+import ./openings { opened_to }
+import ./people { invite_only, invited }
+import ./review
+import ./teaching { instructor, opened, titled }
+import ./training { finish_with_rewind, place_orders }
+
+with scenarios, test_tabs
+
+pub data Course { id: Text, spring: Text, autumn: Text }
+
+// Ann has 815 and 955, Bo 300 and Eve 1,000. Cy is in week 3, and Di hasn't started.
+pub fn with_two_classes(ida: TestClient) -> Course {
+  (eve, _, cy, bo, ann) = (joined("Eve"), joined("Di"), joined("Cy"), joined("Bo"), joined("Ann"))
+  spring = class_of(ida, "Spring", ["Ann", "Bo", "Cy", "Di"])
+  autumn = class_of(ida, "Autumn", ["Ann", "Eve"])
+  id = opened_to(ida, [copy spring, copy autumn], titled("Gloves"))
+  finish_with_rewind(ann, id)
+  place_orders(bo, id, [0, 0, 0, 0])
+  place_orders(eve, id, [40, 60, 40, 0])
+  for keeper in [bo, eve] { keeper.send(Server.training.choose(id, none, "Kept.")) }
+  place_orders(cy, id, [5, 5])
+  Course { id, spring, autumn }
+}
+
+fn totals(tab: BrowserTab) -> List<Text> { tab.texts(css(".class-totals dd:not(.muted)")) }
+fn names(tab: BrowserTab) -> List<Text> { tab.texts(css(".standings td:first-child")) }
+
+test "the totals, the table and the download follow the class that's chosen" {
+  play(() => {
+    ida = instructor()
+    course = with_two_classes(ida)
+    tab = ida.open_tab("/scenarios/{course.id}")
+    tab.type("Results for", "Spring")
+    expect totals(tab) == ["2 of 4", "1", "558", "628"] and names(tab) == ["Ann", "Bo", "Cy", "Di"]
+    expect tab.texts(css(".standings tr:last-child td"))
+      == ["Di", "Not started", "", "", "", "", ""]
+    expect tab.texts(css(".standings a")) == ["Ann", "Bo", "Cy"]
+    tab.click("Download results")
+    expect csv.rows(tab.downloads()[0].text(), ',')[1..] == [
+      ["Ann", "Finished", "815", "2", "955", "I ignored the buses."],
+      ["Bo", "Finished", "300", "", "300", "Kept."],
+      ["Cy", "First run, week 3", "", "", "", ""],
+      ["Di", "Not started", "", "", "", ""],
+    ]
+
+    tab.type("Results for", "Autumn")
+    tab.reload()
+    expect totals(tab) == ["2 of 2", "1", "908", "978"] and names(tab) == ["Ann", "Eve"]
+    tab.type("Results for", "Everyone who has started")
+    expect totals(tab) == ["3 of 4", "1", "705", "752"] and names(tab) == ["Ann", "Bo", "Cy", "Eve"]
+  })
+}
+
+test "the chart follows too, and a class that's deleted gives way to everyone" {
+  play(() => {
+    (ida, ann, bo) = (instructor(), joined("Ann"), joined("Bo"))
+    (id, spring) = (opened(ida), class_of(ida, "Spring", ["Bo"]))
+    finish_with_rewind(ann, id)
+    tab = ida.open_tab("/scenarios/{id}?class={spring}")
+    expect totals(tab) == ["0 of 1", "0", "–", "–"] and tab.count(css(".regrets")) == 0
+
+    place_orders(bo, id, [0, 0, 0, 0])
+    bo.send(Server.training.choose(id, 3, "Too late."))
+    expect becomes_true(5s, () => tab.is_visible("Replaying, week 3"))
+    expect drawn(tab, ".bar") == [0, 0, 1, 0]
+    delete_class(ida, spring)
+    expect becomes_true(5s, () => names(tab) == ["Ann", "Bo"])
+    expect drawn(tab, ".bar") == [0, 1, 1, 0]
+  })
+}
+
+test "those who teach or wrote a scenario are left out, unless they have a run" {
+  play(() => {
+    (admin, (ida, ida_id), _, (ann, ann_id)) =
+      (signed_in("admin"), invited("Ida", :instructor), instructor("Jo"), invited("Ann"))
+    _ = invite_only(admin, "Kit", :admin)
+    spring = class_of(ida, "Spring", ["admin", "Ida", "Jo", "Ann", "Kit", "Uma"])
+    id = opened(ida)
+    place_orders(ann, id, [])
+    _ = admin.send(Server.people.set_role(ann_id, :admin))
+    _ = admin.send(Server.people.set_role(ida_id, :trainee))
+    expect admin.send(Server.review.class_standings(id, spring)).map(it => (it.name, it.stage))
+      == [("Jo", none), ("Ann", some(:first_run)), ("Uma", none)]
+  })
+}
