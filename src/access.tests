@@ -251,6 +251,7 @@ fn set_up_users(name: Str) -> Customer {
     staff_only: [
       "/_calls/classes/*",
       "/_calls/enrolment/*",
+      "/_calls/gradebook/*",
       "/_calls/people/*",
       "/_calls/review/*",
       "/_calls/teaching/* except /_calls/teaching/list",

@@ -6,6 +6,7 @@ import ./people { invited }
 import ./teaching { instructor, opened }
 import ./enrolment
 import ./review
+import ./gradebook
 
 with scenarios
 
@@ -68,6 +69,7 @@ fn refusals(stranger: TestClient, id: Str, scenario_id: Str) -> List<Text> {
     stranger.post_call(Server.enrolment.add(id, "Uma, uma@example.com")),
     stranger.post_call(Server.enrolment.add(id, "Uma")),
     stranger.post_call(Server.enrolment.remove(id, "someone")),
+    stranger.post_call(Server.gradebook.one(id)),
     stranger.post_call(Server.review.class_standings(scenario_id, id)),
   ]
 

@@ -5,6 +5,7 @@ import ./account
 import ./account_mail
 import ./classes
 import ./enrolment
+import ./gradebook
 import ./people
 import ./reset
 import ./review
@@ -24,6 +25,7 @@ pub fn add(edit router: backend.Router) {
   account.add_routes(edit router)
   classes.add_routes(edit router)
   enrolment.add_routes(edit router)
+  gradebook.add_routes(edit router)
   people.add_routes(edit router)
   reset.add_routes(edit router)
   review.add_routes(edit router)

@@ -8,6 +8,7 @@ import ./class_screen
 import ./classes_screen
 import ./editor_screens
 import ./exercise_screen
+import ./gradebook_screen
 import ./home_screen
 import ./people_screen
 import ./rehearsal_screen

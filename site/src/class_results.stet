@@ -4,6 +4,7 @@ import csv
 import icons { Icon }
 import locale
 import extra/data_table
+import ../../share/run { Stage }
 import ../../src/classes { ShownClass }
 import ../../src/review { Standing }
 import ./parts { class_label, grouped, Stat }
@@ -112,7 +113,7 @@ view StandingTable(id: Text, standings: List<Standing>) {
 
   <div class="row table-tools">
     <data_table.Search table={@table} label="Search trainees"/>
-    <button class="end" on.click={Files.download(File([as_csv(standings)], "results.csv"))}>
+    <button class="end" on.click={download(standings)}>
       <Icon name={icons.download}/>"Download results"
     </button>
   </div>
@@ -124,7 +125,7 @@ view StandingTable(id: Text, standings: List<Standing>) {
           {standing.name}
         </a>
         "stage" => <span class="badge" class.success={standing.stage == :finished}>
-          {stage_text(standing)}
+          {stage_text(standing.stage, standing.week)}
         </span>
         "first_points" | "final_points" => "{grouped(@table.cell_text(standing, field))}"
         "rewound_to" => "{rewind_text(standing)}"
@@ -136,9 +137,9 @@ view StandingTable(id: Text, standings: List<Standing>) {
   if @table.page_count > 1 { <data_table.Footer table={@table}/> }
 }
 
-fn stage_text(standing: Standing) -> Text {
-  stage = standing.stage else return "Not started"
-  if stage is :first_run | :replay { "{stage.label}, week {standing.week}" } else { stage.label }
+pub fn stage_text(reached: Stage?, week: Int) -> Text {
+  stage = reached else return "Not started"
+  if stage is :first_run | :replay { "{stage.label}, week {week}" } else { stage.label }
 }
 
 fn rewind_text(standing: Standing) -> Text {
@@ -151,7 +152,7 @@ fn feedback_text(standing: Standing) -> Str {
   if standing.stage == :finished { "To write" } else { "" }
 }
 
-fn as_csv(take standings: List<Standing>) -> Text {
+fn download(take standings: List<Standing>) {
   locale.sort_by(edit standings, it => it.name)
   var sheet = csv.Writer.for_people(',', [:words, :words, :general, :general, :general, :words])
   sheet.write_row([
@@ -160,7 +161,7 @@ fn as_csv(take standings: List<Standing>) -> Text {
   for it in standings {
     sheet.write_row([
       it.name,
-      stage_text(it),
+      stage_text(it.stage, it.week),
       cell(it.first_points),
       cell(it.rewound_to),
       cell(it.final_points),
@@ -168,10 +169,15 @@ fn as_csv(take standings: List<Standing>) -> Text {
     ])
   }
 
-  "\u{feff}{sheet.take_text()}"  // Excel needs this mark to read the file as UTF-8.
+  download_sheet(edit sheet, "results.csv")
 }
 
-fn cell(number: Int?) -> Text { number.map(it => "{it}") else "" }
+pub fn download_sheet(edit sheet: csv.Writer, name: Str) {
+  text = "\u{feff}{sheet.take_text()}"  // Excel needs this mark to read the file as UTF-8.
+  Files.download(File([text], name))
+}
+
+pub fn cell(number: Int?) -> Text { number.map(it => "{it}") else "" }
 
 view RegretChart(week_count: Int, standings: [Standing]) {
   counts = List.filled_by(week_count, i => Int(standings.count(it => it.rewound_to == some(i + 1))))

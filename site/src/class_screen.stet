@@ -39,6 +39,9 @@ view ClassHeader(shown: ShownClass) {
   <header>
     <hgroup><h1>{shown.name}</h1><p>"Created by {shown.creator}"</p></hgroup>
     <div class="row">
+      <a class="button" href="/classes/{shown.id}/gradebook">
+        <Icon name={icons.book_open}/>"Gradebook"
+      </a>
       <button on.click={@is_renaming = true}><Icon name={icons.pencil}/>"Rename"</button>
       <button on.click={await delete()}><Icon name={icons.trash}/>"Delete…"</button>
     </div>
