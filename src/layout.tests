@@ -2,7 +2,10 @@
 import test_tabs { browser_only, css }
 import server/scenarios
 import ../share/plan { gloves, HiddenWeek, Name, Plan }
+import ./classes { ClassName }
+import ./enrolment { class_of }
 import ./main { play }
+import ./openings { set_open_to }
 import ./people { invited }
 import ./teaching { instructor, opened, titled }
 import ./training { finish_with_rewind, place_orders }
@@ -11,6 +14,7 @@ with scenarios, test_tabs
 
 test "no screen is wider than a phone, even if a title is one long word" {
   browser_only()
+  set_time_limit(2m)
   word = Name.of("W".repeat(80)) else never
   var plan = titled(word)
   plan.brief.supply.name = word
@@ -19,6 +23,9 @@ test "no screen is wider than a phone, even if a title is one long word" {
     id = opened(ida, plan)
     finish_with_rewind(ann, id)
     _ = opened(ida, plan)  // so that the scenario's screen names a twin
+    class_id = class_of(ida, ClassName.of(word) else never, ["Ann"])
+    _ = ida.send(Server.enrolment.add(class_id, "{"W".repeat(100)}, {"w".repeat(64)}@example.com"))
+    for scenario_id in [copy id, opened(ida)] { set_open_to(ida, scenario_id, class_id, true) }
     screens = [
       (copy ann, "/"),
       (copy ann, "/exercises/{id}"),
@@ -27,6 +34,10 @@ test "no screen is wider than a phone, even if a title is one long word" {
       (copy ida, "/scenarios/{id}/edit"),
       (copy ida, "/scenarios/{id}/rehearsal"),
       (copy ida, "/scenarios/{id}/runs/{ann_id}"),
+      (copy ida, "/scenarios/{id}?class={class_id}"),
+      (copy ida, "/classes"),
+      (copy ida, "/classes/{class_id}"),
+      (copy ida, "/classes/{class_id}/gradebook"),
     ]
     too_wide = screens.filter(((person, address)) => {
       tab = person.open_tab(address)
@@ -35,6 +46,12 @@ test "no screen is wider than a phone, even if a title is one long word" {
     })
 
     expect too_wide.map(it => copy it.1) == []
+
+    tab = ida.open_tab("/scenarios/{opened(ida)}")
+    tab.resize(390, 800)
+    tab.click("Open to a class")
+    menu = tab.bounding_box(css(".class-menu"))
+    expect menu.x >= 0.0 and menu.x + menu.width <= 390.0
   })
 }
 

@@ -57,7 +57,7 @@ view MarkCell(mark: Mark, href: Href) {
   stage = stage_text(mark.stage, mark.week)
 
   if mark.stage is none {
-    <span class="badge">{stage}</span>
+    <span class="muted">{stage}</span>
   } else {
     <a class="mark" href={href}>
       <span class="badge" class.success={mark.stage == :finished}>{stage}</span>
