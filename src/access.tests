@@ -14,6 +14,7 @@ import ./people { invite_only, invited }
 import ./review { write_feedback }
 import ./teaching { as_seen, Audience, instructor, opened, set_is_open, ShownScenario, titled }
 import ./training { finish_with_rewind, first_orders, place_orders }
+import ./gradebook
 
 // This fails if a user can see or change what's another's, or use what's only for staff. It finds
 // each export by itself.
@@ -200,8 +201,77 @@ test "an instructor can't tell whether a colleague's scenario is the twin of her
     set_is_open(jo, id, true)
     place_orders(joined("Ann"), id, [])
     _ = ida.send(Server.teaching.twins(own))
+    set_open_to(ida, own, class_of(ida, "Spring", []), true)
     ida.send(Server.people.withdraw(invite_only(ida, "Cy").1))
     set_is_open(jo, id, false)
+  })
+}
+
+test "a trainee can't tell that a scenario is open to another class" with scenarios {
+  set_time_limit(5m)
+  two_worlds.run(play, worlds => {
+    (ida, eve) = (instructor(), joined("Eve"))
+    (spring, autumn) = (class_of(ida, "Spring", ["Ann"]), class_of(ida, "Autumn", ["Eve"]))
+    finish_with_rewind(eve, opened_to(ida, [autumn]))
+    (id, paused) = (ida.send(Server.teaching.add(gloves)), opened(ida))
+    place_orders(eve, paused, [10])
+    set_is_open(ida, paused, false)
+    _ = worlds.secretly(owner: ida, outsiders: [copy eve, anonymous()], () => {
+      set_open_to(ida, paused, spring, true)
+      ida.post_call(Server.teaching.set_open_to_class(as_seen(ida, id), spring, true))
+    })
+
+    expect eve.send(Server.training.start(id)) fails _
+    try_to_confirm_guess(eve, id)
+  })
+}
+
+test "whoever runs a class can't tell that a colleague's scenario is open to it, or is played"
+    with scenarios {
+  set_time_limit(5m)
+  two_worlds.run(play, worlds => {
+    (admin, ida, jo, (ann, ann_id)) =
+      (signed_in("admin"), instructor(), instructor("Jo"), invited("Ann"))
+    masks = jo.send(Server.teaching.add(titled("Masks")))
+    spring = class_of(ida, "Spring", ["Ann"])
+    id = opened_to(ida, [copy spring])
+    _ = worlds.secretly(owner: admin, outsiders: [copy ida], () => {
+      set_open_to(admin, masks, spring, true)
+      finish_with_rewind(ann, masks)
+      admin.post_call(Server.review.give_feedback(masks, ann_id, Edit<Passage>.of("", "Good.")))
+    })
+
+    finish_with_rewind(ann, id)
+    _ = ida.send(Server.gradebook.one(spring))
+    _ = ida.send(Server.review.class_standings(id, spring))
+    expect ida.send(Server.review.class_standings(masks, spring)) fails _
+    expect ida.send(Server.review.one(masks, ann_id)) fails _
+    ida.send(Server.enrolment.remove(spring, ann_id))
+    _ = enrol(ida, spring, ["Ann"])
+    _ = ida.send(Server.classes.rename(spring, Edit<ClassName>.of("Spring", "Summer")))
+    delete_class(ida, class_of(ida, "Autumn", []))
+    ida.send(Server.people.withdraw(invite_only(ida, "Cy").1))
+  })
+}
+
+test "only those who run a class can tell what it's called, or who else is in it" with scenarios {
+  set_time_limit(5m)
+  two_worlds.run(play, worlds => {
+    (admin, ida, jo, ann, _) =
+      (signed_in("admin"), instructor(), instructor("Jo"), joined("Ann"), joined("Bo"))
+    (spring, autumn) = (class_of(ida, "Spring", ["Ann"]), class_of(jo, "Autumn", ["Ann"]))
+    masks = opened_to(jo, [copy autumn])
+    set_open_to(admin, masks, spring, true)
+    _ = worlds.secretly(owner: ida, outsiders: [copy jo, copy ann, anonymous()], () => {
+      _ = enrol(ida, spring, ["Bo"])
+      ida.post_call(Server.classes.rename(spring, Edit<ClassName>.of("Spring", "Resits")))
+    })
+
+    finish_with_rewind(ann, masks)
+    _ = jo.send(Server.review.class_standings(masks, autumn))
+    expect jo.send(Server.review.class_standings(masks, spring)) fails _
+    expect enrol(jo, spring, ["Bo"]) fails _
+    jo.send(Server.people.withdraw(invite_only(jo, "Cy").1))
   })
 }
 
@@ -298,5 +368,4 @@ fn set_up_classes(runner: TestClient, member_id: Str, name: Str) {
   delete_class(runner, autumn)
   runner.send(Server.teaching.close(as_seen(runner, scenario_id)))
   set_open_to(runner, scenario_id, id, true)
-  _ = runner.send(Server.review.class_standings(scenario_id, id))
 }
