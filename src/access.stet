@@ -1,7 +1,7 @@
 // Who may see and do what. Queries and mutations get their rows from these functions, and don't
 // test the user themselves.
 import calls
-import server/backend { User }
+import server/backend { Tx, User }
 import server/members { Member, Members }
 import server/private_rows { Private }
 import ../share/plan { Passage, Status }
@@ -44,7 +44,12 @@ pub fn scenario(db: State, user: User, id: Str) -> TaughtScenario {
 
 pub data ManagedClass { id: Text, creator_id: Text, class: Class }
 
-// Returns none unless the user runs the class. An admin runs them all, and an instructor their own.
+// An admin runs every class, and an instructor runs their own.
+fn runs(user_id: Str, role: Int, creator_id: Str) -> Bool {
+  role >= Role.admin.rank() or (role >= Role.instructor.rank() and user_id == creator_id)
+}
+
+// Returns none unless the user runs the class.
 pub fn find_class(db: State, user: User, id: Str) -> ManagedClass? {
   claim if result is some(found) {
     found.id == id
@@ -54,8 +59,7 @@ pub fn find_class(db: State, user: User, id: Str) -> ManagedClass? {
   }
 
   stored = try db.classes.get(id)
-  is_creator = user.role >= Role.instructor.rank() and user.id == stored.owner
-  if not is_creator and user.role < Role.admin.rank() { return none }
+  if not runs(user.id, user.role, stored.owner) { return none }
   class = try stored.read(private_rows.read_as(stored.owner))
   ManagedClass { id, creator_id: stored.owner, class }
 }
@@ -63,8 +67,17 @@ pub fn find_class(db: State, user: User, id: Str) -> ManagedClass? {
 // Someone else's class gets the same answer as one that doesn't exist.
 pub fn class(db: State, user: User, id: Str) -> ManagedClass {
   check_is_instructor(user)
-  find_class(db, user, id)
-    else fail calls.not_found("That class isn't available to you. It may have been deleted.")
+  find_class(db, user, id) else fail no_such_class()
+}
+
+// The same test of whoever is making a change, for one that takes `Staff` in place of `User`.
+pub fn check_runs(db: State, tx: Tx, id: Str) {
+  creator_id = db.classes.get(id)?.owner else fail no_such_class()
+  if not runs(tx.user_id, tx.role, creator_id) { fail no_such_class() }
+}
+
+fn no_such_class() -> calls.CallError {
+  calls.not_found("That class isn't available to you. It may have been deleted.")
 }
 
 // `accounts` may be a moment older than `db`, so someone who has only just been invited is left for
@@ -135,7 +148,8 @@ pub fn find_seat(db: State, user: User, id: Str) -> Seat? {
   Scenario { plan, status } = try stored.read(private_rows.read_as(stored.owner))
   own = find_work(db, user, id, user.id)
   run = own?.run
-  is_open = status is :open or is_open_to_their_class(db, user, id)
+  is_open =
+    status is :open or db.open_classes(id).any(class_id => db.enrolments.has((class_id, user.id)))
   if not is_open and run is none { return none }
   Seat {
     status: if is_open { :open } else { :closed },
@@ -148,10 +162,6 @@ pub fn find_seat(db: State, user: User, id: Str) -> Seat? {
 // Whether this member is kept from playing a scenario because they teach it or wrote it.
 pub fn knows_demand(member: Member, author_id: Str) -> Bool {
   member.role >= Role.admin.rank() or member.id == author_id
-}
-
-fn is_open_to_their_class(db: State, user: User, id: Str) -> Bool {
-  db.openings.all().under(id).keys().any(((_, class_id)) => db.enrolments.has((class_id, user.id)))
 }
 
 pub fn seat(db: State, user: User, id: Str) -> Seat {

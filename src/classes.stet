@@ -54,8 +54,36 @@ export mutation delete(user: User, edit db: State, seen: Seen<ShownClass>) {
   id = seen.value.id
   seen.check_unchanged(shown(db, access.class(db, user, id)))
   db.classes.remove(id)
-  for key in db.enrolments.keys_in(:under(id)) { db.enrolments.remove(key) }
-  for key in db.openings.all().keys() {
-    if key.1 == id { db.openings.remove(key) }
+  db.remove_enrolments(db.enrolments.keys_in(:under(id)))
+  close_to(edit db, id)
+}
+
+fn close_to(edit db: State, id: Str) {
+  claim identical(db, State { ..old db, openings: db.openings })
+  claim every key: Text {
+    has_lost_only(db.openings.row(key), (old db.openings).row(key), id)
   }
+
+  claim every key: Text { not (db.openings.row(key) else []).has(id) }
+
+  scenario_ids = db.openings.all().keys()
+  for done, scenario_id in scenario_ids {
+    invariant every key: Text {
+      has_lost_only(db.openings.row(key), (old db.openings).row(key), id)
+    }
+
+    invariant every key: Text {
+      not (db.openings.row(key) else []).has(id) or scenario_ids[done..].has(key)
+    }
+
+    class_ids = db.open_classes(scenario_id)
+    if class_ids.has(id) {
+      db.openings.put(scenario_id, class_ids.filter(it => it != id))
+    }
+  }
+}
+
+spec fn has_lost_only(now: List<Text>?, was: List<Text>?, id: Str) -> Bool {
+  (every it in now else [] { (was else []).has(it) })
+    and every it in was else [] { it == id or (now else []).has(it) }
 }

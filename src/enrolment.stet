@@ -43,9 +43,15 @@ data Paste { id: Text, text: Text, can_send_mail: Bool }
 
 Paste is backend.Change {
   fn save(self, staff: Staff, edit db: State, edit tx: Tx) -> Tally {
-    _ = access.class(db, User.of_staff(staff), @id)
+    access.check_runs(db, tx, @id)
     var tally = Tally {}, counted = Set<Text>()
     for entry in roster.read(@text) {
+      invariant identical(db.classes, old db.classes)
+      invariant tx.user_id == old tx.user_id and tx.role == old tx.role
+      invariant every key: (Text, Text) {
+        key.0 == @id or db.enrolments.row(key) == (old db.enrolments).row(key)
+      }
+
       // The accounts say which addresses are the same, including one that an earlier line invited.
       known_id = tx.members.by_name(entry.email)?.id
       if known_id is none and not @can_send_mail { fail account_mail.cannot_send() }

@@ -87,7 +87,7 @@ export mutation withdraw(staff: Staff, edit db: State, edit tx: Tx, id: Text) {
   members.withdraw_invitation(edit tx, id, members.as_staff(staff), database)
   db.names.remove(id)
   db.sponsors.remove(id)
-  for key in db.enrolments.all_with_key(it => it.member, id).keys() { db.enrolments.remove(key) }
+  db.remove_enrolments(db.enrolments.all_with_key(it => it.member, id).keys())
 }
 
 // An invitation that went because an admin was disabled or demoted.
@@ -152,6 +152,10 @@ fn withdraw_resting_on(
 ) -> List<Withdrawn> {
   var withdrawn = List<Withdrawn>()
   for member in tx.members.list().items {
+    invariant every key: (Text, Text) {
+      db.enrolments.row(key) is none or (old db.enrolments).row(key) is not none
+    }
+
     if not member.invited or member.role < Role.instructor.rank() { continue }
     if db.sponsors.get(member.id) is some(sponsor_id) and sponsor_id != admin_id { continue }
     withdrawn.push(Withdrawn { name: account.name_of(db, member.id), email: member.name })

@@ -97,12 +97,20 @@ pub fn only_runners_remove(before: State, after: State, tx: Tx) -> Bool {
 
 // An opening also ends when its class is deleted, or when a teacher closes the scenario altogether.
 pub fn only_teaching_runners_open(before: State, after: State, tx: Tx) -> Bool {
-  after.openings.all_changes(before.openings, ((scenario_id, class_id), _, now) => {
-    if now is none and not after.classes.has(class_id) { return true }
-    author_id = before.scenarios.get(scenario_id)?.owner else return false
-    is_closed_altogether = after.openings.count_under(scenario_id) == 0
-      and contents(after.scenarios.get(scenario_id))?.status != :open
-    is_by_teacher(tx, author_id) and (is_by_runner(after, tx, class_id) or is_closed_altogether)
+  after.openings.all_changes(before.openings, (scenario_id, was, now) => {
+    (earlier, later) = (was else [], now else [])
+    teaches =
+      before.scenarios.get(scenario_id) is some(scenario) and is_by_teacher(tx, scenario.owner)
+    is_closed_altogether =
+      later.is_empty() and contents(after.scenarios.get(scenario_id))?.status != :open
+    may_open = later.all(id => earlier.has(id) or (teaches and is_by_runner(after, tx, id)))
+    may_close = earlier.all(id => {
+      later.has(id)
+        or not after.classes.has(id)
+        or (teaches and (is_by_runner(after, tx, id) or is_closed_altogether))
+    })
+
+    may_open and may_close
   })
 }
 
@@ -111,7 +119,7 @@ pub fn nothing_is_left_behind(before: State, after: State) -> Bool {
   of_classes = after.classes.all_changes(before.classes, (id, _, now) => {
     now is not none
       or (after.enrolments.count_under(id) == 0
-        and after.openings.all().keys().all(key => key.1 != id))
+        and after.openings.all().values().all(ids => not ids.has(id)))
   })
 
   of_members = after.names.all_changes(before.names, (id, _, now) => {
@@ -119,7 +127,7 @@ pub fn nothing_is_left_behind(before: State, after: State) -> Bool {
   })
 
   of_scenarios = after.scenarios.all_changes(before.scenarios, (id, _, now) => {
-    now is not none or after.openings.count_under(id) == 0
+    now is not none or not after.openings.has(id)
   })
 
   of_classes and of_members and of_scenarios
@@ -139,7 +147,8 @@ fn is_by_runner(db: State, tx: Tx, class_id: Str) -> Bool {
 }
 
 fn is_in_open_class(db: State, scenario_id: Str, member_id: Str) -> Bool {
-  db.openings.keys_in(:under(scenario_id)).any(key => db.enrolments.has((key.1, member_id)))
+  class_ids = db.openings.get(scenario_id) else return false
+  class_ids.any(class_id => db.enrolments.has((class_id, member_id)))
 }
 
 // Whether `later` only adds to the end of `earlier`.

@@ -15,7 +15,7 @@ pub fn start_is_saved(edit db: State, user: User, attempt: Attempt, is_new: Bool
 
   if not (attempt.is_saved_in(db) and attempt.is_played_by(user)) { return proof_only(true) }
   if is_new { db.runs.remove((attempt.id, user.id)) }
-  is_fair = attempt.scenario.status is :open
+  spec is_fair = is_open_to_trainee(db, attempt)
   spec before = db
   training.start(user, edit db, attempt.id) catch _ { return proof_only(not is_fair) }
   proof_only(is_fair and has_run(before, db, attempt, if is_new { Run {} } else { attempt.run }))
@@ -31,7 +31,7 @@ pub fn order_is_saved(
   claim result
 
   if not (attempt.is_saved_in(db) and attempt.is_played_by(user)) { return proof_only(true) }
-  is_fair = attempt.scenario.status is :open
+  spec is_fair = is_open_to_trainee(db, attempt)
     and turn == attempt.run.turn(attempt.scenario.plan.weeks.size)
     and turn.stage is :first_run | :replay
   spec before = db
@@ -63,7 +63,7 @@ pub fn choice_is_saved(
 
   if not (attempt.is_saved_in(db) and attempt.is_played_by(user)) { return proof_only(true) }
   week_count = attempt.scenario.plan.weeks.size
-  is_fair = attempt.scenario.status is :open
+  spec is_fair = is_open_to_trainee(db, attempt)
     and attempt.run.choice is none
     and attempt.run.first_orders.size >= week_count
     and (week else 1) <= week_count
@@ -74,6 +74,12 @@ pub fn choice_is_saved(
 
   choice = Choice { explanation, rewind: week.map(chosen => Rewind { week: chosen, orders: [] }) }
   proof_only(is_fair and has_run(before, db, attempt, Run { ..attempt.run, choice }))
+}
+
+spec fn is_open_to_trainee(db: State, attempt: Attempt) -> Bool {
+  attempt.scenario.status is :open or any class_id in db.openings.row(attempt.id) else [] {
+    db.enrolments.row((class_id, attempt.trainee_id)) is not none
+  }
 }
 
 // Whether the attempt's run is now this one, and every other row is as it was.

@@ -4,6 +4,7 @@ part secrecy_lemmas
 
 import calls { Edit, Seen }
 import server/backend { User }
+import server/members { Members }
 import server/private_rows { Private }
 import ../share/plan { Passage, Plan, Quantity }
 import ../share/run { Explanation, Run, Turn, WeekNumber }
@@ -16,7 +17,7 @@ import ./training
 
 // ## What a trainee may know
 // This shares no code with access.stet or revealed.stet. All that it doesn't mention is secret,
-// such as everyone else's runs and feedback.
+// such as everyone else's runs and feedback, every class, and whom else a scenario is open to.
 
 // Whether two States agree on all that the user may know of one scenario, as a trainee.
 spec fn agree_on(db: State, other: State, user: User, id: Text) -> Bool {
@@ -24,14 +25,23 @@ spec fn agree_on(db: State, other: State, user: User, id: Text) -> Bool {
   if db.runs.row(own) != other.runs.row(own) { return false }
   if db.feedback.row(own) != other.feedback.row(own) { return false }
 
-  // Unless a scenario is open or they've started it, they may not even know that it exists.
+  // Unless it's open to them or they've started it, they may not even know that it exists.
   run = db.runs.row(own)?.read(private_rows.read_as(user.id))
   (first, second) = (contents(db.scenarios.row(id)), contents(other.scenarios.row(id)))
-  if run is none and first?.status != :open and second?.status != :open { return true }
+  (is_open, is_other_open) = (is_open_to(db, user, id), is_open_to(other, user, id))
+  if run is none and not is_open and not is_other_open { return true }
 
   db.scenarios.row(id)?.owner == other.scenarios.row(id)?.owner
-    and first?.status == second?.status
+    and is_open == is_other_open
+    and (first is none) == (second is none)
     and if first is some(a) and second is some(b) { agree_so_far(a.plan, b.plan, run) }
+}
+
+spec fn is_open_to(db: State, user: User, id: Text) -> Bool {
+  scenario = contents(db.scenarios.row(id)) else return false
+  scenario.status is :open or any class_id in db.openings.row(id) else [] {
+    db.enrolments.row((class_id, user.id)) is not none
+  }
 }
 
 // Whether two plans agree on as much as this run has reached.
@@ -135,8 +145,11 @@ pub type TeacherCall =
   | twins(id: Text)
   | update(id: Text, change: Edit<Plan>)
   | set_open(seen: Seen<ShownScenario>, is_open: Bool)
+  | set_open_to_class(seen: Seen<ShownScenario>, class_id: Text, is_open: Bool)
+  | close(seen: Seen<ShownScenario>)
   | delete(seen: Seen<ShownScenario>)
   | standings(id: Text)
+  | class_standings(accounts: Members, id: Text, class_id: Text)
   | review(id: Text, trainee_id: Text)
   | give_feedback(id: Text, trainee_id: Text, change: Edit<Passage>)
 
@@ -146,9 +159,11 @@ spec fn TeacherCall.id(self) -> Text {
       | :twins(id)
       | :update(id, _)
       | :standings(id)
+      | :class_standings(_, id, _)
       | :review(id, _)
       | :give_feedback(id, _, _) => id
-    :set_open(seen, _) | :delete(seen) => seen.value.id
+    :set_open(seen, _) | :set_open_to_class(seen, _, _) | :close(seen) | :delete(seen) =>
+      seen.value.id
   }
 }
 
@@ -158,8 +173,13 @@ fn make_call(edit db: State, user: User, call: TeacherCall) {
     :twins(id) => _ = teaching.twins(user, db, id)
     :update(id, change) => _ = teaching.update(user, edit db, id, change)
     :set_open(seen, is_open) => teaching.set_open(user, edit db, seen, is_open)
+    :set_open_to_class(seen, class_id, is_open) =>
+      teaching.set_open_to_class(user, edit db, seen, class_id, is_open)
+    :close(seen) => teaching.close(user, edit db, seen)
     :delete(seen) => teaching.delete(user, edit db, seen)
     :standings(id) => _ = review.standings(user, db, id)
+    :class_standings(accounts, id, class_id) =>
+      _ = review.narrowed(db, accounts, user, id, class_id)
     :review(id, trainee_id) => _ = review.one(user, db, id, trainee_id)
     :give_feedback(id, trainee_id, change) =>
       _ = review.give_feedback(user, edit db, id, trainee_id, change)
@@ -195,12 +215,13 @@ pub fn only_their_scenarios_are_listed(db: State, user: User) -> ProofOnly<Bool>
   proof_only(every scenario in listed { teaches(db, user, scenario.id) })
 }
 
-// Whether two States agree on this scenario and its number of runs, if the user teaches it in
-// either.
+// Whether two States agree on this scenario, whom it's open to and its number of runs, if the user
+// teaches it in either.
 spec fn agree_on_taught(db: State, other: State, user: User, id: Text) -> Bool {
   if not teaches(db, user, id) and not teaches(other, user, id) { return true }
   identical(db.scenarios.row(id), other.scenarios.row(id))
     and db.runs.count_in(:under(id)) == other.runs.count_in(:under(id))
+    and db.openings.row(id) == other.openings.row(id)
 }
 
 // A twin warning doesn't depend on any scenario that the user doesn't teach.

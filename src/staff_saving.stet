@@ -36,6 +36,18 @@ spec fn has_scenario(before: State, after: State, id: Text, row: Private<Scenari
     }
 }
 
+// The same, but that it's no longer open to any class.
+spec fn has_closed_scenario(
+  before: State,
+  after: State,
+  id: Text,
+  row: Private<Scenario>?,
+) -> Bool {
+  has_scenario(State { ..before, openings: after.openings }, after, id, row) and every key: Text {
+    after.openings.row(key) == if key == id { none } else { before.openings.row(key) }
+  }
+}
+
 // A new scenario is a draft, so no trainee sees it until it's opened.
 pub fn new_scenario_is_saved(edit db: State, edit tx: Tx, user: User, plan: Plan) -> ProofOnly<Bool>
     fails nothing {
@@ -86,6 +98,25 @@ pub fn status_is_saved(
   proof_only(is_fair and has_scenario(before, db, subject.id, Private(subject.author_id, changed)))
 }
 
+pub fn closing_is_saved(
+  edit db: State,
+  user: User,
+  subject: Subject,
+  seen: Seen<ShownScenario>,
+) -> ProofOnly<Bool> fails nothing {
+  claim result
+
+  if not (subject.is_taught_in(db, user) and seen.value.id == subject.id) {
+    return proof_only(true)
+  }
+
+  is_fair = subject.is_seen_as(db, user, seen)
+  spec before = db
+  teaching.close(user, edit db, seen) catch _ { return proof_only(not is_fair) }
+  closed = Private(subject.author_id, Scenario { ..subject.scenario, status: :closed })
+  proof_only(is_fair and has_closed_scenario(before, db, subject.id, closed))
+}
+
 pub fn deletion_is_saved(
   edit db: State,
   user: User,
@@ -101,7 +132,7 @@ pub fn deletion_is_saved(
   is_fair = subject.is_seen_as(db, user, seen) and db.runs.count_under(subject.id) == 0
   spec before = db
   teaching.delete(user, edit db, seen) catch _ { return proof_only(not is_fair) }
-  proof_only(is_fair and has_scenario(before, db, subject.id, none))
+  proof_only(is_fair and has_closed_scenario(before, db, subject.id, none))
 }
 
 // Feedback goes to the trainee whom it was written for, and to nobody else. `earlier` is what they

@@ -49,11 +49,30 @@ pub type State {
   // By class and member.
   pub enrolments: store.Table<(Text, Text), (), store.InMemory, EnrolmentIndexes> = store.Table(),
 
-  // By scenario and class. There's a row for as long as the one is open to the other.
-  pub openings: store.Table<(Text, Text), ()> = store.Table(),
+  // The ids of the classes that each scenario is now open to, by the scenario's id.
+  pub openings: store.Table<Text, List<Text>> = store.Table(),
 }
 
 pub State is store.Tables
+
+pub fn State.open_classes(self, scenario_id: Str) -> List<Text> {
+  @openings.get(scenario_id) else []
+}
+
+pub fn State.remove_enrolments(edit self, keys: [(Text, Text)]) {
+  claim identical(self, State { ..old self, enrolments: @enrolments })
+  claim every key: (Text, Text) {
+    @enrolments.row(key) == if keys.has(key) { none } else { (old @enrolments).row(key) }
+  }
+
+  for done, removed in keys {
+    invariant every key: (Text, Text) {
+      @enrolments.row(key) == if keys[..done].has(key) { none } else { (old @enrolments).row(key) }
+    }
+
+    @enrolments.remove(removed)
+  }
+}
 
 pub const database = saved_state.Database<State>.new()
 

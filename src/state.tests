@@ -310,7 +310,7 @@ test "no enrolment outlasts its class or its member" {
 fn with_opening(status: Status = :closed) -> State {
   var sample = with_member()
   sample.scenarios.put("flood", scenario_by("ida", status))
-  sample.openings.put(("flood", "spring"), ())
+  sample.openings.put("flood", ["spring"])
   sample
 }
 
@@ -321,22 +321,23 @@ fn plays(sample: State, id: Str) -> Bool {
 test "a scenario that's only open to a class is only played by its members" {
   var elsewhere = with_opening()
   elsewhere.enrolments.put(("autumn", "bo"), ())
-  elsewhere.openings.put(("storm", "autumn"), ())
+  elsewhere.openings.put("storm", ["autumn"])
   expect plays(elsewhere, "ann") and not plays(elsewhere, "bo") and not plays(with_member(), "ann")
 }
 
 test "opening or closing for one class takes someone who teaches the scenario and runs the class" {
   (user_id, role) = each(("ida", Role.instructor), ("jo", Role.instructor), ("max", Role.admin))
-  key: (Text, Text) = ("flood", "spring")
   is_both = role is :admin
-  expect is_allowed(with_member(), user_id, role, db => db.openings.put(key, ())) == is_both
-  expect is_allowed(with_opening(:open), user_id, role, db => db.openings.remove(key)) == is_both
+  expect is_allowed(with_member(), user_id, role, db => db.openings.put("flood", ["spring"]))
+    == is_both
+  expect is_allowed(with_opening(:open), user_id, role, db => db.openings.remove("flood"))
+    == is_both
 
   // This closes it altogether, unless another class is left.
   var sample = with_opening()
-  expect is_allowed(sample, user_id, role, db => db.openings.remove(key)) == (user_id != "jo")
-  sample.openings.put(("flood", "autumn"), ())
-  expect is_allowed(sample, user_id, role, db => db.openings.remove(key)) == is_both
+  expect is_allowed(sample, user_id, role, db => db.openings.remove("flood")) == (user_id != "jo")
+  sample.openings.put("flood", ["spring", "autumn"])
+  expect is_allowed(sample, user_id, role, db => db.openings.put("flood", ["autumn"])) == is_both
 }
 
 test "no opening outlasts its class or its scenario" {
@@ -344,6 +345,6 @@ test "no opening outlasts its class or its scenario" {
   expect is_tidy == is_allowed(with_opening(), "max", :admin, db => {
     db.enrolments.remove(("spring", "ann"))
     if is_class { db.classes.remove("spring") } else { db.scenarios.remove("flood") }
-    if is_tidy { db.openings.remove(("flood", "spring")) }
+    if is_tidy { db.openings.remove("flood") }
   })
 }

@@ -38,7 +38,7 @@ export query list(user: User, db: State) -> List<ListedScenario> {
 
 // To those who teach it, a scenario is open while it's open to everyone or to any class.
 fn overall_status(db: State, id: Str, for_everyone: Status) -> Status {
-  if db.openings.count_under(id) > 0 { :open } else { for_everyone }
+  if db.open_classes(id).is_empty() { for_everyone } else { :open }
 }
 
 // Whom a scenario is open to. The classes that the user doesn't run are only counted.
@@ -49,15 +49,15 @@ pub data Audience { has_everyone: Bool = false, class_ids: List<Text> = [], othe
 pub data ShownScenario { key id: Text, plan: Plan, status: Status, audience: Audience }
 
 fn shown(db: State, user: User, id: Str, scenario: Scenario) -> ShownScenario {
-  openings = db.openings.all().under(id).keys()
-  class_ids = openings.filter_map(((_, class_id)) => access.find_class(db, user, class_id)?.id)
+  open_classes = db.open_classes(id)
+  class_ids = open_classes.filter(class_id => access.find_class(db, user, class_id) is not none)
   ShownScenario {
     id,
     plan: scenario.plan,
     status: overall_status(db, id, scenario.status),
     audience: Audience {
       has_everyone: scenario.status is :open,
-      other_classes: openings.size - class_ids.size,
+      other_classes: open_classes.size - class_ids.size,
       class_ids,
     },
   }
@@ -127,9 +127,10 @@ export mutation set_open_to_class(
   TaughtScenario { author_id, scenario } = access.scenario(db, user, id)
   ManagedClass { creator_id, class, .. } = access.class(db, user, class_id)
   seen.check_unchanged(shown(db, user, id, scenario))
-  if not is_open { return db.openings.remove((id, class_id)) }
+  others = db.open_classes(id).filter(it => it != class_id)
+  if not is_open { return db.openings.put(id, others) }
 
-  db.openings.put((id, class_id), ())
+  db.openings.put(id, others + [copy class_id])
   if scenario.status is :draft {
     db.scenarios.put(id, Private(author_id, Scenario { ..scenario, status: :closed }))
   }
@@ -143,7 +144,7 @@ export mutation set_open_to_class(
 // Closes the scenario to everyone and to every class, including those that the user doesn't run.
 export mutation close(user: User, edit db: State, seen: Seen<ShownScenario>) {
   set_open(user, edit db, seen, false)
-  close_to_classes(edit db, seen.value.id)
+  db.openings.remove(seen.value.id)
 }
 
 export mutation delete(user: User, edit db: State, seen: Seen<ShownScenario>) {
@@ -151,11 +152,7 @@ export mutation delete(user: User, edit db: State, seen: Seen<ShownScenario>) {
   seen.check_unchanged(shown(db, user, id, access.scenario(db, user, id).scenario))
   check_not_started(db, id)
   db.scenarios.remove(id)
-  close_to_classes(edit db, id)
-}
-
-fn close_to_classes(edit db: State, id: Str) {
-  for key in db.openings.keys_in(:under(id)) { db.openings.remove(key) }
+  db.openings.remove(id)
 }
 
 fn check_not_started(db: State, id: Str) {

@@ -54,7 +54,9 @@ pub fn scenarios_are_named(
   named = teaching.twins(user, db, subject.id) catch _ { return proof_only(false) }
   spec should_warn = other.id != subject.id
     and are_twins(subject.scenario.plan, other.scenario.plan)
-    and (other.scenario.status is :open or db.runs.count_in(:under(other.id)) > 0)
+    and (other.scenario.status is :open
+      or (db.openings.row(other.id) else []).size > 0
+      or db.runs.count_in(:under(other.id)) > 0)
   twin = Twin.scenario(other.id, other.scenario.plan.brief.title)
   taught = access.scenario(db, user, subject.id) catch _ { return proof_only(false) }
   demand = taught.scenario.plan.demand()
