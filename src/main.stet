@@ -13,6 +13,7 @@ import server/http
 import server/private_rows
 import server/saved_state
 import ./access
+import ./class_saving  // so that its proofs are checked
 import ./people
 import ./results  // so that its proofs are checked
 import ./routes

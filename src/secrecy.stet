@@ -1,10 +1,11 @@
 // Proofs that what a trainee is sent doesn't depend on what's hidden from them. Each makes the same
 // call on two States that differ only in secrets, and compares the replies. Nothing calls them.
+part class_secrecy
 part secrecy_lemmas
 
 import calls { Edit, Seen }
 import server/backend { User }
-import server/members { Members }
+import server/members { Member, Members }
 import server/private_rows { Private }
 import ../share/plan { Passage, Plan, Quantity }
 import ../share/run { Explanation, Run, Turn, WeekNumber }
