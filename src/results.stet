@@ -1,10 +1,12 @@
 // Proofs that the server shows a run as it's saved, to the trainee and to their instructor. They
 // call the queries themselves, so they cover the code that feeds `Progress.of`. Nothing calls them.
 import server/backend { User }
+import server/members { Member }
 import server/private_rows { Private }
 import ../share/progress { Progress }
 import ../share/run { Run }
 import ./access
+import ./gradebook
 import ./review
 import ./review { Standing }
 import ./roles { Role }
@@ -113,6 +115,34 @@ proof fn each_found_once(db: State, user: User, id: Text, keys: [(Text, Text)]) 
   }
 
   if keys.size > 0 { each_found_once(db, user, id, keys[..keys.size - 1]) }
+}
+
+// A member's row in narrowed results, and their mark in a gradebook, have the scores that their own
+// screen has.
+pub fn member_scores_agree(
+  db: State,
+  user: User,
+  attempt: Attempt,
+  member: Member,
+) -> ProofOnly<Bool> fails nothing {
+  claim result
+
+  if not (attempt.is_saved_in(db)
+      and attempt.is_taught_by(user)
+      and member.id == attempt.trainee_id) {
+    return proof_only(true)
+  }
+
+  shown = review.one(user, db, attempt.id, member.id) catch _ { return proof_only(false) }
+  subject = gradebook.find_subject(db, user, attempt.id) else return proof_only(false)
+  row = review.find_standing(db, user, attempt.id, subject.taught, member)
+    else return proof_only(false)
+  mark = gradebook.find_mark(db, user, subject, member) else return proof_only(false)
+  proof_only(
+    agree(row, shown.progress)
+      and (mark.stage, mark.first_points, mark.final_points)
+        == (row.stage, row.first_points, row.final_points)
+  )
 }
 
 spec fn agree(row: Standing, progress: Progress) -> Bool {
