@@ -1,0 +1,31 @@
+#!/usr/bin/env node
+// Sends the built server the largest paste, and reads the class's results in many scenarios.
+import assert from "node:assert/strict";
+import { signIn, waitFor, withServer } from "./support/server.mjs";
+
+const longest = (count) => "𠮷".repeat(count);
+const domain = ["b".repeat(63), "c".repeat(63), "d".repeat(57), "com"].join(".");
+const address = (i) => `${String(i).padStart(64, "a")}@${domain}`;
+const lines = (count) => Array.from({ length: count }, (_, i) => `${longest(100)}\t${address(i)}`).join("\r\n");
+
+await withServer("data", async (printed) => {
+  const admin = await signIn("admin@example.com");
+  const id = await admin("classes/add", { name: longest(80) });
+  await assert.rejects(admin("enrolment/add", { id, text: lines(201) }), /up to 200 lines/);
+  await assert.rejects(admin("enrolment/add", { id, text: "x\n".repeat(600_000) }), /up to 200 lines/);
+  await assert.rejects(admin("enrolment/add", { id, text: "x\n".repeat(200) }), /Lines 1, 2, .* 199 and 200 are bad/);
+  assert.deepEqual(await admin("enrolment/add", { id, text: lines(200) }), { invited: 200, enrolled: 0, already_members: 0 });
+  await waitFor("each has been mailed", () => printed().match(/reset#/g)?.length === 200);
+  assert.equal((await admin("enrolment/list", { id })).length, 200);
+
+  for (let i = 0; i < 50; i++) {
+    const seen = await admin("teaching/one", { id: await admin("teaching/add_example", { example: "cholera" }) });
+    await admin("teaching/set_open_to_class", { seen, class_id: id, is_open: true });
+  }
+
+  const { columns, rows } = await admin("gradebook/one", { id });
+  assert.deepEqual([columns.length, rows.length, rows[199].marks.length], [50, 200, 50]);
+  assert.equal((await admin("review/class_standings", { id: columns[0].id, class_id: id })).length, 200);
+  await admin("classes/delete", { seen: await admin("classes/one", { id }) });
+  assert.ok((await admin("teaching/list")).every((it) => it.status === "closed"));
+});
