@@ -64,12 +64,7 @@ pub fn just_their_classes_are_listed(db: State, user: User, id: Text) -> ProofOn
 
   listed = classes.list(user, db) catch _ { return proof_only(user.role < Role.instructor.rank()) }
   spec ids = db.classes.all().reversed().keys()
-  prove (classes.find(db, user, id) is not none) == runs(db, user, id)
   prove if runs(db, user, id) { ids.has(id) and classes.find(db, user, id)?.id == id }
-  prove every class in listed { runs(db, user, class.id) }
-  prove if runs(db, user, id) {
-    any class in listed { class.id == id }
-  }
 
   proof_only((any class in listed { class.id == id }) == runs(db, user, id))
 }

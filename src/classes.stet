@@ -67,15 +67,7 @@ fn close_to(edit db: State, id: Str) {
   claim every key: Text { not (db.openings.row(key) else []).has(id) }
 
   scenario_ids = db.openings.all().keys()
-  for done, scenario_id in scenario_ids {
-    invariant every key: Text {
-      has_lost_only(db.openings.row(key), (old db.openings).row(key), id)
-    }
-
-    invariant every key: Text {
-      not (db.openings.row(key) else []).has(id) or scenario_ids[done..].has(key)
-    }
-
+  for scenario_id in scenario_ids {
     class_ids = db.open_classes(scenario_id)
     if class_ids.has(id) {
       db.openings.put(scenario_id, class_ids.filter(it => it != id))

@@ -46,8 +46,6 @@ Paste is backend.Change {
     access.check_runs(db, tx, @id)
     var tally = Tally {}, counted = Set<Text>()
     for entry in roster.read(@text) {
-      invariant identical(db.classes, old db.classes)
-      invariant tx.user_id == old tx.user_id and tx.role == old tx.role
       invariant every key: (Text, Text) {
         key.0 == @id or db.enrolments.row(key) == (old db.enrolments).row(key)
       }

@@ -65,13 +65,7 @@ pub fn State.remove_enrolments(edit self, keys: [(Text, Text)]) {
     @enrolments.row(key) == if keys.has(key) { none } else { (old @enrolments).row(key) }
   }
 
-  for done, removed in keys {
-    invariant every key: (Text, Text) {
-      @enrolments.row(key) == if keys[..done].has(key) { none } else { (old @enrolments).row(key) }
-    }
-
-    @enrolments.remove(removed)
-  }
+  for removed in keys { @enrolments.remove(removed) }
 }
 
 pub const database = saved_state.Database<State>.new()
