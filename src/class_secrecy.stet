@@ -69,19 +69,22 @@ pub fn just_their_classes_are_listed(db: State, user: User, id: Text) -> ProofOn
   proof_only((any class in listed { class.id == id }) == runs(db, user, id))
 }
 
-// A scenario's screen has the ids of the open classes that the user runs, and a count of the rest.
+// A scenario's screen has it as it's saved, with the ids of the open classes that the user runs and
+// a count of the rest. The proofs of what's saved take this to be what the user saw.
 pub fn other_classes_are_only_counted(db: State, user: User, id: Text) -> ProofOnly<Bool>
     fails nothing {
   claim result
 
   shown = teaching.one(user, db, id) catch _ { return proof_only(not teaches(db, user, id)) }
   spec open_classes = db.openings.row(id) else []
-  spec has_everyone = contents(db.scenarios.row(id))?.status == :open
+  spec saved = contents(db.scenarios.row(id))
   proof_only(
-    shown.audience.class_ids == open_classes.filter(it => runs(db, user, it))
+    shown.id == id
+      and saved?.plan == shown.plan
+      and shown.audience.class_ids == open_classes.filter(it => runs(db, user, it))
       and shown.audience.other_classes == open_classes.count(it => not runs(db, user, it))
-      and shown.audience.has_everyone == has_everyone
-      and (shown.status is :open) == (has_everyone or open_classes.size > 0)
+      and shown.audience.has_everyone == (saved?.status == :open)
+      and if open_classes.size > 0 { shown.status is :open } else { saved?.status == shown.status }
   )
 }
 

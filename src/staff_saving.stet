@@ -21,6 +21,7 @@ pub fn Subject.is_taught_in(self, db: State, user: User) -> Bool {
       or (user.role >= Role.instructor.rank() and user.id == @author_id))
 }
 
+// class_secrecy.stet proves what `teaching.one` shows.
 pub fn Subject.is_seen_as(self, db: State, user: User, seen: Seen<ShownScenario>) -> Bool {
   shown = teaching.one(user, db, @id) catch _ { return false }
   seen.check_unchanged(shown) catch _ { return false }
