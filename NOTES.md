@@ -73,7 +73,7 @@ There are none.
 ### Classes
 - A class's name isn't blank, and has up to 80 characters. Two classes may have the same name. A person may be in several classes, whatever their role.
 - Members are added by pasting up to 200 lines that aren't blank. Each is a name and an address, split at the last comma or tab. Surrounding spaces and the address's case are ignored. For a repeated address the first line counts, and the others aren't in any total.
-- A new address gets a trainee's invitation. An existing account or a waiting invitation, even one that's disabled or has expired, is only enrolled. It gets no mail, and nothing else about it changes. The reply says how many were invited, enrolled and already members.
+- A new address gets a trainee's invitation. An existing account or a waiting invitation, even one that's disabled or has expired, is only enrolled. It gets no mail, and nothing else about it changes. The reply says how many were invited, enrolled and already members. If the site can't send mail, a paste is refused whole if it has anyone new.
 - A line is bad unless it has a name of up to 100 characters and a valid address, even if that address is repeated or has an account. If any line is bad nothing happens, each bad line's number is given, counting blank lines, and the text stays.
 - The member list marks who is invited or disabled. Removing a member or deleting a class asks first.
 - A scenario is opened and closed separately for everyone and for each class. Deleting a class closes its scenarios to it. Those who teach a scenario see it as open while it's open to everyone or to any class, even an empty one, and it's never a draft again.

@@ -11,7 +11,9 @@ You need Stet, and Node 22.15 or later.
 
 1. Open http://127.0.0.1:8081, and sign in with those details.
 2. Choose **Start from an example**, or write a scenario. **Rehearse** lets you play it at once.
-3. Press **Open to trainees**, which first warns you if the demand is still an example's. Invite your trainees under **People**. With no mail settings, each invitation's link is printed in the terminal.
+3. Under **Classes**, create a class and paste its names and addresses, which invites whoever is new. **People** invites one person at a time, and staff. With no mail settings, each invitation's link is printed in the terminal.
+4. On the scenario's screen, press **Open to a class** or **Open to everyone**. Either first warns you if the demand is still an example's.
+5. Narrow the scenario's results to the class to see who hasn't started. The class's **Gradebook** has all its scenarios.
 
 The server also starts with no settings, but nobody can sign in until there's an admin. Any admin can demote or disable the others. The two examples' demand is in this repository and is the same for every instructor, so change it if your trainees might have seen it.
 
@@ -19,6 +21,7 @@ The server also starts with no settings, but nobody can sign in until there's an
 - **Unsaved writing** is kept in the browser while the session lasts, which is up to 30 days. Signing out erases it, and so does another account signing in there. Once the session has expired, it may be lost. Closing the browser isn't signing out, so sign out of a shared computer.
 - **Twins** are scenarios with the same demand in every week, so that a trainee can play one to read the other. Those who teach a scenario are warned of its twins, but may open it anyway. Near copies aren't noticed, nor are twins that only someone else teaches.
 - **Staff are trusted** not to play a scenario that they could once read, and not to keep a second account. An invitation that was accepted before its sender was removed is an ordinary account, so look through People when an admin leaves.
+- **Whoever runs a class can enrol themselves,** and then sees what's open to it as any member does. That includes a colleague's scenario that an admin has opened to the class.
 - **Calls aren't limited,** since every account is invited and can be disabled.
 
 ## What's proved
@@ -31,47 +34,55 @@ The server also starts with no settings, but nobody can sign in until there's an
 - There's a final score just when the trainee has finished. It's the replay's if they rewound, and otherwise the first run's.
 - A rewind changes no figure of an earlier week, and repeating the same orders always loses points.
 - No orders beat the score for perfect foresight. That the debrief shows that score is only tested.
-- The replies for a trainee's screen and for their instructor's have the saved run, with all of those figures, and never panic on a run that fits its scenario. The class list has each trainee who has started just once, with the same scores, and nobody else (src/results.stet). That the list on a trainee's home screen has them too is only tested.
+- The replies for a trainee's screen and for their instructor's have the saved run, with all of those figures, and never panic on a run that fits its scenario. The class list has each trainee who has started just once, with the same scores, and nobody else (src/results.stet). A member's row in narrowed results and their gradebook cell have those scores too. Which rows and columns those two have is only tested, and so is the list on a trainee's home screen.
 
-**What's saved** (src/rules.stet, saving.stet and staff_saving.stet)
-- No call can rewrite a run. Orders are only added, and only by their trainee, in an open scenario that they don't teach. There's one choice, after the last week, and it leaves the first run as it was.
-- A trainee's start, order or choice is accepted just when the scenario is open and the game's rules allow that move, is saved as they sent it, and changes nothing else.
+**What's saved** (src/rules.stet, saving.stet, staff_saving.stet and class_saving.stet)
+- No call can rewrite a run. Orders are only added, and only by their trainee, in a scenario that they don't teach and that's open to everyone or to a class that they're in. There's one choice, after the last week, and it leaves the first run as it was.
+- A trainee's start, order or choice is accepted just when the scenario is open to them and the game's rules allow that move, is saved as they sent it, and changes nothing else.
 - When those who teach a scenario edit, open, close or delete it, or give feedback, that's accepted just when the rules allow it and what they saw hasn't changed. It's saved as they sent it, and changes nothing else, so an edit never opens a scenario and feedback goes only to the trainee it's for. A new scenario is saved as a draft. Loading an example is only tested.
+- Only those who run a class can rename it, delete it or enrol anyone in it. Opening or closing a scenario for one class takes someone who also teaches the scenario, and affects no other class. Closing it altogether closes it to them all.
+- Creating, renaming or deleting a class, or removing a member, is accepted just when the rules allow it, and is saved as they sent it. A rename or a deletion also needs the name that they saw to be unchanged. A deleted class loses its members and its openings, and no run or feedback changes. What a paste does is only tested.
 - Only those who teach a scenario can change it, or give feedback, which has to be on a finished run. Once it has been started, nobody can edit or delete it. Only staff can set someone else's name.
 - The rules about what may change are also checked at every save. Nothing checks rows that another release saved.
 
 **Twins** (src/twins.stet)
-- The reply for a twin warning has an example just when that has the same demand in every week. It has another scenario that the user teaches just when that has the same demand, and is open or has been started. Showing the warning, and asking before a scenario is opened, are only tested.
+- The reply for a twin warning has an example just when that has the same demand in every week. It has another scenario that the user teaches just when that has the same demand, and is open, to everyone or to any class, or has been started. Showing the warning, and asking before a scenario is opened, are only tested.
 
-**Secrets** (src/secrecy.stet)
+**Secrets** (src/secrecy.stet and class_secrecy.stet)
 - A trainee's screen for a scenario, their list of scenarios, and the answer to each start, order or choice don't depend on:
   - the demand or the reports that they haven't reached, which before they start is all of them;
   - the closing note, until they've finished;
   - anyone else's run or feedback;
-  - a scenario that isn't open and that they haven't started, or whether there is one.
+  - any class's name or other members, or whom else a scenario is open to;
+  - a scenario that isn't open to them and that they haven't started, or whether there is one.
 - Someone who doesn't teach a scenario can't read it, change it or review its runs, and is refused just as if it didn't exist. It's never in their list of the scenarios that they teach.
 - A twin warning doesn't depend on any scenario that the user doesn't teach, on its runs, or on whether it exists.
-- These cover the calls that src/secrecy.stet names. They leave out accounts, adding a scenario, and whatever else an instructor is sent about their own. They say nothing of timing or of a call that panics. Nor do they cover what someone learned in an earlier role, from a second account, or from another scenario with the same demand (see Limits).
+- Someone who doesn't run a class can't read it, its members or its gradebook, narrow results to it or open a scenario to it, and is refused just as if it didn't exist. It's never in their list of classes, and a scenario's screen only counts it. That a paste is refused in the same words is only tested.
+- A gradebook doesn't depend on any scenario that the user doesn't teach, on its runs, or on whether it was opened to the class.
+- These cover the calls that those two files name. They leave out accounts, adding a scenario or a class, and whatever else an instructor is sent about their own. They say nothing of timing or of a call that panics. Nor do they cover what someone learned in an earlier role, from a second account, or from another scenario with the same demand (see Limits).
 
 ## What's only tested
 `stet test` runs the real server and page on a simulated network, and `--scripts` also opens the built app in Chromium.
 
-- Secrets on every route, by playing a scene with and without each secret and comparing the replies and refusals. That's done before a trainee starts, in their first run, while they choose and in a replay. Timing isn't compared.
+- Secrets on every route, by playing a scene with and without each secret and comparing the replies and refusals. That's done before a trainee starts, in their first run, while they choose and in a replay, and for a class's name, its members and the scenarios that are open to it. Timing isn't compared.
 - Everything that the page shows. Its figures, tables and charts are read back, and compared with answers worked out by hand.
 - That a call is saved once, through races, stale screens, lost replies and crashes.
 - That unsaved writing survives a reload, another screen or a week away, and that an edit can be saved as a copy once a trainee has started.
 - That a sign-out warns of unsaved writing, and that it or another account's sign-in erases that. test/shared_browser.mjs searches a real browser's storage for it.
-- That the screens fit a phone, which only `stet test --browser src/layout.tests` checks.
+- Reading a paste, and who is invited, enrolled and mailed. That a withdrawn invitation leaves its classes, and that otherwise only those who run a class remove its members, is also checked at every save.
+- Who is in narrowed results and in a gradebook, and the gradebook's columns. They're compared with a model, after any order of enrolling, opening and playing.
+- That data from before there were classes opens as it should (test/upgrade.mjs), and that the largest paste works (test/largest_class.mjs).
+- That the screens fit a phone, and keep Short and Left in view, which only `stet test --browser src/layout.tests` checks.
 - The class's averages, and the score for steady orders.
 - Accounts: signing in, roles, disabling, and sending or withdrawing an invitation.
 - That an admin's waiting invitations to staff go when they're disabled or demoted. It's compared with a model, and tried in races and crashes. Every save is also checked for an invitation that has outlasted the admin it's known to rest on.
 
 ## The code
 - share/ has the game's rules, which the server and a rehearsal both use. Start with plan, ledger and run.stet.
-- src/ is the server. state.stet has what's saved, and access.stet says who may see it. results, saving, staff_saving, twins and secrecy.stet are proofs, which never run. The tests of the screens are here too, since they start the server.
+- src/ is the server. state.stet has what's saved, and access.stet says who may see it. results, twins and the files named for saving or secrecy are proofs, which never run. The tests of the screens are here too, since they start the server.
 - site/src/ is the page, which starts in app.stet.
 
-The page uses Stet's look, data tables, tabs, menus, dialogs, toasts, tooltips and icons. Stet has no chart, so week_chart.stet draws them. The editor's weeks are plain fields and not data_table's grid, since the grid saves cell by cell and a scenario is checked and saved whole. They aren't sortable either, as each report is written for its place in the story. People lists withdrawn invitations in the admin's row, since a toast cuts a long list off.
+The page uses Stet's look, data tables, tabs, menus, dialogs, toasts, tooltips and icons. Stet has no chart, so week_chart.stet draws them. The editor's weeks are plain fields and not data_table's grid, since the grid saves cell by cell and a scenario is checked and saved whole. They aren't sortable either, as each report is written for its place in the story. People lists withdrawn invitations in the admin's row, since a toast cuts a long list off. A scenario's classes aren't a combobox's MultiSelect, since each opening is a decision of its own that may need a twin warning first. Members are pasted into a plain textarea and not into chips, since bad lines go by their numbers and the text has to stay.
 
 After changing a saved type, run `stet accept`.
 
