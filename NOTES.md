@@ -1,7 +1,7 @@
 # Notes
 
 ## Open questions
-There are none.
+- **Is it enough to ask only about a loss that's certain?** The ticket "Ask before an order that won't fit" wants the amount that the table would show under Lost. In a first run with a delivery delay, that can depend on the demand of weeks that the trainee hasn't played. The amount, or just whether they're asked, would let them read that demand by trying numbers, so the rule under Secrets wins. They're asked only if the order is over the storage limit by itself, and told "at least" how much would be lost. A smaller order may still lose some with no question. Asking whenever it *might* would question orders that all fit, which the ticket forbids.
 
 ## Rules that always hold
 
@@ -28,6 +28,8 @@ There are none.
 ### Runs and the rewind
 - Only a trainee can start or add to their own run, and only while the scenario is open to them.
 - An order that has been placed is never changed or taken back, and a run is never deleted. Removing a member or deleting a class keeps every account, run and feedback.
+- While a trainee is being asked about an order, nothing is saved or played. "Order anyway" places that quantity, once, for the week that they were asked about, or else nothing.
+- Nobody is asked about an order that would all fit.
 - A trainee rewinds at most once, and only after the last week of the first run.
 - The rewind keeps the orders from before the chosen week, and the whole first run.
 - The further back a trainee goes, the more points they lose.
@@ -35,6 +37,7 @@ There are none.
 
 ### Secrets
 - A trainee never sees the demand of a week that they haven't played, or the field report of a week that they haven't reached.
+- Whether a trainee is asked about an order, and what they're told, never depend on the demand of a week that they haven't played.
 - A trainee never sees anyone else's run, score, explanation or feedback.
 - Only someone who teaches the scenario writes feedback, and only on a finished run, so it can't give away the weeks ahead.
 - Someone who has no run of a scenario, and can't start one, learns nothing of it unless they teach it.
@@ -69,6 +72,12 @@ There are none.
 - A trainee who is disabled or made an admin keeps their runs, and can go on with them once that's undone.
 - While a replay is under way, its totals are compared with the same weeks of the first run.
 - A scenario has 2 to 26 weeks, and its delivery delay is shorter than that. Quantities are whole numbers up to 99,999.
+
+### An order that won't fit
+- A trainee is asked before an order of which some is sure to be lost on arrival, even if losses cost no points. They're told the quantity, the week that it arrives, how much would be lost and what that costs. A rehearsal asks just the same.
+- The amount is what the table would show under Lost for that week. It's exact in a replay, with no delivery delay, and when the store is empty with nothing on the way. Otherwise it depends on unplayed weeks, so it's the least that could be lost, and the question says "at least".
+- An order that would arrive after the last week asks nothing, and nor does a number that isn't a valid order.
+- "Change the order" and Escape go back to the field, with the number still in it. So does a second Enter. Nothing records that the question was asked.
 
 ### Classes
 - A class's name isn't blank, and has up to 80 characters. Two classes may have the same name. A person may be in several classes, whatever their role.
