@@ -40,6 +40,7 @@ test "a trainee starts a scenario, and sees each week's outcome after ordering" 
       and tab.received_text().contains(`"demand":35`)
 
     order_by_form(tab, 3, 130)
+    tab.click("Order anyway")
     expect outcome(tab) == ["60", "0", "90", "65", "25", "875"]
     expect tab.texts(css(".stock")) == ["0"] and tab.is_visible("There's no news this week.")
     expect tab.has_text(css(".hint"), "would arrive after the last week")

@@ -94,7 +94,9 @@ test "an instructor rehearses a draft from start to finish, and nothing is saved
     tab = ida.open_tab("/scenarios/{id}")
     tab.click("Rehearse")
     tab.click("Start week 1")
-    for i, quantity in [10, 60, 130, 7] { order_by_form(tab, i + 1, quantity) }
+    for i, quantity in [10, 60, 130] { order_by_form(tab, i + 1, quantity) }
+    tab.click("Order anyway")
+    order_by_form(tab, 4, 7)
     tab.click("Week 2")
     tab.type(css("textarea"), "I ignored the buses.")
     tab.click("Rewind to week 2")

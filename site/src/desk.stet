@@ -1,12 +1,14 @@
 // Where a trainee plays a week: how the last one went, what they have, and the next order.
 import icons { Icon }
+import widgets/dialog
 import ../../share/ledger
 import ../../share/ledger { Week }
-import ../../share/plan { Brief, Quantity }
+import ../../share/overflow { Overflow }
+import ../../share/plan { Brief, Quantity, Supply }
 import ../../share/progress { Progress }
 import ../../share/run { Turn }
 import ./ledger_table { Ledger }
-import ./parts { FieldLog, report_text, Stat, Terms }
+import ./parts { FieldLog, points_text, report_text, Stat, Terms }
 import ./run_charts { RunChart }
 
 // `turn` is the one that was on the screen when the order was typed.
@@ -92,7 +94,17 @@ view FieldReport(text: Str) {
 }
 
 view OrderForm(brief: Brief, progress: Progress, is_paused: Bool, on.order: Order) {
-  fn place(quantity: Quantity) { await on.order(Order { turn: progress.turn, quantity }) }
+  fn place(quantity: Quantity) {
+    // The run may move on while they're asked, so the turn is taken first.
+    order = Order { turn: progress.turn, quantity }
+    if Overflow.of(brief, progress, quantity) is some(overflow)
+        and not await is_wanted_anyway(brief.supply, quantity, overflow) {
+      Window.focus("quantity")
+      return
+    }
+
+    await on.order(order)
+  }
 
   week = progress.turn.week
   arrival = week + brief.depot.delay
@@ -128,6 +140,24 @@ view OrderForm(brief: Brief, progress: Progress, is_paused: Bool, on.order: Orde
       }
     </p>
   </form>
+}
+
+fn is_wanted_anyway(supply: Supply, quantity: Quantity, overflow: Overflow) -> Bool {
+  (lost, cost) = (supply.amount(overflow.lost), points_text(overflow.points))
+  loss = if overflow.is_exact {
+    "{lost} would be lost for lack of room, which costs {cost}."
+  } else {
+    "at least {lost} would be lost for lack of room, which costs at least {cost}. It may be more, depending on what the wards use before then."
+  }
+
+  // A destructive question starts with the focus on declining, so a second Enter orders nothing.
+  await dialog.confirm(
+    "Order {supply.amount(quantity)}?",
+    detail: "This order arrives in week {overflow.week}, and {loss}",
+    accept: "Order anyway",
+    decline: "Change the order",
+    is_destructive: true,
+  )
 }
 
 const shelf_places = 40
