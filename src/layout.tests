@@ -1,7 +1,7 @@
 // The simulated browser has no layout, so these only run with `stet test --browser`.
 import test_tabs { browser_only, css }
 import server/scenarios
-import ../share/plan { gloves, HiddenWeek, Name, Plan }
+import ../share/plan { gloves, HiddenWeek, Name, Plan, UnitName }
 import ./classes { ClassName }
 import ./enrolment { class_of }
 import ./main { play }
@@ -82,6 +82,28 @@ test "a phone shows Week, Short and Left without scrolling, even with the larges
       }
 
       expect edge <= frame.x + frame.width + 0.5
+    }
+  })
+}
+
+test "the question about an order fits a phone, even with the largest figures and longest unit" {
+  browser_only()
+  var largest = copy gloves
+  largest.brief.supply.units = UnitName.of("W".repeat(20)) else never
+  largest.brief.scoring.per_unit_lost = 1_000_000
+  play(() => {
+    (ann, _) = invited("Ann")
+    id = opened(instructor(), largest)
+    place_orders(ann, id, [])
+    tab = ann.open_tab("/exercises/{id}")
+    tab.resize(390, 800)
+    tab.type(css("#quantity"), "99999")
+    tab.press("enter")
+    expect tab.is_focused("Change the order") and not tab.overflows_horizontally(css("dialog"))
+    for part in [css("dialog"), "Change the order", "Order anyway"] {
+      box = tab.bounding_box(part)
+      expect box.x >= 0.0 and box.x + box.width <= 390.0
+      expect box.y >= 0.0 and box.y + box.height <= 800.0
     }
   })
 }

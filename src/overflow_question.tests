@@ -1,6 +1,6 @@
 // The question that's asked before an order that won't fit, through the page.
-import test_tabs { BrowserTab, css }
-import server/scenarios { TestClient }
+import test_tabs { browser_only, BrowserTab, css }
+import server/scenarios { becomes_true, TestClient, wait }
 import ../share/overflow { with_delay }
 import ../share/run { WeekNumber }
 import ./account { joined }
@@ -10,7 +10,7 @@ import ./main { play }
 import ./review
 import ./teaching { instructor, opened, set_is_open }
 import ./training { place_orders, progress_of }
-import ../share/plan
+import ../share/plan { gloves, Quantity }
 
 with scenarios, test_tabs
 
@@ -44,7 +44,7 @@ fn order_unasked(tab: BrowserTab, week: Int, quantity: Int) {
   expect question(tab).is_empty() and not tab.is_visible("Order and play week {week}")
 }
 
-fn desk_after(trainee: TestClient, id: Str, orders: [plan.Quantity]) -> BrowserTab {
+fn desk_after(trainee: TestClient, id: Str, orders: [Quantity]) -> BrowserTab {
   place_orders(trainee, id, orders)
   trainee.open_tab("/exercises/{id}")
 }
@@ -162,11 +162,124 @@ test "an order in the flood's replay has to fit beside one that's still on the w
     (ida, ann) = (instructor(), joined("Ann"))
     id = ida.send(Server.teaching.add_example(:flood))
     set_is_open(ida, id, true)
-    tab = desk_after(ann, id, List<plan.Quantity>.filled(10, 0))
+    tab = desk_after(ann, id, List<Quantity>.filled(10, 0))
     rewind_by_form(tab, 1)
     enter(tab, "200")
     expect question(tab) == about("200 boxes", 3, "58 boxes", "58 points")
     tab.click("Order anyway")
     expect question_for(tab, "100") == about("100 boxes", 4, "48 boxes", "48 points")
+  })
+}
+
+// ## The demand stays hidden
+
+test "a first run is asked the same, whatever the unplayed weeks will need" {
+  // An order of 100 would really lose 50, 30 or nothing, and one of 400 would lose 300 more.
+  var scenario = copy gloves
+  scenario.weeks[0].demand = each(0, 20, 50)
+  player = each(Player.trainee, :instructor)
+  play(() => {
+    ida = instructor()
+    tab = started_by(player, ida, opened(ida, scenario))
+    expect question_for(tab, "400") == [
+      "Order 400 boxes?",
+      "This order arrives in week 2, and at least 300 boxes would be lost for lack of room, which costs at least 600 points. It may be more, depending on what the wards use before then.",
+    ]
+
+    order_unasked(tab, 1, 100)
+  })
+}
+
+test "700 for 70 is caught in the flood's first run" {
+  play(() => {
+    ida = instructor()
+    id = ida.send(Server.teaching.add_example(:flood))
+    set_is_open(ida, id, true)
+    tab = desk_after(joined("Ann"), id, [34])
+    expect question_for(tab, "700")[1].contains("in week 4, and at least 540 boxes would be lost")
+    order_unasked(tab, 2, 70)
+  })
+}
+
+// ## While the question is up
+
+test "nothing is saved until Order anyway, and then it's saved once, whatever the network does" {
+  play(() => {
+    (ann, id) = (joined("Ann"), opened(instructor()))
+    tab = desk_after(ann, id, [0, 0])
+    enter(tab, "450")
+    wait(1m)
+    expect saved_orders(ann, id) == [0, 0]
+
+    tab.set_network(each(:ok, :lost_request(1), :lost_reply(1), :repeat(5s)))
+    tab.click("Order anyway")
+    wait(45s)
+    expect saved_orders(ann, id) == [0, 0, 450] and tab.is_visible("Week 4 of 4")
+  })
+}
+
+test "a double click neither answers the question nor orders twice" {
+  browser_only()
+  play(() => {
+    (ann, id) = (joined("Ann"), opened(instructor()))
+    tab = desk_after(ann, id, [0, 0])
+    tab.type(field, "450")
+    tab.double_click("Order and play week 3")
+    expect saved_orders(ann, id) == [0, 0] and not question(tab).is_empty()
+    wait(1s)
+    tab.double_click("Order anyway")
+    expect saved_orders(ann, id) == [0, 0, 450]
+  })
+}
+
+test "the question goes when another tab plays its week" {
+  play(() => {
+    (cy, id) = (joined("Cy"), opened(instructor()))
+    tab = desk_after(cy, id, [0, 0])
+    enter(tab, "450")
+    order_unasked(cy.open_tab("/exercises/{id}"), 3, 45)
+    expect becomes_true(15s, () => tab.is_visible("Week 4 of 4"))
+    expect question(tab).is_empty() and tab.value(field) == "0"
+    expect saved_orders(cy, id) == [0, 0, 45]
+  })
+}
+
+test "an answer that's overtaken by another device's order lands in no week" {
+  play(() => {
+    (cy, id) = (joined("Cy"), opened(instructor()))
+    tab = desk_after(cy, id, [0, 0])
+    enter(tab, "450")
+    tab.set_network(:late_request(2s))
+    tab.click("Order anyway")
+    place_orders(cy, id, [45])
+    expect becomes_true(10s, () => tab.screen().contains("That order wasn't placed"))
+    expect saved_orders(cy, id) == [0, 0, 45]
+  })
+}
+
+test "nothing is ordered if the scenario is closed while the question is up" {
+  play(() => {
+    (ida, di) = (instructor(), joined("Di"))
+    id = opened(ida)
+    tab = desk_after(di, id, [0, 0])
+    enter(tab, "450")
+    set_is_open(ida, id, false)
+    wait(15s)
+    tab.click("Order anyway")
+    expect tab.is_visible("Your instructor has closed this scenario, so that wasn't saved.")
+    expect saved_orders(di, id) == [0, 0] and tab.is_disabled("Order and play week 3")
+  })
+}
+
+test "leaving the screen with the question up orders nothing" {
+  is_reloaded = each(false, true)
+  play(() => {
+    (ann, id) = (joined("Ann"), opened(instructor()))
+    place_orders(ann, id, [0, 0])
+    tab = ann.open_tab("/")
+    tab.click("Flood")
+    enter(tab, "450")
+    if is_reloaded { tab.reload() } else { tab.back() }
+    expect question(tab).is_empty() and saved_orders(ann, id) == [0, 0]
   })
 }
