@@ -10,7 +10,7 @@ import ./main { play }
 import ./review
 import ./teaching { instructor, opened, set_is_open }
 import ./training { place_orders, progress_of }
-import ../share/plan { gloves, Quantity }
+import ../share/plan { Depot, gloves, HiddenWeek, Quantity }
 
 with scenarios, test_tabs
 
@@ -168,6 +168,20 @@ test "an order in the flood's replay has to fit beside one that's still on the w
     expect question(tab) == about("200 boxes", 3, "58 boxes", "58 points")
     tab.click("Order anyway")
     expect question_for(tab, "100") == about("100 boxes", 4, "48 boxes", "48 points")
+  })
+}
+
+test "the longest scenario is asked about, at the longest delay and the largest figures" {
+  var largest = copy gloves
+  largest.weeks = List.filled(26, HiddenWeek { demand: 99_999, report: "" })
+  largest.brief.depot = Depot { storage_limit: 1, opening_stock: 0, delay: 25 }
+  largest.brief.scoring.per_unit_lost = 1_000_000
+  play(() => {
+    tab = desk_after(joined("Ann"), opened(instructor(), largest), [])
+    enter(tab, "99999")
+    expect question(tab) == about("99,999 boxes", 26, "99,998 boxes", "99,998,000,000 points")
+    tab.click("Order anyway")
+    order_unasked(tab, 2, 99_999)
   })
 }
 
