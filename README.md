@@ -18,6 +18,7 @@ You need Stet, and Node 22.15 or later.
 The server also starts with no settings, but nobody can sign in until there's an admin. Any admin can demote or disable the others. The two examples' demand is in this repository and is the same for every instructor, so change it if your trainees might have seen it.
 
 ## Limits
+- **An order that won't fit** is asked about first, but only if the loss is certain from what the trainee has seen. In a first run with a delivery delay, that means an order over the storage limit, and they're usually told "at least" how much. A smaller one may lose some with no question, since asking would give away the demand ahead.
 - **Unsaved writing** is kept in the browser while the session lasts, which is up to 30 days. Signing out erases it, and so does another account signing in there. Once the session has expired, it may be lost. Closing the browser isn't signing out, so sign out of a shared computer.
 - **Twins** are scenarios with the same demand in every week, so that a trainee can play one to read the other. Those who teach a scenario are warned of its twins, but may open it anyway. Near copies aren't noticed, nor are twins that only someone else teaches.
 - **Staff are trusted** not to play a scenario that they could once read, and not to keep a second account. An invitation that was accepted before its sender was removed is an ordinary account, so look through People when an admin leaves.
@@ -35,6 +36,11 @@ The server also starts with no settings, but nobody can sign in until there's an
 - A rewind changes no figure of an earlier week, and repeating the same orders always loses points.
 - No orders beat the score for perfect foresight. That the debrief shows that score is only tested.
 - The replies for a trainee's screen and for their instructor's have the saved run, with all of those figures, and never panic on a run that fits its scenario. The class list has each trainee who has started just once, with the same scores, and nobody else (src/results.stet). A member's row in narrowed results and their gradebook cell have those scores too. Which rows and columns those two have is only tested, and so is the list on a trainee's home screen.
+
+**The question before an order** (share/overflow.stet)
+- Whatever the unplayed demand and the later orders turn out to be, nobody is asked about an order that would all fit or would arrive after the last week. The question has the week of arrival, an amount that's never more than the table will show under Lost, and that amount's price. Unless it says "at least", the amount is just what the table will show.
+- In a replay, or with no delivery delay, every loss is asked about, with its exact amount. In any run, an order that arrives in time and is over the storage limit is asked about.
+- That's proved of the figures that the page works out from the trainee's screen, which has no unplayed demand (see Secrets). The wording, and waiting for the answer, are only tested.
 
 **What's saved** (src/rules.stet, saving.stet, staff_saving.stet and class_saving.stet)
 - No call can rewrite a run. Orders are only added, and only by their trainee, in a scenario that they don't teach and that's open to everyone or to a class that they're in. There's one choice, after the last week, and it leaves the first run as it was.
@@ -67,12 +73,13 @@ The server also starts with no settings, but nobody can sign in until there's an
 - Secrets on every route, by playing a scene with and without each secret and comparing the replies and refusals. That's done before a trainee starts, in their first run, while they choose and in a replay, and for a class's name, its members and the scenarios that are open to it. Timing isn't compared.
 - Everything that the page shows. Its figures, tables and charts are read back, and compared with answers worked out by hand.
 - That a call is saved once, through races, stale screens, lost replies and crashes.
+- That an order which is asked about waits for "Order anyway", and that a second Enter, another tab or a closing can't place it. That "at least" gives the least that any demand could lose is compared with a model. A double click is only checked by `stet test --browser src/overflow_question.tests`.
 - That unsaved writing survives a reload, another screen or a week away, and that an edit can be saved as a copy once a trainee has started.
 - That a sign-out warns of unsaved writing, and that it or another account's sign-in erases that. test/shared_browser.mjs searches a real browser's storage for it.
 - Reading a paste, and who is invited, enrolled and mailed. That a withdrawn invitation leaves its classes, and that otherwise only those who run a class remove its members, is also checked at every save.
 - Who is in narrowed results and in a gradebook, and the gradebook's columns. They're compared with a model, after any order of enrolling, opening and playing.
 - That data from before there were classes opens as it should (test/upgrade.mjs), and that the largest paste works (test/largest_class.mjs).
-- That the screens fit a phone, and keep Short and Left in view, which only `stet test --browser src/layout.tests` checks.
+- That the screens and the question before an order fit a phone, and keep Short and Left in view, which only `stet test --browser src/layout.tests` checks.
 - The class's averages, and the score for steady orders.
 - Accounts: signing in, roles, disabling, and sending or withdrawing an invitation.
 - That an admin's waiting invitations to staff go when they're disabled or demoted. It's compared with a model, and tried in races and crashes. Every save is also checked for an invitation that has outlasted the admin it's known to rest on.
