@@ -26,33 +26,43 @@ The server also starts with no settings, but nobody can sign in until there's an
 - **Calls aren't limited,** since every account is invited and can be disabled.
 
 ## What's proved
-`stet prove` shows these for every input. It takes Stet's store and sign-in on trust. The proofs end at what the server's queries return, so sending that and drawing it are only tested.
+`stet prove` shows these for every input, with three gaps that they all share:
+- They take Stet's store and sign-in on trust.
+- They go by the role that an account has. Who can give out a role is only tested.
+- They end at the figures and the server's replies. Sending those and drawing them are only tested.
 
-**Runs and scores** (share/ledger.stet, progress.stet and score.stet)
+To *teach* a scenario is to be its author or an admin, and to *run* a class is to be its creator or an admin. An author or a creator only counts while they're staff.
+
+**Runs and scores** (share/ledger.stet, progress.stet, score.stet and src/results.stet)
 - Stock stays between zero and the storage limit in both runs. Only the part of a delivery that doesn't fit is lost, and the wards only go short when the store is empty.
 - Each week of both runs has the scenario's demand and the trainee's order, and each order arrives exactly the delay later. A replay has the first run's earlier orders, and then the new ones.
 - Each run's points are the starting points, less the prices of its shortages and losses. A replay also pays for its rewind, which costs more for each week further back.
 - There's a final score just when the trainee has finished. It's the replay's if they rewound, and otherwise the first run's.
 - A rewind changes no figure of an earlier week, and repeating the same orders always loses points.
 - No orders beat the score for perfect foresight. That the debrief shows that score is only tested.
-- The replies for a trainee's screen and for their instructor's have the saved run, with all of those figures, and never panic on a run that fits its scenario. The class list has each trainee who has started just once, with the same scores, and nobody else (src/results.stet). A member's row in narrowed results and their gradebook cell have those scores too. Which rows and columns those two have is only tested, and so is the list on a trainee's home screen.
+- A trainee and their instructor are both sent the run as it's saved, with all of those figures and the explanation. Working that out never crashes on a run that fits its scenario. That the right briefing, limits, prices, reports and feedback come with it is only tested, and so are the scores on a trainee's home screen.
+- A scenario's results list each trainee who has started just once, with those same scores, and nobody else. The names and explanations beside the scores are only tested.
+- A member's scores are worked out correctly for a class's results and its gradebook too. Who and what those list, and that each score lands in the right row and column, are only tested.
 
 **The question before an order** (share/overflow.stet)
-- Whatever the unplayed demand and the later orders turn out to be, nobody is asked about an order that would all fit or would arrive after the last week. The question has the week of arrival, an amount that's never more than the table will show under Lost, and that amount's price. Unless it says "at least", the amount is just what the table will show.
-- In a replay, or with no delivery delay, every loss is asked about, with its exact amount. In any run, an order that arrives in time and is over the storage limit is asked about.
-- That's proved of the figures that the page works out from the trainee's screen, which has no unplayed demand (see Secrets). The wording, and waiting for the answer, are only tested.
+- Nobody is asked about an order that would all fit or would arrive after the last week, whatever the weeks ahead bring.
+- The question has the week of arrival, an amount, and that amount's price. The amount is just what the table will show under Lost. If it says "at least", the table will show that much or more.
+- In a replay, or with no delivery delay, every loss is asked about, with its exact amount. In a first run with a delay, an order that arrives in time and is over the storage limit is asked about. A smaller one may lose some with no question (see Limits).
+- That's proved of the calculation, given the scenario's true limit, delay and price. That the page is given those, its wording, and its waiting for the answer are only tested.
 
 **What's saved** (src/rules.stet, saving.stet, staff_saving.stet and class_saving.stet)
 - No call can rewrite a run. Orders are only added, and only by their trainee, in a scenario that they don't teach and that's open to everyone or to a class that they're in. There's one choice, after the last week, and it leaves the first run as it was.
-- A trainee's start, order or choice is accepted just when the scenario is open to them and the game's rules allow that move, is saved as they sent it, and changes nothing else.
+- A trainee's start, order or choice is accepted just when the scenario is open to them and the game's rules allow that move. It's saved as they sent it, and changes nothing else.
 - When those who teach a scenario edit, open, close or delete it, or give feedback, that's accepted just when the rules allow it and what they saw hasn't changed. It's saved as they sent it, and changes nothing else, so an edit never opens a scenario and feedback goes only to the trainee it's for. A new scenario is saved as a draft. Loading an example is only tested.
 - Only those who run a class can rename it, delete it or enrol anyone in it. Opening or closing a scenario for one class takes someone who also teaches the scenario, and affects no other class. Closing it altogether closes it to them all.
 - Creating, renaming or deleting a class, or removing a member, is accepted just when the rules allow it, and is saved as they sent it. A rename or a deletion also needs the name that they saw to be unchanged. A deleted class loses its members and its openings, and no run or feedback changes. What a paste does is only tested.
 - Only those who teach a scenario can change it, or give feedback, which has to be on a finished run. Once it has been started, nobody can edit or delete it. Only staff can set someone else's name.
-- The rules about what may change are also checked at every save. Nothing checks rows that another release saved.
+- The rules about what may change are also checked at every save. Nothing checks data that another version of the app saved.
 
 **Twins** (src/twins.stet)
-- The reply for a twin warning has an example just when that has the same demand in every week. It has another scenario that the user teaches just when that has the same demand, and is open, to everyone or to any class, or has been started. Showing the warning, and asking before a scenario is opened, are only tested.
+- A twin warning names a built-in example just when that has the same demand in every week.
+- It names another scenario that the user teaches just when that has the same demand, and trainees could have seen it: it's open, to everyone or to any class, or has been started.
+- Showing the warning, and asking before a scenario is opened, are only tested.
 
 **Secrets** (src/secrecy.stet and class_secrecy.stet)
 - A trainee's screen for a scenario, their list of scenarios, and the answer to each start, order or choice don't depend on:
@@ -61,11 +71,11 @@ The server also starts with no settings, but nobody can sign in until there's an
   - anyone else's run or feedback;
   - any class's name or other members, or whom else a scenario is open to;
   - a scenario that isn't open to them and that they haven't started, or whether there is one.
-- Someone who doesn't teach a scenario can't read it, change it or review its runs, and is refused just as if it didn't exist. It's never in their list of the scenarios that they teach.
+- Someone who doesn't teach a scenario can't open the instructor's view of it, change it or review its runs, and is refused just as if it didn't exist. It's never in their list of the scenarios that they teach.
 - A twin warning doesn't depend on any scenario that the user doesn't teach, on its runs, or on whether it exists.
-- Someone who doesn't run a class can't read it, its members or its gradebook, narrow results to it or open a scenario to it, and is refused just as if it didn't exist. It's never in their list of classes, and a scenario's screen only counts it. That a paste is refused in the same words is only tested.
+- Someone who doesn't run a class can't read it, its members or its gradebook, narrow results to it or open a scenario to it, and is refused just as if it didn't exist. It's never in their list of classes, and a scenario's screen only says how many such classes it's open to. That a paste is refused in the same words is only tested.
 - A gradebook doesn't depend on any scenario that the user doesn't teach, on its runs, or on whether it was opened to the class.
-- These cover the calls that those two files name. They leave out accounts, adding a scenario or a class, and whatever else an instructor is sent about their own. They say nothing of timing or of a call that panics. Nor do they cover what someone learned in an earlier role, from a second account, or from another scenario with the same demand (see Limits).
+- These cover only the calls that those two files name. They leave out accounts, adding a scenario or a class, and whatever else an instructor is sent about their own scenarios and classes. They say nothing of how long a call takes, or of one that crashes. Nor do they cover what someone learned in an earlier role, from a second account, or from another scenario with the same demand (see Limits).
 
 ## What's only tested
 `stet test` runs the real server and page on a simulated network, and `--scripts` also opens the built app in Chromium.
