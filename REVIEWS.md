@@ -28,3 +28,36 @@ All on the built server, with the page in Chromium, apart from the long outage, 
 - The proofs: in a scratch copy, `stet prove` still passed with the gradebook's headings reversed, with the wrong price, reports and feedback on a trainee's screen, with no explanation in the results, and without the app's check that only an admin sets a role. README.md's "What's proved" is corrected to match.
 
 Not tried: backups, `stet deploy`, timing as a way to learn a secret, and any other browser.
+
+## 2027-01-09, second review, at fbd532b
+This looked where the first didn't, and found one small bug, in the charts. The code hasn't changed since the first review, so its findings stand.
+
+### Bugs
+1. **The charts lose all their bars when printed, or in a high-contrast theme.** Minor.
+   - Input: play the ticket's case 4 in Gloves, ordering nothing, rewinding to week 1, and then ordering 70, 60, 45 and 0. As the instructor, open that run and print it to a PDF with background graphics off, which is the default. Or view a run with forced colors on, as in a Windows contrast theme (emulated in Chromium).
+   - Right answer: the charts as they usually are, with demand bars of 20, 35, 90 and 45, and shortages of 5, 90 and 45. SPEC.md has the instructor see both runs charted together, and the caption says to compare each line with "the top of the bar".
+   - What happened: the lines and axes are drawn, but no bars, and no bar's swatch in a legend. "Ordered", "Ran short" and "Lost for lack of room" are empty grids, as if every week were 0, under headings such as "140 → 0". With forced colors, a trainee's chart for choosing a week has no Used, Short or Lost either, and the tile that they've picked looks like the others. The scores and tables are right. Printing with background graphics on has the bars, though the page break still cuts the main chart in two.
+
+### For the owner to decide
+The first two are gaps that README.md names. Each was seen, and could hurt someone.
+1. **Changing a password on one device erases unsaved writing on another.** Jo typed a briefing, closed the browser, and changed her password elsewhere, with no warning. When she signed in again the form was empty, with "Your last change may not have been saved before you left". Without the change, the briefing came back.
+2. **A disabled admin can get back in through an account that they invited.** Rex invited a second admin, who accepted. Disabling Rex reported nothing, and that account enabled him again. People doesn't say who invited whom, so looking through it, as README.md advises, may not find the account.
+3. **Two trainees with the same name can't be told apart in a scenario's results.** Two called Maria Silva scored 1,000 and 726. The table, results.csv and the screen where feedback is written have no address, so a grade could go to the wrong one. Only a class's gradebook has addresses.
+4. **The editor throws writing away at one click.** "Cancel", beside "Save as a draft", erased a new scenario with no question, and Back didn't restore it. "Remove the last week" does the same to that week's report. Sign out does ask first.
+5. **"Keep mine" drops a colleague's changes to other weeks, unseen.** Ida changed week 2 while an admin saved a new week 3 and added a week 5. Her save was refused with "Weeks: This changed while you were editing", which doesn't say what changed. Keeping hers and saving undid both of the admin's changes.
+6. **Disabling and then enabling an invitee ends their link, and staff aren't told.** People still says "invited". The link says that it's used or expired, "Get a new link" mails nothing, and nor does pasting them into a class. Inviting them again on People works.
+7. **"Make admin" takes one click, with no question,** on every trainee's row. That trainee can then read every scenario's demand, and demote whoever clicked.
+8. **An invitation doesn't say what it's for or who sent it.** It has the subject "You're invited", a link to choose a password, and advice to ignore it if it wasn't expected.
+
+### What was tried
+All on the built server, with the page in Chromium.
+- Charts: read by eye against their tables, in light and dark, at 26 weeks, on a phone, printed and with forced colors. On a phone, scores overlap each other once they pass about nine digits.
+- Five browser languages, with orders such as `1.000`, `1,000` and `١٢٣`. Each was read rightly or refused.
+- Markup in names, titles, units, reports, explanations and feedback. A trainee's server-drawn pages, for hidden weeks. Back after signing out, a call from another site, and forms used before the script had loaded.
+- Drafts across trainees, rehearsals, a deleted scenario and a choice made elsewhere. Two people giving feedback at once, a second Enter on the rewind's question, and a closing while it's up.
+- Accounts: inviting again, promoting an invitee, two admins removing each other at once, a password reset, a new ADMIN_EMAIL on old data, and mail through a relay with four forms of SITE_URL.
+- The data folder: each store file cut short, changed or removed, the folder linked or missing, and a second server on it. The server kept the run, refused to start, or logged that the journal had been cut.
+- Size: 200 trainees with 20 finished scenarios of 26 weeks. The gradebook's query took 16 ms, and its answer was the same after a kill. While 200 played at once, four open tabs kept their typing, search and page, and the slowest timed order took 18 ms.
+- Timing: over 6,000 reads of a trainee's screen, the median time was the same within 0.01 ms whether the weeks ahead needed 0 or 99,999.
+
+Not tried: backups and the Docker image, since `stet deploy docker` needs a tool that this toolchain lacks, and any other browser. `stet release --verify --no-tests` built, but couldn't verify for a like reason. README.md's "What's proved" wasn't checked again.
