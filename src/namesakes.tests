@@ -1,6 +1,6 @@
 // Wherever a teacher reads a score or writes feedback, the address says whose it is.
 import csv
-import test_tabs { BrowserTab, css }
+import test_tabs { BrowserTab, css, in_row }
 import server/scenarios { TestClient, anonymous, checkpoint }
 import ../share/plan { Quantity }
 import ./account { email_of, joined, mailed_code, signed_in, UserName }
@@ -62,5 +62,71 @@ test "two trainees called Maria Silva are told apart by their addresses" {
     tab.type("Results for", "Spring")
     expect listed(tab)[0] == "Bo bo@example.com: "
     expect downloaded(tab)[1] == ["Bo", "bo@example.com", "Not started", "", "", "", ""]
+  })
+}
+
+// ## Any names
+
+type Called = maria | bo
+type Reached = nowhere | first_run | finish
+data Trainee { called: Called, reached: Reached, is_member: Bool }
+type Trainees = List<Trainee> where it.size <= 4
+
+fn login_of(number: Int) -> Text { "trainee{number}" }
+
+// Each trainee first orders their own number of boxes, which saves 5 points apiece.
+fn final_score(trainee: Trainee, number: Int) -> Text {
+  if trainee.reached is :finish { "{300 + 5 * number}" } else { "" }
+}
+
+// `expected` has the numbers of those whom the tab should list.
+fn expect_addresses(tab: BrowserTab, trainees: [Trainee], expected: [Int]) {
+  rows = expected
+    .map(i => (Text(trainees[i].called.name), email_of(login_of(i)), final_score(trainees[i], i)))
+    .sorted()
+  shown = rows.map(((name, address, score)) => "{name} {address}: {score}")
+  expect listed(tab).sorted() == shown
+  if rows.is_empty() { return }
+
+  expect downloaded(tab)[1..].map(row => (copy row[0], copy row[1], copy row[5])).sorted() == rows
+  for i, (_, address, _) in rows {
+    tab.type("Search trainees", address)
+    expect listed(tab) == [copy shown[i]]
+  }
+}
+
+test "whatever trainees are called, a score or feedback is its address's own" (trainees: Trainees) {
+  set_time_limit(5m)
+  play(() => {
+    ida = instructor()
+    (id, numbers) = (opened(ida), List.filled_by(trainees.size, i => i))
+    clients =
+      numbers.map(i => joined_as(UserName.of(trainees[i].called.name) else never, login_of(i)))
+    for i, trainee in trainees {
+      match trainee.reached {
+        :nowhere => {}
+        :first_run => place_orders(clients[i], id, [])
+        :finish => finish(clients[i], id, [Quantity.of(i) else never, 0, 0, 0])
+      }
+    }
+
+    members = numbers.filter(i => trainees[i].is_member)
+    logins = members.map(i => login_of(i))
+    class_id = class_of(ida, "Spring", logins.map(it => it[..]))
+    expect_addresses(ida.open_tab("/scenarios/{id}?class={class_id}"), trainees, members)
+
+    (tab, started) =
+      (ida.open_tab("/scenarios/{id}"), numbers.filter(i => trainees[i].reached is not :nowhere))
+    expect_addresses(tab, trainees, started)
+    for i in started {
+      address = email_of(login_of(i))
+      tab.visit("/scenarios/{id}")
+      tab.click(in_row(address, trainees[i].called.name))
+      expect tab.texts(css("main > header p")) == [copy address]
+      if trainees[i].reached is not :finish { continue }
+      tab.type("Feedback", "For {address}.")
+      tab.click("Save feedback")
+      expect clients[i].send(Server.training.one(id)).feedback == "For {address}."
+    }
   })
 }
