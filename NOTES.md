@@ -38,7 +38,7 @@
 ### Secrets
 - A trainee never sees the demand of a week that they haven't played, or the field report of a week that they haven't reached.
 - Whether a trainee is asked about an order, and what they're told, never depend on the demand of a week that they haven't played.
-- A trainee never sees anyone else's run, score, explanation or feedback.
+- A trainee never sees anyone else's address, run, score, explanation or feedback.
 - Only someone who teaches the scenario writes feedback, and only on a finished run, so it can't give away the weeks ahead.
 - Someone who has no run of a scenario, and can't start one, learns nothing of it unless they teach it.
 - Running a class reveals nothing of a scenario that one doesn't teach, or of its runs.
@@ -70,6 +70,7 @@
 - An unaccepted invitation to be an instructor or an admin rests on the admin who last sent it or set its role. Disabling or demoting that admin withdraws it in the same step, and People tells whoever did so which invitations went. Restoring the admin doesn't restore them. Trainees' invitations and accepted accounts stay.
 - An older invitation to be staff, whose sender isn't known, goes when any admin is disabled or demoted. Someone who has only been invited to be an admin doesn't count as one.
 - A trainee who is disabled or made an admin keeps their runs, and can go on with them once that's undone.
+- A scenario's results, their download and the screen for one run give each trainee's address with their name, whether or not the name is shared or the results are narrowed. The search finds an address too. In the download it's the second column, "Address".
 - While a replay is under way, its totals are compared with the same weeks of the first run.
 - A scenario has 2 to 26 weeks, and its delivery delay is shorter than that. Quantities are whole numbers up to 99,999.
 

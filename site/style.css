@@ -94,8 +94,9 @@ button.large { height: 2.75rem; padding-inline: 1.25rem; font-size: 1rem }
 .people .list { margin-top: 0; overflow-wrap: anywhere }
 .classes a { color: var(--primary-text); font-weight: 600 }
 .members td { overflow-wrap: anywhere }
-.gradebook :is(.member, .mark) { display: grid; justify-items: start; gap: 0.15rem }
-.gradebook .member { width: max-content; max-width: min(18rem, 40vw); overflow-wrap: anywhere }
+.member, .gradebook .mark { display: grid; justify-items: start; gap: 0.15rem }
+.member { width: max-content; max-width: 18rem; overflow-wrap: anywhere }
+.gradebook .member { max-width: min(18rem, 40vw) }
 .gradebook .mark { padding-block: 0.3rem; color: var(--primary-text); text-decoration: none; white-space: nowrap }
 .gradebook .mark:hover { text-decoration: underline }
 .paste textarea { min-height: 8rem; max-height: 20rem }

@@ -1,7 +1,7 @@
 import calls { Edit, Seen }
 import server/access_test { Customer }
 import server/request_search
-import server/scenarios { TestClient, anonymous }
+import server/scenarios { Reply, TestClient, anonymous }
 import server/two_worlds
 import ../share/plan { gloves, HiddenWeek, Plan }
 import ../share/run { Explanation, Stage, Turn }
@@ -10,7 +10,7 @@ import ./classes { ClassName, delete_class }
 import ./enrolment { class_of, enrol }
 import ./main { play }
 import ./openings { opened_to, set_open_to }
-import ./people { invite_only, invited }
+import ./people { invite_only, invited, joined_as }
 import ./review { write_feedback }
 import ./teaching { as_seen, Audience, instructor, opened, set_is_open, ShownScenario, titled }
 import ./training { finish_with_rewind, first_orders, place_orders }
@@ -290,6 +290,35 @@ test "only staff can tell what a member's email address is" with scenarios {
     finish_with_rewind(bo, id)
     try_to_confirm_guess(bo, id)
   })
+}
+
+test "a trainee can't tell the address of a classmate who has a run" with scenarios {
+  set_time_limit(5m)
+  two_worlds.run(play, worlds => {
+    (ida, (bo, bo_id)) = (instructor(), invited("Bo"))
+    spring = class_of(ida, "Spring", ["Bo"])
+    id = opened_to(ida, [copy spring])
+    _ = worlds.secretly_either(
+      owner: ida,
+      outsiders: [copy bo],
+      () => play_as_ann(ida, id, spring, "ann"),
+      () => play_as_ann(ida, id, spring, "amy"),
+    )
+
+    finish_with_rewind(bo, id)
+    expect bo.send(Server.review.standings(id)) fails _
+    expect bo.send(Server.review.class_standings(id, spring)) fails _
+    expect bo.send(Server.review.one(id, bo_id)) fails _
+    try_to_confirm_guess(bo, id)
+  })
+}
+
+// Bo could sign in as her if she kept the password that everyone else has.
+fn play_as_ann(teacher: TestClient, id: Str, class_id: Str, login: Str) -> Reply {
+  ann = joined_as("Ann", login)
+  _ = enrol(teacher, class_id, [login])
+  ann.send(Server.training.start(id))
+  ann.post_call(Server.account.change_password("a-password", "only-ann-knows-this"))
 }
 
 // ## The set-up

@@ -35,10 +35,10 @@ test "the class's totals, table and regrets are right" {
     // The averages are of 815 and 973, and of 955 and 973.
     expect tab.texts(css(".class-totals dd:not(.muted)")) == ["2 of 4", "2", "894", "964"]
     expect tab.texts(css(".standings tbody td")) == [
-      "Ann", "Finished", "815", "Week 2", "955", "I ignored the buses.", "To write",
-      "Bo", "Replaying, week 2", "300", "Week 2", "", "=I ordered nothing.", "",
-      "Cy", "Finished", "973", "No rewind", "973", "Close enough.", "To write",
-      "Di", "First run, week 3", "", "", "", "", "",
+      "Ann ann@example.com", "Finished", "815", "Week 2", "955", "I ignored the buses.", "To write",
+      "Bo bo@example.com", "Replaying, week 2", "300", "Week 2", "", "=I ordered nothing.", "",
+      "Cy cy@example.com", "Finished", "973", "No rewind", "973", "Close enough.", "To write",
+      "Di di@example.com", "First run, week 3", "", "", "", "", "",
     ]
     expect drawn(tab, ".bar") == [0, 2, 0, 0]
   })
@@ -51,8 +51,9 @@ test "the results can be downloaded, and an explanation can't become a formula" 
     tab.click("Download results")
     rows = csv.rows(tab.downloads()[0].text(), ',')
     expect rows.size == 5
-      and rows[1] == ["Ann", "Finished", "815", "2", "955", "I ignored the buses."]
-    expect rows[2][5].ends_with("I ordered nothing.") and not rows[2][5].starts_with("=")
+      and rows[1]
+        == ["Ann", "ann@example.com", "Finished", "815", "2", "955", "I ignored the buses."]
+    expect rows[2][6].ends_with("I ordered nothing.") and not rows[2][6].starts_with("=")
   })
 }
 

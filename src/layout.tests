@@ -2,13 +2,15 @@
 import test_tabs { browser_only, css }
 import server/scenarios
 import ../share/plan { gloves, HiddenWeek, Name, Plan, UnitName }
+import ./account { UserName }
 import ./classes { ClassName }
 import ./enrolment { class_of }
 import ./main { play }
 import ./openings { set_open_to }
-import ./people { invited }
+import ./people { invited, joined_as }
 import ./teaching { instructor, opened, titled }
 import ./training { finish_with_rewind, place_orders }
+import ./review
 
 with scenarios, test_tabs
 
@@ -24,7 +26,10 @@ test "no screen is wider than a phone, even if a title is one long word" {
     finish_with_rewind(ann, id)
     _ = opened(ida, plan)  // so that the scenario's screen names a twin
     class_id = class_of(ida, ClassName.of(word) else never, ["Ann"])
+    place_orders(joined_as(UserName.of("W".repeat(100)) else never, "w".repeat(64)), id, [])
     _ = ida.send(Server.enrolment.add(class_id, "{"W".repeat(100)}, {"w".repeat(64)}@example.com"))
+    _ = ida.send(Server.enrolment.add(class_id, "{"V".repeat(100)}, {"v".repeat(64)}@example.com"))
+    widest = ida.send(Server.review.standings(id)).max_by(it => it.email.size) else never
     for scenario_id in [copy id, opened(ida)] { set_open_to(ida, scenario_id, class_id, true) }
     screens = [
       (copy ann, "/"),
@@ -34,6 +39,7 @@ test "no screen is wider than a phone, even if a title is one long word" {
       (copy ida, "/scenarios/{id}/edit"),
       (copy ida, "/scenarios/{id}/rehearsal"),
       (copy ida, "/scenarios/{id}/runs/{ann_id}"),
+      (copy ida, "/scenarios/{id}/runs/{widest.trainee_id}"),
       (copy ida, "/scenarios/{id}?class={class_id}"),
       (copy ida, "/classes"),
       (copy ida, "/classes/{class_id}"),

@@ -1,25 +1,16 @@
 // Wherever a teacher reads a score or writes feedback, the address says whose it is.
 import csv
 import test_tabs { BrowserTab, css, in_row }
-import server/scenarios { TestClient, anonymous, checkpoint }
+import server/scenarios { TestClient }
 import ../share/plan { Quantity }
-import ./account { email_of, joined, mailed_code, signed_in, UserName }
+import ./account { email_of, joined, UserName }
 import ./enrolment { class_of }
 import ./main { play }
+import ./people { joined_as }
 import ./teaching { instructor, opened, titled }
 import ./training { place_orders }
-import ./people
-import ./reset
 
 with scenarios, test_tabs
-
-// Their address is `email_of(login)`, whatever their name.
-fn joined_as(name: UserName, login: Str) -> TestClient {
-  since = checkpoint()
-  signed_in("admin").send(Server.people.invite(name, email_of(login), :trainee))
-  anonymous().send(Server.reset.set_password(mailed_code(login, since), "a-password"))
-  signed_in(login)
-}
 
 fn finish(trainee: TestClient, id: Str, orders: [Quantity]) {
   place_orders(trainee, id, orders)

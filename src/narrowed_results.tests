@@ -32,7 +32,7 @@ pub fn with_two_classes(ida: TestClient) -> Course {
 }
 
 fn totals(tab: BrowserTab) -> List<Text> { tab.texts(css(".class-totals dd:not(.muted)")) }
-fn names(tab: BrowserTab) -> List<Text> { tab.texts(css(".standings td:first-child")) }
+fn names(tab: BrowserTab) -> List<Text> { tab.texts(css(".standings .member > :first-child")) }
 
 test "the totals, the table and the download follow the class that's chosen" {
   play(() => {
@@ -42,14 +42,14 @@ test "the totals, the table and the download follow the class that's chosen" {
     tab.type("Results for", "Spring")
     expect totals(tab) == ["2 of 4", "1", "558", "628"] and names(tab) == ["Ann", "Bo", "Cy", "Di"]
     expect tab.texts(css(".standings tr:last-child td"))
-      == ["Di", "Not started", "", "", "", "", ""]
+      == ["Di di@example.com", "Not started", "", "", "", "", ""]
     expect tab.texts(css(".standings a")) == ["Ann", "Bo", "Cy"]
     tab.click("Download results")
     expect csv.rows(tab.downloads()[0].text(), ',')[1..] == [
-      ["Ann", "Finished", "815", "2", "955", "I ignored the buses."],
-      ["Bo", "Finished", "300", "", "300", "Kept."],
-      ["Cy", "First run, week 3", "", "", "", ""],
-      ["Di", "Not started", "", "", "", ""],
+      ["Ann", "ann@example.com", "Finished", "815", "2", "955", "I ignored the buses."],
+      ["Bo", "bo@example.com", "Finished", "300", "", "300", "Kept."],
+      ["Cy", "cy@example.com", "First run, week 3", "", "", "", ""],
+      ["Di", "di@example.com", "Not started", "", "", "", ""],
     ]
 
     tab.type("Results for", "Autumn")

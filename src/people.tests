@@ -15,6 +15,14 @@ pub fn invited(name: Str, role: Role = :trainee) -> (TestClient, Text) {
   (signed_in(name), id)
 }
 
+// Their address is `email_of(login)`, whatever their name.
+pub fn joined_as(name: UserName, login: Str) -> TestClient {
+  since = checkpoint()
+  signed_in("admin").send(Server.people.invite(name, email_of(login), :trainee))
+  anonymous().send(Server.reset.set_password(mailed_code(login, since), "a-password"))
+  signed_in(login)
+}
+
 // Returns the code in their link, and their account's id.
 pub fn invite_only(staff: TestClient, name: Str, role: Role = :trainee) -> (Text, Text) {
   since = checkpoint()

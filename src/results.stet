@@ -1,7 +1,8 @@
 // Proofs that the server shows a run as it's saved, to the trainee and to their instructor. They
-// call the queries themselves, so they cover the code that feeds `Progress.of`. Nothing calls them.
+// call the queries, or the function that a query reads with, so they cover the code that feeds
+// `Progress.of`. Nothing calls them.
 import server/backend { User }
-import server/members { Member }
+import server/members { Member, Members }
 import server/private_rows { Private }
 import ../share/progress { Progress }
 import ../share/run { Run }
@@ -50,22 +51,40 @@ pub fn trainee_sees_their_run(db: State, user: User, attempt: Attempt) -> ProofO
   proof_only(attempt.is_shown_by(shown))
 }
 
-pub fn teacher_sees_the_run(db: State, user: User, attempt: Attempt) -> ProofOnly<Bool>
-    fails nothing {
+pub fn teacher_sees_the_run(
+  db: State,
+  accounts: Members,
+  user: User,
+  attempt: Attempt,
+) -> ProofOnly<Bool> fails nothing {
   claim result
 
   if not (attempt.is_saved_in(db) and attempt.is_taught_by(user)) { return proof_only(true) }
-  shown = review.one(user, db, attempt.id, attempt.trainee_id) catch _ { return proof_only(false) }
-  proof_only(attempt.is_shown_by(shown.progress))
+  shown = review.reviewed(db, accounts, user, attempt.id, attempt.trainee_id) catch _ {
+    return proof_only(false)
+  }
+
+  proof_only(
+    attempt.is_shown_by(shown.progress) and is_address_of(shown.email, accounts, attempt.trainee_id)
+  )
 }
 
-// The class list has a row for the trainee, with the scores that their own screen has.
-pub fn class_list_agrees(db: State, user: User, attempt: Attempt) -> ProofOnly<Bool> fails nothing {
+// The class list has a row for the trainee, with their address and the scores that their own screen
+// has.
+pub fn class_list_agrees(
+  db: State,
+  accounts: Members,
+  user: User,
+  attempt: Attempt,
+) -> ProofOnly<Bool> fails nothing {
   claim result
 
   if not (attempt.is_saved_in(db) and attempt.is_taught_by(user)) { return proof_only(true) }
-  shown = review.one(user, db, attempt.id, attempt.trainee_id) catch _ { return proof_only(false) }
-  rows = review.standings(user, db, attempt.id) catch _ { return proof_only(false) }
+  shown = review.reviewed(db, accounts, user, attempt.id, attempt.trainee_id) catch _ {
+    return proof_only(false)
+  }
+
+  rows = review.started(db, accounts, user, attempt.id) catch _ { return proof_only(false) }
   spec keys = db.runs.all().under(attempt.id).keys()
   prove any k in keys { k == (attempt.id, attempt.trainee_id) }
   prove access.find_work(db, user, attempt.id, attempt.trainee_id) is not none
@@ -76,16 +95,23 @@ pub fn class_list_agrees(db: State, user: User, attempt: Attempt) -> ProofOnly<B
   prove any row in rows { row.trainee_id == attempt.trainee_id }
   proof_only(
     (any row in rows { row.trainee_id == attempt.trainee_id }) and every row in rows {
-      if row.trainee_id == attempt.trainee_id { agree(row, shown.progress) }
+      if row.trainee_id == attempt.trainee_id {
+        agree(row, shown.progress) and is_address_of(row.email, accounts, attempt.trainee_id)
+      }
     }
   )
 }
 
 // Nobody is counted twice in a class, or in a scenario that they haven't started.
-pub fn class_list_has_no_extras(db: State, user: User, id: Text) -> ProofOnly<Bool> fails nothing {
+pub fn class_list_has_no_extras(
+  db: State,
+  accounts: Members,
+  user: User,
+  id: Text,
+) -> ProofOnly<Bool> fails nothing {
   claim result
 
-  rows = review.standings(user, db, id) catch _ { return proof_only(true) }
+  rows = review.started(db, accounts, user, id) catch _ { return proof_only(true) }
   spec keys = db.runs.all().under(id).keys()
   prove every i, key in keys {
     key.0 == id and every j in 0..i { keys[j].1 != key.1 }
@@ -118,9 +144,10 @@ proof fn each_found_once(db: State, user: User, id: Text, keys: [(Text, Text)]) 
 }
 
 // A member's row in narrowed results, and their mark in a gradebook, have the scores that their own
-// screen has.
+// screen has. The row has their address too.
 pub fn member_scores_agree(
   db: State,
+  accounts: Members,
   user: User,
   attempt: Attempt,
   member: Member,
@@ -133,16 +160,24 @@ pub fn member_scores_agree(
     return proof_only(true)
   }
 
-  shown = review.one(user, db, attempt.id, member.id) catch _ { return proof_only(false) }
+  shown = review.reviewed(db, accounts, user, attempt.id, member.id) catch _ {
+    return proof_only(false)
+  }
+
   subject = gradebook.find_subject(db, user, attempt.id) else return proof_only(false)
   row = review.find_standing(db, user, attempt.id, subject.taught, member)
     else return proof_only(false)
   mark = gradebook.find_mark(db, user, subject, member) else return proof_only(false)
   proof_only(
     agree(row, shown.progress)
+      and row.email == member.name
       and (mark.stage, mark.first_points, mark.final_points)
         == (row.stage, row.first_points, row.final_points)
   )
+}
+
+spec fn is_address_of(email: Text, accounts: Members, id: Text) -> Bool {
+  if accounts.get(id) is some(member) { email == member.name }
 }
 
 spec fn agree(row: Standing, progress: Progress) -> Bool {
@@ -155,11 +190,13 @@ spec fn agree(row: Standing, progress: Progress) -> Bool {
 
 // The proofs above are about calls that return. These always do, since `State.rules` keeps a first
 // run within its scenario's weeks.
-pub fn showing_never_panics(db: State, user: User, attempt: Attempt) {
+pub fn showing_never_panics(db: State, accounts: Members, user: User, attempt: Attempt) {
   claim never panics
 
   if not attempt.is_saved_in(db) { return }
   if attempt.run.first_orders.size > attempt.scenario.plan.weeks.size { return }
   if attempt.is_played_by(user) { _ = training.one(user, db, attempt.id) }
-  if attempt.is_taught_by(user) { _ = review.one(user, db, attempt.id, attempt.trainee_id) }
+  if attempt.is_taught_by(user) {
+    _ = review.reviewed(db, accounts, user, attempt.id, attempt.trainee_id)
+  }
 }

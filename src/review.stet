@@ -17,6 +17,7 @@ import ./state { database, State }
 pub data Standing {
   key trainee_id: Text,
   name: Text,
+  email: Text,
   stage: Stage? = none,
   week: Int = 1,
   first_points: Int? = none,
@@ -28,17 +29,18 @@ pub data Standing {
 
 pub Standing is fields.Fields
 
-pub data ReviewedRun { name: Text, plan: Plan, progress: Progress, feedback: Passage }
+pub data ReviewedRun { name: Text, email: Text, plan: Plan, progress: Progress, feedback: Passage }
 
 fn progress_in(plan: Plan, run: Run) -> Progress {
   Progress.of(plan.brief, plan.weeks.size, plan.demand(), run)
 }
 
-fn standing_of(db: State, plan: Plan, work: Work) -> Standing {
+fn standing_of(db: State, plan: Plan, work: Work, email: Str) -> Standing {
   progress = progress_in(plan, work.run)
   Standing {
     trainee_id: work.trainee_id,
     name: account.name_of(db, work.trainee_id),
+    email,
     stage: progress.turn.stage,
     week: progress.turn.week,
     first_points: if progress.turn.stage is :first_run {
@@ -54,9 +56,16 @@ fn standing_of(db: State, plan: Plan, work: Work) -> Standing {
 }
 
 // Gives everyone who has started the scenario.
-export query standings(user: User, db: State, id: Text) -> List<Standing> {
+export query standings(user: User, request: Request, id: Text) -> List<Standing> {
+  accounts = database.members()
+  database.read(request, db => started(db, accounts, user, id))
+}
+
+pub fn started(db: State, accounts: Members, user: User, id: Str) -> List<Standing> {
   plan = access.scenario(db, user, id).scenario.plan
-  access.class_work(db, user, id).map(work => standing_of(db, plan, work))
+  access.class_work(db, user, id).map(work => {
+    standing_of(db, plan, work, account.email_in(accounts, work.trainee_id))
+  })
 }
 
 // Gives one class's present members, whether or not they've started.
@@ -91,18 +100,24 @@ pub fn find_standing(
   member: Member,
 ) -> Standing? {
   if access.find_work(db, user, id, member.id) is some(work) {
-    return standing_of(db, taught.scenario.plan, work)
+    return standing_of(db, taught.scenario.plan, work, member.name)
   }
 
   if access.knows_demand(member, taught.author_id) { return none }
-  Standing { trainee_id: member.id, name: account.name_of(db, member.id) }
+  Standing { trainee_id: member.id, name: account.name_of(db, member.id), email: member.name }
 }
 
-export query one(user: User, db: State, id: Text, trainee_id: Text) -> ReviewedRun {
+export query one(user: User, request: Request, id: Text, trainee_id: Text) -> ReviewedRun {
+  accounts = database.members()
+  database.read(request, db => reviewed(db, accounts, user, id, trainee_id))
+}
+
+pub fn reviewed(db: State, accounts: Members, user: User, id: Str, trainee_id: Str) -> ReviewedRun {
   plan = access.scenario(db, user, id).scenario.plan
   work = access.work(db, user, id, trainee_id)
   ReviewedRun {
     name: account.name_of(db, trainee_id),
+    email: account.email_in(accounts, trainee_id),
     progress: progress_in(plan, work.run),
     plan,
     feedback: work.feedback,

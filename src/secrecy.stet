@@ -149,9 +149,9 @@ pub type TeacherCall =
   | set_open_to_class(seen: Seen<ShownScenario>, class_id: Text, is_open: Bool)
   | close(seen: Seen<ShownScenario>)
   | delete(seen: Seen<ShownScenario>)
-  | standings(id: Text)
+  | standings(accounts: Members, id: Text)
   | class_standings(accounts: Members, id: Text, class_id: Text)
-  | review(id: Text, trainee_id: Text)
+  | review(accounts: Members, id: Text, trainee_id: Text)
   | give_feedback(id: Text, trainee_id: Text, change: Edit<Passage>)
 
 spec fn TeacherCall.id(self) -> Text {
@@ -159,9 +159,9 @@ spec fn TeacherCall.id(self) -> Text {
     :scenario(id)
       | :twins(id)
       | :update(id, _)
-      | :standings(id)
+      | :standings(_, id)
       | :class_standings(_, id, _)
-      | :review(id, _)
+      | :review(_, id, _)
       | :give_feedback(id, _, _) => id
     :set_open(seen, _) | :set_open_to_class(seen, _, _) | :close(seen) | :delete(seen) =>
       seen.value.id
@@ -178,10 +178,10 @@ fn make_call(edit db: State, user: User, call: TeacherCall) {
       teaching.set_open_to_class(user, edit db, seen, class_id, is_open)
     :close(seen) => teaching.close(user, edit db, seen)
     :delete(seen) => teaching.delete(user, edit db, seen)
-    :standings(id) => _ = review.standings(user, db, id)
+    :standings(accounts, id) => _ = review.started(db, accounts, user, id)
     :class_standings(accounts, id, class_id) =>
       _ = review.narrowed(db, accounts, user, id, class_id)
-    :review(id, trainee_id) => _ = review.one(user, db, id, trainee_id)
+    :review(accounts, id, trainee_id) => _ = review.reviewed(db, accounts, user, id, trainee_id)
     :give_feedback(id, trainee_id, change) =>
       _ = review.give_feedback(user, edit db, id, trainee_id, change)
   }

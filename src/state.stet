@@ -29,7 +29,7 @@ pub EnrolmentIndexes is store.Indexes<(Text, Text), ()> {
 pub data Scenario { plan: Plan, status: Status }
 
 pub type State {
-  // By user id. Show these to others, and not email addresses.
+  // By user id. Show these to others, and email addresses only to staff.
   pub names: store.Table<Text, UserName> = store.Table(),
 
   // The id of the admin that each waiting invitation to be staff rests on, by the invitee's id. An

@@ -101,7 +101,7 @@ expect average([-1, -1, -2]) == "-1"
 
 view StandingTable(id: Text, standings: List<Standing>) {
   live columns = [
-    data_table.column("name", "Trainee"),
+    data_table.column("name", "Trainee", cell_class: "wrap", also_shows: ["email"]),
     data_table.column("stage", "Stage", searchable: false),
     data_table.column("first_points", "First run"),
     data_table.column("rewound_to", "Rewound to"),
@@ -120,10 +120,17 @@ view StandingTable(id: Text, standings: List<Standing>) {
   <data_table.Table table={@table} label="Trainees" class="standings">
     view cell(standing, field) {
       match field {
-        "name" if standing.stage is none => "{standing.name}"
-        "name" => <a class="row-link" href="/scenarios/{id}/runs/{standing.trainee_id}">
-          {standing.name}
-        </a>
+        "name" => <div class="member">
+          if standing.stage is none {
+            <span>{standing.name}</span>
+          } else {
+            <a class="row-link" href="/scenarios/{id}/runs/{standing.trainee_id}">
+              {standing.name}
+            </a>
+          }
+          " "
+          <small class="muted">{standing.email}</small>
+        </div>
         "stage" => <span class="badge" class.success={standing.stage == :finished}>
           {stage_text(standing.stage, standing.week)}
         </span>
@@ -154,13 +161,15 @@ fn feedback_text(standing: Standing) -> Str {
 
 fn download(take standings: List<Standing>) {
   locale.sort_by(edit standings, it => it.name)
-  var sheet = csv.Writer.for_people(',', [:words, :words, :general, :general, :general, :words])
+  var sheet =
+    csv.Writer.for_people(',', [:words, :words, :words, :general, :general, :general, :words])
   sheet.write_row([
-    "Trainee", "Stage", "First run", "Rewound to week", "Final score", "Explanation",
+    "Trainee", "Address", "Stage", "First run", "Rewound to week", "Final score", "Explanation",
   ])
   for it in standings {
     sheet.write_row([
       it.name,
+      it.email,
       stage_text(it.stage, it.week),
       cell(it.first_points),
       cell(it.rewound_to),

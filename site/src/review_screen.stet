@@ -17,7 +17,7 @@ view ReviewScreen(id: Text, trainee_id: Text) at "/scenarios/{id}/runs/{trainee_
   <title>"{@run.name} in {@brief.title}"</title>
   <BackLink href="/scenarios/{id}" label={@brief.title}/>
   <header>
-    <h1>{@run.name}</h1>
+    <hgroup><h1>{@run.name}</h1><p>{@run.email}</p></hgroup>
     <span class="badge" class.success={@stage is :finished}>{@stage.label}</span>
   </header>
   <RunReport
