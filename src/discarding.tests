@@ -61,3 +61,130 @@ test "removing a week asks only if it has a report, and Cancel then keeps the sa
     expect tab.address() == "/scenarios/{id}" and ida.send(Server.teaching.one(id)).plan == saved
   })
 }
+
+// ## Any steps
+
+type Answer = agree | keep | escape | second_enter
+
+// An entry is typed as it's written here, and `as_saved` puts back what the form began with.
+type Entry = words | spaces | nothing | as_saved
+
+type Step =
+  | brief(Entry)
+  | report(Entry)
+  | demand(Entry)
+  | add_week
+  | remove_week(Answer)
+  | cancel(Answer)
+  | reload
+  | come_back
+
+type Steps = List<Step> where it.size <= 12
+
+data TypedWeek { demand: Text = "", report: Text = "" }
+data Typed { briefing: Text, weeks: List<TypedWeek> }
+
+fn typed_in(tab: BrowserTab) -> Typed {
+  Typed {
+    briefing: tab.value("Briefing"),
+    weeks: List.filled_by(week_count(tab), i => TypedWeek {
+      demand: tab.value("Demand in week {i + 1}"),
+      report: tab.value("Report for week {i + 1}"),
+    }),
+  }
+}
+
+// Returns what it typed.
+fn enter(tab: BrowserTab, label: Str, entry: Entry, saved: Str) -> Text {
+  text: Text = match entry {
+    :words => "A thought."
+    :spaces => "  "
+    :nothing => ""
+    :as_saved => saved
+  }
+
+  tab.type(label, text)
+  text
+}
+
+// Presses a button, which has to ask just if `would_lose`. Returns whether it should take effect.
+fn press(tab: BrowserTab, button: Str, would_lose: Bool, answer: Answer) -> Bool {
+  tab.press_in(button, "enter")
+  expect is_asking(tab) == would_lose
+  if not would_lose { return true }
+
+  (decline, accept) = if button == "Cancel" {
+    ("Keep editing", "Discard")
+  } else {
+    ("Keep it", "Remove")
+  }
+
+  match answer {
+    :agree => tab.click(accept)
+    :keep => tab.click(decline)
+    :escape => tab.press("escape")
+    :second_enter => tab.press("enter")
+  }
+
+  expect not is_asking(tab)
+  answer is :agree
+}
+
+fn expect_nothing_lost(is_new: Bool, steps: [Step]) {
+  ida = instructor()
+  id = ida.send(Server.teaching.add(gloves))
+  address: Text = if is_new { "/new-scenario" } else { "/scenarios/{id}/edit" }
+  var tab = ida.open_tab(address)
+  saved = typed_in(tab)
+  var typed = copy saved
+  for step in steps {
+    last = typed.weeks.size - 1
+    saved_week = saved.weeks.get(last) else TypedWeek {}
+    match step {
+      :brief(entry) => typed.briefing = enter(tab, "Briefing", entry, saved.briefing)
+      :report(entry) => typed.weeks[last].report =
+        enter(tab, "Report for week {last + 1}", entry, saved_week.report)
+      :demand(entry) =>
+        typed.weeks[last].demand = enter(tab, "Demand in week {last + 1}", entry, saved_week.demand)
+      :add_week => {
+        tab.click("Add a week")
+        typed.weeks.push(TypedWeek {})
+      }
+      :remove_week(_) if typed.weeks.size == 2 => expect tab.is_disabled("Remove the last week")
+      :remove_week(answer) => {
+        has_report = not typed.weeks[last].report.is_blank()
+        if press(tab, "Remove the last week", has_report, answer) { _ = typed.weeks.pop() }
+      }
+      :cancel(answer) => if press(tab, "Cancel", typed != saved, answer) {
+        expect tab.address() != address
+        tab.visit(address)
+        typed = copy saved
+      }
+      :reload => tab.reload()
+      :come_back => {
+        tab.close()
+        tab = ida.open_tab(address)
+      }
+    }
+
+    expect tab.address() == address and typed_in(tab) == typed
+  }
+
+  expect ida.send(Server.teaching.list()).size == 1
+  expect ida.send(Server.teaching.one(id)).plan == gloves
+}
+
+test "the editor asks just when writing would be lost, and only loses it if she agrees" (
+  is_new: Bool,
+  steps: Steps,
+) {
+  set_time_limit(5m)
+  play(() => expect_nothing_lost(is_new, steps + [:cancel(:escape)]))
+}
+
+test "each way of declining keeps the writing, through a reload too" {
+  (is_new, answer) = (each(false, true), each(Answer.keep, Answer.escape, Answer.second_enter))
+  play(() => {
+    expect_nothing_lost(is_new, [:report(:words), :remove_week(answer), :cancel(answer), :reload])
+  })
+}
