@@ -18,6 +18,9 @@
 - Only those who teach a scenario can see its draft or its hidden weeks, change it, or see its runs.
 - Nobody plays for points in a scenario that they teach, or whose author they are. The author is whoever added it, and not someone who edited it.
 
+### Questions
+- Declining a question changes nothing, neither what's saved nor what has been typed.
+
 ### Supplies
 - Stock never goes below zero.
 - Stock never goes above the storage limit. The part of a delivery that doesn't fit is lost.
@@ -57,6 +60,8 @@
 - A trainee explains their choice as they make it, whether they rewind or keep the first run. Neither the choice nor the explanation can be changed.
 - A scenario, an edit, an explanation, feedback or a list of members that has been typed but not saved waits in that browser while its writer's session lasts. Signing out erases it, and so does another account signing in there.
 - If there's any such writing, on any screen, Sign out first says that it will be lost, and can be cancelled. Otherwise it asks nothing. The same goes for "Sign in with it" after choosing a password, which signs out whoever is there.
+- The editor's Cancel first says that the writing will be lost if the form has unsaved changes, including ones from an earlier visit. Otherwise it asks nothing. Changes that have been undone don't count, nor do another tab's, which it leaves alone.
+- "Remove the last week" asks first if that week's report isn't blank. If someone else changes which week is last, or its report, while the question is up, none is removed.
 - The instructor's closing note is shown to a trainee once they've finished.
 - If a trainee starts a scenario while it's being edited, the edit can be saved as a copy. A copy is a draft, and belongs to whoever made it.
 - Those who teach a scenario can rehearse it as a trainee would play it. A rehearsal is never saved.

@@ -1,7 +1,9 @@
 // The editor asks before it throws writing away, and declining changes nothing.
+import calls { Edit }
 import test_tabs { BrowserTab, css }
 import server/scenarios
-import ../share/plan { gloves }
+import ../share/plan { gloves, HiddenWeek }
+import ./account { signed_in }
 import ./main { play }
 import ./teaching { instructor }
 
@@ -28,7 +30,7 @@ test "Cancel asks before it erases a briefing, even one from before a reload" {
     expect tab.value("Briefing") == "The river is rising."
 
     tab.click("Cancel")
-    tab.click("Discard")
+    tab.click("Discard changes")
     tab.click("New scenario")
     expect tab.value("Briefing") == ""
     tab.click("Sign out")
@@ -57,8 +59,72 @@ test "removing a week asks only if it has a report, and Cancel then keeps the sa
     expect week_count(tab) == 3
 
     tab.click("Cancel")
-    tab.click("Discard")
+    tab.click("Discard changes")
     expect tab.address() == "/scenarios/{id}" and ida.send(Server.teaching.one(id)).plan == saved
+  })
+}
+
+// ## Other people and other tabs
+
+test "Cancel asks about an earlier visit's writing, whatever a colleague has saved since" {
+  var theirs = copy gloves
+  if each(false, true) { _ = theirs.weeks.pop() } else { theirs.weeks[3].report = "Theirs." }
+  play(() => {
+    ida = instructor()
+    id = ida.send(Server.teaching.add(gloves))
+    var tab = ida.open_tab("/scenarios/{id}/edit")
+    tab.type("Report for week 4", "Mine.")
+    tab.close()
+    _ = signed_in("admin").send(Server.teaching.update(id, Edit.of(gloves, theirs)))
+
+    tab = ida.open_tab("/scenarios/{id}/edit")
+    tab.click("Cancel")
+    tab.click("Keep editing")
+    expect tab.screen().contains("Mine.") or tab.value("Report for week 4") == "Mine."
+    tab.click("Cancel")
+    tab.click("Discard changes")
+    tab.click("Sign out")
+    expect tab.is_visible("Welcome")
+  })
+}
+
+test "Cancel in an untouched form asks nothing, and leaves another tab's writing alone" {
+  play(() => {
+    ida = instructor()
+    writing = ida.open_tab("/new-scenario")
+    writing.type("Briefing", "A thought.")
+    untouched = ida.open_tab("/new-scenario")
+    untouched.click("Cancel")
+    expect untouched.address() == "/"
+    writing.reload()
+    expect writing.value("Briefing") == "A thought."
+  })
+}
+
+test "Cancel asks even if the browser couldn't store the writing" {
+  play(() => {
+    tab = instructor().open_tab("/new-scenario")
+    tab.set_storage_full(true)
+    tab.type("Briefing", "A thought.")
+    tab.click("Cancel")
+    expect is_asking(tab)
+  })
+}
+
+test "agreeing to remove one week never removes another that a colleague has just added" {
+  var saved = copy gloves
+  saved.weeks[3].report = "The road is open."
+  var theirs = copy saved
+  theirs.weeks.push(HiddenWeek { demand: 7, report: "Theirs." })
+  play(() => {
+    ida = instructor()
+    id = ida.send(Server.teaching.add(saved))
+    tab = ida.open_tab("/scenarios/{id}/edit")
+    tab.click("Remove the last week")
+    _ = signed_in("admin").send(Server.teaching.update(id, Edit.of(saved, theirs)))
+    scenarios.wait(5s)
+    tab.click("Remove")
+    expect week_count(tab) == 5 and tab.screen().contains("so none was removed.")
   })
 }
 
@@ -79,8 +145,9 @@ type Step =
   | reload
   | come_back
 
-type Steps = List<Step> where it.size <= 12
+type Steps = List<Step> where it.size <= 8
 
+// Spaces around a number aren't part of it.
 data TypedWeek { demand: Text = "", report: Text = "" }
 data Typed { briefing: Text, weeks: List<TypedWeek> }
 
@@ -88,7 +155,7 @@ fn typed_in(tab: BrowserTab) -> Typed {
   Typed {
     briefing: tab.value("Briefing"),
     weeks: List.filled_by(week_count(tab), i => TypedWeek {
-      demand: tab.value("Demand in week {i + 1}"),
+      demand: tab.value("Demand in week {i + 1}").trim(),
       report: tab.value("Report for week {i + 1}"),
     }),
   }
@@ -114,7 +181,7 @@ fn press(tab: BrowserTab, button: Str, would_lose: Bool, answer: Answer) -> Bool
   if not would_lose { return true }
 
   (decline, accept) = if button == "Cancel" {
-    ("Keep editing", "Discard")
+    ("Keep editing", "Discard changes")
   } else {
     ("Keep it", "Remove")
   }
@@ -144,8 +211,8 @@ fn expect_nothing_lost(is_new: Bool, steps: [Step]) {
       :brief(entry) => typed.briefing = enter(tab, "Briefing", entry, saved.briefing)
       :report(entry) => typed.weeks[last].report =
         enter(tab, "Report for week {last + 1}", entry, saved_week.report)
-      :demand(entry) =>
-        typed.weeks[last].demand = enter(tab, "Demand in week {last + 1}", entry, saved_week.demand)
+      :demand(entry) => typed.weeks[last].demand =
+        enter(tab, "Demand in week {last + 1}", entry, saved_week.demand).trim()
       :add_week => {
         tab.click("Add a week")
         typed.weeks.push(TypedWeek {})

@@ -28,7 +28,12 @@ pub fn type_in_gloves(tab: BrowserTab) {
   ]
   for (label, text) in entries { tab.type(label, text) }
 
-  for _ in 0..5 { tab.click("Remove the last week") }
+  for week in reverse 4..=8 {
+    has_report = not tab.value("Report for week {week}").is_blank()
+    tab.click("Remove the last week")
+    if has_report { tab.click("Remove") }
+  }
+
   tab.click("Add a week")
   for i, week in gloves.weeks {
     tab.type("Demand in week {i + 1}", "{week.demand}")
@@ -97,6 +102,7 @@ test "an edit is refused if a trainee starts while it's being typed" {
     expect tab.has_text(css("form"), "so it can't be edited or deleted")
     expect ida.send(Server.teaching.one(id)).plan == gloves
     tab.click("Cancel")
+    tab.click("Discard changes")
     expect not tab.is_visible("Edit")
   })
 }

@@ -121,7 +121,11 @@ test "a near copy opens in one click, and is warned of once it's edited into a t
     expect tab.is_visible("Close altogether") and warnings(tab).is_empty()
 
     tab.click("Edit")
-    if has_extra_week { tab.click("Remove the last week") }
+    if has_extra_week {
+      tab.click("Remove the last week")
+      tab.click("Remove")
+    }
+
     tab.type("Demand in week 3", "30")
     tab.click("Save")
     expect warnings(tab) == [warning_of("“Gloves”")]

@@ -1,7 +1,9 @@
 // The screens where an instructor writes a scenario or edits one.
 import drafts
 import editing { Draft }
+import form_state
 import router
+import widgets/dialog
 import widgets/toasts
 import ../../share/plan { Name, Plan, Scoring }
 import ../../src/account
@@ -36,6 +38,7 @@ view NewScenarioForm() {
   <BackLink href="/" label="Scenarios"/>
   <header><h1>"New scenario"</h1></header>
   <form
+    id="editor"
     class="editor"
     edits={edit @draft}
     key={0}
@@ -52,14 +55,28 @@ view NewScenarioForm() {
       <button
         type="button"
         on.click={
-          form.reset()
-          router.push("/")
+          if await may_discard() {
+            form.reset()
+            router.push("/")
+          }
         }
       >
         "Cancel"
       </button>
     </footer>
   </form>
+}
+
+// Cancel erases the form's draft, so this asks first if it has any changes.
+fn may_discard() -> Bool {
+  not form_state.is_dirty("editor")
+    or await dialog.confirm(
+      "Discard your changes?",
+      detail: "What you've written here hasn't been saved, and will be lost.",
+      accept: "Discard changes",
+      decline: "Keep editing",
+      is_destructive: true,
+    )
 }
 
 // Saves `plan` as a new draft, and returns its id. It's retitled if it has the original's title.
@@ -90,6 +107,7 @@ view EditScenarioScreen(id: Text) at "/scenarios/{id}/edit" in Shell {
     </p>
   }
   <form
+    id="editor"
     class="editor"
     edits={edit @draft}
     key={id}
@@ -118,8 +136,10 @@ view EditScenarioScreen(id: Text) at "/scenarios/{id}/edit" in Shell {
       <button
         type="button"
         on.click={
-          form.reset()
-          router.push("/scenarios/{id}")
+          if await may_discard() {
+            form.reset()
+            router.push("/scenarios/{id}")
+          }
         }
       >
         "Cancel"

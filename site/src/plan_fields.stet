@@ -1,6 +1,8 @@
 // The fields of a scenario, in the order that an instructor would think of them.
+import calls
 import editing { Draft }
 import icons { Icon }
+import widgets/dialog
 import ../../share/plan { Brief, HiddenWeek, max_weeks, min_weeks, Plan, Scoring }
 import ./demand_preview { DemandPreview }
 import ./layout { Field }
@@ -74,6 +76,28 @@ view SupplyFields(edit brief: Draft<Brief>) {
 }
 
 view WeekFields(edit plan: Draft<Plan>) {
+  fn remove_last() {
+    number = @plan.weeks.size
+    report = Text(@plan.weeks[number - 1].report.text())
+    is_sure = report.is_blank()
+      or await dialog.confirm(
+        "Remove week {number}?",
+        detail: "Its field report will be lost.",
+        accept: "Remove",
+        decline: "Keep it",
+        is_destructive: true,
+      )
+
+    if not is_sure { return }
+
+    // The form follows other people's saves, even while the question is up.
+    if @plan.weeks.size != number or @plan.weeks[number - 1].report.text() != report {
+      fail calls.invalid("Someone else has just changed the weeks, so none was removed.")
+    }
+
+    _ = @plan.weeks.pop()
+  }
+
   <div class="week-row heading" aria-hidden="true">
     <span>"Week"</span><span>"Demand"</span><span>"Field report (optional)"</span>
   </div>
@@ -88,7 +112,7 @@ view WeekFields(edit plan: Draft<Plan>) {
       type="button"
       class="ghost"
       disabled={@plan.weeks.size <= min_weeks}
-      on.click={_ = @plan.weeks.pop()}
+      on.click={await remove_last()}
     >
       "Remove the last week"
     </button>
