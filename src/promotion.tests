@@ -3,7 +3,7 @@ import test_tabs { BrowserTab, css }
 import server/scenarios { TestClient }
 import ./account { signed_in }
 import ./main { play }
-import ./people { invited }
+import ./people { invite_only, invited }
 import ./roles { Role }
 import ./teaching { instructor, opened }
 
@@ -34,5 +34,50 @@ test "a trainee isn't made staff until the admin agrees, and is made a trainee a
     tab.press("escape")
     tab.click("Make ann@example.com trainee")
     expect not is_asking(tab) and role_of(admin, ann_id) == :trainee
+  })
+}
+
+type Account = accepted | waiting | disabled
+
+table what_it_allows(role: Role) -> Str {
+  :trainee    => ""
+  :instructor => "write scenarios"
+  :admin      => "every hidden week and every run"
+}
+
+// This goes by the ranks that the server uses, so it covers a role that's added later.
+test "a role's button asks just if it raises the rank, and declining changes nothing" {
+  (from, account) = (each(Role.all), each(Account.all))
+  to = each(Role.all.filter(it => it != from))
+  play(() => {
+    admin = signed_in("admin")
+    id = if account is :waiting {
+      invite_only(admin, "Ann", from).1
+    } else {
+      invited("Ann", from).1
+    }
+
+    if account is :disabled { _ = admin.send(Server.people.set_disabled(id, true)) }
+    (before, tab) = (admin.send(Server.people.list()), admin.open_tab("/people"))
+    button: Text = "Make ann@example.com {to.name}"
+    tab.type("Their name", "Bo")
+    tab.press_in(button, "enter")
+    expect is_asking(tab) == (to.rank() > from.rank())
+    if is_asking(tab) {
+      for key in ["enter", "escape"] {
+        for part in ["Ann", "ann@example.com", what_it_allows(to)] {
+          expect tab.has_text(css("dialog"), part)
+        }
+
+        tab.press(key)
+        expect not is_asking(tab) and admin.send(Server.people.list()) == before
+        expect tab.value("Their name") == "Bo"
+        tab.press_in(button, "enter")
+      }
+
+      tab.click(css("dialog button", text: "Make {to.name}"))
+    }
+
+    expect role_of(admin, id) == to
   })
 }
