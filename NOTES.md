@@ -71,6 +71,8 @@
 - That warning stands on the scenario's screen for as long as it's true. Every opening of the scenario, to everyone or to a class, shows it first, with the choice to open anyway or cancel. With no such twin, opening asks nothing.
 - Staff are trusted not to play a scenario that they could once read, and not to keep a second account.
 - Calls aren't limited, since every account is invited and can be disabled.
+- On People, a button that raises someone's role asks first, with their name, their address and what the role allows. That goes by the role that the screen shows, and includes someone who is invited or disabled. Lowering a role and the invitation form ask nothing.
+- Escape or a second Enter declines that question, and the editor's two.
 - An invitation can be withdrawn until it's accepted, which ends its link and takes it out of every class. An instructor can only withdraw a trainee's.
 - An unaccepted invitation to be an instructor or an admin rests on the admin who last sent it or set its role. Disabling or demoting that admin withdraws it in the same step, and People tells whoever did so which invitations went. Restoring the admin doesn't restore them. Trainees' invitations and accepted accounts stay.
 - An older invitation to be staff, whose sender isn't known, goes when any admin is disabled or demoted. Someone who has only been invited to be an admin doesn't count as one.

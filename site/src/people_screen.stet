@@ -1,5 +1,6 @@
 // The staff's list of accounts. For anyone else the query is refused, and they get the error page.
 import avatar { Avatar }
+import widgets/dialog
 import widgets/toasts
 import ../../src/account
 import ../../src/people { Person, Withdrawn }
@@ -73,7 +74,11 @@ view PersonRow(person: Person, is_admin: Bool) {
         <button
           class="small"
           aria-label="Make {person.email} {role.name}"
-          on.click={@withdrawn = await Server.people.set_role(person.id, role)}
+          on.click={
+            if await may_give(person, role) {
+              @withdrawn = await Server.people.set_role(person.id, role)
+            }
+          }
         >
           "Make {role.name}"
         </button>
@@ -102,4 +107,27 @@ view PersonRow(person: Person, is_admin: Bool) {
       <p class="alert warning" role="alert">"{count} withdrawn: {invitees}."</p>
     }
   </li>
+}
+
+// Lowering a role again can't take back what they've read, so raising one asks first.
+fn may_give(person: Person, role: Role) -> Bool {
+  Int(role) < Int(person.role)
+    or await dialog.confirm(
+      "Make {person.name} ({person.email}) {title_of(role)}?",
+      detail: "{powers_of(role)} Lowering their role later can't undo what they've read.",
+      accept: "Make {role.name}",
+      is_destructive: true,
+    )
+}
+
+table title_of(role: Role) -> Str {
+  :trainee    => "a trainee"
+  :instructor => "an instructor"
+  :admin      => "an admin"
+}
+
+table powers_of(role: Role) -> Str {
+  :trainee    => "A trainee can play the scenarios that are open to them."
+  :instructor => "An instructor can write scenarios and see their runs, read the built-in examples' hidden weeks, run classes, see everyone's address, and invite or disable trainees."
+  :admin      => "An admin can read every hidden week and every run, change any scenario or class, give out roles, and demote or disable anyone else, including you."
 }
