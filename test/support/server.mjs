@@ -8,8 +8,8 @@ const { PROGRAM, URL: site } = process.env;
 export const password = "a-long-password";
 
 // Runs `work`, and gives it a function that returns what the server has printed, mail included.
-export async function withServer(folder, work) {
-  const env = { ...process.env, DATA: folder, SMTP: "log", ADMIN_EMAIL: "admin@example.com", ADMIN_PASSWORD: password };
+export async function withServer(folder, work, admin = "admin@example.com") {
+  const env = { ...process.env, DATA: folder, SMTP: "log", ADMIN_EMAIL: admin, ADMIN_PASSWORD: password };
   const server = spawn(PROGRAM, { env, stdio: ["ignore", "pipe", "pipe"] });
   let printed = "";
   for (const stream of [server.stdout, server.stderr]) stream.on("data", (text) => (printed += text));
