@@ -1,8 +1,7 @@
 // Drives Chromium for a script, by its DevTools protocol.
 import { spawn, spawnSync } from "node:child_process";
 import { once } from "node:events";
-import { mkdtempSync, rmSync, writeFileSync } from "node:fs";
-import { tmpdir } from "node:os";
+import { writeFileSync } from "node:fs";
 import { password, waitFor } from "./server.mjs";
 
 const { URL: site, SKIP_FILE, CHROME_PATH = "chromium" } = process.env;
@@ -11,10 +10,9 @@ const { URL: site, SKIP_FILE, CHROME_PATH = "chromium" } = process.env;
 export async function withChromium(work) {
   if (spawnSync(CHROME_PATH, ["--version"]).status !== 0) return writeFileSync(SKIP_FILE, "Chromium doesn't start.");
 
-  const profile = mkdtempSync(`${tmpdir()}/chromium-`);
   const chromium = spawn(
     CHROME_PATH,
-    ["--headless", "--no-sandbox", "--remote-debugging-pipe", `--user-data-dir=${profile}`],
+    ["--headless", "--no-sandbox", "--remote-debugging-pipe", "--user-data-dir=profile"],
     { stdio: ["ignore", "ignore", "ignore", "pipe", "pipe"] },
   );
 
@@ -38,8 +36,7 @@ export async function withChromium(work) {
   try {
     await work({ send, openTab: (browserContextId, path) => openTab(send, browserContextId, path) });
   } finally {
-    if (chromium.exitCode === null && chromium.kill()) await once(chromium, "exit");
-    rmSync(profile, { recursive: true, force: true, maxRetries: 10 });
+    if (chromium.exitCode === null && chromium.kill()) await once(chromium, "close");
   }
 }
 
@@ -47,11 +44,12 @@ async function openTab(send, browserContextId, path) {
   const { targetId } = await send("Target.createTarget", { url: site + path, browserContextId });
   const { sessionId } = await send("Target.attachToTarget", { targetId, flatten: true });
 
-  // Running code throws while the page is loading, which counts as not yet.
+  // A screen that the server drew is busy, and ignores clicks, until the page's script takes over.
+  // Running code throws while the page is loading, which also counts as not yet.
   const act = (action, selector, label = "") => waitFor(`${selector} ${label} is there`, () =>
     tab.run((action, selector, label) => {
       const found = [...document.querySelectorAll(selector)].find((it) => it.innerText.includes(label));
-      if (!found || document.readyState !== "complete") return false;
+      if (!found || document.readyState !== "complete" || document.body.ariaBusy === "true") return false;
       found[action]();
       return true;
     }, action, selector, label).catch(() => false));
