@@ -17,7 +17,8 @@ const gloves = {
   closing_note: "",
 };
 
-// Ann has rewound to week 1 and finished, and Bo is choosing a week. Returns the ids.
+// Ann has rewound to week 1 and finished, Bo is choosing a week, and Cy has lost some and is in
+// week 4. Returns the ids.
 async function setUp(printed) {
   const admin = await signIn("admin@example.com");
   async function joined(name, role) {
@@ -41,12 +42,16 @@ async function setUp(printed) {
   await play(ann, "replay", [70, 60, 45, 0]);
   const [{ trainee_id: annId }] = await ida("review/standings", { id });
   await play(bo, "first_run", [0, 0, 0, 0]);
+  await play(await joined("cy", "trainee"), "first_run", [100, 100, 0]);
   return { id, annId };
 }
 
 // What went wrong, so that one run reports it all.
 const faults = [];
-const check = (isRight, fault) => isRight || faults.push(fault);
+function check(isRight, fault) {
+  if (!isRight) faults.push(fault);
+  return isRight;
+}
 
 function checkValues(chart, label, expected, where) {
   const { values } = chart.entries.find((it) => it.label === label);
@@ -63,11 +68,56 @@ async function checkFigures(tab, expected, where) {
   }
 }
 
+// Whatever a chart has in its legend is painted at the figures that its tooltips give, looks as its
+// swatch does and unlike the others, and can be seen against the paper.
+function checkChart(chart, where) {
+  for (const { label, isLine, marks, swatch, whole, isJoined } of chart.entries) {
+    const what = `${where}, ${label} in "${chart.label}"`;
+    const figures = chart.weeks.map(({ tip }) => tip.match(`${label} ([\\d,]+)`)?.[1].replaceAll(",", ""));
+    if (marks.startsWith(".tone-")) {
+      checkValues(chart, label, figures.map((it) => (it ? Number(it) : isLine ? null : 0)), where);
+      check(!isLine || isJoined.every((it, i) => it || !figures[i + 1]), `${what} has a gap`);
+    } else {
+      check(whole, `${what} isn't painted`);
+    }
+
+    if (!check(swatch, `${what} has no swatch`) || marks === ".replayed") continue;
+    const isAlike = (other) => other.label !== label && other.isLine === isLine && isLookalike(other.swatch, swatch);
+    check(!chart.entries.some(isAlike), `${what} has a swatch like another`);
+    check(!whole || whole.colors.some((it) => it.rgb === swatch.colors[0].rgb && it.share >= 0.2), `${what} doesn't match its swatch`);
+    check([swatch, whole].every((ink) => !ink || ink.colors.some((it) => it.contrast >= 3)), `${what} is too faint`);
+  }
+}
+
+// A printer may have no colors, so two swatches have to differ in lightness, pattern or edge.
+function isLookalike(a, b) {
+  const isNear = (measure, ratio) => Math.max(measure(a), measure(b)) <= ratio * Math.min(measure(a), measure(b));
+  const boldPixels = (ink) => ink.colors.reduce((sum, it) => sum + (it.contrast >= 3 ? it.pixels : 0), 0);
+  return a && isNear((ink) => ink.colors[0].contrast, 2) && isNear((ink) => ink.colors[0].pixels, 1.25) && isNear(boldPixels, 1.25);
+}
+
+// The sheets are of many heights, so that each chart meets a page break on one.
+async function checkScreen(tab, name) {
+  for (const [where, look] of Object.entries(looks)) {
+    await setLook(tab, look);
+    const charts = await readCharts(tab);
+    assert.ok(charts.length > 0);
+    for (const chart of charts) checkChart(chart, `on ${name} ${where}`);
+  }
+
+  await setLook(tab, {});
+  check(!(await needsBackgrounds(tab, ".chart")), `the charts on ${name} need background graphics`);
+  for (let paperHeight = 5; paperHeight <= 12; paperHeight++) {
+    const isWhole = (await sheetsPerChart(tab, { paperHeight })).every((it) => it === 1);
+    check(isWhole, `a chart on ${name} is split between ${paperHeight}-inch sheets`);
+  }
+}
+
 // The picked tile has to be mostly a color that stands out, and no other tile may be.
 async function checkPickedTile(tab, where) {
   const boxes = await tab.run(() => [...document.querySelectorAll(".tile")].map((it) => it.getBoundingClientRect().toJSON()));
   const middles = boxes.map((it) => ({ x: it.x + 8, y: it.y + 8, width: it.width - 16, height: it.height - 16 }));
-  const standOut = (await inkOf(tab, ".tile", middles)).map((ink) => ink?.contrasts[0] >= 3);
+  const standOut = (await inkOf(tab, ".tile", middles)).map((ink) => ink?.colors[0].contrast >= 3);
   check(standOut.join() === "false,true,false,false,false", `${where}, week 2's tile doesn't stand out`);
 }
 
@@ -106,6 +156,15 @@ await withServer("data", async (printed) => {
     check(!(await needsBackgrounds(review, ".chart")), "a run's charts need background graphics");
     check(!(await needsBackgrounds(choice, ".tile:has(:checked)")), "the picked tile needs background graphics");
     check((await sheetsPerChart(review, {})).join() === "1,1,1,1", "a run's chart is split between sheets");
+
+    const screens = {
+      "a run": review,
+      "the choice of a week": choice,
+      "the desk": await open("cy", `/exercises/${id}`, "Week 4 of 4"),
+      "the results": await open("ida", `/scenarios/${id}`, "The weeks they most regret"),
+      "the editor": await open("ida", `/scenarios/${id}/edit`, "Perfect foresight"),
+    };
+    for (const [name, tab] of Object.entries(screens)) await checkScreen(tab, name);
   });
 });
 

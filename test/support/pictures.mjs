@@ -21,14 +21,18 @@ async function withOnly(tab, selector, work) {
     const sheet = new CSSStyleSheet();
     sheet.replaceSync(css);
     document.adoptedStyleSheets.push(sheet);
-  }, `body * { visibility: hidden !important; transition: none !important } :root :is(${selector}) { visibility: visible !important }`);
+  }, `
+    body * { visibility: hidden !important; transition: none !important }
+    :root :is(${selector}) { visibility: visible !important }
+    @media print { :root, body { background: none !important } }
+  `);
   const result = await work();
   await tab.run(() => void document.adoptedStyleSheets.pop());
   return result;
 }
 
 // This runs in the page. It gives each box's `top` and `bottom` rows that aren't the paper's color,
-// with the `shares` of the colors there, most used first. `contrast` is the best against the paper.
+// and the `colors` there, most used first, each with its contrast against the paper.
 async function inkInPage(png, boxes) {
   const bitmap = await createImageBitmap(new Blob([Uint8Array.from(atob(png), (it) => it.charCodeAt(0))]));
   const context = new OffscreenCanvas(bitmap.width, bitmap.height).getContext("2d", { willReadFrequently: true });
@@ -47,9 +51,9 @@ async function inkInPage(png, boxes) {
     }
 
     if (rows.length === 0) return null;
-    const shares = [...counts].map(([color, count]) => [color, count / rows.length]).sort((a, b) => b[1] - a[1]);
-    const contrasts = shares.map(([color]) => Math.max(light(color) / light(paper), light(paper) / light(color)));
-    return { top: rows[0], bottom: rows.at(-1) + 1, shares, contrasts, contrast: Math.max(...contrasts) };
+    const contrast = (rgb) => Math.max(light(rgb) / light(paper), light(paper) / light(rgb));
+    const colors = [...counts].map(([rgb, pixels]) => ({ rgb, pixels, share: pixels / rows.length, contrast: contrast(rgb) }));
+    return { top: rows[0], bottom: rows.at(-1) + 1, colors: colors.sort((a, b) => b.pixels - a.pixels) };
   });
 }
 
@@ -86,7 +90,7 @@ export async function readCharts(tab) {
     for (const entry of chart.entries) {
       const columns = weeks.map((it) => (entry.isLine ? strip(it.x + it.width / 2 - 2, 4) : strip(it.x, it.width)));
       const gaps = weeks.slice(1).map((it) => strip(it.x - 6, 12));
-      const [swatch, whole, ...parts] = await inkOf(tab, entry.marks, [entry.box, plot, ...columns, ...gaps]);
+      const [swatch, whole, ...parts] = await inkOf(tab, entry.marks, [entry.box, strip(plot.x, plot.width), ...columns, ...gaps]);
       const height = (ink) => (entry.isLine ? plot.bottom - (ink.top + ink.bottom) / 2 : ink.bottom - ink.top);
       const values = parts.slice(0, weeks.length).map((ink) => (ink ? height(ink) * perPixel : entry.isLine ? null : 0));
       Object.assign(entry, { swatch, whole, values, isJoined: parts.slice(weeks.length).map(Boolean) });
