@@ -79,6 +79,7 @@
 - A trainee who is disabled or made an admin keeps their runs, and can go on with them once that's undone.
 - A scenario's results, their download and the screen for one run give each trainee's address with their name, whether or not the name is shared or the results are narrowed. The search finds an address too. In the download it's the second column, "Address".
 - While a replay is under way, its totals are compared with the same weeks of the first run.
+- In print, even with background graphics off, and in forced colors, every chart shows all its bars and lines as its legend has them, and the picked week's tile stands out. There the bars for First run and Lost are striped. A printed chart stays on one page.
 - A scenario has 2 to 26 weeks, and its delivery delay is shorter than that. Quantities are whole numbers up to 99,999.
 
 ### An order that won't fit

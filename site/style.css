@@ -18,6 +18,9 @@
 .sign-in-again::backdrop { background: var(--background) }
 fieldset[name=code] { display: contents }
 
+/* A chart that moves to the next sheet takes its heading along. */
+h2 { break-after: avoid }
+
 .form-column { max-width: 32rem }
 
 /* A small label above a heading or a figure. */

@@ -164,7 +164,7 @@ await withServer("data", async (printed) => {
       "the results": await open("ida", `/scenarios/${id}`, "The weeks they most regret"),
       "the editor": await open("ida", `/scenarios/${id}/edit`, "Perfect foresight"),
     };
-    for (const [name, tab] of Object.entries(screens)) await checkScreen(tab, name);
+    await Promise.all(Object.entries(screens).map(([name, tab]) => checkScreen(tab, name)));
   });
 });
 

@@ -20,9 +20,14 @@ form { gap: 0.5rem }
 .stock { font-size: 2rem; line-height: 1 }
 
 /* The shelves fill from the bottom. */
-.shelves { display: flex; flex-wrap: wrap-reverse; gap: 4px; margin-top: auto }
+.shelves { display: flex; flex-wrap: wrap-reverse; gap: 4px; margin-top: auto; print-color-adjust: exact; break-inside: avoid }
 .shelves span { width: calc((100% - 28px) / 8); aspect-ratio: 1.15; border-radius: 3px; background: var(--secondary); transition: background 0.4s }
 .shelves .filled { background: linear-gradient(90deg, transparent 42%, #fff5 42% 58%, transparent 58%) var(--color-replay) }
+
+@media (forced-colors: active) {
+  .shelves span { border: 1px solid }
+  .shelves .filled { background: CanvasText }
+}
 
 @media (max-width: 52rem) {
   .outcome .stats { grid-template-columns: repeat(3, 1fr) }

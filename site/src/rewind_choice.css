@@ -18,8 +18,12 @@ form { max-width: none }
 .tile .price { color: var(--primary-text); font-weight: 600 }
 .tile:hover { background: var(--selected) }
 .tile:has(:focus-visible) { outline: 2px solid var(--ring); outline-offset: 2px }
-.tile:has(:checked) { border-color: var(--primary); background: var(--primary) }
+.tile:has(:checked) { border-color: var(--primary); background: var(--primary); print-color-adjust: exact }
 .tile:has(:checked) > * { color: var(--primary-foreground) }
 .keep { border-style: dashed }
+
+@media (forced-colors: active) {
+  .tile:has(:checked) { --primary: Highlight; --primary-foreground: HighlightText; --ring: CanvasText; forced-color-adjust: none }
+}
 
 .consequence { max-width: none; font-weight: 500 }

@@ -9,3 +9,7 @@
 
 h3 { display: flex; justify-content: space-between; gap: 1rem; margin-bottom: 0.4rem }
 .caption { max-width: none }
+
+/* A printed chart keeps its heading and its caption. */
+.comparison > div { break-inside: avoid }
+.caption { break-inside: avoid; break-after: avoid }

@@ -44,3 +44,29 @@ polyline.tone-first { stroke-dasharray: 6 5 }
 .swatch.stroke.of-limit { border-top: 2px dotted var(--muted-foreground) }
 
 @container (max-width: 32rem) { .crowded .week:nth-of-type(even) .week-number { display: none } }
+
+/* The bars are backgrounds, which a printer leaves out and forced colors replace unless they're told
+   not to. A printer may have no colors, so a pale bar gets an edge, and stripes tell neighbors apart. */
+@media print, (forced-colors: active) {
+  .chart { print-color-adjust: exact; forced-color-adjust: none; break-inside: avoid }
+  :is(.bar, .swatch):is(.tone-demand, .tone-used, .tone-lost) { box-shadow: inset 0 0 0 1px var(--foreground) }
+  :is(.bar, .swatch):is(.tone-first, .tone-lost):not(.stroke) { background: repeating-linear-gradient(45deg, var(--tone) 0 4px, var(--card) 4px 6px) }
+  .swatch.stroke.tone-first { height: 3px; border: 0; background: repeating-linear-gradient(90deg, var(--tone) 0 4px, transparent 4px 8px) }
+  .swatch.replayed { box-shadow: inset 2px 0 var(--color-replay) }
+}
+
+/* A browser never splits an inline box, even to keep it with its heading on a short sheet. */
+@media print { .chart { display: inline-grid; width: 100%; vertical-align: top } }
+
+/* Only the series keep their own colors. The rest follows the person's theme. */
+@media (forced-colors: active) {
+  .chart {
+    --card: Canvas;
+    --foreground: CanvasText;
+    --muted-foreground: CanvasText;
+    --border: color-mix(in oklab, CanvasText 40%, Canvas);
+    --secondary: color-mix(in oklab, CanvasText 20%, Canvas);
+  }
+
+  .tone-demand, .tone-used { --tone: color-mix(in srgb, CanvasText 30%, Canvas) }
+}
