@@ -1,10 +1,11 @@
 // Nobody is invited at an address that the site won't mail.
-import test_tabs { css }
+import test_tabs { BrowserTab, browser_only, css }
 import server/scenarios { TestClient, checkpoint, wait }
 import ./account { signed_in }
 import ./enrolment { class_of }
 import ./main { play }
 import ./people
+import ./roles { Role }
 
 with scenarios, test_tabs
 
@@ -36,20 +37,37 @@ test "an address that the site won't mail makes a bad line" {
   })
 }
 
-// A browser's email field stops some of these itself, so the server is also asked directly.
-test "People refuses an address that the site won't mail" {
-  address = each(unmailable)
+const refusal = "This site can't send mail to that address."
+
+test "an invitation to an address that the site won't mail is refused" {
+  (address, role) = (each(unmailable), each(Role.trainee, Role.admin))
   play(() => {
     admin = signed_in("admin")
-    tab = admin.open_tab("/people")
-    tab.type("Their name", "Tim")
-    tab.type("Their email", address)
-    tab.click("Invite")
-    expect invitees(admin) == 0 and tab.value("Their email") == address
-    expect tab.attribute("Their email", "aria-invalid") == "true"
-    expect admin.send(Server.people.invite("Tim", address, :trainee)) fails e
-      and e.message == "This site can't send mail to that address."
+    expect admin.send(Server.people.invite("Tim", address, role)) fails e and e.message == refusal
+    expect invitees(admin) == 0
   })
+}
+
+fn tried_on_people(address: Str) -> BrowserTab {
+  admin = signed_in("admin")
+  tab = admin.open_tab("/people")
+  tab.type("Their name", "Tim")
+  tab.type("Their email", address)
+  tab.click("Invite")
+  expect invitees(admin) == 0 and tab.value("Their email") == address
+  expect tab.attribute("Their email", "aria-invalid") == "true"
+  tab
+}
+
+test "People's form says why at the field, and keeps what was typed" {
+  play(() => { expect tried_on_people("t%m@example.com").is_visible(refusal) })
+}
+
+// A browser's email field stops some of these itself, in words that only Chromium has.
+test "People's form refuses each of them" {
+  browser_only()
+  address = each(unmailable)
+  play(() => { _ = tried_on_people(address) })
 }
 
 test "an unusual address that the site will mail is invited and mailed" {
@@ -60,5 +78,54 @@ test "an unusual address that the site will mail is invited and mailed" {
     expect admin.send(Server.enrolment.add(id, with_uma(address))).invited == 2
     wait(1m)
     for to in [address, "uma@example.com"] { expect since.outgoing_calls("MAIL {to}").size == 1 }
+  })
+}
+
+// ## Any address
+
+table Piece  | text: Str {
+  letter     | "a"
+  capital    | "B"
+  digit      | "1"
+  dot        | "."
+  hyphen     | "-"
+  plus       | "+"
+  apostrophe | "'"
+  percent    | "%"
+  bang       | "!"
+  slash      | "/"
+  encoded    | "=?"
+  accent     | "é"
+  wide_dot   | "。"
+  long       | "cccccccccccccccccccccccccccccccc"
+}
+
+type Part = List<Piece> where it.size <= 3
+data Drawn { local: Part, domain: Part, is_pasted: Bool }
+
+fn spelled(part: Part, usual: Str) -> Text {
+  if part.is_empty() { usual } else { part.map(piece => piece.text).join("") }
+}
+
+// This knows nothing of what makes an address good. It only counts what reaches the relay.
+test "whoever is invited is mailed, and any other address is refused" (addresses: List<Drawn>) {
+  set_time_limit(2m)
+  play(() => {
+    admin = signed_in("admin")
+    id = class_of(admin, "Spring", [])
+    for i, it in addresses {
+      (address, since) =
+        ("{spelled(it.local, "tim")}@{spelled(it.domain, "a")}.n{i}.com", checkpoint())
+      before = invitees(admin)
+      reply = if it.is_pasted {
+        admin.post_call(Server.enrolment.add(id, "Tim, {address}"))
+      } else {
+        admin.post_call(Server.people.invite("Tim", address, :trainee))
+      }
+
+      wait(10s)
+      (invited, mailed) = (invitees(admin) - before, since.outgoing_calls("MAIL").size)
+      expect (reply.status(), invited, mailed) is (200, 1, 1) | (400, 0, 0)
+    }
   })
 }

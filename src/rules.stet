@@ -1,11 +1,22 @@
 // The tests behind `State.rules`. Each compares the State before a change with the State after it.
 // They share no code with access.stet or the mutations, so that one slip can't be in both.
+import smtp
 import server/private_rows { Private }
 import server/saved_state { Tx }
 import ../share/plan { Quantity }
 import ../share/run { Run }
 import ./roles { Role }
 import ./state { State }
+
+// Each new account gets a row in `names`.
+pub fn new_invitees_can_be_mailed(before: State, after: State, tx: Tx) -> Bool {
+  after.names.all_changes(before.names, (id, was, _) => {
+    member = tx.members.get(id) else return true
+    was is not none
+      or not member.invited
+      or smtp.Address.parse_international(member.name) is not none
+  })
+}
 
 pub fn sponsors_are_recorded(after: State, tx: Tx) -> Bool {
   tx.members.new_roles().all(given => {

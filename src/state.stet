@@ -106,7 +106,11 @@ pub State is saved_state.Stored {
     )
     proved require kept_names
 
-    // These two rest on the library's accounts, and are checked at each save but not proved.
+    // These three rest on the library's accounts, and are checked at each save but not proved.
+    tx.guard_rule(
+      "nobody is newly invited at an address that the site won't mail",
+      rules.new_invitees_can_be_mailed(before, after, tx),
+    )
     tx.guard_rule(
       "an invitation to be staff rests on whoever sets its role",
       rules.sponsors_are_recorded(after, tx),

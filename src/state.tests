@@ -35,6 +35,17 @@ fn add_member(edit tx: saved_state.Tx, name: Str, password: members.PasswordHash
   copy members.add_account(edit tx, "{name}@example.com", password, database).id
 }
 
+test "nobody is newly invited at an address that the site won't mail" with scenarios {
+  ((login, is_mailable), is_new) = (each(("tim", true), ("t%m", false)), each(false, true))
+  var tx = saved_state.fake_tx("ida", Moment.epoch(), Role.instructor.rank())
+  var before = State {}, after = State {}
+  id = add_member(edit tx, login, members.no_password())
+  if not is_new { before.names.put(id, "Timothy") }
+  after.names.put(id, "Tim")
+  saved_state.run_rules(before, after, edit tx)
+  expect (tx.broken_rule is none) == (is_mailable or not is_new)
+}
+
 // Max gives Kit's invitation a role, and it's recorded as resting on Max, on Meg or on nobody.
 fn may_invite(
   role: Role,
