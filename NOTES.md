@@ -14,6 +14,7 @@
 - Opening or closing a scenario for a class takes someone who teaches the scenario and runs the class. Anyone who teaches it can close it altogether.
 - An instructor writes scenarios, and invites, disables and enables trainees. In another instructor's scenario they are a trainee like any other.
 - An admin teaches every scenario, and gives out roles.
+- Nobody is newly invited at an address that the site itself won't mail.
 - No waiting invitation makes anyone staff once the admin it rests on has been disabled or demoted.
 - Only those who teach a scenario can see its draft or its hidden weeks, change it, or see its runs.
 - Nobody plays for points in a scenario that they teach, or whose author they are. The author is whoever added it, and not someone who edited it.
@@ -73,6 +74,7 @@
 - Calls aren't limited, since every account is invited and can be disabled.
 - On People, a button that raises someone's role asks first, with their name, their address and what the role allows. That goes by the role that the screen shows, and includes someone who is invited or disabled. Lowering a role and the invitation form ask nothing.
 - Escape or a second Enter declines that question, and the editor's two.
+- People's form refuses an address that the site won't mail, such as tim@example-.com or t%m@example.com, even if it already has a waiting invitation. That invitation can still be withdrawn. An address in another script is accepted, since the site will try it.
 - An invitation can be withdrawn until it's accepted, which ends its link and takes it out of every class. An instructor can only withdraw a trainee's.
 - An unaccepted invitation to be an instructor or an admin rests on the admin who last sent it or set its role. Disabling or demoting that admin withdraws it in the same step, and People tells whoever did so which invitations went. Restoring the admin doesn't restore them. Trainees' invitations and accepted accounts stay.
 - An older invitation to be staff, whose sender isn't known, goes when any admin is disabled or demoted. Someone who has only been invited to be an admin doesn't count as one.
@@ -92,7 +94,7 @@
 - A class's name isn't blank, and has up to 80 characters. Two classes may have the same name. A person may be in several classes, whatever their role.
 - Members are added by pasting up to 200 lines that aren't blank. Each is a name and an address, split at the last comma or tab. Surrounding spaces and the address's case are ignored. For a repeated address the first line counts, and the others aren't in any total.
 - A new address gets a trainee's invitation. An existing account or a waiting invitation, even one that's disabled or has expired, is only enrolled. It gets no mail, and nothing else about it changes. The reply says how many were invited, enrolled and already members. If the site can't send mail, a paste is refused whole if it has anyone new.
-- A line is bad unless it has a name of up to 100 characters and a valid address, even if that address is repeated or has an account. If any line is bad nothing happens, each bad line's number is given, counting blank lines, and the text stays.
+- A line is bad unless it has a name of up to 100 characters and a valid address that the site will mail, even if that address is repeated or has an account. If any line is bad nothing happens, each bad line's number is given, counting blank lines, and the text stays.
 - The member list marks who is invited or disabled. Removing a member or deleting a class asks first.
 - A scenario is opened and closed separately for everyone and for each class. Deleting a class closes its scenarios to it. Those who teach a scenario see it as open while it's open to everyone or to any class, even an empty one, and it's never a draft again.
 - Someone who runs a class may enrol themselves. They're then a member like any other, and can play what's open to it.

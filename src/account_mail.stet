@@ -22,6 +22,10 @@ pub fn can_send() -> Bool {
 
 pub fn cannot_send() -> calls.CallError { calls.forbidden("This site can't send email yet.") }
 
+// An account can have an address that this refuses, such as tim@example-.com, and its mail is then
+// dropped with only a line in the log.
+pub fn can_mail_to(email: Str) -> Bool { smtp.Address.parse_international(email) is not none }
+
 fn read_settings() -> (Mailer, Href) { (mail_settings.mailer(), mail_settings.site_url()) }
 
 // Sends the codes to join until the server stops. `send_links` logs what's wrong with the settings.

@@ -14,6 +14,7 @@ const unmailable: List<Text> = [
   "tim@-example.com",
   "tim@example.com-",
   "t%m@example.com",
+  "。@example.com",
   "tim@{"a".repeat(64)}.com",
 ]
 
@@ -60,7 +61,9 @@ fn tried_on_people(address: Str) -> BrowserTab {
 }
 
 test "People's form says why at the field, and keeps what was typed" {
-  play(() => { expect tried_on_people("t%m@example.com").is_visible(refusal) })
+  play(() => {
+    expect tried_on_people("t%m@example.com").is_visible(refusal)
+  })
 }
 
 // A browser's email field stops some of these itself, in words that only Chromium has.
@@ -71,7 +74,12 @@ test "People's form refuses each of them" {
 }
 
 test "an unusual address that the site will mail is invited and mailed" {
-  address = each("tim@my-site.example.com", "o'neil@example.com", "tim+spring@example.com")
+  address = each(
+    "tim@my-site.example.com",
+    "o'neil@example.com",
+    "tim+spring@example.com",
+    "tim@{"a".repeat(63)}.com",
+  )
   play(() => {
     admin = signed_in("admin")
     (id, since) = (class_of(admin, "Spring", []), checkpoint())

@@ -4,6 +4,7 @@
 //
 // Nothing here sets a password or an address, since whoever can do that can sign in as anyone, and
 // read what's private to them. People choose their own passwords, by a link that's mailed to them.
+import calls
 import server/backend { After, Staff, Tx }
 import server/members
 import server/password_reset
@@ -76,6 +77,12 @@ pub fn add_invitation(
 ) -> Text {
   if role is not :trainee { roles.check_at_least(staff.role, :admin) }
   member = password_reset.invite(edit tx, email, members.as_staff(staff), database)
+
+  // The mail goes to the account's own spelling of the address. Failing undoes the invitation.
+  if not account_mail.can_mail_to(member.name) {
+    fail calls.invalid("This site can't send mail to that address.", field: "email")
+  }
+
   give_role(staff, edit db, edit tx, member.id, role)
   db.names.put(member.id, name)
   member.id

@@ -2,6 +2,7 @@
 import calls
 import unicode
 import server/account
+import ./account_mail
 import ./state { UserName }
 
 const max_lines = 200
@@ -38,7 +39,8 @@ fn read_line(untrimmed: Str) -> Entry? {
   at = try line.bytes.find_last_where(byte => byte is ',' | '\t')
   name = try UserName.of(unicode.trim(line[..at]))
   email = unicode.trim(line[at + 1..]).lower_ascii()
-  if account.is_email(email) { Entry { name, email } } else { none }
+  if not (account.is_email(email) and account_mail.can_mail_to(email)) { return none }
+  Entry { name, email }
 }
 
 fn are_bad(numbers: [Int]) -> Text {
