@@ -1,7 +1,7 @@
 #!/usr/bin/env node
 // Sends the built server the largest paste, and reads the class's results in many scenarios.
 import assert from "node:assert/strict";
-import { signIn, waitFor, withServer } from "./support/server.mjs";
+import { password, post, signIn, waitFor, withServer } from "./support/server.mjs";
 
 const longest = (count) => "𠮷".repeat(count);
 const domain = ["b".repeat(63), "c".repeat(63), "d".repeat(57), "com"].join(".");
@@ -25,7 +25,18 @@ await withServer("data", async (printed) => {
 
   const { columns, rows } = await admin("gradebook/one", { id });
   assert.deepEqual([columns.length, rows.length, rows[199].marks.length], [50, 200, 50]);
-  assert.equal((await admin("review/class_standings", { id: columns[0].id, class_id: id })).length, 200);
+
+  // The first to be mailed accepts, and starts a scenario.
+  const scenario = { id: columns[0].id };
+  await post("reset/set_password", { code: printed().match(/reset#([\w-]+)/)[1], password });
+  const { email } = (await admin("enrolment/list", { id })).find((it) => !it.is_invited);
+  await (await signIn(email))("training/start", scenario);
+  const [started] = await admin("review/standings", scenario);
+  assert.equal(started.email, email);
+  assert.equal((await admin("review/one", { ...scenario, trainee_id: started.trainee_id })).email, email);
+  const members = await admin("review/class_standings", { ...scenario, class_id: id });
+  assert.deepEqual(members.map((it) => it.email).sort(), Array.from({ length: 200 }, (_, i) => address(i)).sort());
+
   await admin("classes/delete", { seen: await admin("classes/one", { id }) });
   assert.ok((await admin("teaching/list")).every((it) => it.status === "closed"));
 });
