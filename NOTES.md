@@ -1,7 +1,7 @@
 # Notes
 
 ## Open questions
-- **Is it enough to ask only about a loss that's certain?** The ticket "Ask before an order that won't fit" wants the amount that the table would show under Lost. In a first run with a delivery delay, that can depend on the demand of weeks that the trainee hasn't played. The amount, or just whether they're asked, would let them read that demand by trying numbers, so the rule under Secrets wins. They're asked only if the order is over the storage limit by itself, and told "at least" how much would be lost. A smaller order may still lose some with no question. Asking whenever it *might* would question orders that all fit, which the ticket forbids.
+None.
 
 ## Rules that always hold
 
@@ -63,6 +63,7 @@
 - If there's any such writing, on any screen, Sign out first says that it will be lost, and can be cancelled. Otherwise it asks nothing. The same goes for "Sign in with it" after choosing a password, which signs out whoever is there.
 - The editor's Cancel first says that the writing will be lost if the form has unsaved changes, including ones from an earlier visit. Otherwise it asks nothing. Changes that have been undone don't count, nor do another tab's, which it leaves alone.
 - "Remove the last week" asks first if that week's report isn't blank. If someone else changes which week is last, or its report, while the question is up, none is removed.
+- Escape or a second Enter declines those two questions, and the one before a role is raised.
 - The instructor's closing note is shown to a trainee once they've finished.
 - If a trainee starts a scenario while it's being edited, the edit can be saved as a copy. A copy is a draft, and belongs to whoever made it.
 - Those who teach a scenario can rehearse it as a trainee would play it. A rehearsal is never saved.
@@ -73,7 +74,6 @@
 - Staff are trusted not to play a scenario that they could once read, and not to keep a second account.
 - Calls aren't limited, since every account is invited and can be disabled.
 - On People, a button that raises someone's role asks first, with their name, their address and what the role allows. That goes by the role that the screen shows, and includes someone who is invited or disabled. Lowering a role and the invitation form ask nothing.
-- Escape or a second Enter declines that question, and the editor's two.
 - People's form refuses an address that the site won't mail, such as tim@example-.com or t%m@example.com, even if it already has a waiting invitation. That invitation can still be withdrawn. An address in another script is accepted, since the site will try it.
 - An invitation can be withdrawn until it's accepted, which ends its link and takes it out of every class. An instructor can only withdraw a trainee's.
 - An unaccepted invitation to be an instructor or an admin rests on the admin who last sent it or set its role. Disabling or demoting that admin withdraws it in the same step, and People tells whoever did so which invitations went. Restoring the admin doesn't restore them. Trainees' invitations and accepted accounts stay.
@@ -86,6 +86,7 @@
 
 ### An order that won't fit
 - A trainee is asked before an order of which some is sure to be lost on arrival, even if losses cost no points. They're told the quantity, the week that it arrives, how much would be lost and what that costs. A rehearsal asks just the same.
+- Keeping the demand hidden comes first, so a loss that isn't certain is never asked about. In a first run with a delivery delay, an order within the storage limit may lose some with no question.
 - The amount is what the table would show under Lost for that week. It's exact in a replay, with no delivery delay, and when the store is empty with nothing on the way. Otherwise it depends on unplayed weeks, so it's the least that could be lost, and the question says "at least".
 - An order that would arrive after the last week asks nothing, and nor does a number that isn't a valid order.
 - "Change the order" and Escape go back to the field, with the number still in it. So does a second Enter. Nothing records that the question was asked.

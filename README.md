@@ -20,15 +20,17 @@ The server also starts with no settings, but nobody can sign in until there's an
 ## Limits
 - **An order that won't fit** is asked about first, but only if the loss is certain from what the trainee has seen. In a first run with a delivery delay, that means an order over the storage limit, and they're usually told "at least" how much. A smaller one may lose some with no question, since asking would give away the demand ahead.
 - **Unsaved writing** is kept in the browser while the session lasts, which is up to 30 days. Signing out erases it, and so does another account signing in there. Once the session has expired, it may be lost. Closing the browser isn't signing out, so sign out of a shared computer.
+- **Staff aren't told if a mail isn't delivered.** An address that the site itself won't mail is refused. But whether the relay will deliver to one can't be known beforehand, so that person is still listed as invited, and at most the server's log says otherwise. That includes an address such as émile@example.com, if the relay lacks SMTPUTF8. An older invitation at an address that the site won't mail stays on People until it's deleted.
 - **Twins** are scenarios with the same demand in every week, so that a trainee can play one to read the other. Those who teach a scenario are warned of its twins, but may open it anyway. Near copies aren't noticed, nor are twins that only someone else teaches.
 - **Staff are trusted** not to play a scenario that they could once read, and not to keep a second account. An invitation that was accepted before its sender was removed is an ordinary account, so look through People when an admin leaves.
 - **Whoever runs a class can enrol themselves,** and then sees what's open to it as any member does. That includes a colleague's scenario that an admin has opened to the class.
 - **Calls aren't limited,** since every account is invited and can be disabled.
 
 ## What's proved
-`stet prove` shows these for every input, with three gaps that they all share:
+`stet prove` shows these for every input, with four gaps that they all share:
 - They take Stet's store and sign-in on trust.
 - They go by the role that an account has. Who can give out a role is only tested.
+- For a query that reads the accounts, as the results and an instructor's view of a run do, they begin once it has read them.
 - They end at the figures and the server's replies. Sending those and drawing them are only tested.
 
 To *teach* a scenario is to be its author or an admin, and to *run* a class is to be its creator or an admin. An author or a creator only counts while they're staff.
@@ -40,9 +42,9 @@ To *teach* a scenario is to be its author or an admin, and to *run* a class is t
 - There's a final score just when the trainee has finished. It's the replay's if they rewound, and otherwise the first run's.
 - A rewind changes no figure of an earlier week, and repeating the same orders always loses points.
 - No orders beat the score for perfect foresight. That the debrief shows that score is only tested.
-- A trainee and their instructor are both sent the run as it's saved, with all of those figures and the explanation. Working that out never crashes on a run that fits its scenario. That the right briefing, limits, prices, reports and feedback come with it is only tested, and so are the scores on a trainee's home screen.
-- A scenario's results list each trainee who has started just once, with those same scores, and nobody else. The names and explanations beside the scores are only tested.
-- A member's scores are worked out correctly for a class's results and its gradebook too. Who and what those list, and that each score lands in the right row and column, are only tested.
+- A trainee and their instructor are both sent the run as it's saved, with all of those figures and the explanation, and the instructor also gets that trainee's address. Working that out never crashes on a run that fits its scenario. That the right briefing, limits, prices, reports and feedback come with it is only tested, and so are the scores on a trainee's home screen.
+- A scenario's results list each trainee who has started just once, with their own address and those same scores, and nobody else. The names and explanations beside the scores are only tested.
+- A member's scores are worked out correctly for a class's results and its gradebook too. Who and what those list, the addresses of those who haven't started, and that each score lands in the right row and column, are only tested.
 
 **The question before an order** (share/overflow.stet)
 - Nobody is asked about an order that would all fit or would arrive after the last week, whatever the weeks ahead bring.
@@ -80,13 +82,17 @@ To *teach* a scenario is to be its author or an admin, and to *run* a class is t
 ## What's only tested
 `stet test` runs the real server and page on a simulated network, and `--scripts` also opens the built app in Chromium.
 
-- Secrets on every route, by playing a scene with and without each secret and comparing the replies and refusals. That's done before a trainee starts, in their first run, while they choose and in a replay, and for a class's name, its members and the scenarios that are open to it. Timing isn't compared.
+- Secrets on every route, by playing a scene with and without each secret and comparing the replies and refusals. That's done before a trainee starts, in their first run, while they choose and in a replay, and for a class's name, its members and the scenarios that are open to it, and a classmate's address. Timing isn't compared.
 - Everything that the page shows. Its figures, tables and charts are read back, and compared with answers worked out by hand.
 - That a call is saved once, through races, stale screens, lost replies and crashes.
 - That an order which is asked about waits for "Order anyway", and that a second Enter, another tab or a closing can't place it. That "at least" gives the least that any demand could lose is compared with a model. A double click is only checked by `stet test --browser src/overflow_question.tests`.
+- That the results, their search, their download and a run's screen put each address with the right score and feedback, whatever the trainees are called.
+- That the editor asks just when Cancel or removing a week would lose writing, which is compared with a model, and that People asks just when a role is raised. Declining changes nothing.
+- That the charts and the picked tile show in print and in forced colors, and that no chart is split between pages. test/chart_looks.mjs reads Chromium's pixels and PDFs. No other browser is tried.
 - That unsaved writing survives a reload, another screen or a week away, and that an edit can be saved as a copy once a trainee has started.
 - That a sign-out warns of unsaved writing, and that it or another account's sign-in erases that. test/shared_browser.mjs searches a real browser's storage for it.
 - Reading a paste, and who is invited, enrolled and mailed. That a withdrawn invitation leaves its classes, and that otherwise only those who run a class remove its members, is also checked at every save.
+- That whoever is invited is mailed, on generated addresses. Every save is also checked for a new invitation that the site won't mail. test/old_invitation.mjs deletes one from older data.
 - Who is in narrowed results and in a gradebook, and the gradebook's columns. They're compared with a model, after any order of enrolling, opening and playing.
 - That data from before there were classes opens as it should (test/upgrade.mjs), and that the largest paste works (test/largest_class.mjs).
 - That the screens and the question before an order fit a phone, and keep Short and Left in view, which only `stet test --browser src/layout.tests` checks.
