@@ -1,7 +1,7 @@
 // Scenes get their users from `joined`, `signed_in` and `join_by_form`, and from people.tests.
-import test_tabs { BrowserTab, open_tab }
+import test_tabs { BrowserTab, css, open_tab }
 import server/scenarios {
-  Checkpoint, Reply, TestClient, anonymous, as_user, becomes_true, checkpoint, last_as_reply,
+  Checkpoint, Reply, TestClient, anonymous, as_user, becomes_true, checkpoint, last_as_reply, wait,
 }
 import ./main { play }
 import ./people { invited }
@@ -72,13 +72,23 @@ test "signing in takes the right password, which its owner can change" with scen
   })
 }
 
-test "nobody joins without the code that was mailed to their address" with scenarios {
+test "a visitor can't create an account, on the page or by the call" with scenarios, test_tabs {
   play(() => {
-    since = checkpoint()
-    _ = post_join("ann", none)
-    code = if anyone_may_join { mailed_code("ann", since) } else { "" }
-    refusal = if anyone_may_join { "That code is wrong" } else { "You need an invitation" }
-    expect post_join("bo", code).contains(refusal)
-    expect anonymous().send(Server.account.sign_in("bo@example.com", "a-password")) fails _
+    (tab, since) = (open_tab("/"), checkpoint())
+    expect tab.is_visible("No account yet? Ask your instructor for an invitation.")
+    expect tab.texts(css("button, a")) == ["Sign in", "Forgot your password?"]
+
+    for code in [none, some(Text("123456"))] {
+      joining = Server.account.join("Zed", "zed@example.com", "a-password", code)
+      expect anonymous().send(joining) fails e
+        and e.kind is :forbidden
+        and e.message == "You need an invitation to join."
+    }
+
+    wait(10m)
+    expect since.outgoing_calls("MAIL").is_empty()
+    expect signed_in("admin").open_tab("/people").texts(css(".people li small"))
+      == ["admin@example.com · admin"]
+    expect anonymous().send(Server.account.sign_in("zed@example.com", "a-password")) fails _
   })
 }
