@@ -16,7 +16,6 @@
 .sign-in-again[open] { display: grid; gap: 1rem }
 .sign-in-again > .row { order: -1 }
 .sign-in-again::backdrop { background: var(--background) }
-fieldset[name=code] { display: contents }
 
 /* A chart that moves to the next sheet takes its heading along. */
 h2 { break-after: avoid }
