@@ -1,20 +1,21 @@
 import calls { Edit, Seen }
 import server/access_test { Customer }
 import server/request_search
-import server/scenarios { Reply, TestClient, anonymous }
+import server/scenarios { anonymous, Reply, TestClient }
 import server/two_worlds
 import ../share/plan { gloves, HiddenWeek, Plan }
 import ../share/run { Explanation, Stage, Turn }
-import ./account { joined, signed_in }
+import ./account
 import ./classes { ClassName, delete_class }
 import ./enrolment { class_of, enrol }
+import ./gradebook
 import ./main { play }
 import ./openings { opened_to, set_open_to }
-import ./people { invite_only, invited, joined_as }
+import ./people
 import ./review { write_feedback }
-import ./teaching { as_seen, Audience, instructor, opened, set_is_open, ShownScenario, titled }
+import ./teaching { as_seen, Audience, opened, set_is_open, ShownScenario, titled }
+import ./test_helpers/accounts { instructor, invite_only, joined, joined_with_id, signed_in }
 import ./training { finish_with_rewind, first_orders, place_orders }
-import ./gradebook
 
 // This fails if a user can see or change what's another's, or use what's only for staff. It finds
 // each export by itself.
@@ -148,7 +149,8 @@ fn try_to_confirm_guess(outsider: TestClient, id: Str, plan: Plan = gloves) {
 test "nobody but her instructor can tell that Ann has played, or how" with scenarios {
   set_time_limit(5m)
   two_worlds.run(play, worlds => {
-    (ida, jo, bo, (ann, ann_id)) = (instructor(), instructor("Jo"), joined("Bo"), invited("Ann"))
+    (ida, jo, bo, (ann, ann_id)) =
+      (instructor(), instructor("Jo"), joined("Bo"), joined_with_id("Ann"))
     id = opened(ida)
     _ = worlds.secretly(owner: ann, outsiders: [copy bo, copy jo, anonymous()], () => {
       finish_with_rewind(ann, id)
@@ -231,7 +233,7 @@ test "whoever runs a class can't tell that a colleague's scenario is open to it,
   set_time_limit(5m)
   two_worlds.run(play, worlds => {
     (admin, ida, jo, (ann, ann_id)) =
-      (signed_in("admin"), instructor(), instructor("Jo"), invited("Ann"))
+      (signed_in("admin"), instructor(), instructor("Jo"), joined_with_id("Ann"))
     masks = jo.send(Server.teaching.add(titled("Masks")))
     spring = class_of(ida, "Spring", ["Ann"])
     id = opened_to(ida, [copy spring])
@@ -278,7 +280,7 @@ test "only those who run a class can tell what it's called, or who else is in it
 test "only staff can tell what a member's email address is" with scenarios {
   set_time_limit(5m)
   two_worlds.run(play, worlds => {
-    (admin, (bo, _)) = (signed_in("admin"), invited("bo"))
+    (admin, bo) = (signed_in("admin"), joined("bo"))
     id = opened(admin)
     _ = worlds.secretly_either(
       owner: admin,
@@ -295,7 +297,7 @@ test "only staff can tell what a member's email address is" with scenarios {
 test "a trainee can't tell the address of a classmate who has a run" with scenarios {
   set_time_limit(5m)
   two_worlds.run(play, worlds => {
-    (ida, (bo, bo_id)) = (instructor(), invited("Bo"))
+    (ida, (bo, bo_id)) = (instructor(), joined_with_id("Bo"))
     spring = class_of(ida, "Spring", ["Bo"])
     id = opened_to(ida, [copy spring])
     _ = worlds.secretly_either(
@@ -315,7 +317,7 @@ test "a trainee can't tell the address of a classmate who has a run" with scenar
 
 // Bo could sign in as her if she kept the password that everyone else has.
 fn play_as_ann(teacher: TestClient, id: Str, class_id: Str, login: Str) -> Reply {
-  ann = joined_as("Ann", login)
+  ann = joined("Ann", login: login)
   _ = enrol(teacher, class_id, [login])
   ann.send(Server.training.start(id))
   ann.post_call(Server.account.change_password("a-password", "only-ann-knows-this"))
@@ -332,10 +334,11 @@ const only_for_admins = """
 // This is called for each of two users, on one server. If the test can't make an export work, it
 // prints a line to add here, and a release waits for that.
 fn set_up_users(name: Str) -> Customer {
-  ((user, user_id), signed_out, admin) = (invited(name), joined("old-{name}"), signed_in("admin"))
+  ((user, user_id), signed_out, admin) =
+    (joined_with_id(name), joined("old-{name}"), signed_in("admin"))
   expect signed_out.post("/_calls/sign_out", "").status() == 204
-  ((clerk, _), (leaver, leaver_id)) =
-    (invited("clerk-{name}", :instructor), invited("left-{name}", :instructor))
+  (clerk, (leaver, leaver_id)) =
+    (joined("clerk-{name}", :instructor), joined_with_id("left-{name}", :instructor))
 
   // One invitation is withdrawn, and one is left for the search to withdraw.
   ((_, invitee_id), _) =

@@ -1,11 +1,11 @@
 // Nobody is invited at an address that the site won't mail.
-import test_tabs { BrowserTab, browser_only, css }
-import server/scenarios { TestClient, checkpoint, wait }
-import ./account { signed_in }
+import test_tabs { browser_only, BrowserTab, css }
+import server/scenarios { checkpoint, TestClient, wait }
 import ./enrolment { class_of }
 import ./main { play }
 import ./people
 import ./roles { Role }
+import ./test_helpers/accounts { signed_in }
 
 with scenarios, test_tabs
 

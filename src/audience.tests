@@ -1,13 +1,12 @@
 // The part of a scenario's screen that says whom it's open to.
 import test_tabs { BrowserTab, css, role }
-import server/scenarios
 import server/scenarios { becomes_true }
 import ../share/plan { gloves }
-import ./account { joined, signed_in }
 import ./enrolment { class_of }
 import ./main { play }
 import ./openings { opened_to, set_open_to }
-import ./teaching { instructor, titled }
+import ./teaching { titled }
+import ./test_helpers/accounts { instructor, joined, signed_in }
 import ./training
 
 with scenarios, test_tabs

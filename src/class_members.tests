@@ -1,13 +1,10 @@
 // The members on a class's screen.
 import test_tabs { BrowserTab, css }
-import server/scenarios
 import server/scenarios { becomes_true }
-import ./account { joined, signed_in }
 import ./enrolment { class_of, enrol, six_lines }
 import ./main { play }
 import ./people
-import ./people { invite_only, invited }
-import ./teaching { instructor }
+import ./test_helpers/accounts { instructor, invite_only, joined, joined_with_id, signed_in }
 
 with scenarios, test_tabs
 
@@ -20,7 +17,8 @@ fn paste(tab: BrowserTab, text: Str) {
 
 test "a paste is counted, and the list marks who is invited or disabled" {
   play(() => {
-    (admin, ida, _, (_, bo_id)) = (signed_in("admin"), instructor(), joined("Ann"), invited("Bo"))
+    (admin, ida, _, (_, bo_id)) =
+      (signed_in("admin"), instructor(), joined("Ann"), joined_with_id("Bo"))
     _ = admin.send(Server.people.set_disabled(bo_id, true))
     _ = invite_only(admin, "Kit", :instructor)
     tab = ida.open_tab("/classes/{class_of(ida, "Spring", [])}")

@@ -1,18 +1,16 @@
 // Any order of enrolling, opening, closing and playing, against a model that's written from the
 // rules in NOTES.md. Ida runs Spring and wrote Gloves, and Jo runs Autumn and wrote Masks.
-import server/scenarios
 import server/scenarios { TestClient }
-import ../share/plan { HiddenWeek, Plan, Status }
+import ../share/plan { gloves, HiddenWeek, Plan, Status }
 import ../share/run { Turn }
-import ./account { signed_in }
 import ./classes { delete_class }
 import ./enrolment { class_of, enrol }
 import ./gradebook
 import ./main { play }
 import ./openings { set_open_to }
-import ./people { invited }
 import ./review
-import ./teaching { as_seen, instructor, set_is_open, titled }
+import ./teaching { as_seen, set_is_open, titled }
+import ./test_helpers/accounts { instructor, joined_with_id, signed_in }
 import ./training
 
 type Teacher = ida | jo | admin
@@ -163,7 +161,7 @@ test "who can play, and what's in a class's results, agree with a model" (steps:
   play(() => {
     teachers: List<TestClient> = [instructor(), instructor("Jo"), signed_in("admin")]
     var world = World {
-      trainees: Trainee.all.map(trainee => invited(trainee.name)),
+      trainees: Trainee.all.map(trainee => joined_with_id(trainee.name)),
       class_ids: Group.all.map(group => class_of(teachers[Int(group)], "Class", [])),
       scenario_ids: Subject.all.map(
         subject => teachers[Int(subject)].send(Server.teaching.add(long))

@@ -1,14 +1,13 @@
 // What an instructor sees of their class, and of each trainee's run.
 import csv
 import test_tabs { css }
-import server/scenarios { TestClient, becomes_true }
+import server/scenarios { becomes_true, TestClient }
 import ../share/run { WeekNumber }
-import ./account { joined }
 import ./charts { drawn }
 import ./debrief { expect_both_runs }
 import ./main { play }
-import ./people { invited }
-import ./teaching { instructor, opened }
+import ./teaching { opened }
+import ./test_helpers/accounts { instructor, joined, joined_with_id }
 import ./training { finish_with_rewind, first_orders, place_orders }
 
 with scenarios, test_tabs
@@ -112,7 +111,7 @@ test "a replay that repeats the first run's orders never looks better or worse t
   totals: List<List<Int>> = [[0, 0, 0], [10, 0, 0], [70, 0, 0], [200, 25, 0], [207, 25, 30]]
   week = WeekNumber.of(each(1..=4)) else never
   play(() => {
-    (ida, (ann, ann_id)) = (instructor(), invited("Ann"))
+    (ida, (ann, ann_id)) = (instructor(), joined_with_id("Ann"))
     id = opened(ida)
     place_orders(ann, id, first_orders)
     ann.send(Server.training.choose(id, week, "The same again."))

@@ -1,12 +1,12 @@
 import test_tabs { css }
 import server/scenarios { TestClient }
-import ./account { joined, signed_in }
-import ./main { play }
-import ./people { invited }
-import ./teaching { instructor, opened }
 import ./enrolment
-import ./review
 import ./gradebook
+import ./main { play }
+import ./people
+import ./review
+import ./teaching { opened }
+import ./test_helpers/accounts { instructor, joined, joined_with_id, signed_in }
 
 with scenarios
 
@@ -80,7 +80,7 @@ fn refusals(stranger: TestClient, id: Str, scenario_id: Str) -> List<Text> {
 test "whoever doesn't run a class is answered as if it didn't exist" {
   play(() => {
     (admin, (ida, ida_id), jo, ann) =
-      (signed_in("admin"), invited("Ida", :instructor), instructor("Jo"), joined("Ann"))
+      (signed_in("admin"), joined_with_id("Ida", :instructor), instructor("Jo"), joined("Ann"))
     (spring, gone) = (ida.send(Server.classes.add("Spring")), ida.send(Server.classes.add("Gone")))
     delete_class(ida, gone)
     expect jo.send(Server.classes.list()).is_empty()

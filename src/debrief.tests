@@ -2,12 +2,11 @@
 import test_tabs { BrowserTab, css }
 import server/scenarios { becomes_true }
 import ../share/plan { gloves }
-import ./account { joined }
 import ./charts { drawn, drawn_limit }
 import ./main { play }
-import ./people { invited }
 import ./review { write_feedback }
-import ./teaching { instructor, opened, set_is_open }
+import ./teaching { opened, set_is_open }
+import ./test_helpers/accounts { instructor, joined, joined_with_id }
 import ./training { finish_with_rewind, first_orders, place_orders }
 
 with scenarios, test_tabs
@@ -38,7 +37,7 @@ pub fn expect_both_runs(tab: BrowserTab) {
 
 test "a finished trainee sees both runs, the lesson, and feedback as soon as it's given" {
   play(() => {
-    (ida, (ann, ann_id)) = (instructor(), invited("Ann"))
+    (ida, (ann, ann_id)) = (instructor(), joined_with_id("Ann"))
     id = opened(ida)
     finish_with_rewind(ann, id)
     set_is_open(ida, id, false)
@@ -69,7 +68,7 @@ test "a rewind that breaks even, in a scenario that nobody could play without a 
   var cramped = copy gloves
   cramped.brief.depot.storage_limit = 80
   play(() => {
-    (ida, (ann, ann_id)) = (instructor(), invited("Ann"))
+    (ida, (ann, ann_id)) = (instructor(), joined_with_id("Ann"))
     id = opened(ida, cramped)
     place_orders(ann, id, [5, 80, 30, 0])
     ann.send(Server.training.choose(id, 3, "Too little for the last week."))

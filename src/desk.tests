@@ -2,10 +2,10 @@
 import test_tabs { BrowserTab, css }
 import server/scenarios { becomes_true, wait }
 import ../share/plan { Depot, gloves, HiddenWeek, Quantity }
-import ./account { joined }
 import ./charts { drawn, drawn_limit, ledger_rows }
 import ./main { play }
-import ./teaching { instructor, opened, set_is_open, titled }
+import ./teaching { opened, set_is_open, titled }
+import ./test_helpers/accounts { instructor, joined }
 import ./training { finish_with_rewind, first_orders, place_orders, progress_of }
 
 with scenarios, test_tabs

@@ -3,9 +3,9 @@ import calls { Edit }
 import test_tabs { BrowserTab, css }
 import server/scenarios
 import ../share/plan { gloves, HiddenWeek }
-import ./account { signed_in }
 import ./main { play }
-import ./teaching { instructor }
+import ./teaching
+import ./test_helpers/accounts { instructor, signed_in }
 
 with scenarios, test_tabs
 

@@ -2,11 +2,11 @@
 import test_tabs { BrowserTab, css }
 import server/scenarios
 import ../share/plan { gloves, HiddenWeek, Plan }
-import ./account { joined }
 import ./charts { drawn }
 import ./examples { Example }
 import ./main { play }
-import ./teaching { instructor, opened }
+import ./teaching { opened }
+import ./test_helpers/accounts { instructor, joined }
 import ./training { place_orders }
 
 with scenarios, test_tabs

@@ -1,12 +1,11 @@
 import tasks
-import server/scenarios
-import server/scenarios { TestClient, anonymous, checkpoint, wait }
-import ./account { email_of, joined, mailed_code, signed_in }
+import server/scenarios { anonymous, checkpoint, TestClient, wait }
 import ./classes { ClassName, delete_class }
 import ./main { play }
-import ./people { invite_only, invited }
-import ./teaching { instructor }
 import ./reset
+import ./test_helpers/accounts {
+  email_of, instructor, invite_only, joined, joined_with_id, mailed_code, signed_in,
+}
 
 with scenarios
 
@@ -38,7 +37,8 @@ pub const six_lines = """
 
 test "a paste invites those who are new, and only enrols the rest" {
   play(() => {
-    (admin, ida, _, (_, bo_id)) = (signed_in("admin"), instructor(), joined("Ann"), invited("Bo"))
+    (admin, ida, _, (_, bo_id)) =
+      (signed_in("admin"), instructor(), joined("Ann"), joined_with_id("Bo"))
     _ = admin.send(Server.people.set_disabled(bo_id, true))
     (kit_code, _) = invite_only(admin, "Kit", :instructor)
     (before, id, since) =
@@ -105,7 +105,7 @@ test "with no mail settings, a paste is only refused if it has someone new" {
 
 test "an invitation leaves every class, whoever withdraws it and however" {
   play(() => {
-    (ida, jo, (max, max_id)) = (instructor(), instructor("Jo"), invited("Max", :admin))
+    (ida, jo, (max, max_id)) = (instructor(), instructor("Jo"), joined_with_id("Max", :admin))
     (_, (_, tom_id)) = (invite_only(max, "Kit", :instructor), invite_only(max, "Tom"))
     ids = [class_of(ida, "Spring", ["Kit", "Tom", "Max"]), class_of(ida, "Autumn", ["Kit", "Tom"])]
     jo.send(Server.people.withdraw(tom_id))

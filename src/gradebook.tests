@@ -1,12 +1,12 @@
 import csv
 import test_tabs { BrowserTab, css }
 import server/scenarios { becomes_true }
-import ./account { joined, signed_in }
 import ./enrolment { class_of, enrol }
 import ./main { play }
 import ./narrowed_results { with_two_classes }
 import ./openings { opened_to, set_open_to }
-import ./teaching { as_seen, instructor, opened, titled }
+import ./teaching { as_seen, opened, titled }
+import ./test_helpers/accounts { instructor, joined, signed_in }
 import ./training { finish_with_rewind, place_orders }
 
 with scenarios, test_tabs

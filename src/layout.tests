@@ -2,15 +2,14 @@
 import test_tabs { browser_only, css }
 import server/scenarios
 import ../share/plan { gloves, HiddenWeek, Name, Plan, UnitName }
-import ./account { UserName }
 import ./classes { ClassName }
 import ./enrolment { class_of }
 import ./main { play }
 import ./openings { set_open_to }
-import ./people { invited, joined_as }
-import ./teaching { instructor, opened, titled }
-import ./training { finish_with_rewind, place_orders }
 import ./review
+import ./teaching { opened, titled }
+import ./test_helpers/accounts { instructor, joined, joined_with_id }
+import ./training { finish_with_rewind, place_orders }
 
 with scenarios, test_tabs
 
@@ -21,12 +20,12 @@ test "no screen is wider than a phone, even if a title is one long word" {
   var plan = titled(word)
   plan.brief.supply.name = word
   play(() => {
-    (ida, (ann, ann_id)) = (instructor(), invited("Ann"))
+    (ida, (ann, ann_id)) = (instructor(), joined_with_id("Ann"))
     id = opened(ida, plan)
     finish_with_rewind(ann, id)
     _ = opened(ida, plan)  // so that the scenario's screen names a twin
     class_id = class_of(ida, ClassName.of(word) else never, ["Ann"])
-    place_orders(joined_as(UserName.of("W".repeat(100)) else never, "w".repeat(64)), id, [])
+    place_orders(joined("W".repeat(100), login: "w".repeat(64)), id, [])
     _ = ida.send(Server.enrolment.add(class_id, "{"W".repeat(100)}, {"w".repeat(64)}@example.com"))
     _ = ida.send(Server.enrolment.add(class_id, "{"V".repeat(100)}, {"v".repeat(64)}@example.com"))
     widest = ida.send(Server.review.standings(id)).max_by(it => it.email.size) else never
@@ -71,7 +70,7 @@ test "a phone shows Week, Short and Left without scrolling, even with the larges
   largest.brief.depot.storage_limit = 99_999
   is_largest = each(false, true)
   play(() => {
-    (ann, _) = invited("Ann")
+    ann = joined("Ann")
     id = opened(instructor(), if is_largest { largest } else { gloves })
     place_orders(ann, id, if is_largest { [99_999, 0, 0, 0] } else { [10, 60, 130] })
     tab = ann.open_tab("/exercises/{id}")
@@ -98,7 +97,7 @@ test "the question about an order fits a phone, even with the largest figures an
   largest.brief.supply.units = UnitName.of("W".repeat(20)) else never
   largest.brief.scoring.per_unit_lost = 1_000_000
   play(() => {
-    (ann, _) = invited("Ann")
+    ann = joined("Ann")
     id = opened(instructor(), largest)
     place_orders(ann, id, [])
     tab = ann.open_tab("/exercises/{id}")

@@ -3,11 +3,10 @@ import csv
 import test_tabs { BrowserTab, css, in_row }
 import server/scenarios { TestClient }
 import ../share/plan { Quantity }
-import ./account { email_of, joined, UserName }
 import ./enrolment { class_of }
 import ./main { play }
-import ./people { joined_as }
-import ./teaching { instructor, opened, titled }
+import ./teaching { opened, titled }
+import ./test_helpers/accounts { email_of, instructor, joined }
 import ./training { place_orders }
 
 with scenarios, test_tabs
@@ -31,8 +30,8 @@ test "two trainees called Maria Silva are told apart by their addresses" {
   play(() => {
     (ida, _) = (instructor(), joined("Bo"))
     id = opened(ida, titled("Gloves"))
-    finish(joined_as("Maria Silva", "maria"), id, [5, 90, 45, 0])
-    finish(joined_as("Maria Silva", "msilva"), id, [0, 0, 0, 0])
+    finish(joined("Maria Silva", login: "maria"), id, [5, 90, 45, 0])
+    finish(joined("Maria Silva", login: "msilva"), id, [0, 0, 0, 0])
     _ = class_of(ida, "Spring", ["maria", "msilva", "Bo"])
     tab = ida.open_tab("/scenarios/{id}")
     expect listed(tab)
@@ -91,8 +90,7 @@ test "whatever trainees are called, a score or feedback is its address's own" (t
   play(() => {
     ida = instructor()
     (id, numbers) = (opened(ida), List.filled_by(trainees.size, i => i))
-    clients =
-      numbers.map(i => joined_as(UserName.of(trainees[i].called.name) else never, login_of(i)))
+    clients = numbers.map(i => joined(trainees[i].called.name, login: login_of(i)))
     for i, trainee in trainees {
       match trainee.reached {
         :nowhere => {}

@@ -1,16 +1,16 @@
 // A scenario's results for one class.
 import csv
 import test_tabs { BrowserTab, css }
-import server/scenarios { TestClient, becomes_true }
-import ./account { joined, signed_in }
+import server/scenarios { becomes_true, TestClient }
 import ./charts { drawn }
 import ./classes { delete_class }
 import ./enrolment { class_of }
 import ./main { play }
 import ./openings { opened_to }
-import ./people { invite_only, invited }
+import ./people
 import ./review
-import ./teaching { instructor, opened, titled }
+import ./teaching { opened, titled }
+import ./test_helpers/accounts { instructor, invite_only, joined, joined_with_id, signed_in }
 import ./training { finish_with_rewind, place_orders }
 
 with scenarios, test_tabs
@@ -80,8 +80,12 @@ test "the chart follows too, and a class that's deleted gives way to everyone" {
 
 test "those who teach or wrote a scenario are left out, unless they have a run" {
   play(() => {
-    (admin, (ida, ida_id), _, (ann, ann_id)) =
-      (signed_in("admin"), invited("Ida", :instructor), instructor("Jo"), invited("Ann"))
+    (admin, (ida, ida_id), _, (ann, ann_id)) = (
+      signed_in("admin"),
+      joined_with_id("Ida", :instructor),
+      instructor("Jo"),
+      joined_with_id("Ann"),
+    )
     _ = invite_only(admin, "Kit", :admin)
     spring = class_of(ida, "Spring", ["admin", "Ida", "Jo", "Ann", "Kit", "Uma"])
     id = opened(ida)

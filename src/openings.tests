@@ -1,18 +1,17 @@
 // Opening a scenario to classes, and who can play it then.
 import tasks
 import test_tabs { css }
-import server/scenarios
-import server/scenarios { TestClient, becomes_true }
+import server/scenarios { becomes_true, TestClient }
 import ../share/plan { gloves, Plan }
 import ../share/run { Turn }
-import ./account { joined, signed_in }
 import ./classes { delete_class }
 import ./enrolment { class_of, enrol }
 import ./main { play }
-import ./people { invited }
-import ./teaching { as_seen, Audience, instructor, set_is_open, titled }
-import ./training { place_orders, progress_of }
+import ./people
 import ./review
+import ./teaching { as_seen, Audience, set_is_open, titled }
+import ./test_helpers/accounts { instructor, joined, joined_with_id, signed_in }
+import ./training { place_orders, progress_of }
 
 with scenarios
 
@@ -64,7 +63,7 @@ test "a scenario is opened and closed separately for each class and for everyone
 
 test "a run is paused when its trainee is removed, and outlasts the class" with test_tabs {
   play(() => {
-    (ida, (cy, cy_id)) = (instructor(), invited("Cy"))
+    (ida, (cy, cy_id)) = (instructor(), joined_with_id("Cy"))
     spring = class_of(ida, "Spring", ["Cy"])
     id = opened_to(ida, [copy spring])
     place_orders(cy, id, [10, 60])
@@ -94,7 +93,7 @@ test "a run is paused when its trainee is removed, and outlasts the class" with 
 test "a teacher who doesn't run a class can only count it, and close their scenario altogether" {
   play(() => {
     (admin, (ida, ida_id), jo, ann) =
-      (signed_in("admin"), invited("Ida", :instructor), instructor("Jo"), joined("Ann"))
+      (signed_in("admin"), joined_with_id("Ida", :instructor), instructor("Jo"), joined("Ann"))
     spring = class_of(ida, "Spring", ["Ann"])
     (id, masks) = (opened_to(ida, [copy spring]), jo.send(Server.teaching.add(titled("Masks"))))
     old_screen = as_seen(jo, masks)
@@ -121,7 +120,8 @@ test "a teacher who doesn't run a class can only count it, and close their scena
 
 test "being in a class lets nobody play what they teach or wrote" {
   play(() => {
-    (admin, (ida, ida_id), jo) = (signed_in("admin"), invited("Ida", :instructor), instructor("Jo"))
+    (admin, (ida, ida_id), jo) =
+      (signed_in("admin"), joined_with_id("Ida", :instructor), instructor("Jo"))
     id = opened_to(ida, [class_of(ida, "Spring", ["admin", "Ida", "Jo"])])
     _ = admin.send(Server.people.set_role(ida_id, :trainee))
     for insider in [admin, ida] {

@@ -2,15 +2,15 @@
 import test_tabs { browser_only, BrowserTab, css }
 import server/scenarios { becomes_true, TestClient, wait }
 import ../share/overflow { with_delay }
+import ../share/plan { Depot, gloves, HiddenWeek, Quantity }
 import ../share/run { WeekNumber }
-import ./account { joined }
 import ./charts { ledger_rows }
 import ./desk { order_by_form }
 import ./main { play }
 import ./review
-import ./teaching { instructor, opened, set_is_open }
+import ./teaching { opened, set_is_open }
+import ./test_helpers/accounts { instructor, joined }
 import ./training { place_orders, progress_of }
-import ../share/plan { Depot, gloves, HiddenWeek, Quantity }
 
 with scenarios, test_tabs
 

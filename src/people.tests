@@ -1,38 +1,10 @@
 import tasks
-import test_tabs { css, open_tab }
-import server/scenarios
-import server/scenarios { TestClient, anonymous, checkpoint }
-import ./account { email_of, mailed_code, signed_in }
+import test_tabs { css }
+import server/scenarios { anonymous, checkpoint, TestClient }
 import ./main { play }
-import ./people
 import ./reset
-import ./roles { Role }
-
-// Returns someone whom the admin has invited, and their account's id.
-pub fn invited(name: Str, role: Role = :trainee) -> (TestClient, Text) {
-  (code, id) = invite_only(signed_in("admin"), name, role)
-  anonymous().send(Server.reset.set_password(code, "a-password"))
-  (signed_in(name), id)
-}
-
-// Their address is `email_of(login)`, whatever their name.
-pub fn joined_as(name: UserName, login: Str) -> TestClient {
-  since = checkpoint()
-  signed_in("admin").send(Server.people.invite(name, email_of(login), :trainee))
-  anonymous().send(Server.reset.set_password(mailed_code(login, since), "a-password"))
-  signed_in(login)
-}
-
-// Returns the code in their link, and their account's id.
-pub fn invite_only(staff: TestClient, name: Str, role: Role = :trainee) -> (Text, Text) {
-  since = checkpoint()
-  staff.send(Server.people.invite(name, email_of(name), role))
-  (mailed_code(name, since), id_of(staff, name))
-}
-
-fn id_of(staff: TestClient, name: Str) -> Text {
-  everyone = staff.send(Server.people.list())
-  copy (everyone.first_where(it => it.email == email_of(name)) else panic("not listed")).id
+import ./test_helpers/accounts {
+  email_of, id_of, invite_only, joined, joined_with_id, mailed_code, signed_in,
 }
 
 test "an admin invites an instructor, demotes them, and disables them" with scenarios, test_tabs {
@@ -56,7 +28,7 @@ test "an admin invites an instructor, demotes them, and disables them" with scen
 
 test "an instructor can't give a role, or change their equals or an admin" with scenarios {
   play(() => {
-    ((ann, _), _) = (invited("ann", :instructor), invited("bo", :instructor))
+    (ann, _) = (joined("ann", :instructor), joined("bo", :instructor))
     inviting = Server.people.invite("cy", "cy@example.com", :instructor)
     expect ann.send(inviting) fails e and e.kind is :forbidden
     for person in ann.send(Server.people.list()) {
@@ -67,7 +39,7 @@ test "an instructor can't give a role, or change their equals or an admin" with 
 
 test "an admin can disable another, even the first, but not themselves" with scenarios {
   play(() => {
-    ((ann, ann_id), first) = (invited("ann", :admin), signed_in("admin"))
+    ((ann, ann_id), first) = (joined_with_id("ann", :admin), signed_in("admin"))
     _ = ann.send(Server.people.set_disabled(id_of(ann, "admin"), true))
     expect first.send(Server.people.list()) fails e and e.kind is :signed_out
     expect ann.send(Server.people.set_disabled(ann_id, true)) fails e and e.kind is :forbidden
@@ -86,7 +58,7 @@ fn has_saved_name(id: Str) -> Bool {
 
 test "withdrawing an invitation ends its link and frees its address" with scenarios, test_tabs {
   play(() => {
-    (ida, _) = invited("ida", :instructor)
+    ida = joined("ida", :instructor)
     ((code, id), (other_code, _)) = (invite_only(ida, "ann"), invite_only(ida, "bo"))
     expect has_saved_name(id)
     tab = ida.open_tab("/people")
@@ -108,13 +80,13 @@ test "withdrawing an invitation ends its link and frees its address" with scenar
     // The other invitation still works, and a new one to the same address is a new account.
     anonymous().send(Server.reset.set_password(other_code, "a-password"))
     expect signed_in("bo").send(Server.account.my_name()) == "bo"
-    expect invited("ann").1 != id
+    expect joined_with_id("ann").1 != id
   })
 }
 
 test "an invitation that has been accepted can't be withdrawn" with scenarios {
   play(() => {
-    (admin, (ann, id)) = (signed_in("admin"), invited("ann"))
+    (admin, (ann, id)) = (signed_in("admin"), joined_with_id("ann"))
     expect admin.send(Server.people.withdraw(id)) fails e and e.code == "in_use"
     expect ann.send(Server.account.my_name()) == "ann"
   })
@@ -123,7 +95,7 @@ test "an invitation that has been accepted can't be withdrawn" with scenarios {
 test "an instructor can't withdraw or take over an invitation to staff" with scenarios {
   role = each(Role.instructor, Role.admin)
   play(() => {
-    (admin, (ida, _), (ann, _)) = (signed_in("admin"), invited("ida", :instructor), invited("ann"))
+    (admin, ida, ann) = (signed_in("admin"), joined("ida", :instructor), joined("ann"))
     (code, id) = invite_only(admin, "jo", role)
     for junior in [copy ida, copy ann] {
       expect junior.send(Server.people.withdraw(id)) fails e and e.kind is :forbidden

@@ -1,11 +1,11 @@
 // People asks before it raises someone's role, since what they then read can't be taken back.
 import test_tabs { BrowserTab, css }
 import server/scenarios { TestClient }
-import ./account { signed_in }
 import ./main { play }
-import ./people { invite_only, invited }
+import ./people
 import ./roles { Role }
-import ./teaching { instructor, opened }
+import ./teaching { opened }
+import ./test_helpers/accounts { instructor, invite_only, joined_with_id, signed_in }
 
 with scenarios, test_tabs
 
@@ -17,7 +17,7 @@ fn is_asking(tab: BrowserTab) -> Bool { tab.is_visible(css("dialog")) }
 
 test "a trainee isn't made staff until the admin agrees, and is made a trainee again at once" {
   play(() => {
-    (admin, (ann, ann_id), id) = (signed_in("admin"), invited("Ann"), opened(instructor()))
+    (admin, (ann, ann_id), id) = (signed_in("admin"), joined_with_id("Ann"), opened(instructor()))
     tab = admin.open_tab("/people")
     tab.click("Make ann@example.com admin")
     expect role_of(admin, ann_id) == :trainee
@@ -54,7 +54,7 @@ test "a role's button asks just if it raises the rank, and declining changes not
     id = if account is :waiting {
       invite_only(admin, "Ann", from).1
     } else {
-      invited("Ann", from).1
+      joined_with_id("Ann", from).1
     }
 
     if account is :disabled { _ = admin.send(Server.people.set_disabled(id, true)) }

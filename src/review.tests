@@ -1,8 +1,8 @@
 import server/scenarios { TestClient }
-import ./account { joined, signed_in }
 import ./main { play }
-import ./people { invited }
-import ./teaching { instructor, opened }
+import ./people
+import ./teaching { opened }
+import ./test_helpers/accounts { instructor, joined, joined_with_id, signed_in }
 import ./training { finish_with_rewind, first_orders, place_orders }
 
 with scenarios
@@ -31,7 +31,7 @@ test "the class list has each trainee's stage, and only the scores that are sett
 
 test "feedback waits for the finish, and then reaches its trainee alone" {
   play(() => {
-    (ida, (ann, ann_id), bo) = (instructor(), invited("Ann"), joined("Bo"))
+    (ida, (ann, ann_id), bo) = (instructor(), joined_with_id("Ann"), joined("Bo"))
     id = opened(ida)
     expect write_feedback(ida, id, ann_id, "Hello.") fails e and e.kind is :not_found
     place_orders(ann, id, [])
@@ -50,7 +50,7 @@ test "feedback waits for the finish, and then reaches its trainee alone" {
 
 test "neither a trainee nor another instructor can review a run" {
   play(() => {
-    (id, (ann, ann_id)) = (opened(instructor()), invited("Ann"))
+    (id, (ann, ann_id)) = (opened(instructor()), joined_with_id("Ann"))
     finish_with_rewind(ann, id)
     strangers: List<(TestClient, calls.CallErrorKind)> = [
       (ann, :forbidden),
@@ -67,7 +67,7 @@ test "neither a trainee nor another instructor can review a run" {
 
 test "an instructor who is made a trainee loses their class, and still can't play their scenario" {
   play(() => {
-    (ida, ida_id) = invited("Ida", :instructor)
+    (ida, ida_id) = joined_with_id("Ida", :instructor)
     id = opened(ida)
     _ = signed_in("admin").send(Server.people.set_role(ida_id, :trainee))
     expect ida.send(Server.review.standings(id)) fails e and e.kind is :forbidden

@@ -1,11 +1,11 @@
 // Choosing a week to go back to, and replaying from it, through the page.
 import test_tabs { BrowserTab, css }
-import server/scenarios { TestClient, becomes_true, wait }
-import ./account { joined }
+import server/scenarios { becomes_true, TestClient, wait }
 import ./charts { drawn, ledger_rows }
 import ./desk { order_by_form, outcome }
 import ./main { play }
-import ./teaching { instructor, opened }
+import ./teaching { opened }
+import ./test_helpers/accounts { instructor, joined }
 import ./training { first_orders, place_orders, progress_of }
 
 with scenarios, test_tabs

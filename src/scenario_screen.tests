@@ -2,14 +2,14 @@
 import test_tabs { css }
 import server/scenarios
 import ../share/plan { gloves }
-import ./account { joined }
 import ./charts { drawn, drawn_limit }
 import ./debrief { expect_both_runs }
 import ./desk { order_by_form }
 import ./main { play }
-import ./teaching { instructor, opened, titled }
-import ./training { place_orders }
 import ./review
+import ./teaching { opened, titled }
+import ./test_helpers/accounts { instructor, joined }
+import ./training { place_orders }
 
 with scenarios, test_tabs
 

@@ -3,14 +3,16 @@ import tasks
 import test_tabs { css }
 import server/rules
 import server/saved_state
-import server/scenarios
-import server/scenarios { TestClient, anonymous, checkpoint, wait }
-import ./account { email_of, mailed_code, signed_in }
+import server/scenarios { anonymous, checkpoint, TestClient, wait }
+import ./account
 import ./main { play }
-import ./people { invite_only, invited }
+import ./people
 import ./reset
 import ./roles { Role }
 import ./state { database }
+import ./test_helpers/accounts {
+  email_of, invite_only, joined, joined_with_id, mailed_code, signed_in,
+}
 
 // Follows an invitation's link, and returns whether it worked.
 fn accept(code: Str) -> Bool {
@@ -41,7 +43,7 @@ fn names(staff: TestClient) -> List<Text> {
 
 test "disabling an admin withdraws their invitations to staff, for good" with scenarios {
   play(() => {
-    (admin, (max, max_id)) = (signed_in("admin"), invited("Max", :admin))
+    (admin, (max, max_id)) = (signed_in("admin"), joined_with_id("Max", :admin))
     (spare, kit) = (invite_only(max, "Spare", :admin).0, invite_only(max, "Kit", :instructor).0)
     (tom, (sly, sly_id)) = (invite_only(max, "Tom").0, invite_only(max, "Sly"))
     _ = max.send(Server.people.set_role(sly_id, :admin))
@@ -56,13 +58,13 @@ test "disabling an admin withdraws their invitations to staff, for good" with sc
 
     expect accept(tom)
     expect signed_in("Lee").send(Server.account.is_staff())
-    expect invited("Kit", :instructor).0.send(Server.account.is_staff())
+    expect joined("Kit", :instructor).send(Server.account.is_staff())
   })
 }
 
 test "demoting an admin spares an invitation that another has sent again" with scenarios {
   play(() => {
-    (admin, (max, max_id)) = (signed_in("admin"), invited("Max", :admin))
+    (admin, (max, max_id)) = (signed_in("admin"), joined_with_id("Max", :admin))
     (kit, _) = (invite_only(max, "Kit", :instructor).0, invite_only(max, "Pat", :instructor))
     (pat, _) = invite_only(admin, "Pat", :instructor)
     scenarios.kill()
@@ -75,7 +77,7 @@ test "demoting an admin spares an invitation that another has sent again" with s
 
 test "a link that an invitee asked for, or a disabled invitation, goes too" with scenarios {
   play(() => {
-    (admin, (max, max_id)) = (signed_in("admin"), invited("Max", :admin))
+    (admin, (max, max_id)) = (signed_in("admin"), joined_with_id("Max", :admin))
     (_, (_, kit_id)) = (invite_only(max, "Spare", :admin), invite_only(max, "Kit", :instructor))
     _ = max.send(Server.people.set_disabled(kit_id, true))
     wait(11m)
@@ -92,7 +94,7 @@ test "People says which invitations went, even if the first reply is lost"
     with scenarios, test_tabs {
   button = each("Disable max@example.com", "Make max@example.com trainee")
   play(() => {
-    (admin, (max, _), _) = (signed_in("admin"), invited("Max", :admin), invited("Meg", :admin))
+    (admin, max, _) = (signed_in("admin"), joined("Max", :admin), joined("Meg", :admin))
     _ = (invite_only(max, "Spare", :admin), invite_only(max, "Kit", :instructor))
     _ = invite_only(max, "Tom")
     tab = admin.open_tab("/people")
@@ -116,7 +118,7 @@ test "someone who accepts as their admin is removed has either joined or been wi
     with scenarios {
   removal = each(Removal.disabled, :made_instructor)
   play(() => {
-    (admin, (max, max_id)) = (signed_in("admin"), invited("Max", :admin))
+    (admin, (max, max_id)) = (signed_in("admin"), joined_with_id("Max", :admin))
     (code, _) = invite_only(max, "Spare", :admin)
     simulate(only: [], () => {
       (has_joined, withdrawn) = tasks.all(() => accept(code), () => remove(admin, max_id, removal))
@@ -130,7 +132,7 @@ test "someone who accepts as their admin is removed has either joined or been wi
 test "an admin can't slip an invitation in as they're removed" with scenarios {
   removal = each(Removal.disabled, :made_instructor)
   play(() => {
-    (admin, (max, max_id)) = (signed_in("admin"), invited("Max", :admin))
+    (admin, (max, max_id)) = (signed_in("admin"), joined_with_id("Max", :admin))
     (_, sly_id) = invite_only(max, "Sly")
     simulate(only: [], () => {
       (inviting, promoting, withdrawn) = tasks.all(
@@ -148,7 +150,7 @@ test "an admin can't slip an invitation in as they're removed" with scenarios {
 
 test "a crash never leaves a disabled admin's invitation waiting" with scenarios {
   play(() => {
-    (admin, (max, max_id)) = (signed_in("admin"), invited("Max", :admin))
+    (admin, (max, max_id)) = (signed_in("admin"), joined_with_id("Max", :admin))
     (code, _) = invite_only(max, "Spare", :admin)
     _ = simulate(() => admin.post_call(Server.people.set_disabled(max_id, true)))
     expect accept(code) != admin.send(Server.people.list()).any(it => it.is_disabled)
@@ -178,7 +180,7 @@ test "an invitation to staff whose sender isn't known goes with any admin" with 
   removal = each(Removal.all)
   scenarios.run(forgetful_main, settings: main.test_settings(), () => {
     (admin, (_, max_id), (_, ida_id)) =
-      (signed_in("admin"), invited("Max", :admin), invited("Ida", :instructor))
+      (signed_in("admin"), joined_with_id("Max", :admin), joined_with_id("Ida", :instructor))
     (spare, kit) = (invite_only(admin, "Spare", :admin).0, invite_only(admin, "Kit", :instructor).0)
     ((tom, _), (pat, pat_id)) = (invite_only(admin, "Tom"), invite_only(admin, "Pat", :admin))
     scenarios.kill()
@@ -227,7 +229,7 @@ test "a link works just until the admin it rests on is removed" (steps: Steps, l
   set_time_limit(5m)
   play(() => {
     admin = signed_in("admin")
-    var bosses = Boss.all.map(boss => invited(boss.name, :admin))
+    var bosses = Boss.all.map(boss => joined_with_id(boss.name, :admin))
     var model = Map<Guest, Account>(), ended_links = List<Text>()
     for step in steps + [:remove(:max, last), :accept(:kit), :accept(:pat)] {
       match step {

@@ -1,13 +1,10 @@
-import server/scenarios { TestClient, anonymous }
+import server/scenarios { anonymous, TestClient }
 import ../share/plan { gloves }
 import ../share/score
-import ./account { joined, signed_in }
 import ./main { play }
-import ./people { invited }
+import ./test_helpers/accounts { instructor, joined, signed_in }
 
 with scenarios
-
-pub fn instructor(name: Str = "Ida") -> TestClient { invited(name, :instructor).0 }
 
 pub fn as_seen(teacher: TestClient, id: Str) -> Seen<ShownScenario> {
   Seen.of(teacher.send(Server.teaching.one(id)))

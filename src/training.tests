@@ -1,15 +1,14 @@
 import calls { Edit }
 import tasks
-import server/scenarios
-import server/scenarios { TestClient, anonymous }
+import server/scenarios { anonymous, TestClient }
 import ../share/plan { gloves }
 import ../share/progress { Progress }
 import ../share/revealed { Debrief }
-import ./account { joined, signed_in }
 import ./main { play }
-import ./people { invited }
-import ./teaching { as_seen, instructor, opened, set_is_open, titled }
+import ./people
 import ./review
+import ./teaching { as_seen, opened, set_is_open, titled }
+import ./test_helpers/accounts { instructor, joined, joined_with_id, signed_in }
 
 with scenarios
 
@@ -121,7 +120,7 @@ test "a scenario can't be edited or deleted once a trainee has started it" {
 
 test "a run waits while its trainee is disabled or an admin, and then goes on" {
   play(() => {
-    (admin, (ann, ann_id), id) = (signed_in("admin"), invited("Ann"), opened(instructor()))
+    (admin, (ann, ann_id), id) = (signed_in("admin"), joined_with_id("Ann"), opened(instructor()))
     place_orders(ann, id, [10])
     ordering = Server.training.order(id, Turn { stage: :first_run, week: 2 }, 60)
 

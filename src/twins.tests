@@ -1,12 +1,10 @@
 // The warning that a scenario has the same demand as another.
 import test_tabs { BrowserTab, css, role }
-import server/scenarios
-import server/scenarios { TestClient, becomes_true, wait }
-import ../share/plan { HiddenWeek, Name, Plan, Quantity }
-import ./account { joined, signed_in }
-import ./examples { Example }
+import server/scenarios { becomes_true, TestClient, wait }
+import ../share/plan { HiddenWeek, Name }
 import ./main { play }
-import ./teaching { instructor, opened, set_is_open, titled, Twin }
+import ./teaching { opened, set_is_open, titled }
+import ./test_helpers/accounts { instructor, joined, signed_in }
 import ./training { place_orders }
 
 fn with_demand(title: Name, demand: [Quantity]) -> Plan {

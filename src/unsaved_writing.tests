@@ -1,13 +1,13 @@
 // Whatever someone has written, on any screen, waits for them until it's saved or they sign out.
 // Add a case to `Form` for each new screen that has a textarea.
-import test_tabs { BrowserTab, TabStorageArea, css }
-import server/scenarios { TestClient, day, move_clock, wait }
-import ./account { sign_in_by_form }
+import test_tabs { BrowserTab, css, TabStorageArea }
+import server/scenarios { day, move_clock, TestClient, wait }
+import ./account
 import ./editor_screens { type_in_gloves }
 import ./enrolment { class_of }
 import ./main { play }
-import ./people { invite_only, invited }
-import ./teaching { instructor, opened }
+import ./teaching { opened }
+import ./test_helpers/accounts { instructor, invite_only, joined, joined_with_id, sign_in_by_form }
 import ./training { finish_with_rewind, first_orders, place_orders }
 
 with scenarios, test_tabs
@@ -17,7 +17,7 @@ type Interruption = reload | another_screen | week_away
 
 // Returns the person who fills in the form, and its address.
 fn set_up(form: Form) -> (TestClient, Text) {
-  (ida, (ann, ann_id)) = (instructor(), invited("Ann"))
+  (ida, (ann, ann_id)) = (instructor(), joined_with_id("Ann"))
   id = opened(ida)
   match form {
     :new_scenario => (ida, "/new-scenario")
@@ -77,7 +77,7 @@ fn sign_out_anyway(tab: BrowserTab) {
 
 test "a report that wasn't saved is gone after a sign-out" {
   play(() => {
-    (tab, _) = (instructor().open_tab("/new-scenario"), invited("Ann"))
+    (tab, _) = (instructor().open_tab("/new-scenario"), joined("Ann"))
     tab.type("Report for week 2", "The bridge is down.")
     sign_out_anyway(tab)
     sign_in_by_form(tab, "Ann", "a-password")
@@ -102,7 +102,7 @@ test "nothing that was written is stored once its writer has left the browser to
   (form, leaving) = (each(Form.all), each(Leaving.all))
   set_time_limit(2m)
   play(() => {
-    ((writer, address), _) = (set_up(form), invited("Bo"))
+    ((writer, address), _) = (set_up(form), joined("Bo"))
     name = writer.send(Server.account.my_name())
     var tab = writer.open_tab(address)
     for field in textareas(form) { tab.type(field, "A thought.") }
