@@ -6,16 +6,19 @@ import server/two_worlds
 import ../share/plan { gloves, HiddenWeek, Plan }
 import ../share/run { Explanation, Stage, Turn }
 import ./account
-import ./classes { ClassName, delete_class }
-import ./enrolment { class_of, enrol }
+import ./classes { ClassName }
+import ./enrolment
 import ./gradebook
 import ./main { play }
-import ./openings { opened_to, set_open_to }
 import ./people
-import ./review { write_feedback }
-import ./teaching { as_seen, Audience, opened, set_is_open, ShownScenario, titled }
+import ./review
+import ./teaching { Audience, ShownScenario }
 import ./test_helpers/accounts { instructor, invite_only, joined, joined_with_id, signed_in }
-import ./training { finish_with_rewind, first_orders, place_orders }
+import ./test_helpers/courses {
+  as_seen, class_of, delete_class, enrol, opened, opened_to, set_is_open, set_open_to, titled,
+}
+import ./test_helpers/runs { finish_with_rewind, first_orders, place_orders, write_feedback }
+import ./training
 
 // This fails if a user can see or change what's another's, or use what's only for staff. It finds
 // each export by itself.

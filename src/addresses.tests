@@ -1,11 +1,12 @@
 // Nobody is invited at an address that the site won't mail.
 import test_tabs { browser_only, BrowserTab, css }
 import server/scenarios { checkpoint, TestClient, wait }
-import ./enrolment { class_of }
+import ./enrolment
 import ./main { play }
 import ./people
 import ./roles { Role }
 import ./test_helpers/accounts { signed_in }
+import ./test_helpers/courses { class_of }
 
 with scenarios, test_tabs
 

@@ -2,11 +2,10 @@
 import test_tabs { BrowserTab, css, role }
 import server/scenarios { becomes_true }
 import ../share/plan { gloves }
-import ./enrolment { class_of }
 import ./main { play }
-import ./openings { opened_to, set_open_to }
-import ./teaching { titled }
+import ./teaching
 import ./test_helpers/accounts { instructor, joined, signed_in }
+import ./test_helpers/courses { class_of, opened_to, set_open_to, titled }
 import ./training
 
 with scenarios, test_tabs

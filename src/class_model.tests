@@ -3,14 +3,15 @@
 import server/scenarios { TestClient }
 import ../share/plan { gloves, HiddenWeek, Plan, Status }
 import ../share/run { Turn }
-import ./classes { delete_class }
-import ./enrolment { class_of, enrol }
+import ./enrolment
 import ./gradebook
 import ./main { play }
-import ./openings { set_open_to }
 import ./review
-import ./teaching { as_seen, set_is_open, titled }
+import ./teaching
 import ./test_helpers/accounts { instructor, joined_with_id, signed_in }
+import ./test_helpers/courses {
+  as_seen, class_of, delete_class, enrol, set_is_open, set_open_to, titled,
+}
 import ./training
 
 type Teacher = ida | jo | admin

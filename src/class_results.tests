@@ -6,9 +6,10 @@ import ../share/run { WeekNumber }
 import ./charts { drawn }
 import ./debrief { expect_both_runs }
 import ./main { play }
-import ./teaching { opened }
 import ./test_helpers/accounts { instructor, joined, joined_with_id }
-import ./training { finish_with_rewind, first_orders, place_orders }
+import ./test_helpers/courses { opened }
+import ./test_helpers/runs { finish_with_rewind, first_orders, place_orders }
+import ./training
 
 with scenarios, test_tabs
 

@@ -5,14 +5,10 @@ import ./gradebook
 import ./main { play }
 import ./people
 import ./review
-import ./teaching { opened }
 import ./test_helpers/accounts { instructor, joined, joined_with_id, signed_in }
+import ./test_helpers/courses { delete_class, opened }
 
 with scenarios
-
-pub fn delete_class(runner: TestClient, id: Str) {
-  runner.send(Server.classes.delete(Seen.of(runner.send(Server.classes.one(id)))))
-}
 
 test "an instructor creates a class, renames it, and is asked before it's deleted" with test_tabs {
   play(() => {

@@ -4,10 +4,10 @@ import server/scenarios { becomes_true }
 import ../share/plan { gloves }
 import ./charts { drawn, drawn_limit }
 import ./main { play }
-import ./review { write_feedback }
-import ./teaching { opened, set_is_open }
 import ./test_helpers/accounts { instructor, joined, joined_with_id }
-import ./training { finish_with_rewind, first_orders, place_orders }
+import ./test_helpers/courses { opened, set_is_open }
+import ./test_helpers/runs { finish_with_rewind, first_orders, place_orders, write_feedback }
+import ./training
 
 with scenarios, test_tabs
 

@@ -4,9 +4,10 @@ import server/scenarios { becomes_true, wait }
 import ../share/plan { Depot, gloves, HiddenWeek, Quantity }
 import ./charts { drawn, drawn_limit, ledger_rows }
 import ./main { play }
-import ./teaching { opened, set_is_open, titled }
+import ./teaching
 import ./test_helpers/accounts { instructor, joined }
-import ./training { finish_with_rewind, first_orders, place_orders, progress_of }
+import ./test_helpers/courses { opened, set_is_open, titled }
+import ./test_helpers/runs { finish_with_rewind, first_orders, place_orders, progress_of }
 
 with scenarios, test_tabs
 

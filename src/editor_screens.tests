@@ -5,9 +5,10 @@ import ../share/plan { gloves, HiddenWeek, Plan }
 import ./charts { drawn }
 import ./examples { Example }
 import ./main { play }
-import ./teaching { opened }
+import ./teaching
 import ./test_helpers/accounts { instructor, joined }
-import ./training { place_orders }
+import ./test_helpers/courses { opened }
+import ./test_helpers/runs { place_orders }
 
 with scenarios, test_tabs
 

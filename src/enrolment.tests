@@ -1,39 +1,17 @@
 import tasks
 import server/scenarios { anonymous, checkpoint, TestClient, wait }
-import ./classes { ClassName, delete_class }
 import ./main { play }
 import ./reset
 import ./test_helpers/accounts {
-  email_of, instructor, invite_only, joined, joined_with_id, mailed_code, signed_in,
+  instructor, invite_only, joined, joined_with_id, mailed_code, signed_in,
 }
+import ./test_helpers/courses { class_of, delete_class, enrol, lines_for, six_lines }
 
 with scenarios
-
-pub fn lines_for(names: [Str]) -> Text { names.map(name => "{name}, {email_of(name)}").join("\n") }
-
-pub fn enrol(runner: TestClient, id: Str, names: [Str]) -> Tally {
-  runner.send(Server.enrolment.add(id, lines_for(names)))
-}
-
-// Creates a class with these members, and returns its id.
-pub fn class_of(runner: TestClient, name: ClassName, members: [Str]) -> Text {
-  id = runner.send(Server.classes.add(name))
-  _ = enrol(runner, id, members)
-  id
-}
 
 fn member_names(runner: TestClient, id: Str) -> List<Text> {
   runner.send(Server.enrolment.list(id)).map(it => it.name).sorted()
 }
-
-pub const six_lines = """
-  Annie, ANN@example.com
-  Okafor, Tom, tom@example.com
-
-  Bo\tbo@example.com
-  Thomas, tom@example.com
-  Kit, kit@example.com
-  """
 
 test "a paste invites those who are new, and only enrols the rest" {
   play(() => {

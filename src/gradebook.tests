@@ -1,13 +1,12 @@
 import csv
 import test_tabs { BrowserTab, css }
 import server/scenarios { becomes_true }
-import ./enrolment { class_of, enrol }
+import ./enrolment
 import ./main { play }
-import ./narrowed_results { with_two_classes }
-import ./openings { opened_to, set_open_to }
-import ./teaching { as_seen, opened, titled }
+import ./teaching
 import ./test_helpers/accounts { instructor, joined, signed_in }
-import ./training { finish_with_rewind, place_orders }
+import ./test_helpers/courses { as_seen, class_of, enrol, opened, opened_to, set_open_to, titled }
+import ./test_helpers/runs { finish_with_rewind, place_orders, with_two_classes }
 
 with scenarios, test_tabs
 

@@ -3,13 +3,12 @@ import test_tabs { browser_only, css }
 import server/scenarios
 import ../share/plan { gloves, HiddenWeek, Name, Plan, UnitName }
 import ./classes { ClassName }
-import ./enrolment { class_of }
+import ./enrolment
 import ./main { play }
-import ./openings { set_open_to }
 import ./review
-import ./teaching { opened, titled }
 import ./test_helpers/accounts { instructor, joined, joined_with_id }
-import ./training { finish_with_rewind, place_orders }
+import ./test_helpers/courses { class_of, opened, set_open_to, titled }
+import ./test_helpers/runs { finish_with_rewind, place_orders }
 
 with scenarios, test_tabs
 

@@ -3,11 +3,11 @@ import csv
 import test_tabs { BrowserTab, css, in_row }
 import server/scenarios { TestClient }
 import ../share/plan { Quantity }
-import ./enrolment { class_of }
 import ./main { play }
-import ./teaching { opened, titled }
 import ./test_helpers/accounts { email_of, instructor, joined }
-import ./training { place_orders }
+import ./test_helpers/courses { class_of, opened, titled }
+import ./test_helpers/runs { place_orders }
+import ./training
 
 with scenarios, test_tabs
 

@@ -1,35 +1,17 @@
 // A scenario's results for one class.
 import csv
 import test_tabs { BrowserTab, css }
-import server/scenarios { becomes_true, TestClient }
+import server/scenarios { becomes_true }
 import ./charts { drawn }
-import ./classes { delete_class }
-import ./enrolment { class_of }
 import ./main { play }
-import ./openings { opened_to }
 import ./people
 import ./review
-import ./teaching { opened, titled }
 import ./test_helpers/accounts { instructor, invite_only, joined, joined_with_id, signed_in }
-import ./training { finish_with_rewind, place_orders }
+import ./test_helpers/courses { class_of, delete_class, opened }
+import ./test_helpers/runs { finish_with_rewind, place_orders, with_two_classes }
+import ./training
 
 with scenarios, test_tabs
-
-pub data Course { id: Text, spring: Text, autumn: Text }
-
-// Ann has 815 and 955, Bo 300 and Eve 1,000. Cy is in week 3, and Di hasn't started.
-pub fn with_two_classes(ida: TestClient) -> Course {
-  (eve, _, cy, bo, ann) = (joined("Eve"), joined("Di"), joined("Cy"), joined("Bo"), joined("Ann"))
-  spring = class_of(ida, "Spring", ["Ann", "Bo", "Cy", "Di"])
-  autumn = class_of(ida, "Autumn", ["Ann", "Eve"])
-  id = opened_to(ida, [copy spring, copy autumn], titled("Gloves"))
-  finish_with_rewind(ann, id)
-  place_orders(bo, id, [0, 0, 0, 0])
-  place_orders(eve, id, [40, 60, 40, 0])
-  for keeper in [bo, eve] { keeper.send(Server.training.choose(id, none, "Kept.")) }
-  place_orders(cy, id, [5, 5])
-  Course { id, spring, autumn }
-}
 
 fn totals(tab: BrowserTab) -> List<Text> { tab.texts(css(".class-totals dd:not(.muted)")) }
 fn names(tab: BrowserTab) -> List<Text> { tab.texts(css(".standings .member > :first-child")) }

@@ -2,29 +2,21 @@
 import tasks
 import test_tabs { css }
 import server/scenarios { becomes_true, TestClient }
-import ../share/plan { gloves, Plan }
+import ../share/plan { gloves }
 import ../share/run { Turn }
-import ./classes { delete_class }
-import ./enrolment { class_of, enrol }
+import ./enrolment
 import ./main { play }
 import ./people
 import ./review
-import ./teaching { as_seen, Audience, set_is_open, titled }
+import ./teaching { Audience }
 import ./test_helpers/accounts { instructor, joined, joined_with_id, signed_in }
-import ./training { place_orders, progress_of }
+import ./test_helpers/courses {
+  as_seen, class_of, delete_class, enrol, opened_to, set_is_open, set_open_to, titled,
+}
+import ./test_helpers/runs { place_orders, progress_of }
+import ./training
 
 with scenarios
-
-pub fn set_open_to(teacher: TestClient, id: Str, class_id: Str, is_open: Bool) {
-  teacher.send(Server.teaching.set_open_to_class(as_seen(teacher, id), class_id, is_open))
-}
-
-// Writes a scenario, opens it to these classes, and returns its id.
-pub fn opened_to(teacher: TestClient, class_ids: [Text], plan: Plan = gloves) -> Text {
-  id = teacher.send(Server.teaching.add(plan))
-  for class_id in class_ids { set_open_to(teacher, id, class_id, true) }
-  id
-}
 
 fn order_in(trainee: TestClient, id: Str, week: Int) {
   trainee.send(Server.training.order(id, Turn { stage: :first_run, week }, 10))

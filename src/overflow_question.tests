@@ -8,9 +8,10 @@ import ./charts { ledger_rows }
 import ./desk { order_by_form }
 import ./main { play }
 import ./review
-import ./teaching { opened, set_is_open }
+import ./teaching
 import ./test_helpers/accounts { instructor, joined }
-import ./training { place_orders, progress_of }
+import ./test_helpers/courses { opened, set_is_open }
+import ./test_helpers/runs { place_orders, progress_of }
 
 with scenarios, test_tabs
 

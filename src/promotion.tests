@@ -4,8 +4,9 @@ import server/scenarios { TestClient }
 import ./main { play }
 import ./people
 import ./roles { Role }
-import ./teaching { opened }
+import ./teaching
 import ./test_helpers/accounts { instructor, invite_only, joined_with_id, signed_in }
+import ./test_helpers/courses { opened }
 
 with scenarios, test_tabs
 

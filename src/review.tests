@@ -1,15 +1,12 @@
 import server/scenarios { TestClient }
 import ./main { play }
 import ./people
-import ./teaching { opened }
 import ./test_helpers/accounts { instructor, joined, joined_with_id, signed_in }
-import ./training { finish_with_rewind, first_orders, place_orders }
+import ./test_helpers/courses { opened }
+import ./test_helpers/runs { finish_with_rewind, first_orders, place_orders, write_feedback }
+import ./training
 
 with scenarios
-
-pub fn write_feedback(teacher: TestClient, id: Str, trainee_id: Str, text: Passage) {
-  _ = teacher.send(Server.review.give_feedback(id, trainee_id, Edit<Passage>.of("", text)))
-}
 
 test "the class list has each trainee's stage, and only the scores that are settled" {
   play(() => {

@@ -4,9 +4,10 @@ import server/scenarios { becomes_true, TestClient, wait }
 import ./charts { drawn, ledger_rows }
 import ./desk { order_by_form, outcome }
 import ./main { play }
-import ./teaching { opened }
 import ./test_helpers/accounts { instructor, joined }
-import ./training { first_orders, place_orders, progress_of }
+import ./test_helpers/courses { opened }
+import ./test_helpers/runs { first_orders, place_orders, progress_of }
+import ./training
 
 with scenarios, test_tabs
 

@@ -7,9 +7,11 @@ import ./debrief { expect_both_runs }
 import ./desk { order_by_form }
 import ./main { play }
 import ./review
-import ./teaching { opened, titled }
+import ./teaching
 import ./test_helpers/accounts { instructor, joined }
-import ./training { place_orders }
+import ./test_helpers/courses { opened, titled }
+import ./test_helpers/runs { place_orders }
+import ./training
 
 with scenarios, test_tabs
 

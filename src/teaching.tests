@@ -3,27 +3,9 @@ import ../share/plan { gloves }
 import ../share/score
 import ./main { play }
 import ./test_helpers/accounts { instructor, joined, signed_in }
+import ./test_helpers/courses { as_seen, opened, set_is_open, titled }
 
 with scenarios
-
-pub fn as_seen(teacher: TestClient, id: Str) -> Seen<ShownScenario> {
-  Seen.of(teacher.send(Server.teaching.one(id)))
-}
-
-pub fn set_is_open(teacher: TestClient, id: Str, is_open: Bool) {
-  teacher.send(Server.teaching.set_open(as_seen(teacher, id), is_open))
-}
-
-// Writes a scenario, opens it, and returns its id.
-pub fn opened(teacher: TestClient, plan: Plan = gloves) -> Text {
-  id = teacher.send(Server.teaching.add(plan))
-  set_is_open(teacher, id, true)
-  id
-}
-
-pub fn titled(title: plan.Name) -> Plan {
-  Plan { ..gloves, brief: Brief { ..gloves.brief, title } }
-}
 
 test "a scenario begins as a draft, and is edited, opened, closed and deleted" {
   play(() => {

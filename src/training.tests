@@ -1,38 +1,17 @@
 import calls { Edit }
 import tasks
-import server/scenarios { anonymous, TestClient }
+import server/scenarios { anonymous }
 import ../share/plan { gloves }
-import ../share/progress { Progress }
 import ../share/revealed { Debrief }
 import ./main { play }
 import ./people
 import ./review
-import ./teaching { as_seen, opened, set_is_open, titled }
+import ./teaching
 import ./test_helpers/accounts { instructor, joined, joined_with_id, signed_in }
+import ./test_helpers/courses { as_seen, opened, set_is_open, titled }
+import ./test_helpers/runs { finish_with_rewind, first_orders, place_orders, progress_of }
 
 with scenarios
-
-// In `gloves`, these go 25 short in week 3 and lose 30 in week 4, which leaves 815 points.
-pub const first_orders: List<Quantity> = [10, 60, 130, 7]
-
-pub fn progress_of(trainee: TestClient, id: Str) -> Progress {
-  trainee.send(Server.training.one(id)).progress else panic("they haven't started")
-}
-
-// Starts the scenario if need be, and places these orders from the week that's due.
-pub fn place_orders(trainee: TestClient, id: Str, orders: [Quantity]) {
-  trainee.send(Server.training.start(id))
-  for quantity in orders {
-    trainee.send(Server.training.order(id, progress_of(trainee, id).turn, quantity))
-  }
-}
-
-// Plays `gloves` to the end. The replay has no shortage or loss, and its rewind costs 45 points.
-pub fn finish_with_rewind(trainee: TestClient, id: Str) {
-  place_orders(trainee, id, first_orders)
-  trainee.send(Server.training.choose(id, 2, "I ignored the buses."))
-  place_orders(trainee, id, [90, 45, 0])
-}
 
 test "a scenario is revealed a week at a time, and its closing note only at the end" {
   play(() => {

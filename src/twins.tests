@@ -3,9 +3,10 @@ import test_tabs { BrowserTab, css, role }
 import server/scenarios { becomes_true, TestClient, wait }
 import ../share/plan { HiddenWeek, Name }
 import ./main { play }
-import ./teaching { opened, set_is_open, titled }
 import ./test_helpers/accounts { instructor, joined, signed_in }
-import ./training { place_orders }
+import ./test_helpers/courses { opened, set_is_open, titled }
+import ./test_helpers/runs { place_orders }
+import ./training
 
 fn with_demand(title: Name, demand: [Quantity]) -> Plan {
   Plan { ..titled(title), weeks: demand.map(it => HiddenWeek { demand: it, report: title }) }

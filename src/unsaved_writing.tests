@@ -4,11 +4,10 @@ import test_tabs { BrowserTab, css, TabStorageArea }
 import server/scenarios { day, move_clock, TestClient, wait }
 import ./account
 import ./editor_screens { type_in_gloves }
-import ./enrolment { class_of }
 import ./main { play }
-import ./teaching { opened }
 import ./test_helpers/accounts { instructor, invite_only, joined, joined_with_id, sign_in_by_form }
-import ./training { finish_with_rewind, first_orders, place_orders }
+import ./test_helpers/courses { class_of, opened }
+import ./test_helpers/runs { finish_with_rewind, first_orders, place_orders }
 
 with scenarios, test_tabs
 
