@@ -1,14 +1,15 @@
 // What an instructor sees of their class, and of each trainee's run.
-import csv
 import test_tabs { css }
 import server/scenarios { becomes_true, TestClient }
 import ../share/run { WeekNumber }
-import ./charts { drawn }
-import ./debrief { expect_both_runs }
 import ./main { play }
 import ./test_helpers/accounts { instructor, joined, joined_with_id }
+import ./test_helpers/charts { drawn, expect_both_runs }
 import ./test_helpers/courses { opened }
 import ./test_helpers/runs { finish_with_rewind, first_orders, place_orders }
+import ./test_helpers/screens {
+  downloaded, result_column, result_links, result_rows, result_totals,
+}
 import ./training
 
 with scenarios, test_tabs
@@ -33,12 +34,20 @@ test "the class's totals, table and regrets are right" {
     tab = ida.open_tab("/scenarios/{with_class(ida)}")
 
     // The averages are of 815 and 973, and of 955 and 973.
-    expect tab.texts(css(".class-totals dd:not(.muted)")) == ["2 of 4", "2", "894", "964"]
-    expect tab.texts(css(".standings tbody td")) == [
-      "Ann ann@example.com", "Finished", "815", "Week 2", "955", "I ignored the buses.", "To write",
-      "Bo bo@example.com", "Replaying, week 2", "300", "Week 2", "", "=I ordered nothing.", "",
-      "Cy cy@example.com", "Finished", "973", "No rewind", "973", "Close enough.", "To write",
-      "Di di@example.com", "First run, week 3", "", "", "", "", "",
+    expect result_totals(tab) == ["2 of 4", "2", "894", "964"]
+    expect result_rows(tab) == [
+      [
+        "Ann ann@example.com",
+        "Finished",
+        "815",
+        "Week 2",
+        "955",
+        "I ignored the buses.",
+        "To write",
+      ],
+      ["Bo bo@example.com", "Replaying, week 2", "300", "Week 2", "", "=I ordered nothing.", ""],
+      ["Cy cy@example.com", "Finished", "973", "No rewind", "973", "Close enough.", "To write"],
+      ["Di di@example.com", "First run, week 3", "", "", "", "", ""],
     ]
     expect drawn(tab, ".bar") == [0, 2, 0, 0]
   })
@@ -48,8 +57,7 @@ test "the results can be downloaded, and an explanation can't become a formula" 
   play(() => {
     ida = instructor()
     tab = ida.open_tab("/scenarios/{with_class(ida)}")
-    tab.click("Download results")
-    rows = csv.rows(tab.downloads()[0].text(), ',')
+    rows = downloaded(tab, "Download results")
     expect rows.size == 5
       and rows[1]
         == ["Ann", "ann@example.com", "Finished", "815", "2", "955", "I ignored the buses."]
@@ -65,7 +73,7 @@ test "the class list starts empty, and follows the trainees as they play" {
     expect tab.has_text(css(".empty"), "Nobody has started yet.")
     place_orders(joined("Ann"), id, first_orders)
     expect becomes_true(15s, () => tab.is_visible("Choosing"))
-    expect tab.texts(css(".class-totals dd:not(.muted)")) == ["0 of 1", "0", "–", "–"]
+    expect result_totals(tab) == ["0 of 1", "0", "–", "–"]
     tab.click("The scenario")
     expect tab.is_visible("The buses were the warning.")
   })
@@ -82,7 +90,7 @@ test "the instructor sees both runs charted with the explanation, and gives feed
     tab.reload()
     expect tab.value("Feedback") == "Well spotted."
     tab.click("Flood")
-    expect tab.texts(css(".standings td:last-child")) == ["Given", "", "To write", ""]
+    expect result_column(tab, "Feedback") == ["Given", "", "To write", ""]
   })
 }
 
@@ -132,9 +140,8 @@ test "the download has its trainees in alphabetical order, as the screen does" {
     id = opened(ida)
     for name in ["Zoe", "de Vries", "Ann"] { place_orders(joined(name), id, []) }
     tab = ida.open_tab("/scenarios/{id}")
-    expect tab.texts(css(".standings .row-link")) == ["Ann", "de Vries", "Zoe"]
-    tab.click("Download results")
-    expect csv.rows(tab.downloads()[0].text(), ',')[1..].map(row => copy row[0])
+    expect result_links(tab) == ["Ann", "de Vries", "Zoe"]
+    expect downloaded(tab, "Download results")[1..].map(row => copy row[0])
       == ["Ann", "de Vries", "Zoe"]
   })
 }

@@ -1,23 +1,16 @@
 // A trainee's first run, through the page.
-import test_tabs { BrowserTab, css }
+import test_tabs { css }
 import server/scenarios { becomes_true, wait }
 import ../share/plan { Depot, gloves, HiddenWeek, Quantity }
-import ./charts { drawn, drawn_limit, ledger_rows }
 import ./main { play }
 import ./teaching
 import ./test_helpers/accounts { instructor, joined }
+import ./test_helpers/charts { drawn, drawn_limit, ledger_rows }
 import ./test_helpers/courses { opened, set_is_open, titled }
 import ./test_helpers/runs { finish_with_rewind, first_orders, place_orders, progress_of }
+import ./test_helpers/screens { order_by_form, outcome }
 
 with scenarios, test_tabs
-
-pub fn order_by_form(tab: BrowserTab, week: Int, quantity: Int) {
-  tab.type("Order, in boxes", "{quantity}")
-  tab.click("Order and play week {week}")
-}
-
-// Gives what arrived, was lost, was needed, was used and ran short, and then the points.
-pub fn outcome(tab: BrowserTab) -> List<Text> { tab.texts(css(".outcome dd")) }
 
 test "a trainee starts a scenario, and sees each week's outcome after ordering" {
   play(() => {

@@ -6,10 +6,10 @@ import ../share/plan { gloves, HiddenWeek }
 import ./main { play }
 import ./teaching
 import ./test_helpers/accounts { instructor, signed_in }
+import ./test_helpers/screens { is_asking }
 
 with scenarios, test_tabs
 
-fn is_asking(tab: BrowserTab) -> Bool { tab.is_visible(css("dialog")) }
 fn week_count(tab: BrowserTab) -> Int { tab.count(css(".week-row input")) }
 
 test "Cancel asks before it erases a briefing, even one from before a reload" {

@@ -1,46 +1,17 @@
 // Writing and editing a scenario through the page.
-import test_tabs { BrowserTab, css }
+import test_tabs { css }
 import server/scenarios
 import ../share/plan { gloves, HiddenWeek, Plan }
-import ./charts { drawn }
 import ./examples { Example }
 import ./main { play }
 import ./teaching
 import ./test_helpers/accounts { instructor, joined }
+import ./test_helpers/charts { drawn }
 import ./test_helpers/courses { opened }
 import ./test_helpers/runs { place_orders }
+import ./test_helpers/screens { type_in_gloves }
 
 with scenarios, test_tabs
-
-pub fn type_in_gloves(tab: BrowserTab) {
-  entries: List<(Str, Str)> = [
-    ("Title", "Flood"),
-    ("Briefing", "The river has burst its banks."),
-    ("Supply", "Gloves"),
-    ("One is a", "box"),
-    ("Several are", "boxes"),
-    ("Storage limit", "100"),
-    ("Opening stock", "50"),
-    ("Delivery delay in weeks", "1"),
-    ("Per unit short", "5"),
-    ("Per unit lost", "2"),
-    ("Per week rewound", "15"),
-    ("Closing note", "The buses were the warning."),
-  ]
-  for (label, text) in entries { tab.type(label, text) }
-
-  for week in reverse 4..=8 {
-    has_report = not tab.value("Report for week {week}").is_blank()
-    tab.click("Remove the last week")
-    if has_report { tab.click("Remove") }
-  }
-
-  tab.click("Add a week")
-  for i, week in gloves.weeks {
-    tab.type("Demand in week {i + 1}", "{week.demand}")
-    tab.type("Report for week {i + 1}", week.report)
-  }
-}
 
 test "a new scenario is saved as it was typed, and only once if the reply is lost" {
   play(() => {

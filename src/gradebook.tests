@@ -1,4 +1,3 @@
-import csv
 import test_tabs { BrowserTab, css }
 import server/scenarios { becomes_true }
 import ./enrolment
@@ -7,6 +6,7 @@ import ./teaching
 import ./test_helpers/accounts { instructor, joined, signed_in }
 import ./test_helpers/courses { as_seen, class_of, enrol, opened, opened_to, set_open_to, titled }
 import ./test_helpers/runs { finish_with_rewind, place_orders, with_two_classes }
+import ./test_helpers/screens { downloaded }
 
 with scenarios, test_tabs
 
@@ -33,8 +33,7 @@ test "a gradebook keeps a closed scenario's column, and has the present members"
     expect becomes_true(5s, () => cells(tab).size == 12)
     expect cells(tab)[8..]
       == ["Eve eve@example.com", "Finished First run 1,000 Final 1,000", "Ida ida@example.com", ""]
-    tab.click("Download gradebook")
-    expect csv.rows(tab.downloads()[0].text(), ',')[1..] == [
+    expect downloaded(tab, "Download gradebook")[1..] == [
       ["Ann", "ann@example.com", "Finished", "815", "955"],
       ["Bo", "bo@example.com", "Finished", "300", "300"],
       ["Cy", "cy@example.com", "First run, week 3", "", ""],
@@ -79,8 +78,7 @@ test "the download is in alphabetical order, has no formulas, and keeps a score 
     _ = ida.send(Server.enrolment.add(spring, "=1+1, =sum@example.com"))
     place_orders(zoe, opened_to(ida, [copy spring], harsh), [0, 0, 0, 0])
     tab = ida.open_tab("/classes/{spring}/gradebook")
-    tab.click("Download gradebook")
-    rows = csv.rows(tab.downloads()[0].text(), ',')
+    rows = downloaded(tab, "Download gradebook")
     expect rows[0][1..]
       == ["Address", "'=Gloves: stage", "'=Gloves: first run", "'=Gloves: final score"]
     expect rows[1..].map(row => row.join("|")) == [

@@ -1,5 +1,4 @@
 // Wherever a teacher reads a score or writes feedback, the address says whose it is.
-import csv
 import test_tabs { BrowserTab, css, in_row }
 import server/scenarios { TestClient }
 import ../share/plan { Quantity }
@@ -7,6 +6,7 @@ import ./main { play }
 import ./test_helpers/accounts { email_of, instructor, joined }
 import ./test_helpers/courses { class_of, opened, titled }
 import ./test_helpers/runs { place_orders }
+import ./test_helpers/screens { downloaded, result_rows }
 import ./training
 
 with scenarios, test_tabs
@@ -17,14 +17,7 @@ fn finish(trainee: TestClient, id: Str, orders: [Quantity]) {
 }
 
 // Each row's trainee and final score.
-fn listed(tab: BrowserTab) -> List<Text> {
-  tab.texts(css(".standings tbody td")).chunks(7).map(row => "{row[0]}: {row[4]}")
-}
-
-fn downloaded(tab: BrowserTab) -> List<List<Text>> {
-  tab.click("Download results")
-  csv.rows((tab.downloads().last() else panic("nothing was downloaded")).text(), ',')
-}
+fn listed(tab: BrowserTab) -> List<Text> { result_rows(tab).map(row => "{row[0]}: {row[4]}") }
 
 test "two trainees called Maria Silva are told apart by their addresses" {
   play(() => {
@@ -36,7 +29,7 @@ test "two trainees called Maria Silva are told apart by their addresses" {
     tab = ida.open_tab("/scenarios/{id}")
     expect listed(tab)
       == ["Maria Silva maria@example.com: 1,000", "Maria Silva msilva@example.com: 300"]
-    expect downloaded(tab) == [
+    expect downloaded(tab, "Download results") == [
       ["Trainee", "Address", "Stage", "First run", "Rewound to week", "Final score", "Explanation"],
       ["Maria Silva", "maria@example.com", "Finished", "1000", "", "1000", "Kept."],
       ["Maria Silva", "msilva@example.com", "Finished", "300", "", "300", "Kept."],
@@ -51,7 +44,8 @@ test "two trainees called Maria Silva are told apart by their addresses" {
     tab.visit("/scenarios/{id}")
     tab.type("Results for", "Spring")
     expect listed(tab)[0] == "Bo bo@example.com: "
-    expect downloaded(tab)[1] == ["Bo", "bo@example.com", "Not started", "", "", "", ""]
+    expect downloaded(tab, "Download results")[1]
+      == ["Bo", "bo@example.com", "Not started", "", "", "", ""]
   })
 }
 
@@ -78,7 +72,10 @@ fn expect_addresses(tab: BrowserTab, trainees: [Trainee], expected: [Int]) {
   expect listed(tab).sorted() == shown
   if rows.is_empty() { return }
 
-  expect downloaded(tab)[1..].map(row => (copy row[0], copy row[1], copy row[5])).sorted() == rows
+  expect downloaded(tab, "Download results")[1..]
+      .map(row => (copy row[0], copy row[1], copy row[5]))
+      .sorted()
+    == rows
   for i, (_, address, _) in rows {
     tab.type("Search trainees", address)
     expect listed(tab) == [copy shown[i]]

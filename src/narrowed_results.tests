@@ -1,20 +1,25 @@
 // A scenario's results for one class.
-import csv
 import test_tabs { BrowserTab, css }
 import server/scenarios { becomes_true }
-import ./charts { drawn }
 import ./main { play }
 import ./people
 import ./review
-import ./test_helpers/accounts { instructor, invite_only, joined, joined_with_id, signed_in }
+import ./test_helpers/accounts {
+  email_of, instructor, invite_only, joined, joined_with_id, signed_in,
+}
+import ./test_helpers/charts { drawn }
 import ./test_helpers/courses { class_of, delete_class, opened }
 import ./test_helpers/runs { finish_with_rewind, place_orders, with_two_classes }
+import ./test_helpers/screens {
+  downloaded, result_column, result_links, result_rows, result_totals,
+}
 import ./training
 
 with scenarios, test_tabs
 
-fn totals(tab: BrowserTab) -> List<Text> { tab.texts(css(".class-totals dd:not(.muted)")) }
-fn names(tab: BrowserTab) -> List<Text> { tab.texts(css(".standings .member > :first-child")) }
+fn lists(tab: BrowserTab, names: [Str]) -> Bool {
+  result_column(tab, "Trainee") == names.map(name => "{name} {email_of(name)}")
+}
 
 test "the totals, the table and the download follow the class that's chosen" {
   play(() => {
@@ -22,12 +27,11 @@ test "the totals, the table and the download follow the class that's chosen" {
     course = with_two_classes(ida)
     tab = ida.open_tab("/scenarios/{course.id}")
     tab.type("Results for", "Spring")
-    expect totals(tab) == ["2 of 4", "1", "558", "628"] and names(tab) == ["Ann", "Bo", "Cy", "Di"]
-    expect tab.texts(css(".standings tr:last-child td"))
-      == ["Di di@example.com", "Not started", "", "", "", "", ""]
-    expect tab.texts(css(".standings a")) == ["Ann", "Bo", "Cy"]
-    tab.click("Download results")
-    expect csv.rows(tab.downloads()[0].text(), ',')[1..] == [
+    expect result_totals(tab) == ["2 of 4", "1", "558", "628"]
+      and lists(tab, ["Ann", "Bo", "Cy", "Di"])
+    expect result_rows(tab)[3] == ["Di di@example.com", "Not started", "", "", "", "", ""]
+    expect result_links(tab) == ["Ann", "Bo", "Cy"]
+    expect downloaded(tab, "Download results")[1..] == [
       ["Ann", "ann@example.com", "Finished", "815", "2", "955", "I ignored the buses."],
       ["Bo", "bo@example.com", "Finished", "300", "", "300", "Kept."],
       ["Cy", "cy@example.com", "First run, week 3", "", "", "", ""],
@@ -36,9 +40,10 @@ test "the totals, the table and the download follow the class that's chosen" {
 
     tab.type("Results for", "Autumn")
     tab.reload()
-    expect totals(tab) == ["2 of 2", "1", "908", "978"] and names(tab) == ["Ann", "Eve"]
+    expect result_totals(tab) == ["2 of 2", "1", "908", "978"] and lists(tab, ["Ann", "Eve"])
     tab.type("Results for", "Everyone who has started")
-    expect totals(tab) == ["3 of 4", "1", "705", "752"] and names(tab) == ["Ann", "Bo", "Cy", "Eve"]
+    expect result_totals(tab) == ["3 of 4", "1", "705", "752"]
+      and lists(tab, ["Ann", "Bo", "Cy", "Eve"])
   })
 }
 
@@ -48,14 +53,14 @@ test "the chart follows too, and a class that's deleted gives way to everyone" {
     (id, spring) = (opened(ida), class_of(ida, "Spring", ["Bo"]))
     finish_with_rewind(ann, id)
     tab = ida.open_tab("/scenarios/{id}?class={spring}")
-    expect totals(tab) == ["0 of 1", "0", "–", "–"] and tab.count(css(".regrets")) == 0
+    expect result_totals(tab) == ["0 of 1", "0", "–", "–"] and tab.count(css(".regrets")) == 0
 
     place_orders(bo, id, [0, 0, 0, 0])
     bo.send(Server.training.choose(id, 3, "Too late."))
     expect becomes_true(5s, () => tab.is_visible("Replaying, week 3"))
     expect drawn(tab, ".bar") == [0, 0, 1, 0]
     delete_class(ida, spring)
-    expect becomes_true(5s, () => names(tab) == ["Ann", "Bo"])
+    expect becomes_true(5s, () => lists(tab, ["Ann", "Bo"]))
     expect drawn(tab, ".bar") == [0, 1, 1, 0]
   })
 }

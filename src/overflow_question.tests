@@ -4,14 +4,14 @@ import server/scenarios { becomes_true, TestClient, wait }
 import ../share/overflow { with_delay }
 import ../share/plan { Depot, gloves, HiddenWeek, Quantity }
 import ../share/run { WeekNumber }
-import ./charts { ledger_rows }
-import ./desk { order_by_form }
 import ./main { play }
 import ./review
 import ./teaching
 import ./test_helpers/accounts { instructor, joined }
+import ./test_helpers/charts { ledger_rows }
 import ./test_helpers/courses { opened, set_is_open }
 import ./test_helpers/runs { place_orders, progress_of }
+import ./test_helpers/screens { order_by_form }
 
 with scenarios, test_tabs
 

@@ -1,5 +1,5 @@
 // People asks before it raises someone's role, since what they then read can't be taken back.
-import test_tabs { BrowserTab, css }
+import test_tabs { css }
 import server/scenarios { TestClient }
 import ./main { play }
 import ./people
@@ -7,14 +7,13 @@ import ./roles { Role }
 import ./teaching
 import ./test_helpers/accounts { instructor, invite_only, joined_with_id, signed_in }
 import ./test_helpers/courses { opened }
+import ./test_helpers/screens { is_asking }
 
 with scenarios, test_tabs
 
 fn role_of(admin: TestClient, id: Str) -> Role? {
   admin.send(Server.people.list()).first_where(it => it.id == id)?.role
 }
-
-fn is_asking(tab: BrowserTab) -> Bool { tab.is_visible(css("dialog")) }
 
 test "a trainee isn't made staff until the admin agrees, and is made a trainee again at once" {
   play(() => {
