@@ -1,8 +1,10 @@
+// Choosing a password by a mailed link.
 import test_tabs { open_tab }
 import server/scenarios { anonymous, checkpoint }
-import ./account
-import ./main { play }
-import ./test_helpers/accounts { joined, mailed_code, sign_in_by_form }
+import ../account
+import ../main { play }
+import ../reset
+import ../test_helpers/accounts { joined, mailed_code, sign_in_by_form }
 
 test "a mailed link replaces a forgotten password, and works once" with scenarios, test_tabs {
   play(() => {

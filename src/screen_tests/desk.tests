@@ -1,14 +1,14 @@
 // A trainee's first run, through the page.
 import test_tabs { css }
 import server/scenarios { becomes_true, wait }
-import ../share/plan { Depot, gloves, HiddenWeek, Quantity }
-import ./main { play }
-import ./teaching
-import ./test_helpers/accounts { instructor, joined }
-import ./test_helpers/charts { drawn, drawn_limit, ledger_rows }
-import ./test_helpers/courses { opened, set_is_open, titled }
-import ./test_helpers/runs { finish_with_rewind, first_orders, place_orders, progress_of }
-import ./test_helpers/screens { order_by_form, outcome }
+import ../../share/plan { Depot, gloves, HiddenWeek, Quantity }
+import ../main { play }
+import ../teaching
+import ../test_helpers/accounts { instructor, joined }
+import ../test_helpers/charts { drawn, drawn_limit, ledger_rows }
+import ../test_helpers/courses { opened, set_is_open, titled }
+import ../test_helpers/runs { finish_with_rewind, first_orders, place_orders, progress_of }
+import ../test_helpers/screens { order_by_form, outcome }
 
 with scenarios, test_tabs
 

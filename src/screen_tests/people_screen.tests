@@ -1,13 +1,13 @@
 // People asks before it raises someone's role, since what they then read can't be taken back.
 import test_tabs { css }
 import server/scenarios { TestClient }
-import ./main { play }
-import ./people
-import ./roles { Role }
-import ./teaching
-import ./test_helpers/accounts { instructor, invite_only, joined_with_id, signed_in }
-import ./test_helpers/courses { opened }
-import ./test_helpers/screens { is_asking }
+import ../main { play }
+import ../people
+import ../roles { Role }
+import ../teaching
+import ../test_helpers/accounts { instructor, invite_only, joined_with_id, signed_in }
+import ../test_helpers/courses { opened }
+import ../test_helpers/screens { is_asking }
 
 with scenarios, test_tabs
 

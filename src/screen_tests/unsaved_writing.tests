@@ -2,12 +2,12 @@
 // Add a case to `Form` for each new screen that has a textarea.
 import test_tabs { BrowserTab, css, TabStorageArea }
 import server/scenarios { day, move_clock, TestClient, wait }
-import ./account
-import ./main { play }
-import ./test_helpers/accounts { instructor, invite_only, joined, joined_with_id, sign_in_by_form }
-import ./test_helpers/courses { class_of, opened }
-import ./test_helpers/runs { finish_with_rewind, first_orders, place_orders }
-import ./test_helpers/screens { type_in_gloves }
+import ../account
+import ../main { play }
+import ../test_helpers/accounts { instructor, invite_only, joined, joined_with_id, sign_in_by_form }
+import ../test_helpers/courses { class_of, opened }
+import ../test_helpers/runs { finish_with_rewind, first_orders, place_orders }
+import ../test_helpers/screens { type_in_gloves }
 
 with scenarios, test_tabs
 

@@ -1,7 +1,9 @@
+// What a visitor can do, which is only to sign in.
 import test_tabs { css, open_tab }
 import server/scenarios { anonymous, checkpoint, wait }
-import ./main { play }
-import ./test_helpers/accounts { joined, sign_in_by_form, signed_in }
+import ../account
+import ../main { play }
+import ../test_helpers/accounts { joined, sign_in_by_form, signed_in }
 
 test "signing in takes the right password, which its owner can change" with scenarios, test_tabs {
   play(() => {

@@ -1,12 +1,15 @@
+// A class's gradebook, and its download.
 import test_tabs { BrowserTab, css }
 import server/scenarios { becomes_true }
-import ./enrolment
-import ./main { play }
-import ./teaching
-import ./test_helpers/accounts { instructor, joined, signed_in }
-import ./test_helpers/courses { as_seen, class_of, enrol, opened, opened_to, set_open_to, titled }
-import ./test_helpers/runs { finish_with_rewind, place_orders, with_two_classes }
-import ./test_helpers/screens { downloaded }
+import ../enrolment
+import ../gradebook
+import ../main { play }
+import ../review
+import ../teaching
+import ../test_helpers/accounts { instructor, joined, signed_in }
+import ../test_helpers/courses { as_seen, class_of, enrol, opened, opened_to, set_open_to, titled }
+import ../test_helpers/runs { finish_with_rewind, place_orders, with_two_classes }
+import ../test_helpers/screens { downloaded }
 
 with scenarios, test_tabs
 

@@ -1,15 +1,15 @@
 // Writing and editing a scenario through the page.
 import test_tabs { css }
 import server/scenarios
-import ../share/plan { gloves, HiddenWeek, Plan }
-import ./examples { Example }
-import ./main { play }
-import ./teaching
-import ./test_helpers/accounts { instructor, joined }
-import ./test_helpers/charts { drawn }
-import ./test_helpers/courses { opened }
-import ./test_helpers/runs { place_orders }
-import ./test_helpers/screens { type_in_gloves }
+import ../../share/plan { gloves, HiddenWeek, Plan }
+import ../examples { Example }
+import ../main { play }
+import ../teaching
+import ../test_helpers/accounts { instructor, joined }
+import ../test_helpers/charts { drawn }
+import ../test_helpers/courses { opened }
+import ../test_helpers/runs { place_orders }
+import ../test_helpers/screens { type_in_gloves }
 
 with scenarios, test_tabs
 

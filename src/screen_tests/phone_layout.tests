@@ -1,14 +1,14 @@
 // The simulated browser has no layout, so these only run with `stet test --browser`.
 import test_tabs { browser_only, css }
 import server/scenarios
-import ../share/plan { gloves, HiddenWeek, Name, Plan, UnitName }
-import ./classes { ClassName }
-import ./enrolment
-import ./main { play }
-import ./review
-import ./test_helpers/accounts { instructor, joined, joined_with_id }
-import ./test_helpers/courses { class_of, opened, set_open_to, titled }
-import ./test_helpers/runs { finish_with_rewind, place_orders }
+import ../../share/plan { gloves, HiddenWeek, Name, Plan, UnitName }
+import ../classes { ClassName }
+import ../enrolment
+import ../main { play }
+import ../review
+import ../test_helpers/accounts { instructor, joined, joined_with_id }
+import ../test_helpers/courses { class_of, opened, set_open_to, titled }
+import ../test_helpers/runs { finish_with_rewind, place_orders }
 
 with scenarios, test_tabs
 

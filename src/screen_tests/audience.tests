@@ -1,12 +1,12 @@
 // The part of a scenario's screen that says whom it's open to.
 import test_tabs { BrowserTab, css, role }
 import server/scenarios { becomes_true }
-import ../share/plan { gloves }
-import ./main { play }
-import ./teaching
-import ./test_helpers/accounts { instructor, joined, signed_in }
-import ./test_helpers/courses { class_of, opened_to, set_open_to, titled }
-import ./training
+import ../../share/plan { gloves }
+import ../main { play }
+import ../teaching
+import ../test_helpers/accounts { instructor, joined, signed_in }
+import ../test_helpers/courses { class_of, opened_to, set_open_to, titled }
+import ../training
 
 with scenarios, test_tabs
 

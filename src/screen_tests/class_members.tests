@@ -1,11 +1,11 @@
 // The members on a class's screen.
 import test_tabs { BrowserTab, css }
 import server/scenarios { becomes_true }
-import ./enrolment
-import ./main { play }
-import ./people
-import ./test_helpers/accounts { instructor, invite_only, joined, joined_with_id, signed_in }
-import ./test_helpers/courses { class_of, enrol, six_lines }
+import ../enrolment
+import ../main { play }
+import ../people
+import ../test_helpers/accounts { instructor, invite_only, joined, joined_with_id, signed_in }
+import ../test_helpers/courses { class_of, enrol, six_lines }
 
 with scenarios, test_tabs
 

@@ -1,16 +1,16 @@
 // What an instructor sees of their class, and of each trainee's run.
 import test_tabs { css }
 import server/scenarios { becomes_true, TestClient }
-import ../share/run { WeekNumber }
-import ./main { play }
-import ./test_helpers/accounts { instructor, joined, joined_with_id }
-import ./test_helpers/charts { drawn, expect_both_runs }
-import ./test_helpers/courses { opened }
-import ./test_helpers/runs { finish_with_rewind, first_orders, place_orders }
-import ./test_helpers/screens {
+import ../../share/run { WeekNumber }
+import ../main { play }
+import ../test_helpers/accounts { instructor, joined, joined_with_id }
+import ../test_helpers/charts { drawn, expect_both_runs }
+import ../test_helpers/courses { opened }
+import ../test_helpers/runs { finish_with_rewind, first_orders, place_orders }
+import ../test_helpers/screens {
   downloaded, result_column, result_links, result_rows, result_totals,
 }
-import ./training
+import ../training
 
 with scenarios, test_tabs
 

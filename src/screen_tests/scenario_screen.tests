@@ -1,16 +1,16 @@
 // An instructor's list of scenarios, and their screen for one of them.
 import test_tabs { css }
 import server/scenarios
-import ../share/plan { gloves }
-import ./main { play }
-import ./review
-import ./teaching
-import ./test_helpers/accounts { instructor, joined }
-import ./test_helpers/charts { drawn, drawn_limit, expect_both_runs }
-import ./test_helpers/courses { opened, titled }
-import ./test_helpers/runs { place_orders }
-import ./test_helpers/screens { order_by_form }
-import ./training
+import ../../share/plan { gloves }
+import ../main { play }
+import ../review
+import ../teaching
+import ../test_helpers/accounts { instructor, joined }
+import ../test_helpers/charts { drawn, drawn_limit, expect_both_runs }
+import ../test_helpers/courses { opened, titled }
+import ../test_helpers/runs { place_orders }
+import ../test_helpers/screens { order_by_form }
+import ../training
 
 with scenarios, test_tabs
 

@@ -1,13 +1,13 @@
 // Choosing a week to go back to, and replaying from it, through the page.
 import test_tabs { BrowserTab, css }
 import server/scenarios { becomes_true, TestClient, wait }
-import ./main { play }
-import ./test_helpers/accounts { instructor, joined }
-import ./test_helpers/charts { drawn, ledger_rows }
-import ./test_helpers/courses { opened }
-import ./test_helpers/runs { first_orders, place_orders, progress_of }
-import ./test_helpers/screens { order_by_form, outcome }
-import ./training
+import ../main { play }
+import ../test_helpers/accounts { instructor, joined }
+import ../test_helpers/charts { drawn, ledger_rows }
+import ../test_helpers/courses { opened }
+import ../test_helpers/runs { first_orders, place_orders, progress_of }
+import ../test_helpers/screens { order_by_form, outcome }
+import ../training
 
 with scenarios, test_tabs
 

@@ -1,13 +1,13 @@
 // What a trainee sees of their finished run.
 import test_tabs { css }
 import server/scenarios { becomes_true }
-import ../share/plan { gloves }
-import ./main { play }
-import ./test_helpers/accounts { instructor, joined, joined_with_id }
-import ./test_helpers/charts { expect_both_runs }
-import ./test_helpers/courses { opened, set_is_open }
-import ./test_helpers/runs { finish_with_rewind, first_orders, place_orders, write_feedback }
-import ./training
+import ../../share/plan { gloves }
+import ../main { play }
+import ../test_helpers/accounts { instructor, joined, joined_with_id }
+import ../test_helpers/charts { expect_both_runs }
+import ../test_helpers/courses { opened, set_is_open }
+import ../test_helpers/runs { finish_with_rewind, first_orders, place_orders, write_feedback }
+import ../training
 
 with scenarios, test_tabs
 
