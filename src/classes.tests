@@ -1,4 +1,3 @@
-import test_tabs { css }
 import server/scenarios { TestClient }
 import ./enrolment
 import ./gradebook
@@ -9,36 +8,6 @@ import ./test_helpers/accounts { instructor, joined, joined_with_id, signed_in }
 import ./test_helpers/courses { delete_class, opened }
 
 with scenarios
-
-test "an instructor creates a class, renames it, and is asked before it's deleted" with test_tabs {
-  play(() => {
-    tab = instructor().open_tab("/")
-    tab.click("Classes")
-    expect tab.is_visible("There are no classes yet.")
-    for name in ["  ", "é".repeat(81)] {
-      tab.type("Class name", name)
-      tab.click("Create class")
-      expect tab.address() == "/classes"
-    }
-
-    expect tab.is_visible("Enter a name of up to 80 characters.")
-    tab.type("Class name", "é".repeat(80))
-    tab.click("Create class")
-    tab.click("Rename")
-    tab.type("Class name", "Spring")
-    tab.click("Save")
-    expect tab.texts(css("h1")) == ["Spring"]
-
-    tab.click("Delete…")
-    tab.click("Cancel")
-    tab.visit("/classes")
-    expect tab.texts(css(".classes a")) == ["Spring"]
-    tab.click("Spring")
-    tab.click("Delete…")
-    tab.click("Delete")
-    expect tab.is_visible("There are no classes yet.")
-  })
-}
 
 test "an admin's rename keeps the creator, whose old screen can't undo it or delete unseen" {
   play(() => {

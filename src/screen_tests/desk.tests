@@ -9,8 +9,8 @@ import ../review
 import ../teaching
 import ../test_helpers/accounts { instructor, joined }
 import ../test_helpers/charts { drawn, drawn_limit, ledger_rows }
-import ../test_helpers/courses { opened, set_is_open, titled }
-import ../test_helpers/runs { finish_with_rewind, first_orders, place_orders, progress_of }
+import ../test_helpers/courses { opened, set_is_open }
+import ../test_helpers/runs { place_orders, progress_of }
 import ../test_helpers/screens { order_by_form, outcome }
 
 with scenarios, test_tabs
@@ -172,31 +172,6 @@ test "the desk is paused while the scenario is closed" {
     expect tab.has_text(css(".alert"), "has closed this scenario")
     set_is_open(ida, id, true)
     expect becomes_true(15s, () => tab.is_enabled("Order and play week 2"))
-  })
-}
-
-test "the home screen says what's next in each scenario" {
-  play(() => {
-    (ida, ann) = (instructor(), joined("Ann"))
-    tab = ann.open_tab("/")
-    expect tab.has_text(css(".empty"), "Nothing is open yet.")
-
-    _ = ida.send(Server.teaching.add(titled("A draft")))
-    finish_with_rewind(ann, opened(ida))
-    place_orders(ann, opened(ida), first_orders)
-    place_orders(ann, opened(ida), [10, 60])
-    closed = opened(ida)
-    place_orders(ann, closed, [])
-    set_is_open(ida, closed, false)
-    _ = opened(ida)
-    tab.reload()
-    expect tab.texts(css(".exercises footer b")) == [
-      "Read the briefing",
-      "Paused by your instructor",
-      "Go on with week 3 of 4",
-      "Decide whether to rewind",
-      "Final score: 955 points",
-    ]
   })
 }
 

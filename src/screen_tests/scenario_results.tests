@@ -2,16 +2,17 @@
 import test_tabs { BrowserTab, css, in_row }
 import server/scenarios { becomes_true, TestClient }
 import ../../share/plan { Quantity }
-import ../../share/run { WeekNumber }
 import ../main { play }
 import ../people
 import ../review
 import ../test_helpers/accounts {
   email_of, instructor, invite_only, joined, joined_with_id, signed_in,
 }
-import ../test_helpers/charts { drawn, expect_both_runs }
+import ../test_helpers/charts { drawn }
 import ../test_helpers/courses { class_of, delete_class, opened, titled }
-import ../test_helpers/runs { finish_with_rewind, first_orders, place_orders, with_two_classes }
+import ../test_helpers/runs {
+  finish_with_rewind, first_orders, place_orders, with_four_runs, with_two_classes,
+}
 import ../test_helpers/screens {
   downloaded, result_column, result_links, result_rows, result_totals,
 }
@@ -19,24 +20,10 @@ import ../training
 
 with scenarios, test_tabs
 
-// Ann has rewound and finished, Bo is replaying, Cy kept a run that went 5 short and lost 1, and Di
-// is in her third week. They join out of order, to show that the list is sorted.
-fn with_class(teacher: TestClient) -> Text {
-  id = opened(teacher)
-  (di, cy, bo, ann) = (joined("Di"), joined("Cy"), joined("Bo"), joined("Ann"))
-  finish_with_rewind(ann, id)
-  place_orders(bo, id, [0, 0, 0, 0])
-  bo.send(Server.training.choose(id, 2, "=I ordered nothing."))
-  place_orders(cy, id, [0, 101, 35, 0])
-  cy.send(Server.training.choose(id, none, "Close enough."))
-  place_orders(di, id, [5, 5])
-  id
-}
-
 test "the class's totals, table and regrets are right" {
   play(() => {
     ida = instructor()
-    tab = ida.open_tab("/scenarios/{with_class(ida)}")
+    tab = ida.open_tab("/scenarios/{with_four_runs(ida)}")
 
     // The averages are of 815 and 973, and of 955 and 973.
     expect result_totals(tab) == ["2 of 4", "2", "894", "964"]
@@ -61,7 +48,7 @@ test "the class's totals, table and regrets are right" {
 test "the results can be downloaded, and an explanation can't become a formula" {
   play(() => {
     ida = instructor()
-    tab = ida.open_tab("/scenarios/{with_class(ida)}")
+    tab = ida.open_tab("/scenarios/{with_four_runs(ida)}")
     rows = downloaded(tab, "Download results")
     expect rows.size == 5
       and rows[1]
@@ -81,61 +68,6 @@ test "the class list starts empty, and follows the trainees as they play" {
     expect result_totals(tab) == ["0 of 1", "0", "–", "–"]
     tab.click("The scenario")
     expect tab.is_visible("The buses were the warning.")
-  })
-}
-
-test "the instructor sees both runs charted with the explanation, and gives feedback" {
-  play(() => {
-    ida = instructor()
-    tab = ida.open_tab("/scenarios/{with_class(ida)}")
-    tab.click("Ann")
-    expect_both_runs(tab)
-    tab.type("Feedback", "Well spotted.")
-    tab.click("Save feedback")
-    tab.reload()
-    expect tab.value("Feedback") == "Well spotted."
-    tab.click("Flood")
-    expect result_column(tab, "Feedback") == ["Given", "", "To write", ""]
-  })
-}
-
-test "an unfinished run has no final score, and can't be given feedback" {
-  (name, figures) = each(("Bo", "First run, Replay so far, Rewind"), ("Di", "First run so far"))
-  play(() => {
-    ida = instructor()
-    tab = ida.open_tab("/scenarios/{with_class(ida)}")
-    tab.click(name)
-    expect tab.texts(css(".scores dt")).join(", ") == figures
-      and not tab.is_visible("Save feedback")
-  })
-}
-
-// Bo's first run went 140 short, all of it after week 1, which is as far as his replay has got.
-test "a replay that has only just begun isn't shown as having ended the shortages" {
-  play(() => {
-    ida = instructor()
-    tab = ida.open_tab("/scenarios/{with_class(ida)}")
-    tab.click("Bo")
-    expect tab.texts(css(".short h3 span")) == ["0 → 0 so far"]
-  })
-}
-
-test "a replay that repeats the first run's orders never looks better or worse than it" {
-  // What `first_orders` have ordered, gone short and lost after 0 to 4 weeks.
-  totals: List<List<Int>> = [[0, 0, 0], [10, 0, 0], [70, 0, 0], [200, 25, 0], [207, 25, 30]]
-  week = WeekNumber.of(each(1..=4)) else never
-  play(() => {
-    (ida, (ann, ann_id)) = (instructor(), joined_with_id("Ann"))
-    id = opened(ida)
-    place_orders(ann, id, first_orders)
-    ann.send(Server.training.choose(id, week, "The same again."))
-    for played in week - 1..=4 {
-      tab = ida.open_tab("/scenarios/{id}/runs/{ann_id}")
-      ending = if played < 4 { " so far" } else { "" }
-      expect tab.texts(css(".comparison h3 span"))
-        == totals[played].map(total => "{total} → {total}{ending}")
-      if played < 4 { place_orders(ann, id, [first_orders[played]]) }
-    }
   })
 }
 

@@ -3,21 +3,7 @@ import test_tabs { css, open_tab }
 import server/scenarios { anonymous, checkpoint, wait }
 import ../account
 import ../main { play }
-import ../test_helpers/accounts { joined, sign_in_by_form, signed_in }
-
-test "signing in takes the right password, which its owner can change" with scenarios, test_tabs {
-  play(() => {
-    (_, tab) = (joined("ann"), open_tab("/"))
-    sign_in_by_form(tab, "ann", "a-wrong-one")
-    expect tab.is_visible("Those details don't match an account.")
-    sign_in_by_form(tab, "ann", "a-password")
-    tab.visit("/account")
-    tab.type("Current password", "a-password")
-    tab.type("New password", "another-password")
-    tab.click("Change password")
-    expect tab.is_visible("Your password has been changed.")
-  })
-}
+import ../test_helpers/accounts { signed_in }
 
 test "a visitor can't create an account, on the page or by the call" with scenarios, test_tabs {
   play(() => {

@@ -6,7 +6,7 @@ import ../../share/progress { Progress }
 import ../review
 import ../training
 import ./accounts { joined }
-import ./courses { class_of, opened_to, titled }
+import ./courses { class_of, opened, opened_to, titled }
 
 // In `gloves`, these go 25 short in week 3 and lose 30 in week 4, which leaves 815 points.
 pub const first_orders: List<Quantity> = [10, 60, 130, 7]
@@ -48,4 +48,18 @@ pub fn with_two_classes(ida: TestClient) -> Course {
   for keeper in [bo, eve] { keeper.send(Server.training.choose(id, none, "Kept.")) }
   place_orders(cy, id, [5, 5])
   Course { id, spring, autumn }
+}
+
+// Ann has rewound and finished, Bo is replaying, Cy kept a run that went 5 short and lost 1, and Di
+// is in her third week. They join out of order, to show that the list is sorted.
+pub fn with_four_runs(teacher: TestClient) -> Text {
+  id = opened(teacher)
+  (di, cy, bo, ann) = (joined("Di"), joined("Cy"), joined("Bo"), joined("Ann"))
+  finish_with_rewind(ann, id)
+  place_orders(bo, id, [0, 0, 0, 0])
+  bo.send(Server.training.choose(id, 2, "=I ordered nothing."))
+  place_orders(cy, id, [0, 101, 35, 0])
+  cy.send(Server.training.choose(id, none, "Close enough."))
+  place_orders(di, id, [5, 5])
+  id
 }

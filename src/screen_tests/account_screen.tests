@@ -1,0 +1,21 @@
+// Changing one's password.
+import test_tabs { open_tab }
+import server/scenarios
+import ../main { play }
+import ../test_helpers/accounts { joined, sign_in_by_form }
+
+with scenarios, test_tabs
+
+test "signing in takes the right password, which its owner can change" {
+  play(() => {
+    (_, tab) = (joined("ann"), open_tab("/"))
+    sign_in_by_form(tab, "ann", "a-wrong-one")
+    expect tab.is_visible("Those details don't match an account.")
+    sign_in_by_form(tab, "ann", "a-password")
+    tab.visit("/account")
+    tab.type("Current password", "a-password")
+    tab.type("New password", "another-password")
+    tab.click("Change password")
+    expect tab.is_visible("Your password has been changed.")
+  })
+}
