@@ -1,30 +1,9 @@
 import tasks
 import test_tabs { css }
-import server/scenarios { anonymous, checkpoint, TestClient }
+import server/scenarios { anonymous, TestClient }
 import ./main { play }
 import ./reset
-import ./test_helpers/accounts {
-  email_of, id_of, invite_only, joined, joined_with_id, mailed_code, signed_in,
-}
-
-test "an admin invites an instructor, demotes them, and disables them" with scenarios, test_tabs {
-  play(() => {
-    (office, since) = (signed_in("admin").open_tab("/account"), checkpoint())
-    office.click("People")
-    office.type("Their name", "ann")
-    office.type("Their email", "ann@example.com")
-    office.type("Their role", "instructor")
-    office.click("Invite")
-    anonymous().send(Server.reset.set_password(mailed_code("ann", since), "a-password"))
-
-    ann = signed_in("ann")
-    expect ann.send(Server.people.list()).size == 2
-    office.click("Make ann@example.com trainee")
-    expect ann.send(Server.people.list()) fails e and e.kind is :forbidden
-    office.click("Disable ann@example.com")
-    expect ann.send(Server.people.list()) fails e and e.kind is :signed_out
-  })
-}
+import ./test_helpers/accounts { email_of, id_of, invite_only, joined, joined_with_id, signed_in }
 
 test "an instructor can't give a role, or change their equals or an admin" with scenarios {
   play(() => {

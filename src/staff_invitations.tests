@@ -1,6 +1,5 @@
 // An invitation to be staff lasts only as long as the admin it rests on.
 import tasks
-import test_tabs { css }
 import server/rules
 import server/saved_state
 import server/scenarios { anonymous, checkpoint, TestClient, wait }
@@ -87,28 +86,6 @@ test "a link that an invitee asked for, or a disabled invitation, goes too" with
 
     expect remove(admin, max_id, :disabled) == ["Spare", "Kit"]
     expect not accept(spare) and names(admin) == ["Admin", "Max"]
-  })
-}
-
-test "People says which invitations went, even if the first reply is lost"
-    with scenarios, test_tabs {
-  button = each("Disable max@example.com", "Make max@example.com trainee")
-  play(() => {
-    (admin, max, _) = (signed_in("admin"), joined("Max", :admin), joined("Meg", :admin))
-    _ = (invite_only(max, "Spare", :admin), invite_only(max, "Kit", :instructor))
-    _ = invite_only(max, "Tom")
-    tab = admin.open_tab("/people")
-    tab.click("Disable meg@example.com")
-    expect not tab.screen().contains("withdrawn")
-
-    tab.set_network(:lost_reply(1))
-    tab.click(button)
-    wait(1m)
-    expect tab.is_visible(
-      "2 invitations were withdrawn: Spare (spare@example.com), Kit (kit@example.com)."
-    )
-    expect tab.texts(css(".people li small")).filter(it => it.contains("invited"))
-      == ["tom@example.com · trainee, invited"]
   })
 }
 

@@ -1,10 +1,12 @@
 // The members on a class's screen.
 import test_tabs { BrowserTab, css }
-import server/scenarios { becomes_true }
+import server/scenarios { becomes_true, checkpoint, wait }
 import ../enrolment
 import ../main { play }
 import ../people
-import ../test_helpers/accounts { instructor, invite_only, joined, joined_with_id, signed_in }
+import ../test_helpers/accounts {
+  instructor, invite_only, invitees, joined, joined_with_id, signed_in, unmailable, with_uma,
+}
 import ../test_helpers/courses { class_of, enrol, six_lines }
 
 with scenarios, test_tabs
@@ -74,5 +76,19 @@ test "removing a member asks first, and the list follows other people's changes"
     expect becomes_true(5s, () => listed(tab) == ["Uma Invited"])
     _ = admin.send(Server.people.set_disabled(admin.send(Server.enrolment.list(id))[0].id, true))
     expect becomes_true(5s, () => listed(tab) == ["Uma Invited Disabled"])
+  })
+}
+
+test "an address that the site won't mail makes a bad line" {
+  text = with_uma(each(unmailable))
+  play(() => {
+    admin = signed_in("admin")
+    (tab, since) = (admin.open_tab("/classes/{class_of(admin, "Spring", [])}"), checkpoint())
+    tab.type("Names and addresses", text)
+    tab.click(css("button", text: "Add members"))
+    wait(1m)
+    expect invitees(admin) == 0 and since.outgoing_calls("MAIL").is_empty()
+    expect tab.screen().contains("Nobody was added. Line 1 is bad.")
+    expect tab.value("Names and addresses") == text
   })
 }

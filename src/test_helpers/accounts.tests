@@ -5,7 +5,7 @@
 // the result, or fails as it would on the page. `post_call` returns the whole reply.
 import test_tabs { BrowserTab }
 import server/scenarios {
-  anonymous, as_user, becomes_true, Checkpoint, checkpoint, last_as_reply, TestClient,
+  anonymous, as_user, becomes_true, checkpoint, Checkpoint, last_as_reply, TestClient,
 }
 import ../account
 import ../people
@@ -62,4 +62,23 @@ pub fn mailed_code(name: Str, since: Checkpoint) -> Text {
   expect becomes_true(20s, () => not since.outgoing_calls(to_them).is_empty())
   line = copy last_as_reply(since.outgoing_calls(to_them)).body.lines()[0]
   Text(line.cut('#').1 else panic("the mail has no link"))
+}
+
+// ## Addresses that the site won't mail
+
+pub const unmailable: List<Text> = [
+  "tim@example-.com",
+  "tim@-example.com",
+  "tim@example.com-",
+  "t%m@example.com",
+  "。@example.com",
+  "tim@{"a".repeat(64)}.com",
+]
+
+pub const cannot_mail = "This site can't send mail to that address."
+
+pub fn with_uma(address: Str) -> Text { "Tim, {address}\nUma, uma@example.com" }
+
+pub fn invitees(admin: TestClient) -> Int {
+  admin.send(Server.people.list()).count(it => it.is_invited)
 }

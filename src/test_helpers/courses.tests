@@ -1,7 +1,7 @@
 // What staff set up before anyone plays: scenarios, classes, and whom each scenario is open to.
 import calls { Seen }
 import server/scenarios { TestClient }
-import ../../share/plan { Brief, gloves, Name, Plan }
+import ../../share/plan { Brief, gloves, HiddenWeek, Name, Plan, Quantity }
 import ../classes { ClassName }
 import ../enrolment { Tally }
 import ../teaching { ShownScenario }
@@ -10,6 +10,10 @@ import ./accounts { email_of }
 // ## Scenarios
 
 pub fn titled(title: Name) -> Plan { Plan { ..gloves, brief: Brief { ..gloves.brief, title } } }
+
+pub fn with_demand(title: Name, demand: [Quantity]) -> Plan {
+  Plan { ..titled(title), weeks: demand.map(it => HiddenWeek { demand: it, report: title }) }
+}
 
 pub fn as_seen(teacher: TestClient, id: Str) -> Seen<ShownScenario> {
   Seen.of(teacher.send(Server.teaching.one(id)))

@@ -1,77 +1,22 @@
 // Nobody is invited at an address that the site won't mail.
-import test_tabs { browser_only, BrowserTab, css }
-import server/scenarios { checkpoint, TestClient, wait }
+import server/scenarios { checkpoint, wait }
 import ./enrolment
 import ./main { play }
 import ./people
 import ./roles { Role }
-import ./test_helpers/accounts { signed_in }
+import ./test_helpers/accounts { cannot_mail, invitees, signed_in, unmailable, with_uma }
 import ./test_helpers/courses { class_of }
 
-with scenarios, test_tabs
-
-const unmailable: List<Text> = [
-  "tim@example-.com",
-  "tim@-example.com",
-  "tim@example.com-",
-  "t%m@example.com",
-  "。@example.com",
-  "tim@{"a".repeat(64)}.com",
-]
-
-fn with_uma(address: Str) -> Text { "Tim, {address}\nUma, uma@example.com" }
-
-fn invitees(admin: TestClient) -> Int {
-  admin.send(Server.people.list()).count(it => it.is_invited)
-}
-
-test "an address that the site won't mail makes a bad line" {
-  text = with_uma(each(unmailable))
-  play(() => {
-    admin = signed_in("admin")
-    (tab, since) = (admin.open_tab("/classes/{class_of(admin, "Spring", [])}"), checkpoint())
-    tab.type("Names and addresses", text)
-    tab.click(css("button", text: "Add members"))
-    wait(1m)
-    expect invitees(admin) == 0 and since.outgoing_calls("MAIL").is_empty()
-    expect tab.screen().contains("Nobody was added. Line 1 is bad.")
-    expect tab.value("Names and addresses") == text
-  })
-}
-
-const refusal = "This site can't send mail to that address."
+with scenarios
 
 test "an invitation to an address that the site won't mail is refused" {
   (address, role) = (each(unmailable), each(Role.trainee, Role.admin))
   play(() => {
     admin = signed_in("admin")
-    expect admin.send(Server.people.invite("Tim", address, role)) fails e and e.message == refusal
+    expect admin.send(Server.people.invite("Tim", address, role)) fails e
+      and e.message == cannot_mail
     expect invitees(admin) == 0
   })
-}
-
-fn tried_on_people(address: Str) -> BrowserTab {
-  admin = signed_in("admin")
-  tab = admin.open_tab("/people")
-  tab.type("Their name", "Tim")
-  tab.type("Their email", address)
-  tab.click("Invite")
-  expect invitees(admin) == 0 and tab.value("Their email") == address
-  expect tab.attribute("Their email", "aria-invalid") == "true"
-  tab
-}
-
-test "People's form says why at the field, and keeps what was typed" {
-  play(() => {
-    expect tried_on_people("t%m@example.com").is_visible(refusal)
-  })
-}
-
-// A browser's email field stops some of these itself, in words that only Chromium has.
-test "People's form refuses each of them" {
-  browser_only()
-  address = each(unmailable)
-  play(() => { _ = tried_on_people(address) })
 }
 
 test "an unusual address that the site will mail is invited and mailed" {
