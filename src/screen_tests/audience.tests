@@ -5,7 +5,8 @@ import ../../share/plan { gloves }
 import ../main { play }
 import ../teaching
 import ../test_helpers/accounts { instructor, joined, signed_in }
-import ../test_helpers/courses { class_of, opened_to, set_open_to, titled }
+import ../test_helpers/courses { class_of, opened_to, set_is_open, set_open_to, titled }
+import ../test_helpers/runs { place_orders }
 import ../training
 
 with scenarios, test_tabs
@@ -42,6 +43,27 @@ test "the screen opens and closes a scenario for each class and for everyone" {
     tab.click("Delete…")
     tab.click("Delete")
     expect tab.address() == "/"
+  })
+}
+
+test "a scenario that's open to one class is open to its teacher, and closed to the rest" {
+  play(() => {
+    (ida, ann, bo) = (instructor(), joined("Ann"), joined("Bo"))
+    id = opened_to(ida, [class_of(ida, "Winter", ["Ann"])], titled("Gloves"))
+    set_is_open(ida, id, true)
+    for trainee in [copy ann, copy bo] { place_orders(trainee, id, [5]) }
+
+    tab = ida.open_tab("/scenarios/{id}")
+    tab.click("Close to everyone")
+    expect tab.texts(css("hgroup .badge")) == ["Open"]
+    expect tab.has_text(css("hgroup"), "Only the classes that it's open to can play it.")
+    expect ann.open_tab("/").is_visible("Go on with week 2 of 4")
+    expect bo.open_tab("/").is_visible("Paused by your instructor")
+
+    tab.click("Close to Winter")
+    expect tab.texts(css("hgroup .badge")) == ["Closed"]
+    expect tab.has_text(css("hgroup"), "Runs are paused, and nobody new can start.")
+    expect ann.open_tab("/").is_visible("Paused by your instructor")
   })
 }
 

@@ -7,7 +7,9 @@ import ../main { play }
 import ../review
 import ../teaching
 import ../test_helpers/accounts { instructor, joined, signed_in }
-import ../test_helpers/courses { as_seen, class_of, enrol, opened, opened_to, set_open_to, titled }
+import ../test_helpers/courses {
+  as_seen, class_of, enrol, opened, opened_to, pat, set_open_to, titled, with_many_pats,
+}
 import ../test_helpers/runs { finish_with_rewind, place_orders, with_two_classes }
 import ../test_helpers/screens { downloaded }
 
@@ -100,5 +102,21 @@ test "a new class's gradebook is empty, and gains a column as a scenario is open
     expect tab.is_visible("Nobody is in this class yet.")
     _ = (enrol(ida, spring, ["Uma"]), opened_to(ida, [copy spring]))
     expect becomes_true(5s, () => cells(tab) == ["Uma uma@example.com", "Not started"])
+  })
+}
+
+test "a class of 120 is shown 25 at a time, and a search doesn't narrow its download" {
+  set_time_limit(2m)
+  play(() => {
+    ida = instructor()
+    tab = ida.open_tab("/classes/{with_many_pats(ida).0}/gradebook")
+    expect tab.texts(css(".gradebook td b")) == List.filled_by(25, i => pat(i + 1))
+
+    tab.type("Search members", "pat120")
+    expect cells(tab) == ["Pat 120 pat120@example.com", "Not started"]
+    rows = downloaded(tab, "Download gradebook")
+    expect rows[0]
+      == ["Name", "Address", "Gloves: stage", "Gloves: first run", "Gloves: final score"]
+    expect rows[1..].map(row => copy row[0]) == List.filled_by(120, i => pat(i + 1))
   })
 }

@@ -1,11 +1,11 @@
 // The scenarios that someone teaches, and those that they can play.
 import test_tabs { css }
-import server/scenarios
+import server/scenarios { becomes_true }
 import ../main { play }
 import ../teaching
-import ../test_helpers/accounts { instructor, joined }
+import ../test_helpers/accounts { instructor, joined, joined_with_id }
 import ../test_helpers/courses { opened, set_is_open, titled }
-import ../test_helpers/runs { finish_with_rewind, first_orders, place_orders }
+import ../test_helpers/runs { finish_with_rewind, first_orders, place_orders, write_feedback }
 
 with scenarios, test_tabs
 
@@ -44,5 +44,39 @@ test "the home screen says what's next in each scenario" {
       "Decide whether to rewind",
       "Final score: 955 points",
     ]
+  })
+}
+
+test "an instructor is offered a colleague's open scenario to play, and not her own" {
+  play(() => {
+    (ida, jo) = (instructor(), instructor("Jo"))
+    _ = opened(ida, titled("Gloves"))
+    heading = "Other instructors' scenarios to play"
+    expect jo.open_tab("/").texts(css("section h2")) == [heading, "Gloves"]
+    expect not ida.open_tab("/").is_visible(heading)
+  })
+}
+
+test "a trainee who keeps their run finds its score there, and later that they have feedback" {
+  play(() => {
+    (ida, (ann, ann_id)) = (instructor(), joined_with_id("Ann"))
+    id = opened(ida, titled("Gloves"))
+    place_orders(ann, id, [0, 0, 0, 0])
+    tab = ann.open_tab("/exercises/{id}")
+    tab.click("Week 4")
+    expect tab.is_visible(
+      "You'd replay 1 week, at a cost of 15 points. No new order could arrive in time, so you could only lose by it."
+    )
+
+    tab.click("No rewind")
+    tab.type(css("textarea"), "It's too late to matter.")
+    tab.click("Keep my first run")
+    tab.click("Keep it")
+    tab.visit("/")
+    expect tab.is_visible("Final score: 300 points") and not tab.is_visible("You have feedback")
+
+    write_feedback(ida, id, ann_id, "Order something.")
+    expect becomes_true(15s, () => tab.is_visible("You have feedback"))
+    expect tab.is_visible("Final score: 300 points")
   })
 }

@@ -9,7 +9,7 @@ import ../test_helpers/accounts {
   email_of, instructor, invite_only, joined, joined_with_id, signed_in,
 }
 import ../test_helpers/charts { drawn }
-import ../test_helpers/courses { class_of, delete_class, opened, titled }
+import ../test_helpers/courses { class_of, delete_class, opened, pat, titled, with_many_pats }
 import ../test_helpers/runs {
   finish_with_rewind, first_orders, place_orders, with_four_runs, with_two_classes,
 }
@@ -149,6 +149,35 @@ test "those who teach or wrote a scenario are left out, unless they have a run" 
     _ = admin.send(Server.people.set_role(ida_id, :trainee))
     expect admin.send(Server.review.class_standings(id, spring)).map(it => (it.name, it.stage))
       == [("Jo", none), ("Ann", some(:first_run)), ("Uma", none)]
+  })
+}
+
+test "a class of 120 is shown 25 at a time, and a search doesn't narrow its download" {
+  set_time_limit(2m)
+  play(() => {
+    ida = instructor()
+    (spring, id) = with_many_pats(ida)
+    tab = ida.open_tab("/scenarios/{id}?class={spring}")
+    expect result_column(tab, "Trainee").map(it => Text(it.first_bytes(7)))
+      == List.filled_by(25, i => pat(i + 1))
+
+    tab.type("Search trainees", "pat120")
+    expect result_rows(tab) == [["Pat 120 pat120@example.com", "Not started", "", "", "", "", ""]]
+    rows = downloaded(tab, "Download results")
+    expect rows[0] == [
+      "Trainee", "Address", "Stage", "First run", "Rewound to week", "Final score", "Explanation",
+    ]
+    expect rows[1..].map(row => copy row[0]) == List.filled_by(120, i => pat(i + 1))
+  })
+}
+
+test "a class that has only the scenario's author has nobody who could play it" {
+  play(() => {
+    ida = instructor()
+    _ = class_of(ida, "Autumn", ["Ida"])
+    tab = ida.open_tab("/scenarios/{opened(ida, titled("Gloves"))}")
+    tab.type("Results for", "Autumn")
+    expect tab.is_visible("This class has nobody who could play it.")
   })
 }
 

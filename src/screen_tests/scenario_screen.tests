@@ -2,13 +2,13 @@
 // parts.
 import test_tabs { BrowserTab, css, role }
 import server/scenarios { becomes_true, wait }
-import ../../share/plan { gloves }
+import ../../share/plan { gloves, Name }
 import ../examples { Example }
 import ../main { play }
 import ../teaching
 import ../test_helpers/accounts { instructor, joined, signed_in }
 import ../test_helpers/charts { drawn, drawn_limit }
-import ../test_helpers/courses { opened, set_is_open, with_demand }
+import ../test_helpers/courses { opened, set_is_open, titled, with_demand }
 import ../test_helpers/runs { place_orders }
 import ../training
 
@@ -63,6 +63,18 @@ test "a started scenario can be copied but not deleted, and its copy can be dele
     tab.click("Delete…")
     tab.click("Delete")
     expect tab.texts(css(".taught h2")) == ["Flood"]
+  })
+}
+
+test "a copy keeps its original's title if there's no room to say that it's a copy" {
+  (length, prefix) = each((72, "Copy of "), (73, ""))
+  title = Name.of("a".repeat(length)) else never
+  play(() => {
+    ida = instructor()
+    tab = ida.open_tab("/scenarios/{opened(ida, titled(title))}")
+    tab.click("More")
+    tab.click("Make a copy")
+    expect tab.texts(css("h1")) == ["{prefix}{title}"] and tab.is_visible("Draft")
   })
 }
 

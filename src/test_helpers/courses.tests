@@ -69,3 +69,14 @@ pub fn opened_to(teacher: TestClient, class_ids: [Text], plan: Plan = gloves) ->
   for class_id in class_ids { set_open_to(teacher, id, class_id, true) }
   id
 }
+
+// Gives "Pat 001" and so on.
+pub fn pat(number: Int) -> Text { "Pat {number.zero_pad(3)}" }
+
+// Pastes 120 Pats into a new class, and opens a scenario to it. Returns the ids of both.
+pub fn with_many_pats(teacher: TestClient) -> (Text, Text) {
+  class_id = class_of(teacher, "Spring", [])
+  lines = List.filled_by(120, i => "{pat(i + 1)}, pat{(i + 1).zero_pad(3)}@example.com")
+  _ = teacher.send(Server.enrolment.add(class_id, lines.join("\n")))
+  (copy class_id, opened_to(teacher, [class_id], titled("Gloves")))
+}

@@ -5,11 +5,14 @@ import ../../share/plan { gloves }
 
 pub fn is_asking(tab: BrowserTab) -> Bool { tab.is_visible(css("dialog")) }
 
-// Presses a download's button, and returns the file's rows, beginning with its headings.
+// Presses a download's button, and returns the file's rows, beginning with its headings. Every
+// download has to begin with UTF-8's byte order mark.
 pub fn downloaded(tab: BrowserTab, button: Str) -> List<List<Text>> {
   before = tab.downloads().size
   tab.click(button)
-  csv.rows(tab.downloads()[before].text(), ',')
+  text = tab.downloads()[before].text()
+  expect text.starts_with("\u{feff}")
+  csv.rows(text, ',')
 }
 
 // ## Writing and playing
