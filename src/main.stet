@@ -13,15 +13,17 @@ import server/http
 import server/private_rows
 import server/saved_state
 import ./access
-import ./class_saving  // so that its proofs are checked
 import ./people
-import ./results  // so that its proofs are checked
 import ./routes
-import ./saving        // so that its proofs are checked
-import ./secrecy       // so that its proofs are checked
-import ./staff_saving  // so that its proofs are checked
 import ./state { database }
-import ./twins  // so that its proofs are checked
+
+// Nothing in these runs. They're imported so that their proofs are checked.
+import ./proofs/class_saving
+import ./proofs/run_saving
+import ./proofs/scenario_saving
+import ./proofs/secrecy
+import ./proofs/shown_runs
+import ./proofs/twin_warnings
 
 // Only these can look inside a private row. Those in access.stet each claim whom they read it for.
 claim never uses private_rows.read_as except [

@@ -3,14 +3,14 @@
 import calls { Edit, Seen }
 import server/backend { Tx, User }
 import server/private_rows { Private }
-import ./classes
-import ./classes { ClassName, ShownClass }
-import ./enrolment
-import ./roles { Role }
-import ./staff_saving { Subject }
-import ./state { Class, Scenario, State }
-import ./teaching
-import ./teaching { ShownScenario }
+import ../classes
+import ../classes { ClassName, ShownClass }
+import ../enrolment
+import ../roles { Role }
+import ./scenario_saving { Subject }
+import ../state { Class, Scenario, State }
+import ../teaching
+import ../teaching { ShownScenario }
 
 // One class. The rest of the State can be anything.
 pub data Group { id: Text, creator_id: Text, class: Class }

@@ -1,13 +1,13 @@
 // Proofs that a teacher is told of just the twins that they should be. secrecy.stet proves that
 // other people's scenarios make no difference. Nothing calls these.
 import server/backend { User }
-import ../share/plan { Plan, Quantity }
-import ./access
-import ./examples { Example }
-import ./staff_saving { Subject }
-import ./state { State }
-import ./teaching
-import ./teaching { Twin }
+import ../../share/plan { Plan, Quantity }
+import ../access
+import ../examples { Example }
+import ./scenario_saving { Subject }
+import ../state { State }
+import ../teaching
+import ../teaching { Twin }
 
 spec fn are_twins(plan: Plan, other: Plan) -> Bool {
   plan.weeks.size == other.weeks.size

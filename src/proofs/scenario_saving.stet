@@ -4,13 +4,13 @@
 import calls { Edit, Seen }
 import server/backend { Tx, User }
 import server/private_rows { Private }
-import ../share/plan { Passage, Plan }
-import ./results { Attempt }
-import ./review
-import ./roles { Role }
-import ./state { Scenario, State }
-import ./teaching
-import ./teaching { ShownScenario }
+import ../../share/plan { Passage, Plan }
+import ./shown_runs { Attempt }
+import ../review
+import ../roles { Role }
+import ../state { Scenario, State }
+import ../teaching
+import ../teaching { ShownScenario }
 
 // One scenario. The rest of the State can be anything.
 pub data Subject { id: Text, author_id: Text, scenario: Scenario }

@@ -1,7 +1,7 @@
 // The steps behind the proofs in secrecy.stet.
 part of secrecy
 
-import ./access
+import ../access
 
 proof fn same_seat(db: State, other: State, user: User, id: Text) {
   claim if agree_on(db, other, user, id) {

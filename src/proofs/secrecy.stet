@@ -7,14 +7,14 @@ import calls { Edit, Seen }
 import server/backend { User }
 import server/members { Member, Members }
 import server/private_rows { Private }
-import ../share/plan { Passage, Plan, Quantity }
-import ../share/run { Explanation, Run, Turn, WeekNumber }
-import ./review
-import ./roles { Role }
-import ./state { State }
-import ./teaching
-import ./teaching { ShownScenario }
-import ./training
+import ../../share/plan { Passage, Plan, Quantity }
+import ../../share/run { Explanation, Run, Turn, WeekNumber }
+import ../review
+import ../roles { Role }
+import ../state { State }
+import ../teaching
+import ../teaching { ShownScenario }
+import ../training
 
 // ## What a trainee may know
 // This shares no code with access.stet or revealed.stet. All that it doesn't mention is secret,
@@ -109,7 +109,7 @@ pub fn list_keeps_secrets(db: State, other: State, user: User) -> ProofOnly<Bool
 
 // ## A trainee's writes
 // An order that's accepted is meant to reveal its week. But whether it's accepted, and why not,
-// give nothing away. saving.stet proves that all it saves is what the trainee sent.
+// give nothing away. run_saving.stet proves that all it saves is what the trainee sent.
 
 pub type Move = start | order(Turn, Quantity) | choose(WeekNumber?, Explanation)
 

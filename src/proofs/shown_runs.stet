@@ -4,15 +4,15 @@
 import server/backend { User }
 import server/members { Member, Members }
 import server/private_rows { Private }
-import ../share/progress { Progress }
-import ../share/run { Run }
-import ./access
-import ./gradebook
-import ./review
-import ./review { Standing }
-import ./roles { Role }
-import ./state { Scenario, State }
-import ./training
+import ../../share/progress { Progress }
+import ../../share/run { Run }
+import ../access
+import ../gradebook
+import ../review
+import ../review { Standing }
+import ../roles { Role }
+import ../state { Scenario, State }
+import ../training
 
 // One trainee's run of one scenario. The rest of the State can be anything.
 pub data Attempt { id: Text, author_id: Text, scenario: Scenario, trainee_id: Text, run: Run }

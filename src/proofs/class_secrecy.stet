@@ -2,10 +2,10 @@
 // of other people's scenarios.
 part of secrecy
 
-import ./classes
-import ./classes { ClassName, ShownClass }
-import ./enrolment
-import ./gradebook
+import ../classes
+import ../classes { ClassName, ShownClass }
+import ../enrolment
+import ../gradebook
 
 spec fn runs(db: State, user: User, id: Text) -> Bool {
   db.classes.row(id) is some(stored)

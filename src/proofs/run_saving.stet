@@ -2,11 +2,11 @@
 // changes nothing else. A server that refused everything, saved other figures or also played
 // another of their runs would still keep `State.rules`. Nothing calls these.
 import server/backend { User }
-import ../share/plan { Quantity }
-import ../share/run { Choice, Explanation, Rewind, Run, Turn, WeekNumber }
-import ./results { Attempt }
-import ./state { State }
-import ./training
+import ../../share/plan { Quantity }
+import ../../share/run { Choice, Explanation, Rewind, Run, Turn, WeekNumber }
+import ./shown_runs { Attempt }
+import ../state { State }
+import ../training
 
 // Starting gives an empty run, and starting again leaves the run as it was.
 pub fn start_is_saved(edit db: State, user: User, attempt: Attempt, is_new: Bool) -> ProofOnly<Bool>
