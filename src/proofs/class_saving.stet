@@ -7,19 +7,10 @@ import ../classes
 import ../classes { ClassName, ShownClass }
 import ../enrolment
 import ../roles { Role }
-import ./scenario_saving { Subject }
 import ../state { Class, Scenario, State }
 import ../teaching
 import ../teaching { ShownScenario }
-
-// One class. The rest of the State can be anything.
-pub data Group { id: Text, creator_id: Text, class: Class }
-
-pub fn Group.is_run_in(self, db: State, user: User) -> Bool {
-  db.classes.get(@id) == Private(@creator_id, @class)
-    and (user.role >= Role.admin.rank()
-      or (user.role >= Role.instructor.rank() and user.id == @creator_id))
-}
+import ./saved_rows { SavedClass, SavedScenario }
 
 // Whether the class with this id is now `row`, and every other class is as it was.
 spec fn has_class(before: State, after: State, id: Text, row: Private<Class>?) -> Bool {
@@ -55,18 +46,18 @@ pub fn new_class_is_saved(
 pub fn new_name_is_saved(
   edit db: State,
   user: User,
-  group: Group,
+  saved: SavedClass,
   change: Edit<ClassName>,
 ) -> ProofOnly<Bool> fails nothing {
   claim result
 
-  if not group.is_run_in(db, user) { return proof_only(true) }
-  typed: ClassName? = change.over(group.class.name) catch _ { none }
+  if not saved.is_run_in(db, user) { return proof_only(true) }
+  typed: ClassName? = change.over(saved.class.name) catch _ { none }
   spec before = db
-  _ = classes.rename(user, edit db, group.id, change) catch _ { return proof_only(typed is none) }
-  renamed = typed.map(name => Private(group.creator_id, Class { ..group.class, name }))
+  _ = classes.rename(user, edit db, saved.id, change) catch _ { return proof_only(typed is none) }
+  renamed = typed.map(name => Private(saved.creator_id, Class { ..saved.class, name }))
   proof_only(
-    has_class(before, db, group.id, renamed)
+    has_class(before, db, saved.id, renamed)
       and identical(db, State { ..before, classes: db.classes })
   )
 }
@@ -75,16 +66,16 @@ pub fn new_name_is_saved(
 pub fn class_deletion_is_saved(
   edit db: State,
   user: User,
-  group: Group,
+  saved: SavedClass,
   seen: Seen<ShownClass>,
 ) -> ProofOnly<Bool> fails nothing {
   claim result
 
-  if not (group.is_run_in(db, user) and seen.value.id == group.id) { return proof_only(true) }
+  if not (saved.is_run_in(db, user) and seen.value.id == saved.id) { return proof_only(true) }
   shown = ShownClass {
-    id: group.id,
-    name: group.class.name,
-    creator: db.names.get(group.creator_id) else "",
+    id: saved.id,
+    name: saved.class.name,
+    creator: db.names.get(saved.creator_id) else "",
   }
 
   is_fair = {
@@ -97,16 +88,16 @@ pub fn class_deletion_is_saved(
   spec before = db
   classes.delete(user, edit db, seen) catch _ { return proof_only(not is_fair) }
   spec has_lost_members = every key: (Text, Text) {
-    db.enrolments.row(key) == if key.0 == group.id { none } else { before.enrolments.row(key) }
+    db.enrolments.row(key) == if key.0 == saved.id { none } else { before.enrolments.row(key) }
   }
 
   spec has_lost_openings = every key: (Text, Text) {
-    is_open_to(db, key.0, key.1) == (key.1 != group.id and is_open_to(before, key.0, key.1))
+    is_open_to(db, key.0, key.1) == (key.1 != saved.id and is_open_to(before, key.0, key.1))
   }
 
   proof_only(
     is_fair
-      and has_class(before, db, group.id, none)
+      and has_class(before, db, saved.id, none)
       and has_lost_members
       and has_lost_openings
       and identical(db, State {
@@ -121,18 +112,18 @@ pub fn class_deletion_is_saved(
 pub fn removal_is_saved(
   edit db: State,
   user: User,
-  group: Group,
+  saved: SavedClass,
   member_id: Text,
 ) -> ProofOnly<Bool> fails nothing {
   claim result
 
-  if not group.is_run_in(db, user) { return proof_only(true) }
+  if not saved.is_run_in(db, user) { return proof_only(true) }
   spec before = db
-  enrolment.remove(user, edit db, group.id, member_id) catch _ { return proof_only(false) }
+  enrolment.remove(user, edit db, saved.id, member_id) catch _ { return proof_only(false) }
   proof_only(
     identical(db, State { ..before, enrolments: db.enrolments }) and every key: (Text, Text) {
       db.enrolments.row(key)
-        == if key == (group.id, member_id) { none } else { before.enrolments.row(key) }
+        == if key == (saved.id, member_id) { none } else { before.enrolments.row(key) }
     }
   )
 }
@@ -142,45 +133,52 @@ pub fn removal_is_saved(
 pub fn class_opening_is_saved(
   edit db: State,
   user: User,
-  subject: Subject,
-  group: Group,
+  saved_scenario: SavedScenario,
+  saved_class: SavedClass,
   seen: Seen<ShownScenario>,
   is_open: Bool,
 ) -> ProofOnly<Bool> fails nothing {
   claim result
 
-  if not (subject.is_taught_in(db, user)
-      and group.is_run_in(db, user)
-      and seen.value.id == subject.id) {
+  if not (saved_scenario.is_taught_in(db, user)
+      and saved_class.is_run_in(db, user)
+      and seen.value.id == saved_scenario.id) {
     return proof_only(true)
   }
 
-  is_fair = subject.is_seen_as(db, user, seen)
+  is_fair = saved_scenario.is_seen_as(db, user, seen)
   spec before = db
-  teaching.set_open_to_class(user, edit db, seen, group.id, is_open) catch _ {
+  teaching.set_open_to_class(user, edit db, seen, saved_class.id, is_open) catch _ {
     return proof_only(not is_fair)
   }
 
-  var scenario = copy subject.scenario, class = copy group.class
+  var scenario = copy saved_scenario.scenario, class = copy saved_class.class
   if is_open and scenario.status is :draft { scenario.status = :closed }
-  if is_open and not class.scenario_ids.has(subject.id) { class.scenario_ids.push(subject.id) }
+  if is_open and not class.scenario_ids.has(saved_scenario.id) {
+    class.scenario_ids.push(saved_scenario.id)
+  }
+
   (scenario_row, class_row) =
-    (Private(subject.author_id, scenario), Private(group.creator_id, class))
+    (Private(saved_scenario.author_id, scenario), Private(saved_class.creator_id, class))
   spec has_scenario = every key: Text {
     db.scenarios.row(key)
-      == if key == subject.id { some(scenario_row) } else { before.scenarios.row(key) }
+      == if key == saved_scenario.id { some(scenario_row) } else { before.scenarios.row(key) }
   }
 
   spec has_opening = every key: (Text, Text) {
     is_open_to(db, key.0, key.1)
-      == if key == (subject.id, group.id) { is_open } else { is_open_to(before, key.0, key.1) }
+      == if key == (saved_scenario.id, saved_class.id) {
+        is_open
+      } else {
+        is_open_to(before, key.0, key.1)
+      }
   }
 
   proof_only(
     is_fair
       and has_scenario
       and has_opening
-      and has_class(before, db, group.id, class_row)
+      and has_class(before, db, saved_class.id, class_row)
       and identical(db, State {
         ..before,
         scenarios: db.scenarios,

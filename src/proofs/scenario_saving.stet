@@ -5,28 +5,12 @@ import calls { Edit, Seen }
 import server/backend { Tx, User }
 import server/private_rows { Private }
 import ../../share/plan { Passage, Plan }
-import ./shown_runs { Attempt }
 import ../review
 import ../roles { Role }
 import ../state { Scenario, State }
 import ../teaching
 import ../teaching { ShownScenario }
-
-// One scenario. The rest of the State can be anything.
-pub data Subject { id: Text, author_id: Text, scenario: Scenario }
-
-pub fn Subject.is_taught_in(self, db: State, user: User) -> Bool {
-  db.scenarios.get(@id) == Private(@author_id, @scenario)
-    and (user.role >= Role.admin.rank()
-      or (user.role >= Role.instructor.rank() and user.id == @author_id))
-}
-
-// class_secrecy.stet proves what `teaching.one` shows.
-pub fn Subject.is_seen_as(self, db: State, user: User, seen: Seen<ShownScenario>) -> Bool {
-  shown = teaching.one(user, db, @id) catch _ { return false }
-  seen.check_unchanged(shown) catch _ { return false }
-  true
-}
+import ./saved_rows { SavedRun, SavedScenario }
 
 // Whether the scenario with this id is now `row`, and every other row is as it was.
 spec fn has_scenario(before: State, after: State, id: Text, row: Private<Scenario>?) -> Bool {
@@ -65,75 +49,69 @@ pub fn new_scenario_is_saved(edit db: State, edit tx: Tx, user: User, plan: Plan
 pub fn edit_is_saved(
   edit db: State,
   user: User,
-  subject: Subject,
+  saved: SavedScenario,
   change: Edit<Plan>,
 ) -> ProofOnly<Bool> fails nothing {
   claim result
 
-  if not subject.is_taught_in(db, user) { return proof_only(true) }
-  typed: Plan? = change.over(subject.scenario.plan) catch _ { none }
-  is_fair = typed is not none and db.runs.count_under(subject.id) == 0
+  if not saved.is_taught_in(db, user) { return proof_only(true) }
+  typed: Plan? = change.over(saved.scenario.plan) catch _ { none }
+  is_fair = typed is not none and db.runs.count_under(saved.id) == 0
   spec before = db
-  _ = teaching.update(user, edit db, subject.id, change) catch _ { return proof_only(not is_fair) }
-  edited = typed.map(plan => Private(subject.author_id, Scenario { ..subject.scenario, plan }))
-  proof_only(is_fair and has_scenario(before, db, subject.id, edited))
+  _ = teaching.update(user, edit db, saved.id, change) catch _ { return proof_only(not is_fair) }
+  edited = typed.map(plan => Private(saved.author_id, Scenario { ..saved.scenario, plan }))
+  proof_only(is_fair and has_scenario(before, db, saved.id, edited))
 }
 
 pub fn status_is_saved(
   edit db: State,
   user: User,
-  subject: Subject,
+  saved: SavedScenario,
   seen: Seen<ShownScenario>,
   is_open: Bool,
 ) -> ProofOnly<Bool> fails nothing {
   claim result
 
-  if not (subject.is_taught_in(db, user) and seen.value.id == subject.id) {
-    return proof_only(true)
-  }
+  if not (saved.is_taught_in(db, user) and seen.value.id == saved.id) { return proof_only(true) }
 
-  is_fair = subject.is_seen_as(db, user, seen)
+  is_fair = saved.is_seen_as(db, user, seen)
   spec before = db
   teaching.set_open(user, edit db, seen, is_open) catch _ { return proof_only(not is_fair) }
-  changed = Scenario { ..subject.scenario, status: if is_open { :open } else { :closed } }
-  proof_only(is_fair and has_scenario(before, db, subject.id, Private(subject.author_id, changed)))
+  changed = Scenario { ..saved.scenario, status: if is_open { :open } else { :closed } }
+  proof_only(is_fair and has_scenario(before, db, saved.id, Private(saved.author_id, changed)))
 }
 
 pub fn closing_is_saved(
   edit db: State,
   user: User,
-  subject: Subject,
+  saved: SavedScenario,
   seen: Seen<ShownScenario>,
 ) -> ProofOnly<Bool> fails nothing {
   claim result
 
-  if not (subject.is_taught_in(db, user) and seen.value.id == subject.id) {
-    return proof_only(true)
-  }
+  if not (saved.is_taught_in(db, user) and seen.value.id == saved.id) { return proof_only(true) }
 
-  is_fair = subject.is_seen_as(db, user, seen)
+  is_fair = saved.is_seen_as(db, user, seen)
   spec before = db
   teaching.close(user, edit db, seen) catch _ { return proof_only(not is_fair) }
-  closed = Private(subject.author_id, Scenario { ..subject.scenario, status: :closed })
-  proof_only(is_fair and has_closed_scenario(before, db, subject.id, closed))
+  closed = Private(saved.author_id, Scenario { ..saved.scenario, status: :closed })
+  proof_only(is_fair and has_closed_scenario(before, db, saved.id, closed))
 }
 
 pub fn deletion_is_saved(
   edit db: State,
   user: User,
-  subject: Subject,
+  saved: SavedScenario,
   seen: Seen<ShownScenario>,
 ) -> ProofOnly<Bool> fails nothing {
   claim result
 
-  if not (subject.is_taught_in(db, user) and seen.value.id == subject.id) {
-    return proof_only(true)
-  }
+  if not (saved.is_taught_in(db, user) and seen.value.id == saved.id) { return proof_only(true) }
 
-  is_fair = subject.is_seen_as(db, user, seen) and db.runs.count_under(subject.id) == 0
+  is_fair = saved.is_seen_as(db, user, seen) and db.runs.count_under(saved.id) == 0
   spec before = db
   teaching.delete(user, edit db, seen) catch _ { return proof_only(not is_fair) }
-  proof_only(is_fair and has_closed_scenario(before, db, subject.id, none))
+  proof_only(is_fair and has_closed_scenario(before, db, saved.id, none))
 }
 
 // Feedback goes to the trainee whom it was written for, and to nobody else. `earlier` is what they
@@ -141,20 +119,20 @@ pub fn deletion_is_saved(
 pub fn feedback_is_saved(
   edit db: State,
   user: User,
-  attempt: Attempt,
+  saved: SavedRun,
   earlier: Passage?,
   change: Edit<Passage>,
 ) -> ProofOnly<Bool> fails nothing {
   claim result
 
-  Attempt { id, trainee_id, .. } = attempt
-  if not (attempt.is_saved_in(db) and attempt.is_taught_by(user)) { return proof_only(true) }
+  SavedRun { id, trainee_id, .. } = saved
+  if not (saved.is_saved_in(db) and saved.is_taught_by(user)) { return proof_only(true) }
   if db.feedback.get((id, trainee_id)) != earlier.map(text => Private(trainee_id, text)) {
     return proof_only(true)
   }
 
   typed: Passage? = change.over(earlier else "") catch _ { none }
-  spec is_fair = typed is not none and attempt.run.is_over()
+  spec is_fair = typed is not none and saved.run.is_over()
   spec before = db
   _ = review.give_feedback(user, edit db, id, trainee_id, change) catch _ {
     return proof_only(not is_fair)

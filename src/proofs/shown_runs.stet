@@ -3,69 +3,51 @@
 // `Progress.of`. Nothing calls them.
 import server/backend { User }
 import server/members { Member, Members }
-import server/private_rows { Private }
 import ../../share/progress { Progress }
-import ../../share/run { Run }
 import ../access
 import ../gradebook
 import ../review
 import ../review { Standing }
-import ../roles { Role }
-import ../state { Scenario, State }
+import ../state { State }
 import ../training
+import ./saved_rows { SavedRun }
 
-// One trainee's run of one scenario. The rest of the State can be anything.
-pub data Attempt { id: Text, author_id: Text, scenario: Scenario, trainee_id: Text, run: Run }
-
-pub fn Attempt.is_saved_in(self, db: State) -> Bool {
-  db.scenarios.get(@id) == Private(@author_id, @scenario)
-    and db.runs.get((@id, @trainee_id)) == Private(@trainee_id, @run)
-}
-
-pub fn Attempt.is_played_by(self, user: User) -> Bool {
-  user.id == @trainee_id and user.id != @author_id and user.role < Role.admin.rank()
-}
-
-pub fn Attempt.is_taught_by(self, user: User) -> Bool {
-  user.role >= Role.admin.rank() or (user.role >= Role.instructor.rank() and user.id == @author_id)
-}
-
-spec fn Attempt.is_shown_by(self, progress: Progress) -> Bool {
-  plan = @scenario.plan
-  progress.is_true_to(plan.brief, plan.weeks.size, plan.weeks.map(week => week.demand), @run)
+spec fn shows(progress: Progress, saved: SavedRun) -> Bool {
+  plan = saved.scenario.plan
+  progress.is_true_to(plan.brief, plan.weeks.size, plan.weeks.map(week => week.demand), saved.run)
 }
 
 // That holds even if the scenario has been closed.
-pub fn trainee_sees_their_run(db: State, user: User, attempt: Attempt) -> ProofOnly<Bool>
+pub fn trainee_sees_their_run(db: State, user: User, saved: SavedRun) -> ProofOnly<Bool>
     fails nothing {
   claim result
 
-  if not (attempt.is_saved_in(db) and attempt.is_played_by(user)) { return proof_only(true) }
-  exercise = training.one(user, db, attempt.id) catch _ { return proof_only(false) }
+  if not (saved.is_saved_in(db) and saved.is_played_by(user)) { return proof_only(true) }
+  exercise = training.one(user, db, saved.id) catch _ { return proof_only(false) }
   shown = exercise.progress else return proof_only(false)
 
   // A trainee's reply is made from just the weeks that they've played.
-  spec plan = attempt.scenario.plan
-  spec revealed = plan.weeks[..attempt.run.first_orders.size].map(week => week.demand)
-  prove shown.is_true_to(plan.brief, plan.weeks.size, revealed, attempt.run)
-  proof_only(attempt.is_shown_by(shown))
+  spec plan = saved.scenario.plan
+  spec revealed = plan.weeks[..saved.run.first_orders.size].map(week => week.demand)
+  prove shown.is_true_to(plan.brief, plan.weeks.size, revealed, saved.run)
+  proof_only(shows(shown, saved))
 }
 
 pub fn teacher_sees_the_run(
   db: State,
   accounts: Members,
   user: User,
-  attempt: Attempt,
+  saved: SavedRun,
 ) -> ProofOnly<Bool> fails nothing {
   claim result
 
-  if not (attempt.is_saved_in(db) and attempt.is_taught_by(user)) { return proof_only(true) }
-  shown = review.reviewed(db, accounts, user, attempt.id, attempt.trainee_id) catch _ {
+  if not (saved.is_saved_in(db) and saved.is_taught_by(user)) { return proof_only(true) }
+  shown = review.reviewed(db, accounts, user, saved.id, saved.trainee_id) catch _ {
     return proof_only(false)
   }
 
   proof_only(
-    attempt.is_shown_by(shown.progress) and is_address_of(shown.email, accounts, attempt.trainee_id)
+    shows(shown.progress, saved) and is_address_of(shown.email, accounts, saved.trainee_id)
   )
 }
 
@@ -75,28 +57,26 @@ pub fn class_list_agrees(
   db: State,
   accounts: Members,
   user: User,
-  attempt: Attempt,
+  saved: SavedRun,
 ) -> ProofOnly<Bool> fails nothing {
   claim result
 
-  if not (attempt.is_saved_in(db) and attempt.is_taught_by(user)) { return proof_only(true) }
-  shown = review.reviewed(db, accounts, user, attempt.id, attempt.trainee_id) catch _ {
+  if not (saved.is_saved_in(db) and saved.is_taught_by(user)) { return proof_only(true) }
+  shown = review.reviewed(db, accounts, user, saved.id, saved.trainee_id) catch _ {
     return proof_only(false)
   }
 
-  rows = review.started(db, accounts, user, attempt.id) catch _ { return proof_only(false) }
-  spec keys = db.runs.all().under(attempt.id).keys()
-  prove any k in keys { k == (attempt.id, attempt.trainee_id) }
-  prove access.find_work(db, user, attempt.id, attempt.trainee_id) is not none
-  prove any work in access.class_work(db, user, attempt.id) {
-    work.trainee_id == attempt.trainee_id
-  }
+  rows = review.started(db, accounts, user, saved.id) catch _ { return proof_only(false) }
+  spec keys = db.runs.all().under(saved.id).keys()
+  prove any k in keys { k == (saved.id, saved.trainee_id) }
+  prove access.find_work(db, user, saved.id, saved.trainee_id) is not none
+  prove any work in access.class_work(db, user, saved.id) { work.trainee_id == saved.trainee_id }
 
-  prove any row in rows { row.trainee_id == attempt.trainee_id }
+  prove any row in rows { row.trainee_id == saved.trainee_id }
   proof_only(
-    (any row in rows { row.trainee_id == attempt.trainee_id }) and every row in rows {
-      if row.trainee_id == attempt.trainee_id {
-        agree(row, shown.progress) and is_address_of(row.email, accounts, attempt.trainee_id)
+    (any row in rows { row.trainee_id == saved.trainee_id }) and every row in rows {
+      if row.trainee_id == saved.trainee_id {
+        agree(row, shown.progress) and is_address_of(row.email, accounts, saved.trainee_id)
       }
     }
   )
@@ -149,23 +129,21 @@ pub fn member_scores_agree(
   db: State,
   accounts: Members,
   user: User,
-  attempt: Attempt,
+  saved: SavedRun,
   member: Member,
 ) -> ProofOnly<Bool> fails nothing {
   claim result
 
-  if not (attempt.is_saved_in(db)
-      and attempt.is_taught_by(user)
-      and member.id == attempt.trainee_id) {
+  if not (saved.is_saved_in(db) and saved.is_taught_by(user) and member.id == saved.trainee_id) {
     return proof_only(true)
   }
 
-  shown = review.reviewed(db, accounts, user, attempt.id, member.id) catch _ {
+  shown = review.reviewed(db, accounts, user, saved.id, member.id) catch _ {
     return proof_only(false)
   }
 
-  subject = gradebook.find_subject(db, user, attempt.id) else return proof_only(false)
-  row = review.find_standing(db, user, attempt.id, subject.taught, member)
+  subject = gradebook.find_subject(db, user, saved.id) else return proof_only(false)
+  row = review.find_standing(db, user, saved.id, subject.taught, member)
     else return proof_only(false)
   mark = gradebook.find_mark(db, user, subject, member) else return proof_only(false)
   proof_only(
@@ -190,13 +168,13 @@ spec fn agree(row: Standing, progress: Progress) -> Bool {
 
 // The proofs above are about calls that return. These always do, since `State.rules` keeps a first
 // run within its scenario's weeks.
-pub fn showing_never_panics(db: State, accounts: Members, user: User, attempt: Attempt) {
+pub fn showing_never_panics(db: State, accounts: Members, user: User, saved: SavedRun) {
   claim never panics
 
-  if not attempt.is_saved_in(db) { return }
-  if attempt.run.first_orders.size > attempt.scenario.plan.weeks.size { return }
-  if attempt.is_played_by(user) { _ = training.one(user, db, attempt.id) }
-  if attempt.is_taught_by(user) {
-    _ = review.reviewed(db, accounts, user, attempt.id, attempt.trainee_id)
+  if not saved.is_saved_in(db) { return }
+  if saved.run.first_orders.size > saved.scenario.plan.weeks.size { return }
+  if saved.is_played_by(user) { _ = training.one(user, db, saved.id) }
+  if saved.is_taught_by(user) {
+    _ = review.reviewed(db, accounts, user, saved.id, saved.trainee_id)
   }
 }
