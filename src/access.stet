@@ -119,7 +119,8 @@ pub fn work(db: State, user: User, id: Str, trainee_id: Str) -> Work {
     else fail calls.not_found("They haven't started this scenario.")
 }
 
-pub fn class_work(db: State, user: User, id: Str) -> List<Work> {
+// Gives the work of everyone who has started the scenario, as far as the user may see it.
+pub fn all_work(db: State, user: User, id: Str) -> List<Work> {
   db.runs.all()
     .under(id)
     .keys()

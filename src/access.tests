@@ -166,7 +166,7 @@ test "nobody but her instructor can tell that Ann has played, or how" with scena
   })
 }
 
-test "an instructor with a class of their own can't tell what another's scenario holds"
+test "an instructor with trainees of their own can't tell what another's scenario holds"
     with scenarios {
   set_time_limit(5m)
   two_worlds.run(play, worlds => {

@@ -1,4 +1,4 @@
-// What an instructor sees of their class, and the feedback that they give.
+// A scenario's results and its runs, as those who teach it see them, and their feedback.
 import calls { Edit }
 import fields
 import server/backend { Request, User }
@@ -12,7 +12,7 @@ import ./access { TaughtScenario, Work }
 import ./account
 import ./state { database, State }
 
-// A trainee's row in the class list. The stage is none until they start, and each score until its
+// A trainee's row in the results. The stage is none until they start, and each score until its
 // run is over.
 pub data Standing {
   key trainee_id: Text,
@@ -63,7 +63,7 @@ export query standings(user: User, request: Request, id: Text) -> List<Standing>
 
 pub fn started(db: State, accounts: Members, user: User, id: Str) -> List<Standing> {
   plan = access.scenario(db, user, id).scenario.plan
-  access.class_work(db, user, id).map(work => {
+  access.all_work(db, user, id).map(work => {
     standing_of(db, plan, work, account.email_in(accounts, work.trainee_id))
   })
 }

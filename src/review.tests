@@ -8,7 +8,7 @@ import ./training
 
 with scenarios
 
-test "the class list has each trainee's stage, and only the scores that are settled" {
+test "the results have each trainee's stage, and only the scores that are settled" {
   play(() => {
     ida = instructor()
     (id, other_id) = (opened(ida), opened(ida))
@@ -62,7 +62,7 @@ test "neither a trainee nor another instructor can review a run" {
   })
 }
 
-test "an instructor who is made a trainee loses their class, and still can't play their scenario" {
+test "an instructor who is made a trainee can neither review their scenario nor play it" {
   play(() => {
     (ida, ida_id) = joined_with_id("Ida", :instructor)
     id = opened(ida)

@@ -1,4 +1,4 @@
-// The scenarios that an instructor writes and runs.
+// The scenarios that an instructor writes, whom they're open to, and their twins.
 import calls { Edit, Seen }
 import server/backend { Tx, User }
 import server/private_rows { Private }

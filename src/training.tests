@@ -193,7 +193,7 @@ test "if a scenario is edited as a trainee starts it, their run has the plan tha
   })
 }
 
-test "a class that plays at once each get their own run and score" {
+test "trainees who play at once each get their own run and score" {
   play(() => {
     ida = instructor()
     (id, trainees) = (opened(ida), [joined("Ann"), joined("Bo"), joined("Cy")])

@@ -5,7 +5,7 @@ import locale
 import extra/data_table
 import ../../src/classes
 import ../../src/gradebook { Gradebook, Mark }
-import ./class_results { cell, download_sheet, stage_text }
+import ./scenario_results { cell, download_sheet, stage_text }
 import ./layout { Shell }
 import ./parts { BackLink }
 

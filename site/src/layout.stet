@@ -33,7 +33,7 @@ pub view Shell(children: view()) in Layout {
   live is_staff = await Server.account.is_staff()
   live section = Text(router.segments().first() else "")
 
-  // An instructor watches the class play, and a trainee sees a scenario open or close.
+  // An instructor watches trainees play, and a trainee sees a scenario open or close.
   task live { await Server.follow_changes() }
 
   <div class="shell">

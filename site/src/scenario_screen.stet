@@ -11,7 +11,7 @@ import ../../src/classes
 import ../../src/review
 import ../../src/teaching { ShownScenario }
 import ./audience { AudiencePanel }
-import ./class_results { ClassResults }
+import ./scenario_results { ScenarioResults }
 import ./editor_screens { save_copy, show_copy }
 import ./layout { Shell }
 import ./parts { BackLink, StatusBadge, twin_warning }
@@ -67,7 +67,7 @@ view ScenarioScreen(
     </tabs.Tabs>
     <tabs.Panel id="scenario" class="tab-body">
       match @tab {
-        :results => <ClassResults
+        :results => <ScenarioResults
           id={id}
           week_count={@scenario.plan.weeks.size}
           standings={@standings}

@@ -51,14 +51,10 @@ pub fn teacher_sees_the_run(
   )
 }
 
-// The class list has a row for the trainee, with their address and the scores that their own screen
+// The results have a row for the trainee, with their address and the scores that their own screen
 // has.
-pub fn class_list_agrees(
-  db: State,
-  accounts: Members,
-  user: User,
-  saved: SavedRun,
-) -> ProofOnly<Bool> fails nothing {
+pub fn results_agree(db: State, accounts: Members, user: User, saved: SavedRun) -> ProofOnly<Bool>
+    fails nothing {
   claim result
 
   if not (saved.is_saved_in(db) and saved.is_taught_by(user)) { return proof_only(true) }
@@ -70,7 +66,7 @@ pub fn class_list_agrees(
   spec keys = db.runs.all().under(saved.id).keys()
   prove any k in keys { k == (saved.id, saved.trainee_id) }
   prove access.find_work(db, user, saved.id, saved.trainee_id) is not none
-  prove any work in access.class_work(db, user, saved.id) { work.trainee_id == saved.trainee_id }
+  prove any work in access.all_work(db, user, saved.id) { work.trainee_id == saved.trainee_id }
 
   prove any row in rows { row.trainee_id == saved.trainee_id }
   proof_only(
@@ -82,13 +78,9 @@ pub fn class_list_agrees(
   )
 }
 
-// Nobody is counted twice in a class, or in a scenario that they haven't started.
-pub fn class_list_has_no_extras(
-  db: State,
-  accounts: Members,
-  user: User,
-  id: Text,
-) -> ProofOnly<Bool> fails nothing {
+// Nobody is in a scenario's results twice, or without having started it.
+pub fn results_have_no_extras(db: State, accounts: Members, user: User, id: Text) -> ProofOnly<Bool>
+    fails nothing {
   claim result
 
   rows = review.started(db, accounts, user, id) catch _ { return proof_only(true) }

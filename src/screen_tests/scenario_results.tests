@@ -1,4 +1,4 @@
-// What an instructor sees of their class, and of each trainee's run.
+// A scenario's results, for everyone who has started it or for one class.
 import test_tabs { BrowserTab, css, in_row }
 import server/scenarios { becomes_true, TestClient }
 import ../../share/plan { Quantity }
@@ -20,7 +20,7 @@ import ../training
 
 with scenarios, test_tabs
 
-test "the class's totals, table and regrets are right" {
+test "the totals, table and regrets are right" {
   play(() => {
     ida = instructor()
     tab = ida.open_tab("/scenarios/{with_four_runs(ida)}")
@@ -57,7 +57,7 @@ test "the results can be downloaded, and an explanation can't become a formula" 
   })
 }
 
-test "the class list starts empty, and follows the trainees as they play" {
+test "the results start empty, and follow the trainees as they play" {
   play(() => {
     ida = instructor()
     id = opened(ida)

@@ -59,7 +59,7 @@ pub fn outcome(tab: BrowserTab) -> List<Text> { tab.texts(css(".outcome dd")) }
 
 // Gives how many have finished and have rewound, and then the two averages.
 pub fn result_totals(tab: BrowserTab) -> List<Text> {
-  tab.texts(css(".class-totals dd:not(.muted)"))
+  tab.texts(css(".result-totals dd:not(.muted)"))
 }
 
 pub fn result_rows(tab: BrowserTab) -> List<List<Text>> {

@@ -1,4 +1,4 @@
-// How a class is getting on with a scenario.
+// A scenario's results, for everyone who has started it or for one class.
 import browser
 import csv
 import icons { Icon }
@@ -11,7 +11,7 @@ import ./parts { class_label, grouped, Stat }
 import ./week_chart { Chart, Series, WeekChart }
 
 // `standings` has everyone who has started. It's shown unless `class_id` is one of `classes`.
-pub view ClassResults(
+pub view ScenarioResults(
   id: Text,
   week_count: Int,
   standings: List<Standing>,
@@ -62,7 +62,7 @@ view Results(id: Text, week_count: Int, standings: List<Standing>, empty: Str) {
   if standings.is_empty() {
     <p class="empty">{empty}</p>
   } else {
-    <ClassTotals standings={standings}/>
+    <ResultTotals standings={standings}/>
     <StandingTable id={id} standings={standings}/>
     if standings.any(it => it.rewound_to is not none) {
       <section>
@@ -74,10 +74,10 @@ view Results(id: Text, week_count: Int, standings: List<Standing>, empty: Str) {
 }
 
 // Both averages are over the same people, so that they can be compared.
-view ClassTotals(standings: [Standing]) {
+view ResultTotals(standings: [Standing]) {
   finished = standings.filter(it => it.stage == :finished)
 
-  <dl class="stats class-totals">
+  <dl class="stats result-totals">
     <Stat label="Finished" value="{finished.size} of {standings.size}"/>
     <Stat label="Used their rewind" value="{standings.count(it => it.rewound_to is not none)}"/>
     <Stat
