@@ -30,14 +30,19 @@ pub fn taught(user: User, stored: Private<Scenario>) -> Scenario? {
   stored.read(private_rows.read_as(stored.owner))
 }
 
-pub data TaughtScenario { author_id: Text, scenario: Scenario }
+pub data TaughtScenario { id: Text, author_id: Text, scenario: Scenario }
+
+// Returns none unless the user teaches the scenario.
+pub fn find_scenario(db: State, user: User, id: Str) -> TaughtScenario? {
+  stored = try db.scenarios.get(id)
+  found = try taught(user, stored)
+  TaughtScenario { id, author_id: stored.owner, scenario: found }
+}
 
 // Someone else's scenario gets the same answer as one that doesn't exist.
 pub fn scenario(db: State, user: User, id: Str) -> TaughtScenario {
   check_is_instructor(user)
-  stored = db.scenarios.get(id) else fail no_such_scenario()
-  found = taught(user, stored) else fail no_such_scenario()
-  TaughtScenario { author_id: stored.owner, scenario: found }
+  find_scenario(db, user, id) else fail no_such_scenario()
 }
 
 // ## Classes

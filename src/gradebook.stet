@@ -28,36 +28,28 @@ export query one(user: User, request: Request, id: Text) -> Gradebook {
 pub fn gradebook_of(db: State, accounts: Members, user: User, class_id: Str) -> Gradebook {
   // An admin may have opened other people's scenarios to this class.
   scenario_ids = access.class(db, user, class_id).class.scenario_ids
-  subjects = scenario_ids.filter_map(id => find_subject(db, user, id))
+  scenarios = scenario_ids.filter_map(id => access.find_scenario(db, user, id))
   members = access.class_members(db, accounts, user, class_id)
   Gradebook {
-    columns: subjects.map(it => GradebookColumn {
+    columns: scenarios.map(it => GradebookColumn {
       id: it.id,
-      title: it.taught.scenario.plan.brief.title,
+      title: it.scenario.plan.brief.title,
     }),
-    rows: members.map(member => row_of(db, user, subjects, member)),
+    rows: members.map(member => row_of(db, user, scenarios, member)),
   }
 }
 
-pub data Subject { id: Text, taught: TaughtScenario }
-
-pub fn find_subject(db: State, user: User, id: Str) -> Subject? {
-  stored = try db.scenarios.get(id)
-  scenario = try access.taught(user, stored)
-  Subject { id, taught: TaughtScenario { author_id: stored.owner, scenario } }
-}
-
-pub fn row_of(db: State, user: User, subjects: [Subject], member: Member) -> GradebookRow {
+pub fn row_of(db: State, user: User, scenarios: [TaughtScenario], member: Member) -> GradebookRow {
   GradebookRow {
     id: member.id,
     name: account.name_of(db, member.id),
     email: member.name,
-    marks: subjects.map(subject => find_mark(db, user, subject, member)),
+    marks: scenarios.map(taught => find_mark(db, user, taught, member)),
   }
 }
 
-pub fn find_mark(db: State, user: User, subject: Subject, member: Member) -> Mark? {
+pub fn find_mark(db: State, user: User, taught: TaughtScenario, member: Member) -> Mark? {
   review.Standing { stage, week, first_points, final_points, .. } =
-    try review.find_standing(db, user, subject.id, subject.taught, member)
+    try review.find_standing(db, user, taught, member)
   Mark { stage, week, first_points, final_points }
 }

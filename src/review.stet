@@ -88,18 +88,12 @@ pub fn narrowed(
 ) -> List<Standing> {
   taught = access.scenario(db, user, id)
   members = access.class_members(db, accounts, user, class_id)
-  members.filter_map(member => find_standing(db, user, id, taught, member))
+  members.filter_map(member => find_standing(db, user, taught, member))
 }
 
 // Returns none for someone who has no run and could never start one.
-pub fn find_standing(
-  db: State,
-  user: User,
-  id: Str,
-  taught: TaughtScenario,
-  member: Member,
-) -> Standing? {
-  if access.find_work(db, user, id, member.id) is some(work) {
+pub fn find_standing(db: State, user: User, taught: TaughtScenario, member: Member) -> Standing? {
+  if access.find_work(db, user, taught.id, member.id) is some(work) {
     return standing_of(db, taught.scenario.plan, work, member.name)
   }
 

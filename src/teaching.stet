@@ -100,7 +100,7 @@ export mutation add_example(user: User, edit db: State, edit tx: Tx, example: Ex
 }
 
 export mutation update(user: User, edit db: State, id: Text, change: Edit<Plan>) -> Plan {
-  TaughtScenario { author_id, scenario } = access.scenario(db, user, id)
+  TaughtScenario { author_id, scenario, .. } = access.scenario(db, user, id)
   check_not_started(db, id)
   plan = change.over(scenario.plan)
   db.scenarios.put(id, Private(author_id, Scenario { ..scenario, plan }))
@@ -110,7 +110,7 @@ export mutation update(user: User, edit db: State, id: Text, change: Edit<Plan>)
 // Opens the scenario to everyone, or ends that. Its classes aren't affected.
 export mutation set_open(user: User, edit db: State, seen: Seen<ShownScenario>, is_open: Bool) {
   id = seen.value.id
-  TaughtScenario { author_id, scenario } = access.scenario(db, user, id)
+  TaughtScenario { author_id, scenario, .. } = access.scenario(db, user, id)
   seen.check_unchanged(shown(db, user, id, scenario))
   status: Status = if is_open { :open } else { :closed }
   db.scenarios.put(id, Private(author_id, Scenario { ..scenario, status }))
@@ -124,7 +124,7 @@ export mutation set_open_to_class(
   is_open: Bool,
 ) {
   id = seen.value.id
-  TaughtScenario { author_id, scenario } = access.scenario(db, user, id)
+  TaughtScenario { author_id, scenario, .. } = access.scenario(db, user, id)
   ManagedClass { creator_id, class, .. } = access.class(db, user, class_id)
   seen.check_unchanged(shown(db, user, id, scenario))
   others = db.open_classes(id).filter(it => it != class_id)

@@ -132,23 +132,23 @@ pub fn gradebook_keeps_secrets(
     return proof_only(false)
   }
 
-  subjects = found.class.scenario_ids.filter_map(key => gradebook.find_subject(db, user, key))
-  other_subjects =
-    other_found.class.scenario_ids.filter_map(key => gradebook.find_subject(other, user, key))
-  prove if agree { identical(subjects, other_subjects) } by {
+  scenarios = found.class.scenario_ids.filter_map(key => access.find_scenario(db, user, key))
+  other_scenarios =
+    other_found.class.scenario_ids.filter_map(key => access.find_scenario(other, user, key))
+  prove if agree { identical(scenarios, other_scenarios) } by {
     only_taught_are_found(db, user, found.class.scenario_ids)
     only_taught_are_found(other, user, other_found.class.scenario_ids)
-    same_subjects(db, other, user, taught_to(db, user, id))
+    same_scenarios(db, other, user, taught_to(db, user, id))
   }
 
   prove if agree { identical(members, other_members) }
-  prove every subject in subjects { teaches(db, user, subject.id) }
-  rows = members.map(member => gradebook.row_of(db, user, subjects, member))
-  other_rows = members.map(member => gradebook.row_of(other, user, subjects, member))
+  prove every taught in scenarios { teaches(db, user, taught.id) }
+  rows = members.map(member => gradebook.row_of(db, user, scenarios, member))
+  other_rows = members.map(member => gradebook.row_of(other, user, scenarios, member))
   prove every i in 0..members.size {
     if agree { identical(rows[i], other_rows[i]) }
   } by {
-    same_row(db, other, user, subjects, members[i])
+    same_row(db, other, user, scenarios, members[i])
   }
 
   proof_only(if agree { identical(first, second) })
@@ -156,38 +156,40 @@ pub fn gradebook_keeps_secrets(
 
 proof fn only_taught_are_found(db: State, user: User, ids: [Text]) {
   claim identical(
-    ids.filter_map(id => gradebook.find_subject(db, user, id)),
-    ids.filter(id => teaches(db, user, id)).filter_map(id => gradebook.find_subject(db, user, id)),
+    ids.filter_map(id => access.find_scenario(db, user, id)),
+    ids.filter(id => teaches(db, user, id)).filter_map(id => access.find_scenario(db, user, id)),
   )
 
   if ids.size > 0 { only_taught_are_found(db, user, ids[..ids.size - 1]) }
 }
 
-proof fn same_subjects(db: State, other: State, user: User, ids: [Text]) {
+proof fn same_scenarios(db: State, other: State, user: User, ids: [Text]) {
   claim if every key: Text { agree_on_results(db, other, user, key) } {
     identical(
-      ids.filter_map(id => gradebook.find_subject(db, user, id)),
-      ids.filter_map(id => gradebook.find_subject(other, user, id)),
+      ids.filter_map(id => access.find_scenario(db, user, id)),
+      ids.filter_map(id => access.find_scenario(other, user, id)),
     )
   }
 
-  if ids.size > 0 { same_subjects(db, other, user, ids[..ids.size - 1]) }
+  if ids.size > 0 { same_scenarios(db, other, user, ids[..ids.size - 1]) }
 }
 
 proof fn same_row(
   db: State,
   other: State,
   user: User,
-  subjects: [gradebook.Subject],
+  scenarios: [access.TaughtScenario],
   member: Member,
 ) {
-  spec agree = identical(db.names, other.names) and every subject in subjects {
-    teaches(db, user, subject.id) and agree_on_results(db, other, user, subject.id)
+  spec agree = identical(db.names, other.names) and every taught in scenarios {
+    teaches(db, user, taught.id) and agree_on_results(db, other, user, taught.id)
   }
 
   claim if agree {
-    if gradebook.row_of(db, user, subjects, member) returns first {
-      if gradebook.row_of(other, user, subjects, member) returns second { identical(first, second) }
+    if gradebook.row_of(db, user, scenarios, member) returns first {
+      if gradebook.row_of(other, user, scenarios, member) returns second {
+        identical(first, second)
+      }
     }
   }
 }

@@ -134,10 +134,9 @@ pub fn member_scores_agree(
     return proof_only(false)
   }
 
-  subject = gradebook.find_subject(db, user, saved.id) else return proof_only(false)
-  row = review.find_standing(db, user, saved.id, subject.taught, member)
-    else return proof_only(false)
-  mark = gradebook.find_mark(db, user, subject, member) else return proof_only(false)
+  taught = access.find_scenario(db, user, saved.id) else return proof_only(false)
+  row = review.find_standing(db, user, taught, member) else return proof_only(false)
+  mark = gradebook.find_mark(db, user, taught, member) else return proof_only(false)
   proof_only(
     agree(row, shown.progress)
       and row.email == member.name
