@@ -1,14 +1,15 @@
 // A scenario as one trainee sees it.
-import ./plan { Brief, Status }
+import ./plan { Brief }
 import ./progress { Progress }
 import ./revealed { Debrief, Revealed }
 import ./run { Run }
+import ./status { TraineeStatus }
 
 // `progress` is none until the trainee starts, and `debrief` until they finish.
 pub data Exercise {
   key id: Text,
   brief: Brief,
-  status: Status,
+  status: TraineeStatus,
   week_count: Int,
   reports: List<Text>,
   progress: Progress?,
@@ -16,7 +17,13 @@ pub data Exercise {
   feedback: Text,
 }
 
-pub fn Exercise.of(id: Str, status: Status, known: Revealed, run: Run?, feedback: Str) -> Exercise {
+pub fn Exercise.of(
+  id: Str,
+  status: TraineeStatus,
+  known: Revealed,
+  run: Run?,
+  feedback: Str,
+) -> Exercise {
   Exercise {
     id,
     brief: known.brief,

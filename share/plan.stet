@@ -50,13 +50,6 @@ pub data Plan { brief: Brief, weeks: List<HiddenWeek>, closing_note: Passage }
 
 pub fn Plan.demand(self) -> List<Quantity> { @weeks.map(week => week.demand) }
 
-// Trainees can only play an open scenario, and never see a draft.
-pub table Status | label: Str {
-  draft          | "Draft"
-  open           | "Open"
-  closed         | "Closed"
-}
-
 // Gives words such as "1 box" and "1,200 boxes".
 pub fn Supply.amount(self, quantity: Int) -> Text {
   "{quantity.with_commas()} {if quantity == 1 { @unit } else { @units }}"

@@ -4,9 +4,10 @@ import calls
 import server/backend { Tx, User }
 import server/members { Member, Members }
 import server/private_rows { Private }
-import ../share/plan { Passage, Status }
+import ../share/plan { Passage }
 import ../share/revealed { Revealed }
 import ../share/run { Run }
+import ../share/status { TraineeStatus }
 import ./roles { Role }
 import ./state { Class, Scenario, State }
 
@@ -136,7 +137,7 @@ pub fn all_work(db: State, user: User, id: Str) -> List<Work> {
 
 // A trainee's place in a scenario: whether it's open to them, their own run, and as much of the
 // scenario as that has reached.
-pub data Seat { status: Status, revealed: Revealed, run: Run?, feedback: Text }
+pub data Seat { status: TraineeStatus, revealed: Revealed, run: Run?, feedback: Text }
 
 // Returns none if the scenario isn't one that the user can play or has played.
 pub fn find_seat(db: State, user: User, id: Str) -> Seat? {
@@ -151,11 +152,11 @@ pub fn find_seat(db: State, user: User, id: Str) -> Seat? {
   // An author knows the demand, even if they're no longer an instructor.
   if teaches(user, stored.owner) or user.id == stored.owner { return none }
 
-  Scenario { plan, status } = try stored.read(private_rows.read_as(stored.owner))
+  Scenario { plan, for_everyone } = try stored.read(private_rows.read_as(stored.owner))
   own = find_work(db, user, id, user.id)
   run = own?.run
-  is_open =
-    status is :open or db.open_classes(id).any(class_id => db.enrolments.has((class_id, user.id)))
+  is_open = for_everyone is :open
+    or db.open_classes(id).any(class_id => db.enrolments.has((class_id, user.id)))
   if not is_open and run is none { return none }
   Seat {
     status: if is_open { :open } else { :closed },

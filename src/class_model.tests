@@ -1,8 +1,9 @@
 // Any order of enrolling, opening, closing and playing, against a model that's written from the
 // rules in NOTES.md. Ida runs Spring and wrote Gloves, and Jo runs Autumn and wrote Masks.
 import server/scenarios { TestClient }
-import ../share/plan { gloves, HiddenWeek, Plan, Status }
+import ../share/plan { gloves, HiddenWeek, Plan }
 import ../share/run { Turn }
+import ../share/status { TraineeStatus }
 import ./enrolment
 import ./gradebook
 import ./main { play }
@@ -136,7 +137,7 @@ fn World.expect_exercises(self, model: Model, trainee: Trainee) {
   listed = @trainees[Int(trainee)].0.send(Server.training.list())
   for scenario in Scenario.all {
     (week, can_play) = (model.week(trainee, scenario), model.can_play(trainee, scenario))
-    status: Status = if can_play { :open } else { :closed }
+    status: TraineeStatus = if can_play { :open } else { :closed }
     expect listed
         .first_where(it => it.id == @scenario_ids[Int(scenario)])
         .map(it => (it.status, it.progress?.turn.week))

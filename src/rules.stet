@@ -52,7 +52,8 @@ pub fn only_trainees_play(before: State, after: State, tx: Tx) -> Bool {
     scenario = after.scenarios.get(scenario_id) else return false
     trainee_id == tx.user_id
       and now?.owner == tx.user_id
-      and (contents(scenario)?.status == :open or is_in_open_class(after, scenario_id, trainee_id))
+      and (contents(scenario)?.for_everyone == :open
+        or is_in_open_class(after, scenario_id, trainee_id))
       and scenario.owner != tx.user_id
       and not is_by_teacher(tx, scenario.owner)
   })
@@ -113,7 +114,7 @@ pub fn only_teaching_runners_open(before: State, after: State, tx: Tx) -> Bool {
     teaches =
       before.scenarios.get(scenario_id) is some(scenario) and is_by_teacher(tx, scenario.owner)
     is_closed_altogether =
-      later.is_empty() and contents(after.scenarios.get(scenario_id))?.status != :open
+      later.is_empty() and contents(after.scenarios.get(scenario_id))?.for_everyone != :open
     may_open = later.all(id => earlier.has(id) or (teaches and is_by_runner(after, tx, id)))
     may_close = earlier.all(id => {
       later.has(id)

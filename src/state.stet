@@ -4,8 +4,9 @@ import server/members
 import server/private_rows { Private }
 import server/saved_state
 import server/store
-import ../share/plan { Passage, Plan, Status }
+import ../share/plan { Passage, Plan }
 import ../share/run { Run }
+import ../share/status { EveryoneStatus }
 import ./roles { Role }
 import ./rules
 
@@ -25,8 +26,10 @@ pub EnrolmentIndexes is store.Indexes<(Text, Text), ()> {
   fn add_keys(edit self, key: (Text, Text), _row: ()) { @member.add(key.1) }
 }
 
-// `status` says whether it's open to everyone. One that's closed may still be open to classes.
-pub data Scenario { plan: Plan, status: Status }
+// The classes that it's open to are in `State.openings`.
+pub data Scenario { plan: Plan, for_everyone: EveryoneStatus }
+
+pub Scenario is store.Row { for_everyone as "status" }
 
 pub type State {
   // By user id. Show these to others, and email addresses only to staff.

@@ -4,8 +4,8 @@ import server/scenarios
 import ../share/plan { gloves, Quantity }
 import ../share/run { Choice, Rewind }
 
-fn scenario_by(author_id: Str, status: Status = :open) -> Private<Scenario> {
-  Private(author_id, Scenario { plan: gloves, status })
+fn scenario_by(author_id: Str, for_everyone: EveryoneStatus = :open) -> Private<Scenario> {
+  Private(author_id, Scenario { plan: gloves, for_everyone })
 }
 
 // Ida has written one scenario, which is open.
@@ -123,9 +123,9 @@ test "a scenario's author stays the same" {
 
 // ## Runs
 
-fn with_run(run: Run, status: Status = :open) -> State {
+fn with_run(run: Run, for_everyone: EveryoneStatus = :open) -> State {
   var sample = State {}
-  sample.scenarios.insert("flood", scenario_by("ida", status))
+  sample.scenarios.insert("flood", scenario_by("ida", for_everyone))
   put_run(edit sample, "ann", run)
   sample
 }
@@ -146,7 +146,8 @@ fn chosen(rewind: Rewind?, explanation: run.Explanation = "Why.") -> Run {
 
 test "a scenario that has been started can be closed, but not edited or deleted" {
   started = with_run(Run {})
-  edited = Private("ida", Scenario { plan: Plan { ..gloves, closing_note: "" }, status: :open })
+  edited =
+    Private("ida", Scenario { plan: Plan { ..gloves, closing_note: "" }, for_everyone: :open })
   expect is_allowed(
     started,
     "ida",
@@ -318,9 +319,9 @@ test "no enrolment outlasts its class or its member" {
   })
 }
 
-fn with_opening(status: Status = :closed) -> State {
+fn with_opening(for_everyone: EveryoneStatus = :closed) -> State {
   var sample = with_member()
-  sample.scenarios.put("flood", scenario_by("ida", status))
+  sample.scenarios.put("flood", scenario_by("ida", for_everyone))
   sample.openings.put("flood", ["spring"])
   sample
 }

@@ -2,7 +2,8 @@
 import calls { Edit, Seen }
 import server/backend { Tx, User }
 import server/private_rows { Private }
-import ../share/plan { Brief, Plan, Quantity, Status }
+import ../share/plan { Brief, Plan, Quantity }
+import ../share/status { EveryoneStatus, OverallStatus }
 import ./access
 import ./access { ManagedClass, TaughtScenario }
 import ./account
@@ -13,7 +14,7 @@ pub data ListedScenario {
   key id: Text,
   brief: Brief,
   week_count: Int,
-  status: Status,
+  status: OverallStatus,
   author: Text,
   started: Int,
 }
@@ -27,7 +28,7 @@ export query list(user: User, db: State) -> List<ListedScenario> {
       id: row.key(),
       brief: scenario.plan.brief,
       week_count: scenario.plan.weeks.size,
-      status: overall_status(db, row.key(), scenario.status),
+      status: overall_status(db, row.key(), scenario.for_everyone),
       author: account.name_of(db, row.value().owner),
       started: db.runs.count_under(row.key()),
     })
@@ -36,9 +37,13 @@ export query list(user: User, db: State) -> List<ListedScenario> {
   listed
 }
 
-// To those who teach it, a scenario is open while it's open to everyone or to any class.
-fn overall_status(db: State, id: Str, for_everyone: Status) -> Status {
-  if db.open_classes(id).is_empty() { for_everyone } else { :open }
+fn overall_status(db: State, id: Str, for_everyone: EveryoneStatus) -> OverallStatus {
+  if not db.open_classes(id).is_empty() { return :open }
+  match for_everyone {
+    :draft => :draft
+    :open => :open
+    :closed => :closed
+  }
 }
 
 // Whom a scenario is open to. The classes that the user doesn't run are only counted.
@@ -46,7 +51,7 @@ pub data Audience { has_everyone: Bool = false, class_ids: List<Text> = [], othe
 
 // A scenario as an instructor saw it. The page passes this back when they open, close or delete it,
 // so that they never act on one that has changed since.
-pub data ShownScenario { key id: Text, plan: Plan, status: Status, audience: Audience }
+pub data ShownScenario { key id: Text, plan: Plan, status: OverallStatus, audience: Audience }
 
 fn shown(db: State, user: User, id: Str, scenario: Scenario) -> ShownScenario {
   open_classes = db.open_classes(id)
@@ -54,9 +59,9 @@ fn shown(db: State, user: User, id: Str, scenario: Scenario) -> ShownScenario {
   ShownScenario {
     id,
     plan: scenario.plan,
-    status: overall_status(db, id, scenario.status),
+    status: overall_status(db, id, scenario.for_everyone),
     audience: Audience {
-      has_everyone: scenario.status is :open,
+      has_everyone: scenario.for_everyone is :open,
       other_classes: open_classes.size - class_ids.size,
       class_ids,
     },
@@ -82,8 +87,9 @@ export query twins(user: User, db: State, id: Text) -> List<Twin> {
 
 pub fn find_twin(db: State, user: User, id: Str, demand: [Quantity], other_id: Str) -> Twin? {
   if other_id == id { return none }
-  Scenario { plan, status } = try access.taught(user, try db.scenarios.get(other_id))
-  is_exposed = overall_status(db, other_id, status) is :open or db.runs.count_under(other_id) > 0
+  Scenario { plan, for_everyone } = try access.taught(user, try db.scenarios.get(other_id))
+  is_exposed =
+    overall_status(db, other_id, for_everyone) is :open or db.runs.count_under(other_id) > 0
   if is_exposed and plan.demand() == demand { :scenario(other_id, plan.brief.title) } else { none }
 }
 
@@ -91,7 +97,7 @@ pub fn find_twin(db: State, user: User, id: Str, demand: [Quantity], other_id: S
 export mutation add(user: User, edit db: State, edit tx: Tx, plan: Plan) -> Text {
   access.check_is_instructor(user)
   id = tx.new_id()
-  db.scenarios.insert(id, Private(user.id, Scenario { plan, status: :draft }))
+  db.scenarios.insert(id, Private(user.id, Scenario { plan, for_everyone: :draft }))
   id
 }
 
@@ -112,8 +118,8 @@ export mutation set_open(user: User, edit db: State, seen: Seen<ShownScenario>, 
   id = seen.value.id
   TaughtScenario { author_id, scenario, .. } = access.scenario(db, user, id)
   seen.check_unchanged(shown(db, user, id, scenario))
-  status: Status = if is_open { :open } else { :closed }
-  db.scenarios.put(id, Private(author_id, Scenario { ..scenario, status }))
+  for_everyone: EveryoneStatus = if is_open { :open } else { :closed }
+  db.scenarios.put(id, Private(author_id, Scenario { ..scenario, for_everyone }))
 }
 
 export mutation set_open_to_class(
@@ -131,8 +137,10 @@ export mutation set_open_to_class(
   if not is_open { return db.openings.put(id, others) }
 
   db.openings.put(id, others + [copy class_id])
-  if scenario.status is :draft {
-    db.scenarios.put(id, Private(author_id, Scenario { ..scenario, status: :closed }))
+
+  // It's no longer a draft, even once this class has gone, but it still isn't open to everyone.
+  if scenario.for_everyone is :draft {
+    db.scenarios.put(id, Private(author_id, Scenario { ..scenario, for_everyone: :closed }))
   }
 
   if not class.scenario_ids.has(id) {

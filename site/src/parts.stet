@@ -1,6 +1,7 @@
 // Small pieces that several screens draw.
 import icons { Icon }
-import ../../share/plan { Brief, Status }
+import ../../share/plan { Brief }
+import ../../share/status { OverallStatus }
 import ../../src/classes { ShownClass }
 import ../../src/examples { Example }
 import ../../src/teaching { Twin }
@@ -40,7 +41,7 @@ pub view BackLink(href: Href, label: Str) {
   <a class="back-link" href={href}><Icon name={icons.arrow_left}/>{label}</a>
 }
 
-pub view StatusBadge(status: Status) {
+pub view StatusBadge(status: OverallStatus) {
   <span class="badge" class.success={status is :open} class.warning={status is :draft}>
     {status.label}
   </span>

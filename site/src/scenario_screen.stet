@@ -6,7 +6,7 @@ import router
 import widgets/dialog
 import widgets/menus
 import widgets/tabs
-import ../../share/plan { Status }
+import ../../share/status { OverallStatus }
 import ../../src/classes
 import ../../src/review
 import ../../src/teaching { ShownScenario }
@@ -80,7 +80,7 @@ view ScenarioScreen(
   }
 }
 
-table status_note(status: Status, has_everyone: Bool) -> Str {
+table status_note(status: OverallStatus, has_everyone: Bool) -> Str {
   :draft  | _     => "Trainees can't see it yet."
   :open   | true  => "Every trainee can play it."
   :open   | false => "Only the classes that it's open to can play it."

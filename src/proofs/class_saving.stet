@@ -153,7 +153,7 @@ pub fn class_opening_is_saved(
   }
 
   var scenario = copy saved_scenario.scenario, class = copy saved_class.class
-  if is_open and scenario.status is :draft { scenario.status = :closed }
+  if is_open and scenario.for_everyone is :draft { scenario.for_everyone = :closed }
   if is_open and not class.scenario_ids.has(saved_scenario.id) {
     class.scenario_ids.push(saved_scenario.id)
   }

@@ -83,8 +83,12 @@ pub fn other_classes_are_only_counted(db: State, user: User, id: Text) -> ProofO
       and saved?.plan == shown.plan
       and shown.audience.class_ids == open_classes.filter(it => runs(db, user, it))
       and shown.audience.other_classes == open_classes.count(it => not runs(db, user, it))
-      and shown.audience.has_everyone == (saved?.status == :open)
-      and if open_classes.size > 0 { shown.status is :open } else { saved?.status == shown.status }
+      and shown.audience.has_everyone == (saved?.for_everyone == :open)
+      and if open_classes.size > 0 {
+        shown.status is :open
+      } else {
+        saved?.for_everyone.name == shown.status.name
+      }
   )
 }
 

@@ -75,7 +75,7 @@ pub fn choice_is_saved(
 }
 
 spec fn is_open_to_trainee(db: State, saved: SavedRun) -> Bool {
-  saved.scenario.status is :open or any class_id in db.openings.row(saved.id) else [] {
+  saved.scenario.for_everyone is :open or any class_id in db.openings.row(saved.id) else [] {
     db.enrolments.row((class_id, saved.trainee_id)) is not none
   }
 }

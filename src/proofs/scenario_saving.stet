@@ -41,7 +41,7 @@ pub fn new_scenario_is_saved(edit db: State, edit tx: Tx, user: User, plan: Plan
   is_fair = user.role >= Role.instructor.rank()
   spec before = db
   id = teaching.add(user, edit db, edit tx, plan) catch _ { return proof_only(not is_fair) }
-  draft = Private(user.id, Scenario { plan, status: :draft })
+  draft = Private(user.id, Scenario { plan, for_everyone: :draft })
   proof_only(is_fair and before.scenarios.row(id) is none and has_scenario(before, db, id, draft))
 }
 
@@ -63,7 +63,7 @@ pub fn edit_is_saved(
   proof_only(is_fair and has_scenario(before, db, saved.id, edited))
 }
 
-pub fn status_is_saved(
+pub fn opening_to_everyone_is_saved(
   edit db: State,
   user: User,
   saved: SavedScenario,
@@ -77,7 +77,7 @@ pub fn status_is_saved(
   is_fair = saved.is_seen_as(db, user, seen)
   spec before = db
   teaching.set_open(user, edit db, seen, is_open) catch _ { return proof_only(not is_fair) }
-  changed = Scenario { ..saved.scenario, status: if is_open { :open } else { :closed } }
+  changed = Scenario { ..saved.scenario, for_everyone: if is_open { :open } else { :closed } }
   proof_only(is_fair and has_scenario(before, db, saved.id, Private(saved.author_id, changed)))
 }
 
@@ -94,7 +94,7 @@ pub fn closing_is_saved(
   is_fair = saved.is_seen_as(db, user, seen)
   spec before = db
   teaching.close(user, edit db, seen) catch _ { return proof_only(not is_fair) }
-  closed = Private(saved.author_id, Scenario { ..saved.scenario, status: :closed })
+  closed = Private(saved.author_id, Scenario { ..saved.scenario, for_everyone: :closed })
   proof_only(is_fair and has_closed_scenario(before, db, saved.id, closed))
 }
 

@@ -40,7 +40,7 @@ spec fn agree_on(db: State, other: State, user: User, id: Text) -> Bool {
 
 spec fn is_open_to(db: State, user: User, id: Text) -> Bool {
   scenario = contents(db.scenarios.row(id)) else return false
-  scenario.status is :open or any class_id in db.openings.row(id) else [] {
+  scenario.for_everyone is :open or any class_id in db.openings.row(id) else [] {
     db.enrolments.row((class_id, user.id)) is not none
   }
 }

@@ -52,7 +52,7 @@ pub fn scenarios_are_named(
   named = teaching.twins(user, db, saved.id) catch _ { return proof_only(false) }
   spec should_warn = other.id != saved.id
     and are_twins(saved.scenario.plan, other.scenario.plan)
-    and (other.scenario.status is :open
+    and (other.scenario.for_everyone is :open
       or (db.openings.row(other.id) else []).size > 0
       or db.runs.count_in(:under(other.id)) > 0)
   twin = Twin.scenario(other.id, other.scenario.plan.brief.title)
