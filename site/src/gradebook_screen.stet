@@ -5,9 +5,10 @@ import locale
 import extra/data_table
 import ../../src/classes
 import ../../src/gradebook { Gradebook, Mark }
-import ./scenario_results { cell, download_sheet, stage_text }
 import ./layout { Shell }
 import ./parts { BackLink }
+import ./spreadsheet { download_sheet, number_cell }
+import ./trainee_cells { NameAndAddress, stage_text, StageBadge }
 
 view GradebookScreen(id: Text) at "/classes/{id}/gradebook" in Shell {
   live class = await Server.classes.one(id)
@@ -46,7 +47,7 @@ view MarkTable(book: Gradebook) {
           <MarkCell mark={mark} href="/scenarios/{field}/runs/{row.id}"/>
         }
       } else {
-        <div class="member"><b>{row.name}</b> " " <small class="muted">{row.email}</small></div>
+        <NameAndAddress email={row.email}><b>{row.name}</b></NameAndAddress>
       }
     }
   </data_table.Table>
@@ -54,13 +55,11 @@ view MarkTable(book: Gradebook) {
 }
 
 view MarkCell(mark: Mark, href: Href) {
-  stage = stage_text(mark.stage, mark.week)
-
   if mark.stage is none {
-    <span class="muted">{stage}</span>
+    <span class="muted">{stage_text(mark.stage, mark.week)}</span>
   } else {
     <a class="mark" href={href}>
-      <span class="badge" class.success={mark.stage == :finished}>{stage}</span>
+      <StageBadge stage={mark.stage} week={mark.week}/>
       if mark.first_points is some(points) { " " <span>"First run {points.with_commas()}"</span> }
       if mark.final_points is some(points) { " " <b>"Final {points.with_commas()}"</b> }
     </a>
@@ -86,5 +85,9 @@ fn download(take book: Gradebook) {
 
 fn cells_of(found: Mark?) -> List<Text> {
   mark = found else return ["", "", ""]
-  [stage_text(mark.stage, mark.week), cell(mark.first_points), cell(mark.final_points)]
+  [
+    stage_text(mark.stage, mark.week),
+    number_cell(mark.first_points),
+    number_cell(mark.final_points),
+  ]
 }

@@ -1,13 +1,13 @@
 // A scenario's results, for everyone who has started it or for one class.
-import browser
 import csv
 import icons { Icon }
 import locale
 import extra/data_table
-import ../../share/run { Stage }
 import ../../src/classes { ShownClass }
 import ../../src/review { Standing }
 import ./parts { class_label, grouped, Stat }
+import ./spreadsheet { download_sheet, number_cell }
+import ./trainee_cells { NameAndAddress, stage_text, StageBadge }
 import ./week_chart { Chart, Series, WeekChart }
 
 // `standings` has everyone who has started. It's shown unless `class_id` is one of `classes`.
@@ -120,7 +120,7 @@ view StandingTable(id: Text, standings: List<Standing>) {
   <data_table.Table table={@table} label="Trainees" class="standings">
     view cell(standing, field) {
       match field {
-        "name" => <div class="member">
+        "name" => <NameAndAddress email={standing.email}>
           if standing.stage is none {
             <span>{standing.name}</span>
           } else {
@@ -128,12 +128,8 @@ view StandingTable(id: Text, standings: List<Standing>) {
               {standing.name}
             </a>
           }
-          " "
-          <small class="muted">{standing.email}</small>
-        </div>
-        "stage" => <span class="badge" class.success={standing.stage == :finished}>
-          {stage_text(standing.stage, standing.week)}
-        </span>
+        </NameAndAddress>
+        "stage" => <StageBadge stage={standing.stage} week={standing.week}/>
         "first_points" | "final_points" => "{grouped(@table.cell_text(standing, field))}"
         "rewound_to" => "{rewind_text(standing)}"
         "has_feedback" => "{feedback_text(standing)}"
@@ -142,11 +138,6 @@ view StandingTable(id: Text, standings: List<Standing>) {
     }
   </data_table.Table>
   if @table.page_count > 1 { <data_table.Footer table={@table}/> }
-}
-
-pub fn stage_text(reached: Stage?, week: Int) -> Text {
-  stage = reached else return "Not started"
-  if stage is :first_run | :replay { "{stage.label}, week {week}" } else { stage.label }
 }
 
 fn rewind_text(standing: Standing) -> Text {
@@ -171,22 +162,15 @@ fn download(take standings: List<Standing>) {
       it.name,
       it.email,
       stage_text(it.stage, it.week),
-      cell(it.first_points),
-      cell(it.rewound_to),
-      cell(it.final_points),
+      number_cell(it.first_points),
+      number_cell(it.rewound_to),
+      number_cell(it.final_points),
       it.explanation,
     ])
   }
 
   download_sheet(edit sheet, "results.csv")
 }
-
-pub fn download_sheet(edit sheet: csv.Writer, name: Str) {
-  text = "\u{feff}{sheet.take_text()}"  // Excel needs this mark to read the file as UTF-8.
-  Files.download(File([text], name))
-}
-
-pub fn cell(number: Int?) -> Text { number.map(it => "{it}") else "" }
 
 view RegretChart(week_count: Int, standings: [Standing]) {
   counts = List.filled_by(week_count, i => Int(standings.count(it => it.rewound_to == some(i + 1))))
