@@ -13,6 +13,7 @@ import ./layout { Shell }
 import ./parts { BackLink }
 import ./plan_fields { PlanFields }
 
+const editor_id = "editor"
 const usual_week_count = 8
 
 const usual_scoring = Scoring {
@@ -38,7 +39,7 @@ view NewScenarioForm() {
   <BackLink href="/" label="Scenarios"/>
   <header><h1>"New scenario"</h1></header>
   <form
-    id="editor"
+    id={editor_id}
     class="editor"
     edits={edit @draft}
     key={0}
@@ -52,31 +53,36 @@ view NewScenarioForm() {
     <PlanFields plan={edit @draft}/>
     <footer>
       <button class="primary">"Save as a draft"</button>
-      <button
-        type="button"
-        on.click={
-          if await may_discard() {
-            form.reset()
-            router.push("/")
-          }
-        }
-      >
-        "Cancel"
-      </button>
+      <CancelButton form_id={editor_id} back_to="/"/>
     </footer>
   </form>
 }
 
-// Cancel erases the form's draft, so this asks first if it has any changes.
-fn may_discard() -> Bool {
-  not form_state.is_dirty("editor")
-    or await dialog.confirm(
-      "Discard your changes?",
-      detail: "What you've written here hasn't been saved, and will be lost.",
-      accept: "Discard changes",
-      decline: "Keep editing",
-      is_destructive: true,
-    )
+// Goes inside the form that has this id. It erases the form's draft, so it asks first if that has
+// any changes.
+view CancelButton(form_id: Str, back_to: Href) {
+  fn may_discard() -> Bool {
+    not form_state.is_dirty(form_id)
+      or await dialog.confirm(
+        "Discard your changes?",
+        detail: "What you've written here hasn't been saved, and will be lost.",
+        accept: "Discard changes",
+        decline: "Keep editing",
+        is_destructive: true,
+      )
+  }
+
+  <button
+    type="button"
+    on.click={
+      if await may_discard() {
+        form.reset()
+        router.push(back_to)
+      }
+    }
+  >
+    "Cancel"
+  </button>
 }
 
 // Saves `plan` as a new draft, and returns its id. It's retitled if it has the original's title.
@@ -107,7 +113,7 @@ view EditScenarioScreen(id: Text) at "/scenarios/{id}/edit" in Shell {
     </p>
   }
   <form
-    id="editor"
+    id={editor_id}
     class="editor"
     edits={edit @draft}
     key={id}
@@ -133,17 +139,7 @@ view EditScenarioScreen(id: Text) at "/scenarios/{id}/edit" in Shell {
           "Save as a copy"
         </button>
       }
-      <button
-        type="button"
-        on.click={
-          if await may_discard() {
-            form.reset()
-            router.push("/scenarios/{id}")
-          }
-        }
-      >
-        "Cancel"
-      </button>
+      <CancelButton form_id={editor_id} back_to="/scenarios/{id}"/>
     </footer>
   </form>
 }
