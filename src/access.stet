@@ -6,9 +6,9 @@ import server/members { Member, Members }
 import server/private_rows { Private }
 import ../share/plan { Passage }
 import ../share/revealed { Revealed }
+import ../share/roles { Role }
 import ../share/run { Run }
 import ../share/status { TraineeStatus }
-import ./roles { Role }
 import ./state { Class, Scenario, State }
 
 // ## Teaching

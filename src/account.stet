@@ -2,7 +2,7 @@
 import calls
 import server/backend { Password, Session, User }
 import server/members { Members }
-import ./roles { Role }
+import ../share/roles { Role }
 import ./state { database, State }
 
 pub type UserName = state.UserName

@@ -1,9 +1,9 @@
 // Nobody is invited at an address that the site won't mail.
 import server/scenarios { checkpoint, wait }
+import ../share/roles { Role }
 import ./enrolment
 import ./main { play }
 import ./people
-import ./roles { Role }
 import ./test_helpers/accounts { cannot_mail, invitees, signed_in, unmailable, with_uma }
 import ./test_helpers/courses { class_of }
 

@@ -8,11 +8,11 @@ import calls
 import server/backend { After, Staff, Tx }
 import server/members
 import server/password_reset
+import ../share/roles
+import ../share/roles { Role }
 import ./account
 import ./account { UserName }
 import ./account_mail
-import ./roles
-import ./roles { Role }
 import ./state { database, State }
 
 // If the role went to whoever joined first, a stranger could take over a new server. If no admin

@@ -4,8 +4,8 @@ import smtp
 import server/private_rows { Private }
 import server/saved_state { Tx }
 import ../share/plan { Quantity }
+import ../share/roles { Role }
 import ../share/run { Run }
-import ./roles { Role }
 import ./state { State }
 
 // Each new account gets a row in `names`.

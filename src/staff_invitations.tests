@@ -3,11 +3,11 @@ import tasks
 import server/rules
 import server/saved_state
 import server/scenarios { anonymous, checkpoint, TestClient, wait }
+import ../share/roles { Role }
 import ./account
 import ./main { play }
 import ./people
 import ./reset
-import ./roles { Role }
 import ./state { database }
 import ./test_helpers/accounts {
   email_of, invite_only, joined, joined_with_id, mailed_code, signed_in,

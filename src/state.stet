@@ -5,9 +5,9 @@ import server/private_rows { Private }
 import server/saved_state
 import server/store
 import ../share/plan { Passage, Plan }
+import ../share/roles { Role }
 import ../share/run { Run }
 import ../share/status { EveryoneStatus }
-import ./roles { Role }
 import ./rules
 
 pub type UserName = Text

@@ -2,9 +2,9 @@
 import avatar { Avatar }
 import widgets/dialog
 import widgets/toasts
+import ../../share/roles { Role }
 import ../../src/account
 import ../../src/people { Person, Withdrawn }
-import ../../src/roles { Role }
 import ./layout { Field, Shell }
 
 view PeopleScreen() at "/people" in Shell {
@@ -111,7 +111,7 @@ view PersonRow(person: Person, is_admin: Bool) {
 
 // Lowering a role again can't take back what they've read, so raising one asks first.
 fn may_give(person: Person, role: Role) -> Bool {
-  Int(role) < Int(person.role)
+  role.rank() < person.role.rank()
     or await dialog.confirm(
       "Make {person.name} ({person.email}) {title_of(role)}?",
       detail: "{powers_of(role)} Lowering their role later can't undo what they've read.",

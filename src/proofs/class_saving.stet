@@ -3,10 +3,10 @@
 import calls { Edit, Seen }
 import server/backend { Tx, User }
 import server/private_rows { Private }
+import ../../share/roles { Role }
 import ../classes
 import ../classes { ClassName, ShownClass }
 import ../enrolment
-import ../roles { Role }
 import ../state { Class, Scenario, State }
 import ../teaching
 import ../teaching { ShownScenario }

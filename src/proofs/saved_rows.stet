@@ -4,8 +4,8 @@
 import calls { Seen }
 import server/backend { User }
 import server/private_rows { Private }
+import ../../share/roles { Role }
 import ../../share/run { Run }
-import ../roles { Role }
 import ../state { Class, Scenario, State }
 import ../teaching { ShownScenario }
 

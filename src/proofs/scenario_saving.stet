@@ -5,8 +5,8 @@ import calls { Edit, Seen }
 import server/backend { Tx, User }
 import server/private_rows { Private }
 import ../../share/plan { Passage, Plan }
+import ../../share/roles { Role }
 import ../review
-import ../roles { Role }
 import ../state { Scenario, State }
 import ../teaching
 import ../teaching { ShownScenario }

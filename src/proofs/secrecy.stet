@@ -8,9 +8,9 @@ import server/backend { User }
 import server/members { Member, Members }
 import server/private_rows { Private }
 import ../../share/plan { Passage, Plan, Quantity }
+import ../../share/roles { Role }
 import ../../share/run { Explanation, Run, Turn, WeekNumber }
 import ../review
-import ../roles { Role }
 import ../state { State }
 import ../teaching
 import ../teaching { ShownScenario }

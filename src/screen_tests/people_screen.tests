@@ -1,10 +1,10 @@
 // The staff's list of accounts, and the form that invites someone.
 import test_tabs { browser_only, BrowserTab, css }
 import server/scenarios { anonymous, checkpoint, TestClient, wait }
+import ../../share/roles { Role }
 import ../main { play }
 import ../people
 import ../reset
-import ../roles { Role }
 import ../teaching
 import ../test_helpers/accounts {
   cannot_mail, instructor, invite_only, invitees, joined, joined_with_id, mailed_code, signed_in,

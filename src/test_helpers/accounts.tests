@@ -7,10 +7,10 @@ import test_tabs { BrowserTab }
 import server/scenarios {
   anonymous, as_user, becomes_true, Checkpoint, checkpoint, last_as_reply, TestClient,
 }
+import ../../share/roles { Role }
 import ../account
 import ../people
 import ../reset
-import ../roles { Role }
 
 // Returns someone whom the admin has invited, and who has accepted and signed in.
 pub fn joined(name: Str, role: Role = :trainee, login: Str? = none) -> TestClient {

@@ -2,7 +2,7 @@
 // in place of `User` refuses anyone whose rank is below an instructor's.
 import calls
 
-// In order of rank, which People goes by.
+// People offers them in this order.
 pub type Role = trainee | instructor | admin
 
 // The gap is for roles that are added later, since a saved rank can't change its meaning.
