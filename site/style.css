@@ -89,11 +89,18 @@ button.large { height: 2.75rem; padding-inline: 1.25rem; font-size: 1rem }
   .ledger tr > :last-child { inset-inline-end: 0; box-sizing: border-box; min-width: var(--left-width); padding-inline-start: 0 }
 }
 
-.people { display: grid; grid-template-columns: minmax(0, 1fr) 20rem; gap: 1.5rem 3rem; align-items: start }
-.people form { grid-area: 1 / 2 }
-.people li { align-items: center; column-gap: 0.75rem }
+/* A list, beside the form that adds to it. */
+.list-and-form { display: grid; grid-template-columns: minmax(0, 1fr) 20rem; gap: 1.5rem 3rem; align-items: start }
+.list-and-form form { grid-area: 1 / 2 }
+.list-and-form li { align-items: center; column-gap: 0.75rem }
+.list-and-form .list { margin-top: 0; overflow-wrap: anywhere }
+
+@media (max-width: 52rem) {
+  .list-and-form { grid-template-columns: minmax(0, 1fr) }
+  .list-and-form form { grid-area: auto }
+}
+
 .people li .alert { flex-basis: 100%; max-width: none; margin: 0 }
-.people .list { margin-top: 0; overflow-wrap: anywhere }
 .classes a { color: var(--primary-text); font-weight: 600 }
 .members td { overflow-wrap: anywhere }
 .member, .gradebook .mark { display: grid; justify-items: start; gap: 0.15rem }
@@ -103,8 +110,3 @@ button.large { height: 2.75rem; padding-inline: 1.25rem; font-size: 1rem }
 .gradebook .mark:hover { text-decoration: underline }
 .paste textarea { min-height: 8rem; max-height: 20rem }
 .paste .tally:empty { position: absolute }
-
-@media (max-width: 52rem) {
-  .people { grid-template-columns: minmax(0, 1fr) }
-  .people form { grid-area: auto }
-}

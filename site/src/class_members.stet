@@ -7,7 +7,7 @@ import ../../src/classes { ShownClass }
 import ../../src/enrolment { ClassMember, Tally }
 
 pub view ClassMembers(shown: ShownClass, members: List<ClassMember>) {
-  <div class="people">
+  <div class="list-and-form">
     <PasteForm id={shown.id}/>
     <div class="stack">
       if members.is_empty() {

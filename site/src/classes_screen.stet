@@ -13,7 +13,7 @@ view ClassesScreen() at "/classes" in Shell {
       <p>"Enrol a whole intake at once, open a scenario just to them, and grade their course."</p>
     </hgroup>
   </header>
-  <div class="people">
+  <div class="list-and-form">
     <form
       class="card"
       on.submit={

@@ -20,9 +20,9 @@ view PeopleScreen() at "/people" in Shell {
       </p>
     </hgroup>
   </header>
-  <div class="people">
+  <div class="list-and-form">
     <InviteForm is_admin={@is_admin}/>
-    <ul class="list">
+    <ul class="list people">
       for person in @everyone { <PersonRow person={person} is_admin={@is_admin}/> }
     </ul>
   </div>
