@@ -13,7 +13,7 @@ The lines that are indented under a rule give its details, and rank with the oth
 - Nobody plays for points in a scenario that they teach, or whose author they are. In a colleague's scenario, an instructor is a trainee like any other.
 - A class's creator, for as long as they're staff, and the admins *run* it. Only they can see its name or its members, change or delete it, or narrow results to it. Anyone else is answered as if it didn't exist, and a scenario's teacher is only told how many such classes it's open to.
 - A scenario is *open to* a person while it's open to everyone, or to a class that they're now in. Opening or closing it for a class takes someone who teaches it and runs the class. Anyone who teaches it can close it altogether.
-- A trainee sees the scenarios that are open to them, and any other that they started. They learn nothing of the rest, and nor does an instructor who doesn't teach them.
+- A trainee sees the scenarios that are open to them, and any other that they started. Nobody learns anything of any other scenario unless they teach it.
 - No waiting invitation makes anyone staff once the admin it rests on has been disabled or demoted.
   - It rests on the admin who last sent it or set its role, or on every admin if it's so old that its sender isn't known. Someone who has only been invited to be an admin doesn't count as one.
   - It's withdrawn in the same step and for good, and People tells whoever took that step which invitations went.
